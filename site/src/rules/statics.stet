@@ -1,0 +1,202 @@
+// Whether a clamp presses a flat part onto three stops, and how the part can move if it doesn't.
+//
+// The stops have no friction, and can only push. All of this is in whole numbers, so that a stop
+// which carries no load at all is never taken for one that carries a little.
+import ./plate { Point }
+
+// A force on the part, with its counterclockwise moment about the origin. Only its line and its
+// direction matter, so it can have any length but zero.
+pub data Push { x: Int, y: Int, moment: Int } where x != 0 or y != 0
+
+// The start of a movement, in which the part turns counterclockwise about the origin as it slides.
+// A turn about any other point can be written this way too.
+pub data Motion { x: Int = 0, y: Int = 0, turn: Int = 0 }
+
+// A way in which the part can still move. `lifts` is the stop that it leaves, if there is one, and
+// `is_driven` says that the clamp itself pushes it that way.
+pub data Escape { motion: Motion, lifts: Size?, is_driven: Bool }
+
+// How fast a motion carries the part in the direction of a push. At a stop, a positive rate opens a
+// gap, and a negative one would take the part through the stop.
+pub fn Push.rate(self, motion: Motion) -> Int {
+  @x * motion.x + @y * motion.y + @moment * motion.turn
+}
+
+fn Motion.is_still(self) -> Bool { @x == 0 and @y == 0 and @turn == 0 }
+fn Motion.reversed(self) -> Motion { Motion { x: -@x, y: -@y, turn: -@turn } }
+
+// The one motion that stays against both stops. It's still if they push along the same line.
+fn along_both(a: Push, b: Push) -> Motion {
+  claim a.rate(result) == 0 and b.rate(result) == 0
+
+  Motion {
+    x: a.y * b.moment - a.moment * b.y,
+    y: a.moment * b.x - a.x * b.moment,
+    turn: a.x * b.y - a.y * b.x,
+  }
+}
+
+// Three stops locate the part unless their lines are all parallel, or all meet in one point.
+pub fn locates(stops: [Push]) -> Bool {
+  stops.size == 3 and stops[0].rate(along_both(stops[1], stops[2])) != 0
+}
+
+// The motion that leaves one stop, and stays against the other two.
+pub fn lift(stops: [Push], index: Size) -> Motion {
+  require locates(stops), index < 3
+  claim every i, stop in stops {
+    if i == index { stop.rate(result) > 0 } else { stop.rate(result) == 0 }
+  }
+
+  motion = match index {
+    0 => along_both(stops[1], stops[2])
+    1 => along_both(stops[2], stops[0])
+    else => along_both(stops[0], stops[1])
+  }
+
+  if stops[index].rate(motion) > 0 { motion } else { motion.reversed() }
+}
+
+// A stop is pressed if the part could only leave it by pushing the clamp back.
+pub fn is_pressed(stops: [Push], index: Size, clamp: Push) -> Bool {
+  require locates(stops), index < 3
+
+  clamp.rate(lift(stops, index)) < 0
+}
+
+pub fn holds(stops: [Push], clamp: Push) -> Bool {
+  locates(stops)
+    and is_pressed(stops, 0, clamp)
+    and is_pressed(stops, 1, clamp)
+    and is_pressed(stops, 2, clamp)
+}
+
+// The ways in which the part can still move. Until the stops locate it, those are the slides and
+// turns that keep it against all of them. After that, they're the stops that it can lift off.
+// Where a turn could be about many points, it's about the one that's nearest to `pivot`.
+pub fn escapes(stops: [Push], clamp: Push?, pivot: Point) -> List<Escape> {
+  require stops.size <= 3
+  claim result.is_empty() == (clamp is some(push) and holds(stops, push))
+  claim every escape in result { is_free(escape.motion, stops, clamp) }
+
+  if not locates(stops) {
+    return slack(stops, pivot).map(motion => with_clamp(motion, clamp))
+  }
+
+  var found = List<Escape>()
+  for index in 0..3 {
+    motion = lift(stops, index)
+    drive = drive_of(motion, clamp)
+    if drive >= 0 {
+      found.push(Escape { motion, lifts: index, is_driven: drive > 0 })
+    }
+  }
+
+  found
+}
+
+fn drive_of(motion: Motion, clamp: Push?) -> Int { clamp?.rate(motion) else 0 }
+
+// A slide or a turn can go either way, so this picks the way that the clamp doesn't resist.
+fn with_clamp(motion: Motion, clamp: Push?) -> Escape {
+  drive = drive_of(motion, clamp)
+  Escape {
+    motion: if drive < 0 { motion.reversed() } else { motion },
+    lifts: none,
+    is_driven: drive != 0,
+  }
+}
+
+// The motions that stay against every stop.
+fn slack(stops: [Push], pivot: Point) -> List<Motion> {
+  require stops.size <= 3, not locates(stops)
+  claim not result.is_empty()
+  claim every motion in result {
+    not motion.is_still() and every stop in stops { stop.rate(motion) == 0 }
+  }
+
+  first = stops.first()
+    else return [Motion { x: 1 }, Motion { y: 1 }, Motion { x: pivot.y, y: -pivot.x, turn: 1 }]
+
+  for other in stops[1..] {
+    motion = along_both(first, other)
+    if not motion.is_still() { return [motion] }
+  }
+
+  // Here the stops all push along one line, so together they do no more than the first.
+  [Motion { x: -first.y, y: first.x }, turn_on_line(first, pivot)]
+}
+
+// A turn about the point of a push's line that's nearest to `pivot`.
+fn turn_on_line(push: Push, pivot: Point) -> Motion {
+  claim push.rate(result) == 0 and result.turn > 0
+
+  reach = pivot.x * push.x + pivot.y * push.y
+  Motion {
+    x: reach * push.y - push.moment * push.x,
+    y: -reach * push.x - push.moment * push.y,
+    turn: push.x * push.x + push.y * push.y,
+  }
+}
+
+// What it means for the part to be free to move: it goes through no stop, and the clamp doesn't
+// resist it.
+pub spec fn is_free(motion: Motion, stops: [Push], clamp: Push?) -> Bool {
+  motion != Motion {}
+    and (every stop in stops { work(stop, motion) >= 0 })
+    and (if clamp is some(push) { work(push, motion) >= 0 })
+}
+
+spec fn work(push: Push, motion: Motion) -> Int {
+  push.x * motion.x + push.y * motion.y + push.moment * motion.turn
+}
+
+// The harm that must never happen is that a part which is called held can still move.
+pub proof fn held_part_cannot_move(stops: [Push], clamp: Push, motion: Motion) {
+  require holds(stops, clamp)
+  claim not is_free(motion, stops, clamp)
+
+  (a, b, c) = (stops[0], stops[1], stops[2])
+  if is_free(motion, stops, clamp) {
+    pressed_stops_stay_touching(a, b, c, clamp, motion)
+    touching_all_is_still(a, b, c, motion)
+  }
+}
+
+// Each stop's share of the clamp's force is one of these determinants over minus the first.
+proof fn pressed_stops_stay_touching(a: Push, b: Push, c: Push, clamp: Push, motion: Motion) {
+  spec whole = determinant(a, b, c)
+  spec parts = [determinant(clamp, b, c), determinant(clamp, c, a), determinant(clamp, a, b)]
+
+  require (whole > 0 and parts[0] < 0 and parts[1] < 0 and parts[2] < 0)
+    or (whole < 0 and parts[0] > 0 and parts[1] > 0 and parts[2] > 0)
+  require work(a, motion) >= 0, work(b, motion) >= 0, work(c, motion) >= 0, work(clamp, motion) >= 0
+
+  claim work(a, motion) == 0 and work(b, motion) == 0 and work(c, motion) == 0
+
+  clamp_is_a_sum_of_stops(a, b, c, clamp, motion)
+}
+
+spec fn determinant(a: Push, b: Push, c: Push) -> Int {
+  a.x * (b.y * c.moment - b.moment * c.y)
+    + a.y * (b.moment * c.x - b.x * c.moment)
+    + a.moment * (b.x * c.y - b.y * c.x)
+}
+
+// This is Cramer's rule.
+proof fn clamp_is_a_sum_of_stops(a: Push, b: Push, c: Push, clamp: Push, motion: Motion) {
+  claim determinant(a, b, c) * work(clamp, motion)
+    == determinant(clamp, b, c) * work(a, motion)
+      + determinant(clamp, c, a) * work(b, motion)
+      + determinant(clamp, a, b) * work(c, motion)
+}
+
+proof fn touching_all_is_still(a: Push, b: Push, c: Push, motion: Motion) {
+  require determinant(a, b, c) != 0
+  require work(a, motion) == 0, work(b, motion) == 0, work(c, motion) == 0
+  claim motion == Motion {}
+
+  clamp_is_a_sum_of_stops(a, b, c, Push { x: 1, y: 0, moment: 0 }, motion)
+  clamp_is_a_sum_of_stops(a, b, c, Push { x: 0, y: 1, moment: 0 }, motion)
+  clamp_is_a_sum_of_stops(a, b, c, Push { x: 1, y: 0, moment: 1 }, motion)
+}

@@ -1,0 +1,176 @@
+// The shape of a part, and places along its edges.
+import json { Json }
+import ./plate { Point }
+import ./vector { Segment, Vector }
+
+pub const most_corners = 60
+
+// The outline never comes nearer to itself than this, which also keeps it from crossing itself.
+const least_thickness = 2.0
+
+// `is_rough` is about the edge from this corner to the next.
+pub data Corner is Json { at: Point, is_rough: Bool = false }
+
+// A place on an edge, as a distance from the corner where that edge starts.
+pub data Spot is Json { edge: Size, along: Size }
+
+pub type Flaw = too_few_corners | too_many_corners | touches_itself
+
+// The corners go counterclockwise, so the part is on the left of each edge.
+pub type Outline { pub readonly corners: List<Corner> }
+  claim 3 <= @corners.size <= most_corners
+  claim is_simple(@corners) and is_counterclockwise(@corners)
+
+pub Outline is Json
+
+// The corners may have been drawn in either direction.
+pub fn Outline.new(corners: [Corner]) -> Outline {
+  if corners.size < 3 { fail Flaw.too_few_corners }
+  if corners.size > most_corners { fail Flaw.too_many_corners }
+  Outline.exactly(if is_counterclockwise(corners) { corners } else { reversed(corners) })
+}
+
+// This keeps the edges' numbers, so it refuses a part that has been turned inside out.
+fn Outline.exactly(corners: [Corner]) -> Outline {
+  claim if succeeds { result.corners == corners }
+
+  if corners.size < 3 { fail Flaw.too_few_corners }
+  if corners.size > most_corners { fail Flaw.too_many_corners }
+  if not is_simple(corners) or not is_counterclockwise(corners) { fail Flaw.touches_itself }
+  Outline { corners }
+}
+
+fn reversed(corners: [Corner]) -> List<Corner> {
+  count = corners.size
+  List.filled_by(count, i => Corner {
+    at: corners[(count - i) % count].at,
+    is_rough: corners[count - 1 - i].is_rough,
+  })
+}
+
+fn edge_of(corners: [Corner], index: Size) -> Segment {
+  Segment {
+    from: Vector.of(corners[index].at),
+    to: Vector.of(corners[(index + 1) % corners.size].at),
+  }
+}
+
+fn is_counterclockwise(corners: [Corner]) -> Bool {
+  var twice_area = 0.0
+  for index in 0..corners.size {
+    edge = edge_of(corners, index)
+    twice_area += edge.from.cross(edge.to)
+  }
+
+  twice_area > 0.0
+}
+
+fn is_simple(corners: [Corner]) -> Bool {
+  count = corners.size
+  for later in 1..count {
+    for earlier in 0..later {
+      (a, b) = (edge_of(corners, earlier), edge_of(corners, later))
+      gap = if earlier + 1 == later {
+        gap_beside_corner(a, b)
+      } else if earlier == 0 and later + 1 == count {
+        gap_beside_corner(b, a)
+      } else {
+        a.gap_to(b)
+      }
+
+      if gap < least_thickness { return false }
+    }
+  }
+
+  true
+}
+
+// Neighboring edges share a corner, so it's only their other ends that have to keep away.
+fn gap_beside_corner(before: Segment, after: Segment) -> F64 {
+  min(before.distance_to(after.to), after.distance_to(before.from))
+}
+
+pub fn Outline.edge_count(self) -> Size { @corners.size }
+pub fn Outline.edge(self, index: Size) -> Segment { edge_of(@corners, index) }
+pub fn Outline.edges(self) -> List<Segment> { List.filled_by(@edge_count(), index => @edge(index)) }
+pub fn Outline.is_rough(self, edge: Size) -> Bool { @corners[edge].is_rough }
+pub fn Outline.inward(self, edge: Size) -> Vector { @edge(edge).direction().left() }
+pub fn Outline.position(self, spot: Spot) -> Vector { @edge(spot.edge).at(F64(spot.along)) }
+
+pub fn Outline.has_spot(self, spot: Spot) -> Bool {
+  spot.edge < @edge_count() and F64(spot.along) <= @edge(spot.edge).length()
+}
+
+// A ray from a point that's inside crosses the outline an odd number of times.
+pub fn Outline.contains(self, point: Vector) -> Bool {
+  crossings = @edges().count(edge => {
+    (low, high) = if edge.from.y < edge.to.y { (edge.from, edge.to) } else { (edge.to, edge.from) }
+    low.y <= point.y < high.y and (high - low).cross(point - low) > 0.0
+  })
+
+  crossings % 2 == 1
+}
+
+pub fn Outline.nearest_edge(self, point: Vector) -> Size {
+  var nearest = 0
+  for index in 1..@edge_count() {
+    if @edge(index).distance_to(point) < @edge(nearest).distance_to(point) { nearest = index }
+  }
+
+  nearest
+}
+
+pub fn Outline.distance_to(self, point: Vector) -> F64 {
+  @edge(@nearest_edge(point)).distance_to(point)
+}
+
+// The spot of an edge that's nearest to a point. It stays `margin` from both corners if the edge is
+// long enough.
+pub fn Outline.spot_on(self, edge: Size, point: Vector, margin: Size = 0) -> Spot {
+  length = @edge(edge).length().floor().to_int_clamped(0, 1000)
+  room = min(margin, length / 2)
+  Spot { edge, along: @edge(edge).nearest(point).round().to_int_clamped(room, length - room) }
+}
+
+// The diagonal of the smallest upright box that holds the part.
+pub fn Outline.bounds(self) -> Segment {
+  var low = @edge(0).from, high = @edge(0).from
+  for edge in @edges() {
+    low = Vector { x: min(low.x, edge.to.x), y: min(low.y, edge.to.y) }
+    high = Vector { x: max(high.x, edge.to.x), y: max(high.y, edge.to.y) }
+  }
+
+  Segment { from: low, to: high }
+}
+
+pub fn Outline.middle(self) -> Vector { (@bounds().from + @bounds().to) / 2.0 }
+
+pub fn Outline.with_rough_toggled(self, edge: Size) -> Outline {
+  var corners = @corners
+  corners[edge].is_rough = not corners[edge].is_rough
+  Outline.exactly(corners)
+}
+
+pub fn Outline.with_corner_moved(self, index: Size, to: Point) -> Outline {
+  var corners = @corners
+  corners[index].at = to
+  Outline.exactly(corners)
+}
+
+// Both halves of a rough edge are rough.
+pub fn Outline.with_edge_split(self, edge: Size, at: Point) -> Outline {
+  var corners = @corners
+  corners.insert(edge + 1, Corner { at, is_rough: @is_rough(edge) })
+  Outline.exactly(corners)
+}
+
+// The edge that takes the place of two is rough if either of them was.
+pub fn Outline.without_corner(self, index: Size) -> Outline {
+  var corners = @corners
+  if @is_rough(index) {
+    corners[(index + corners.size - 1) % corners.size].is_rough = true
+  }
+
+  _ = corners.remove(index)
+  Outline.exactly(corners)
+}

@@ -1,0 +1,44 @@
+import ./shapes { block, corners_at, elbow }
+
+fn rough_edges(outline: Outline) -> List<Bool> { outline.corners.map(corner => corner.is_rough) }
+
+test "an outline that's drawn clockwise is turned round, and keeps its rough edge" {
+  drawn = corners_at([(100, 80), (100, 160), (220, 160), (220, 80)], rough: [0])
+  expect Outline(drawn) == block(rough: [3])
+  expect block().inward(0) == Vector { x: 0.0, y: 1.0 }
+}
+
+test "an outline can't cross, touch or double back on itself" {
+  expect Outline(corners_at([(0, 0), (50, 50), (50, 0), (0, 60)])) fails Flaw.touches_itself
+  expect Outline(corners_at([(0, 0), (50, 0), (100, 0)])) fails Flaw.touches_itself
+  expect Outline(corners_at([(0, 0), (50, 0), (50, 0), (0, 50)])) fails Flaw.touches_itself
+  expect Outline(corners_at([
+    (0, 0), (90, 0), (90, 50), (45, 0), (0, 50),
+  ])) fails Flaw.touches_itself
+  expect Outline(corners_at([(0, 0), (50, 0)])) fails Flaw.too_few_corners
+}
+
+test "a corner can't be dragged through the far side" {
+  triangle = Outline(corners_at([(100, 100), (200, 100), (150, 150)]))
+  expect triangle.with_corner_moved(2, Point { x: 150, y: 50 }) fails Flaw.touches_itself
+  expect triangle.without_corner(0) fails Flaw.too_few_corners
+}
+
+test "the notch of an L is outside it" {
+  expect elbow().contains(Vector { x: 90.0, y: 100.0 })
+  expect not elbow().contains(Vector { x: 160.0, y: 140.0 })
+  expect not elbow().contains(Vector { x: 20.0, y: 100.0 })
+}
+
+test "a spot keeps its margin from the corners" {
+  near_corner = Vector { x: 219.0, y: 70.0 }
+  expect block().nearest_edge(near_corner) == 0
+  expect block().spot_on(0, near_corner, margin: 4) == Spot { edge: 0, along: 116 }
+}
+
+test "splitting and joining edges never loses a rough mark" {
+  split = block(rough: [0]).with_edge_split(0, Point { x: 150, y: 70 })
+  expect rough_edges(split) == [true, true, false, false, false]
+  expect rough_edges(block(rough: [0]).without_corner(0)) == [false, false, true]
+  expect rough_edges(block(rough: [1]).without_corner(1)) == [true, false, false]
+}

@@ -1,0 +1,20 @@
+// Parts that the tests of the rules share.
+import ./outline { Corner, Outline }
+import ./plate { Point, X, Y }
+
+pub fn corners_at(points: [(X, Y)], rough: [Int] = []) -> List<Corner> {
+  List.filled_by(points.size, i => Corner {
+    at: Point { x: points[i].0, y: points[i].1 },
+    is_rough: rough.has(i),
+  })
+}
+
+// A block of 120 by 80. Its edges are the bottom, the right, the top and the left.
+pub fn block(rough: [Int] = []) -> Outline {
+  Outline(corners_at([(100, 80), (220, 80), (220, 160), (100, 160)], rough))
+}
+
+// An L, whose edges 2 and 3 meet at the inside corner.
+pub fn elbow(rough: [Int] = []) -> Outline {
+  Outline(corners_at([(60, 60), (240, 60), (240, 100), (120, 100), (120, 180), (60, 180)], rough))
+}

@@ -1,0 +1,148 @@
+// The stops, the clamp and the probe: where each one acts on the part, and the room that it takes.
+import json { Json }
+import ./outline { Outline, Spot }
+import ./plate { Hole, Point }
+import ./statics { Push }
+import ./vector { Segment, Vector }
+
+pub const pin_radius = 3.0
+pub const washer_radius = 5.5
+pub const bore_radius = 4.0
+pub const plunger_length = 22.0
+
+// A slotted arm joins each stop, and the clamp, to the bolt in its hole.
+const shortest_arm = 9.0
+const longest_arm = 32.0
+
+// Things that aren't meant to touch stay at least this far apart.
+const clearance = 0.5
+
+// A round pin, which pushes at right angles to the edge that it touches.
+pub data Stop is Json { spot: Spot, hole: Hole }
+
+// The clamp's pad grips the edge, so its push can lean this many degrees counterclockwise.
+pub type Lean = Int where -45 <= it <= 45, "The lean must be from -45 to 45 degrees."
+pub data Clamp is Json { spot: Spot, lean: Lean, hole: Hole }
+
+// A point to measure is on an edge, or is the center of a bore through the part.
+pub type Probe = on_edge(Spot) | bore(Point)
+pub Probe is Json
+
+// Everything within `radius` of a segment. Each thing on the plate is made of a few of these.
+pub data Capsule { spine: Segment, radius: F64 }
+
+fn capsule(from: Vector, to: Vector, radius: F64) -> Capsule {
+  Capsule { spine: Segment { from, to }, radius }
+}
+
+pub fn Capsule.gap_to(self, segment: Segment) -> F64 { @spine.gap_to(segment) - @radius }
+
+pub fn overlap(these: [Capsule], those: [Capsule]) -> Bool {
+  these.any(one => those.any(other => one.gap_to(other.spine) - other.radius < clearance))
+}
+
+// A stop or a clamp without its arm. The first of its shapes touches the edge, the arm is joined on
+// at `joint`, and `aim` is the way that it pushes.
+pub data Head { edge: Size, tip: Vector, aim: Vector, joint: Vector, shapes: List<Capsule> }
+
+pub fn stop_head(outline: Outline, spot: Spot) -> Head {
+  (tip, aim) = (outline.position(spot), outline.inward(spot.edge))
+  joint = tip - aim * pin_radius
+  Head { edge: spot.edge, tip, aim, joint, shapes: [capsule(joint, joint, pin_radius)] }
+}
+
+pub fn clamp_head(outline: Outline, spot: Spot, lean: Lean) -> Head {
+  (tip, inward, angle) = (outline.position(spot), outline.inward(spot.edge), F64(lean).to_radians())
+  aim = inward * angle.cos() + inward.left() * angle.sin()
+  joint = tip - aim * plunger_length
+  nose = capsule(tip - aim * 2.0, tip - aim * 8.0, 2.0)
+  Head { edge: spot.edge, tip, aim, joint, shapes: [nose, capsule(tip - aim * 9.0, joint, 4.5)] }
+}
+
+pub fn Stop.head(self, outline: Outline) -> Head { stop_head(outline, @spot) }
+pub fn Clamp.head(self, outline: Outline) -> Head { clamp_head(outline, @spot, @lean) }
+pub fn Stop.footprint(self, outline: Outline) -> List<Capsule> { @head(outline).bolted_to(@hole) }
+pub fn Clamp.footprint(self, outline: Outline) -> List<Capsule> { @head(outline).bolted_to(@hole) }
+
+pub fn Head.bolted_to(self, hole: Hole) -> List<Capsule> {
+  bolt = Vector.of(hole.center())
+  @shapes + [capsule(@joint, bolt, pin_radius), capsule(bolt, bolt, washer_radius)]
+}
+
+pub fn Head.reaches(self, hole: Hole) -> Bool {
+  shortest_arm <= @joint.distance_to(Vector.of(hole.center())) <= longest_arm
+}
+
+// Whether it can be bolted to this hole, so that it's on the plate and touches the part only at its
+// tip. The tip is outside the part, so if nothing crosses an edge, the rest is outside too.
+pub fn Head.fits(self, hole: Hole, outline: Outline) -> Bool {
+  if not @reaches(hole) or not is_over_plate(@joint) { return false }
+  shapes = @bolted_to(hole)
+  for index, edge in outline.edges() {
+    // The arm starts at the pin, so it may come as near to its own edge as the pin does.
+    is_clear = if index == @edge {
+      shapes[1..].all(shape => shape.gap_to(edge) > -0.001)
+    } else {
+      shapes.all(shape => shape.gap_to(edge) >= clearance)
+    }
+
+    if not is_clear { return false }
+  }
+
+  true
+}
+
+fn is_over_plate(point: Vector) -> Bool {
+  0.0 <= point.x <= F64(plate.width) and 0.0 <= point.y <= F64(plate.height)
+}
+
+pub fn Probe.position(self, outline: Outline) -> Vector {
+  match self {
+    :on_edge(spot) => outline.position(spot)
+    :bore(center) => Vector.of(center)
+  }
+}
+
+// The room that the probe needs. It comes at an edge from the side, and at a bore from above.
+pub fn Probe.path(self, outline: Outline) -> Capsule {
+  at = @position(outline)
+  :on_edge(spot) = self else return capsule(at, at, 9.0)
+  outward = -outline.inward(spot.edge)
+  capsule(at + outward * 3.5, at + outward * 14.0, 3.5)
+}
+
+pub fn Probe.is_on(self, outline: Outline) -> Bool {
+  match self {
+    :on_edge(spot) => outline.has_spot(spot)
+    :bore(center) => outline.contains(Vector.of(center))
+      and outline.distance_to(Vector.of(center)) >= bore_radius + 1.0
+  }
+}
+
+pub fn blocks(footprint: [Capsule], probe: Probe, outline: Outline) -> Bool {
+  overlap(footprint, [probe.path(outline)])
+}
+
+// The push of a stop at this spot, or of a clamp with this lean.
+pub fn push_at(outline: Outline, spot: Spot, lean: Lean = 0) -> Push {
+  from = outline.corners[spot.edge].at
+  to = outline.corners[(spot.edge + 1) % outline.edge_count()].at
+
+  // On a slanted edge, a spot is rounded to one over the length of this vector. So a short edge's
+  // is made longer, which keeps the spot within a two-hundredth of a millimeter.
+  stretch = (400.0 / outline.edge(spot.edge).length()).to_int_clamped(1, 400)
+  (run, rise) = ((to.x - from.x) * stretch, (to.y - from.y) * stretch)
+
+  // These are the moments of a push into the edge, and of one along it.
+  into =
+    from.x * run + from.y * rise + (spot.along * spot.along * (run * run + rise * rise)).isqrt()
+  along = from.x * rise - from.y * run
+  (cos, sin) = cosine_and_sine(lean)
+  Push { x: -rise * cos - run * sin, y: run * cos - rise * sin, moment: into * cos - along * sin }
+}
+
+// Only their ratio matters. It's exact at 0 and 45 degrees.
+fn cosine_and_sine(lean: Lean) -> (Int, Int) {
+  if lean == 0 { return (1, 0) }
+  (10_000, (F64(lean).to_radians().tan() * 10_000.0).round().to_int_clamped())
+}

@@ -1,5 +1,6 @@
 // Parts that the tests of the rules share.
-import ./outline { Corner, Outline }
+import ./outline { Corner, Outline, Spot }
+import ./plan { Plan }
 import ./plate { Point, X, Y }
 
 pub fn corners_at(points: [(X, Y)], rough: [Int] = []) -> List<Corner> {
@@ -17,4 +18,12 @@ pub fn block(rough: [Int] = []) -> Outline {
 // An L, whose edges 2 and 3 meet at the inside corner.
 pub fn elbow(rough: [Int] = []) -> Outline {
   Outline(corners_at([(60, 60), (240, 60), (240, 100), (120, 100), (120, 180), (60, 180)], rough))
+}
+
+// The block, with stops at (130, 80), (190, 80) and (100, 130).
+pub fn nested_block(rough: [Int] = []) -> Plan {
+  Plan(block(rough))
+    .with_stop(0, Spot { edge: 0, along: 30 })
+    .with_stop(1, Spot { edge: 0, along: 90 })
+    .with_stop(2, Spot { edge: 3, along: 30 })
 }

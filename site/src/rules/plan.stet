@@ -1,0 +1,250 @@
+// A part on the plate, with its stops, its clamp and its points to measure. Every plan can be
+// built, though it may not hold the part.
+import json { Json }
+import ./hardware { Capsule, Clamp, Head, Lean, Probe, Stop, blocks, overlap }
+import ./outline { Outline, Spot }
+import ./plate { Hole }
+import ./vector { Vector }
+
+pub const most_probes = 12
+
+// Stops and the clamp are put at least this far from a corner, where a burr is likeliest.
+pub const corner_margin = 4
+
+pub type Piece = stop(Size) | clamp | probe(Size)
+
+// Why a change can't be made.
+pub type Misfit =
+  | too_many_stops
+  | too_many_probes
+  | hole_taken
+  | no_room(Piece)
+  | off_part(probe: Size)
+
+pub type Plan {
+  pub readonly outline: Outline,
+  pub readonly stops: List<Stop> = [],
+  pub readonly clamp: Clamp? = none,
+  pub readonly probes: List<Probe> = [],
+}
+  claim @stops.size <= 3 and @probes.size <= most_probes
+  // Each stop is mounted in its own hole, and so is the clamp.
+  // allow(slow-guard): There are at most three stops.
+  claim every later in 0..@stops.size {
+    every earlier in 0..later { @stops[earlier].hole != @stops[later].hole }
+  }
+  claim every stop in @stops { stop.hole != @clamp?.hole }
+
+// A plan is saved as its parts, so that one from a file goes through `Plan.new` like any other.
+pub data Parts is Json { outline: Outline, stops: List<Stop>, clamp: Clamp?, probes: List<Probe> }
+
+pub Plan is StandIn {
+  rejection = "can't be built"
+
+  fn stand_in(self) -> Parts {
+    Parts { outline: @outline, stops: @stops, clamp: @clamp, probes: @probes }
+  }
+
+  fn from_stand_in(take parts: Parts) -> Plan? {
+    Plan(parts.outline, parts.stops, parts.clamp, parts.probes) catch Misfit(_) { none }
+  }
+}
+
+// Every plan is made here, which is where it's checked that the pieces fit.
+pub fn Plan.new(
+  take outline: Outline,
+  stops: [Stop] = [],
+  clamp: Clamp? = none,
+  probes: [Probe] = [],
+) -> Plan {
+  claim if succeeds {
+    result.outline == outline
+      and result.stops == stops
+      and result.clamp == clamp
+      and result.probes == probes
+  }
+
+  if stops.size > 3 { fail Misfit.too_many_stops }
+  if probes.size > most_probes { fail Misfit.too_many_probes }
+  for index, stop in stops {
+    if stop.hole == clamp?.hole or stops[..index].any(other => other.hole == stop.hole) {
+      fail Misfit.hole_taken
+    }
+  }
+
+  if crowded_pieces(outline, stops, clamp).first() is some(piece) { fail Misfit.no_room(piece) }
+  if probes.find_where(probe => not probe.is_on(outline)) is some(index) {
+    fail Misfit.off_part(index)
+  }
+
+  Plan { outline, stops, clamp, probes }
+}
+
+// The pieces that are off their edges, can't reach their holes, or run into the part or an earlier
+// piece.
+fn crowded_pieces(outline: Outline, stops: [Stop], clamp: Clamp?) -> List<Piece> {
+  var crowded = List<Piece>(), taken = List<Capsule>()
+  for index, stop in stops {
+    if outline.has_spot(stop.spot) and has_room(stop.head(outline), stop.hole, outline, taken) {
+      taken.append(stop.footprint(outline))
+    } else {
+      crowded.push(:stop(index))
+    }
+  }
+
+  if clamp is some(last)
+      and not (outline.has_spot(last.spot)
+        and has_room(last.head(outline), last.hole, outline, taken)) {
+    crowded.push(:clamp)
+  }
+
+  crowded
+}
+
+fn has_room(head: Head, hole: Hole, outline: Outline, taken: [Capsule]) -> Bool {
+  head.fits(hole, outline) and not overlap(head.bolted_to(hole), taken)
+}
+
+// The holes that a piece could be bolted to, if its head were there.
+pub fn Plan.holes_for(self, piece: Piece, head: Head) -> List<Hole> {
+  var taken = List<Capsule>()
+  for index, stop in @stops {
+    if piece != :stop(index) { taken.append(stop.footprint(@outline)) }
+  }
+
+  if piece != :clamp and @clamp is some(clamp) { taken.append(clamp.footprint(@outline)) }
+  plate.holes.filter(hole => head.reaches(hole) and has_room(head, hole, @outline, taken))
+}
+
+// A hole that leaves the probe's way clear comes first. Next is the one that the piece is in, and
+// then the one that's most nearly straight behind it.
+fn Plan.best_hole(self, piece: Piece, head: Head, present: Hole?) -> Hole {
+  behind = head.joint - head.aim * 15.0
+  best = @holes_for(piece, head).min_by(
+    hole => (
+      @probes.any(probe => blocks(head.bolted_to(hole), probe, @outline)),
+      hole != present,
+      (behind.distance_to(Vector.of(hole.center())) * 100.0).to_int_clamped(),
+    )
+  )
+
+  best else fail Misfit.no_room(piece)
+}
+
+// Moves a stop, or adds one if the index is past the last. It keeps the hole `near` if that suits.
+pub fn Plan.with_stop(self, index: Size, spot: Spot, near: Hole? = none) -> Plan {
+  if index >= 3 { fail Misfit.too_many_stops }
+  if not @outline.has_spot(spot) { fail Misfit.no_room(:stop(index)) }
+  hole =
+    @best_hole(:stop(index), hardware.stop_head(@outline, spot), near else @stops.get(index)?.hole)
+  Plan(copy @outline, put(@stops, index, Stop { spot, hole }), @clamp, @probes)
+}
+
+pub fn Plan.with_clamp(self, spot: Spot, lean: Lean, near: Hole? = none) -> Plan {
+  if not @outline.has_spot(spot) { fail Misfit.no_room(:clamp) }
+  hole = @best_hole(:clamp, hardware.clamp_head(@outline, spot, lean), near else @clamp?.hole)
+  Plan(@outline, @stops, Clamp { spot, lean, hole }, @probes)
+}
+
+// Moves a point to measure, or adds one if the index is past the last.
+pub fn Plan.with_probe(self, index: Size, probe: Probe) -> Plan {
+  Plan(@outline, @stops, @clamp, put(@probes, index, probe))
+}
+
+fn put<T: Copy>(items: [T], index: Size, item: T) -> List<T> {
+  if index < items.size { items[..index] + [item] + items[index + 1..] } else { items + [item] }
+}
+
+// Bolts a stop or the clamp to another hole, and leaves its tip where it is.
+pub fn Plan.with_hole(self, piece: Piece, hole: Hole) -> Plan {
+  var stops = @stops, clamp = @clamp
+  match piece {
+    :stop(index) => stops[index].hole = hole
+    :clamp => if edit clamp is some(moved) { moved.hole = hole }
+    :probe(_) => {}
+  }
+
+  Plan(@outline, stops, clamp, @probes) catch Misfit(misfit) {
+    // Of two pieces that collide, it's the one that was moved that has no room.
+    fail if misfit is :no_room(_) { Misfit.no_room(piece) } else { misfit }
+  }
+}
+
+pub fn Plan.without(self, piece: Piece) -> Plan {
+  var stops = @stops, clamp = @clamp, probes = @probes
+  match piece {
+    :stop(index) => _ = stops.remove(index)
+    :clamp => clamp = none
+    :probe(index) => _ = probes.remove(index)
+  }
+
+  Plan(@outline, stops, clamp, probes)
+}
+
+// Changes the part's shape, and has each piece follow its edge. `shift` is how far the part as a
+// whole has moved.
+pub fn Plan.with_outline(self, outline: Outline, shift: Vector = Vector {}) -> Plan {
+  probes = @probes.map(probe => match probe {
+    :on_edge(spot) => Probe.on_edge(@follow(spot, outline, shift, margin: 1))
+    :bore(center) => Probe.bore((Vector.of(center) + shift).snapped())
+  })
+
+  var plan = Plan(outline, probes: probes)
+  for index, stop in @stops {
+    plan = plan.with_stop(index, @follow(stop.spot, outline, shift, corner_margin), near: stop.hole)
+  }
+
+  clamp = @clamp else return plan
+  plan.with_clamp(@follow(clamp.spot, outline, shift, corner_margin), clamp.lean, near: clamp.hole)
+}
+
+fn Plan.follow(self, spot: Spot, outline: Outline, shift: Vector, margin: Size) -> Spot {
+  at = @outline.position(spot) + shift
+
+  // Adding or removing a corner gives the edges new numbers.
+  edge = if outline.edge_count() == @outline.edge_count() {
+    spot.edge
+  } else {
+    outline.nearest_edge(at)
+  }
+
+  outline.spot_on(edge, at, margin)
+}
+
+// Marking an edge moves nothing.
+pub fn Plan.with_rough_toggled(self, edge: Size) -> Plan {
+  Plan(@outline.with_rough_toggled(edge), @stops, @clamp, @probes)
+}
+
+pub fn Plan.pieces(self) -> List<Piece> {
+  clamps: List<Piece> = if @clamp is none { [] } else { [:clamp] }
+  List.filled_by(@stops.size, i => Piece.stop(i))
+    + clamps
+    + List.filled_by(@probes.size, i => Piece.probe(i))
+}
+
+// The head and the hole of a stop or the clamp.
+pub fn Plan.mounting(self, piece: Piece) -> (Head, Hole)? {
+  match piece {
+    :stop(index) => @stops.get(index).map(stop => (stop.head(@outline), stop.hole))
+    :clamp => @clamp.map(clamp => (clamp.head(@outline), clamp.hole))
+    :probe(_) => none
+  }
+}
+
+// The spot of a piece that's against an edge.
+pub fn Plan.spot_of(self, piece: Piece) -> Spot? {
+  match piece {
+    :stop(index) => @stops.get(index)?.spot
+    :clamp => @clamp?.spot
+    :probe(index) => if @probes.get(index) is some(:on_edge(spot)) { spot } else { none }
+  }
+}
+
+pub fn Plan.with_piece_at(self, piece: Piece, spot: Spot) -> Plan {
+  match piece {
+    :stop(index) => @with_stop(index, spot)
+    :clamp => @with_clamp(spot, @clamp?.lean else 0)
+    :probe(index) => @with_probe(index, :on_edge(spot))
+  }
+}

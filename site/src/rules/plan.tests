@@ -1,0 +1,87 @@
+import json
+import ./outline
+import ./plate { Point }
+import ./shapes { block, corners_at, elbow, nested_block }
+
+fn hole_names(plan: Plan) -> List<Text> { plan.stops.map(stop => stop.hole.name()) }
+
+test "each stop takes the hole that's most nearly behind it" {
+  expect hole_names(nested_block()) == ["G3", "J3", "D7"]
+}
+
+test "two stops that are close together get different holes" {
+  plan = Plan(block())
+    .with_stop(0, Spot { edge: 0, along: 46 })
+    .with_stop(1, Spot { edge: 0, along: 54 })
+  expect hole_names(plan) == ["H3", "I4"]
+  expect plan.with_hole(:stop(1), plan.stops[0].hole) fails Misfit.hole_taken
+  expect plan.with_stop(2, Spot { edge: 0, along: 50 }) fails Misfit.no_room(:stop(2))
+}
+
+test "there's no fourth stop" {
+  expect nested_block().with_stop(3, Spot { edge: 1, along: 40 }) fails Misfit.too_many_stops
+}
+
+test "an edge at the rim of the plate has no holes behind it" {
+  plan = Plan(Outline(corners_at([(100, 2), (200, 2), (150, 90)])))
+  expect plan.with_stop(0, Spot { edge: 0, along: 50 }) fails Misfit.no_room(:stop(0))
+}
+
+test "a stop is given a hole that keeps its arm out of the probe's way" {
+  spot = Spot { edge: 0, along: 41 }
+  expect hole_names(Plan(block()).with_stop(0, spot)) == ["H4"]
+  measured = Plan(block(), probes: [:on_edge(Spot { edge: 0, along: 50 })]).with_stop(0, spot)
+  expect hole_names(measured) == ["G4"]
+}
+
+test "pieces stay where they are when another edge is split" {
+  plan = nested_block()
+  split = plan.with_outline(plan.outline.with_edge_split(1, Point { x: 230, y: 120 }))
+  expect split.stops.map(stop => (stop.spot.edge, stop.spot.along)) == [(0, 30), (0, 90), (4, 30)]
+  expect hole_names(split) == hole_names(plan)
+}
+
+test "the outline can't be changed so as to leave a bore off the part" {
+  plan = Plan(block(), probes: [:bore(Point { x: 205, y: 145 })])
+  expect plan.with_outline(block().without_corner(2)) fails Misfit.off_part(0)
+}
+
+test "a saved plan reads back, unless two of its stops share a hole" {
+  text = json.encode(nested_block())
+  expect json.try_decode<Plan>(text) == nested_block()
+  shared = text.replace(`"column":9,"row":2`, `"column":6,"row":2`)
+  expect shared != text and json.try_decode<Plan>(shared) is none
+}
+
+type Few = Int where 0 <= it <= 5
+
+type Change =
+  | stop(Few, Few, u8)
+  | clamp(Few, u8, Lean)
+  | bolt(Few, Hole)
+  | corner(Few, Point)
+  | remove(Few)
+
+fn changed(plan: Plan, change: Change) -> Plan {
+  match change {
+    :stop(index, edge, along) => plan.with_stop(index, Spot { edge, along: along / 2 })
+    :clamp(edge, along, lean) => plan.with_clamp(Spot { edge, along: along / 2 }, lean)
+    :bolt(index, hole) => plan.with_hole(plan.pieces().get(index) else return plan, hole)
+    :corner(index, to) => plan.with_outline(plan.outline.with_corner_moved(index, to))
+    :remove(index) => plan.without(plan.pieces().get(index) else return plan)
+  }
+}
+
+test "whatever is changed, no bolt or arm is under the part" (changes: List<Change>) {
+  var plan = Plan(elbow())
+  for change in changes {
+    plan = changed(plan, change) catch Misfit(_) | outline.Flaw(_) { continue }
+    for piece in plan.pieces() {
+      (head, hole) = plan.mounting(piece) else continue
+      for tenth in 0..=10 {
+        point = head.joint + (Vector.of(hole.center()) - head.joint) * (F64(tenth) / 10.0)
+        expect not plan.outline.contains(point) and plan.outline.distance_to(point) > 2.99
+      }
+    }
+  }
+}

@@ -1,0 +1,81 @@
+import ./hardware { Lean }
+import ./outline { Spot }
+import ./plate
+import ./shapes { elbow, nested_block }
+
+// The top edge runs from right to left, so a spot at 20 is at (200, 160).
+fn clamped(along: Size, lean: Lean) -> Plan {
+  nested_block().with_clamp(Spot { edge: 2, along }, lean)
+}
+
+test "the stops share the clamp's force as the lever rule says" {
+  // The clamp pushes 0.707 left and 0.707 down. Moments about (130, 130) give the second stop
+  // 0.707 * (70 - 30) / 60, and the first has the rest.
+  expect passes(clamped(20, -45))
+  expect shares(clamped(20, -45)).map(load => load.to_fixed(3)) == ["0.236", "0.471", "0.707"]
+  expect cautions(clamped(20, -45)).is_empty()
+}
+
+test "a clamp whose line goes exactly through a pivot fails, and a millimeter further it passes" {
+  expect not passes(clamped(60, -45))
+    and escapes(clamped(60, -45)).map(escape => escape.lifts) == [1]
+  expect passes(clamped(59, -45)) and cautions(clamped(59, -45)) == [:barely_pressed(1)]
+}
+
+test "the part lifts off a stop by turning about where the other two stops' lines meet" {
+  [escape] = escapes(clamped(80, -45)) else panic("There should be one.")
+  expect movement(escape.motion) == :turn(Vector { x: 130.0, y: 130.0 }, false)
+}
+
+test "stops that are close together are wedged by a clamp that's far off" {
+  plan = Plan(shapes.block())
+    .with_stop(0, Spot { edge: 0, along: 50 })
+    .with_stop(1, Spot { edge: 2, along: 60 })
+    .with_stop(2, Spot { edge: 3, along: 75 })
+    .with_clamp(Spot { edge: 1, along: 75 }, 0)
+
+  // The clamp and the third stop are 70 apart, and the two that resist them are 10 apart.
+  expect shares(plan).map(load => load.to_fixed(1)) == ["7.0", "7.0", "1.0"]
+  expect cautions(plan) == [:wedged(0), :wedged(1)]
+}
+
+test "a stop on a rough edge, and one in the probe's way, are pointed out" {
+  plan = nested_block(rough: [3]).with_probe(0, :on_edge(Spot { edge: 0, along: 92 }))
+  expect cautions(plan) == [:on_rough_edge(2), :blocks_probe(:stop(1), 0)]
+}
+
+type Edge = Int where 0 <= it < 6
+type Percent = Int where 10 <= it <= 90
+
+test "the shares balance the clamp, and it passes if they all push" (
+  places: [(Edge, Percent); 4],
+  lean: Lean,
+) {
+  part = elbow().with_corner_moved(2, plate.Point { x: 223, y: 117 })
+  spots = places.map(((edge, percent)) => Spot {
+    edge,
+    along: part.edge(edge).length().to_int_clamped(0, 400) * percent / 100,
+  })
+
+  plan = Plan(part)
+      .with_stop(0, spots[0])
+      .with_stop(1, spots[1])
+      .with_stop(2, spots[2])
+      .with_clamp(spots[3], lean) catch _ {
+    return
+  }
+
+  loads = shares(plan)
+  expect passes(plan) == (loads.size == 3 and loads.all(load => load > 0.0))
+  if loads.is_empty() { return }
+
+  var force = Vector {}, moment = 0.0
+  for index, load in loads + [1.0] {
+    (head, _) = plan.mounting(plan.pieces()[index]) else panic("It was placed.")
+    force += head.aim * load
+    moment += head.tip.cross(head.aim) * load
+  }
+
+  size = 1.0 + loads.sum(load => load.abs())
+  expect force.length() < 0.0001 * size and moment.abs() < 0.03 * size
+}

@@ -97,8 +97,20 @@ pub fn Outline.is_rough(self, edge: Size) -> Bool { @corners[edge].is_rough }
 pub fn Outline.inward(self, edge: Size) -> Vector { @edge(edge).direction().left() }
 pub fn Outline.position(self, spot: Spot) -> Vector { @edge(spot.edge).at(F64(spot.along)) }
 
+pub fn Outline.rough_edges(self) -> List<Segment> {
+  List
+    .filled_by(@edge_count(), index => index)
+    .filter(index => @is_rough(index))
+    .map(index => @edge(index))
+}
+
+// The furthest that a spot can be along an edge.
+pub fn Outline.whole_length(self, edge: Size) -> Size {
+  @edge(edge).length().to_int_clamped(0, 1000)
+}
+
 pub fn Outline.has_spot(self, spot: Spot) -> Bool {
-  spot.edge < @edge_count() and F64(spot.along) <= @edge(spot.edge).length()
+  spot.edge < @edge_count() and spot.along <= @whole_length(spot.edge)
 }
 
 // A ray from a point that's inside crosses the outline an odd number of times.
@@ -127,7 +139,7 @@ pub fn Outline.distance_to(self, point: Vector) -> F64 {
 // The spot of an edge that's nearest to a point. It stays `margin` from both corners if the edge is
 // long enough.
 pub fn Outline.spot_on(self, edge: Size, point: Vector, margin: Size = 0) -> Spot {
-  length = @edge(edge).length().floor().to_int_clamped(0, 1000)
+  length = @whole_length(edge)
   room = min(margin, length / 2)
   Spot { edge, along: @edge(edge).nearest(point).round().to_int_clamped(room, length - room) }
 }

@@ -1,0 +1,181 @@
+// Looks for layouts that dirt disturbs little. It only proposes them, so it's free to round and to
+// guess. suggest.stet decides whether one may be offered.
+import ./dirt { Gauge, Nudge }
+import ./hardware { Head, Lean, blocks }
+import ./outline { Outline, Spot }
+import ./plan { Misfit, Piece, Plan, corner_margin }
+import ./review
+
+// About this many spots round the part are tried for each stop.
+const spot_count = 44
+const leans: List<Lean> = [0, -15, 15, -30, 30, -45, 45]
+
+const most_proposals = 3
+
+// The search gives up once this many layouts have turned out not to fit together.
+const most_misfits = 300
+
+// Three spots for stops. A lower cost is better.
+data Trio { spots: List<Spot>, nudges: List<Nudge>, cost: F64 }
+
+data ClampPlace { spot: Spot, lean: Lean, head: Head }
+
+// The best layouts that `accepts` agrees to, each on a different set of edges. `bare` has no stops.
+// Layouts with uneven loads are only proposed if there are no others.
+pub fn propose(bare: Plan, accepts: fn(Plan) -> Bool) -> List<Plan> {
+  (ranked, places) = (trios(bare), clamp_places(bare))
+  even = first_few(bare, ranked, trio => pressing(trio, places, true), accepts)
+  if not even.is_empty() { return even }
+  first_few(bare, ranked, trio => pressing(trio, places, false), accepts)
+}
+
+fn first_few(
+  bare: Plan,
+  ranked: [Trio],
+  places_for: fn(Trio) -> List<ClampPlace>,
+  accepts: fn(Plan) -> Bool,
+) -> List<Plan> {
+  var found = List<Plan>(), edges_used = Set<List<Size>>(), misfits = 0
+  for trio in ranked {
+    if found.size == most_proposals or misfits > most_misfits { break }
+    edges = trio.spots.map(spot => spot.edge)
+    if edges_used.has(edges) { continue }
+    places = places_for(trio)
+    for place in places[..min(places.size, 5)] {
+      if assemble(bare, trio, place) is some(layout) and accepts(layout) {
+        found.push(layout)
+        edges_used.add(edges)
+        break
+      }
+
+      misfits += 1
+    }
+  }
+
+  found
+}
+
+// Every way to locate the part on three spots, with the best first.
+fn trios(plan: Plan) -> List<Trio> {
+  smooth = spread_spots(plan.outline, edge => not plan.outline.is_rough(edge))
+  spots = thinned(
+    smooth.filter(spot => has_free_hole(plan, :stop(0), hardware.stop_head(plan.outline, spot)))
+  )
+  pushes = spots.map(spot => hardware.push_at(plan.outline, spot))
+  measured = plan.probes.map(probe => Gauge.of(probe, plan.outline))
+  ends = [plan.outline.bounds().from, plan.outline.bounds().to].map(at => Gauge { at })
+
+  var found = List<Trio>()
+  for c in 0..spots.size {
+    for b in 0..c {
+      for a in 0..b {
+        nudges = dirt.nudges([pushes[a], pushes[b], pushes[c]])
+        if nudges.is_empty() { continue }
+
+        // The part's far ends count a little too, which breaks ties in favor of a wide stance.
+        cost = worst_of(measured, nudges) + 0.05 * worst_of(ends, nudges)
+        found.push(Trio { spots: [spots[a], spots[b], spots[c]], nudges, cost })
+      }
+    }
+  }
+
+  found.sort_by(trio => trio.cost.ordered_bits())
+  found
+}
+
+fn worst_of(gauges: [Gauge], nudges: [Nudge]) -> F64 {
+  var worst = 0.0
+  for gauge in gauges { worst = max(worst, gauge.worst(nudges)) }
+  worst
+}
+
+// Spots at even steps along the chosen edges. A long edge has one near each end.
+fn spread_spots(outline: Outline, is_chosen: fn(Size) -> Bool) -> List<Spot> {
+  edges = List.filled_by(outline.edge_count(), edge => edge).filter(edge => is_chosen(edge))
+  step = max(edges.sum(edge => outline.edge(edge).length()) / F64(spot_count), 4.0)
+
+  var spots = List<Spot>()
+  for edge in edges {
+    length = outline.whole_length(edge)
+    usable = length - 4 * corner_margin
+    steps = (F64(usable) / step).to_int_clamped(0, spot_count)
+    if steps == 0 {
+      spots.push(Spot { edge, along: length / 2 })
+      continue
+    }
+
+    for index in 0..=steps {
+      spots.push(Spot { edge, along: 2 * corner_margin + usable * index / steps })
+    }
+  }
+
+  spots
+}
+
+// An outline with many short edges has a spot on each, which would make too many trios.
+fn thinned(spots: [Spot]) -> List<Spot> {
+  count = min(spots.size, spot_count + 8)
+  List.filled_by(count, index => spots[index * spots.size / count])
+}
+
+fn has_free_hole(plan: Plan, piece: Piece, head: Head) -> Bool {
+  plan.holes_for(piece, head).any(hole => {
+    not plan.probes.any(probe => blocks(head.bolted_to(hole), probe, plan.outline))
+  })
+}
+
+// The plan's own clamp if it has one, and otherwise places for it all round the part.
+fn clamp_places(plan: Plan) -> List<ClampPlace> {
+  if plan.clamp is some(clamp) {
+    return [ClampPlace { spot: clamp.spot, lean: clamp.lean, head: clamp.head(plan.outline) }]
+  }
+
+  places = spread_spots(plan.outline, _ => true).flat_map(spot => {
+    leans.map(lean => ClampPlace {
+      spot,
+      lean,
+      head: hardware.clamp_head(plan.outline, spot, lean),
+    })
+  })
+
+  places.filter(place => has_free_hole(plan, :clamp, place.head))
+}
+
+// The least and the greatest share of the clamp's force that a stop would carry.
+fn share_range(trio: Trio, head: Head) -> (F64, F64) {
+  var least = F64.infinity(), most = 0.0
+  for nudge in trio.nudges {
+    share = -head.aim.dot(nudge.at(head.tip))
+    (least, most) = (min(least, share), max(most, share))
+  }
+
+  (least, most)
+}
+
+// The places from which the clamp would press all three stops, with the most even loads first.
+// With `is_choosy`, every load has to be well inside the limits at which a review warns.
+fn pressing(trio: Trio, places: [ClampPlace], is_choosy: Bool) -> List<ClampPlace> {
+  var found = places.filter(place => {
+    (least, most) = share_range(trio, place.head)
+    least > 0.0
+      and (not is_choosy
+        or (least > 2.0 * review.lightest_share and most < 0.7 * review.heaviest_share))
+  })
+
+  found.sort_by(place => {
+    (least, most) = share_range(trio, place.head)
+    (most / least + F64(place.lean.abs()) / 90.0).ordered_bits()
+  })
+
+  found
+}
+
+// It's none if the pieces get in each other's way.
+fn assemble(plan: Plan, trio: Trio, place: ClampPlace) -> Plan? {
+  plan.with_clamp(place.spot, place.lean)
+      .with_stop(0, trio.spots[0])
+      .with_stop(1, trio.spots[1])
+      .with_stop(2, trio.spots[2]) catch Misfit(_) {
+    none
+  }
+}

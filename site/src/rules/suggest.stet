@@ -1,0 +1,70 @@
+// What the page suggests, and the rules that a suggestion keeps.
+import ./hardware { Capsule, Stop, blocks }
+import ./plan { Misfit, Plan }
+import ./review { passes }
+import ./search
+
+// No suggested stop touches an edge that's marked as rough, or blocks the measuring probe.
+// Near a corner, a stop that's on one edge could touch the next with its side.
+spec fn is_fit_to_suggest(stop: Stop, plan: Plan) -> Bool {
+  footprint = stop.footprint(plan.outline)
+  not plan.outline.corners[stop.spot.edge].is_rough
+    and (every edge in plan.outline.rough_edges() {
+      every shape in footprint { shape.gap_to(edge) > 0.0 }
+    })
+    and (every probe in plan.probes { not blocks(footprint, probe, plan.outline) })
+}
+
+fn is_well_placed(stop: Stop, plan: Plan) -> Bool {
+  claim if result { is_fit_to_suggest(stop, plan) }
+
+  footprint = stop.footprint(plan.outline)
+  not plan.outline.is_rough(stop.spot.edge)
+    and plan.outline.rough_edges().all(edge => footprint.all(shape => shape.gap_to(edge) > 0.0))
+    and not blocks_any(footprint, plan)
+}
+
+fn blocks_any(footprint: [Capsule], plan: Plan) -> Bool {
+  plan.probes.any(probe => blocks(footprint, probe, plan.outline))
+}
+
+fn is_clamp_clear(plan: Plan) -> Bool {
+  plan.clamp is some(clamp) and not blocks_any(clamp.footprint(plan.outline), plan)
+}
+
+fn is_acceptable(layout: Plan, plan: Plan, keeps_clamp: Bool) -> Bool {
+  claim if result {
+    passes(layout) and layout.outline == plan.outline and layout.probes == plan.probes
+  }
+
+  claim if result {
+    every stop in layout.stops { is_fit_to_suggest(stop, layout) }
+  }
+
+  layout.outline == plan.outline
+    and layout.probes == plan.probes
+    and passes(layout)
+    and layout.stops.all(stop => is_well_placed(stop, layout))
+    and (keeps_clamp or is_clamp_clear(layout))
+}
+
+// Up to three layouts for the same part and points, each on a different set of edges. The one that
+// dirt disturbs least comes first.
+pub fn layouts(plan: Plan, keeps_clamp: Bool) -> List<Plan> {
+  claim every layout in result {
+    passes(layout)
+      and layout.outline == plan.outline
+      and layout.probes == plan.probes
+      and every stop in layout.stops { is_fit_to_suggest(stop, layout) }
+  }
+
+  clamp = if keeps_clamp { plan.clamp } else { none }
+  bare = Plan(plan.outline, [], clamp, plan.probes) catch Misfit(_) {
+    panic("Taking pieces away leaves room.")
+  }
+
+  found = search.propose(bare, layout => is_acceptable(layout, plan, clamp is not none))
+
+  // This is what the claim rests on, so that the search needs no proof.
+  found.filter(layout => is_acceptable(layout, plan, clamp is not none))
+}

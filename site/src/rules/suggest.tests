@@ -1,0 +1,58 @@
+import ./dirt
+import ./hardware { Probe }
+import ./outline { Outline, Spot }
+import ./plate { Point }
+import ./shapes { block, corners_at, elbow, nested_block }
+import ./vector { Vector }
+
+fn worst_shift(plan: Plan) -> F64 {
+  dirt.effects(plan).map(effect => effect.worst).max() else 0.0
+}
+
+test "the first suggestion is disturbed less than stops that are placed close together" {
+  plan = nested_block().with_probe(0, :on_edge(Spot { edge: 2, along: 10 }))
+  found = layouts(plan, false)
+  expect found.size == 3
+  expect worst_shift(found[0]) <= 1.001 and worst_shift(plan) > 1.3
+  expect found.all(layout => review.cautions(layout).is_empty())
+}
+
+test "the clamp can be kept as it is" {
+  plan = Plan(elbow()).with_clamp(Spot { edge: 2, along: 40 }, -30)
+  found = layouts(plan, true)
+  expect not found.is_empty() and found.all(layout => layout.clamp == plan.clamp)
+}
+
+test "nothing is suggested if the smooth edges can't locate the part" {
+  expect layouts(Plan(block(rough: [0, 1, 2, 3])), false).is_empty()
+  expect layouts(Plan(block(rough: [1, 3])), false).is_empty()
+  expect not layouts(Plan(block(rough: [1, 2])), false).is_empty()
+}
+
+type Edge = Int where 0 <= it < 6
+type Tenths = Int where 1 <= it <= 9
+
+// This measures with points along each arm, and doesn't use the shapes that the rules do.
+test "no suggested pin or arm is at a rough edge, or where the probe goes" (
+  rough: [Edge; 2],
+  points: [(Edge, Tenths); 4],
+) {
+  set_time_limit(120s)
+  part = elbow(rough)
+  spots =
+    points.map(((edge, tenths)) => Spot { edge, along: part.whole_length(edge) * tenths / 10 })
+  found = layouts(Plan(part, probes: spots.map(spot => Probe.on_edge(spot))), false)
+  expect not found.is_empty()
+  for stop in found.flat_map(layout => layout.stops) {
+    pin = part.position(stop.spot) - part.inward(stop.spot.edge) * 3.0
+    for tenth in 0..=10 {
+      point = pin + (Vector.of(stop.hole.center()) - pin) * (F64(tenth) / 10.0)
+      expect rough.all(edge => part.edge(edge).distance_to(point) > 3.1)
+      for spot in spots {
+        expect [4.0, 9.0, 14.0].all(
+          out => point.distance_to(part.position(spot) - part.inward(spot.edge) * out) > 6.5
+        )
+      }
+    }
+  }
+}

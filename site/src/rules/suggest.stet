@@ -8,7 +8,7 @@ import ./search
 // Near a corner, a stop that's on one edge could touch the next with its side.
 spec fn is_fit_to_suggest(stop: Stop, plan: Plan) -> Bool {
   footprint = stop.footprint(plan.outline)
-  not plan.outline.corners[stop.spot.edge].is_rough
+  not plan.outline.is_rough(stop.spot.edge)
     and (every edge in plan.outline.rough_edges() {
       every shape in footprint { shape.gap_to(edge) > 0.0 }
     })

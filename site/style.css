@@ -1,4 +1,7 @@
 @import "stet/look";
+@import "./styles/frame.css";
 @import "./styles/drawing.css";
+@import "./styles/motion.css";
+@import "./styles/findings.css";
 
 @palette { color: #1f6f8b; gray: cool }

@@ -1,12 +1,16 @@
-import ./drawing { Fixture, Part, Plate, Upright }
-import ./rules/job { Example }
+import widgets/tooltips
+import ./board { Board }
+import ./hold_panel { HoldPanel, VerdictCard }
+import ./top_bar { TopBar }
 
 view Page() {
-  live plan = Example.bracket.job().plan
-
-  <main>
-    <svg class="picture board" viewBox={drawing.whole_plate} role="img" aria-label="The plate">
-      <Upright><Plate/><Part plan={@plan}/><Fixture plan={@plan}/></Upright>
-    </svg>
-  </main>
+  <div class="app">
+    <TopBar/>
+    <main class="bench dark"><Board/></main>
+    <aside class="findings" aria-label="Findings">
+      <VerdictCard/>
+      <HoldPanel/>
+    </aside>
+    <tooltips.Tooltips/>
+  </div>
 }

@@ -1,4 +1,4 @@
-import test_tabs { css, open_tab }
+import test_tabs { BrowserTab, css, open_tab }
 
 with test_tabs
 
@@ -9,4 +9,73 @@ test "the page opens with a bracket, three stops and a clamp" {
   expect tab.texts(css(".on-bolt")) == ["1", "2", "3", "C"]
   expect tab.texts(css(".probe")) == ["P1", "P2", "P3", "P4"]
   expect tab.count(css(".rough")) == 2
+}
+
+fn open_example(tab: BrowserTab, item: Str) {
+  tab.click("Examples")
+  tab.click(item)
+}
+
+fn motion_style(tab: BrowserTab) -> Text { tab.attribute(css(".displaced"), "style") else "" }
+
+test "the bracket is shown tipping off its first stop" {
+  tab = open_tab("/")
+  expect tab.texts(css(".verdict h2")) == ["Fails: it can lift off stop 1"]
+  expect tab.texts(css(".escape small")) == ["The clamp drives it clockwise about (190, 146)."]
+  expect tab.attribute(css(".pivot"), "cx") == "190" and tab.attribute(css(".pivot"), "cy") == "146"
+
+  // The corner at (60, 56) is 158 from the pivot, so a turn of 3.26 degrees moves it by 9.
+  expect motion_style(tab).contains("--turn: -3.26deg")
+
+  // The clamp is at (224, 108), and pushes 25.9 N left and 96.6 N down. Its moment about the pivot
+  // is 34 * 96.6 + 38 * 25.9, and the first stop's lever is 90.
+  expect tab.texts(css(".amount")) == ["would pull 47 N", "144 N", "26 N"]
+  tab.type("Clamp force (N)", "250")
+  tab.press("enter")
+  expect tab.texts(css(".amount")) == ["would pull 119 N", "360 N", "65 N"]
+}
+
+test "the other examples turn, slide and pass" {
+  tab = open_tab("/")
+  open_example(tab, "Frame gusset, which turns")
+  expect tab.texts(css(".verdict h2")) == ["Fails: it can turn"]
+  expect tab.texts(css(".escape small"))
+    == ["The clamp drives it counterclockwise about (160, 68)."]
+  expect tab.count(css(".load")) == 0
+
+  open_example(tab, "Damper yoke, which slides")
+  expect tab.texts(css(".verdict h2")) == ["Fails: it can slide"]
+  expect tab.texts(css(".escape small")) == ["The clamp drives it left."]
+  expect motion_style(tab).contains("--across: -9px") and motion_style(tab).contains("--turn: 0deg")
+
+  open_example(tab, "Exhaust hanger, which passes")
+  expect tab.texts(css(".verdict h2")) == ["Passes"]
+  expect tab.count(css(".displaced")) == 0 and tab.count(css(".force")) == 4
+}
+
+test "the motion can be paused" {
+  tab = open_tab("/")
+  expect tab.count(css(".escaping")) == 1
+  tab.click("Pause")
+  expect tab.count(css(".escaping")) == 0
+  tab.click("Play")
+  expect tab.count(css(".escaping")) == 1
+}
+
+test "a change can be undone and redone, and is still there after a reload" {
+  tab = open_tab("/")
+  expect tab.is_disabled("Undo")
+  open_example(tab, "Frame gusset, which turns")
+  tab.click("Undo")
+  expect tab.value("Part name") == "Alternator bracket"
+  tab.click("Redo")
+  tab.reload()
+  expect tab.value("Part name") == "Frame gusset"
+}
+
+test "Undo can't erase what another tab has done" {
+  (tab, other) = (open_tab("/"), open_tab("/"))
+  open_example(tab, "Frame gusset, which turns")
+  open_example(other, "Damper yoke, which slides")
+  expect tab.value("Part name") == "Damper yoke" and tab.is_disabled("Undo")
 }

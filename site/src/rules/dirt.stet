@@ -11,6 +11,7 @@ import ./vector { Vector }
 pub data Nudge { slide: Vector, turn: F64 }
 
 pub fn Nudge.at(self, point: Vector) -> Vector { @slide + point.left() * @turn }
+pub fn Nudge.scaled(self, by: F64) -> Nudge { Nudge { slide: @slide * by, turn: @turn * by } }
 
 // A speck holds the part off its own stop, while the clamp keeps it against the other two. There's
 // a nudge for each stop, or none at all if they don't locate the part.

@@ -1,0 +1,91 @@
+// Whether the part is held, how it can still move, and what each stop carries.
+import icons { Icon }
+import ./document
+import ./findings
+import ./rules/job { Job }
+import ./rules/words
+
+pub view VerdictCard() {
+  verdict = findings.verdict
+
+  <section class="verdict {verdict.grade.name}" role="status">
+    <Icon
+      name={match verdict.grade {
+        :passed => icons.circle_check
+        :failed => icons.circle_x
+        :unfinished => icons.circle_dashed
+      }}
+    />
+    <h2>{verdict.title}</h2>
+    <p>{verdict.detail}</p>
+  </section>
+  if not findings.cautions.is_empty() {
+    <ul class="cautions" aria-label="Cautions">
+      for index, caution in findings.cautions key index {
+        <li><Icon name={icons.triangle_alert}/>{words.caution_text(caution)}</li>
+      }
+    </ul>
+  }
+}
+
+pub view HoldPanel() {
+  if not findings.escapes.is_empty() { <Escapes/> }
+  <Loads/>
+}
+
+view Escapes() {
+  <section>
+    <header>
+      <h3>"How it can still move"</h3>
+      <button class="ghost small" on.click={findings.toggle_pause()}>
+        if findings.is_paused {
+          <Icon name={icons.play}/> "Play"
+        } else {
+          <Icon name={icons.pause}/> "Pause"
+        }
+      </button>
+    </header>
+    for index, escape in findings.escapes key index {
+      <button
+        class="plain choice escape"
+        aria-pressed={index == findings.escape_index}
+        on.click={findings.show_escape(index)}
+      >
+        <strong>{words.escape_title(escape)}</strong>
+        <small>{words.escape_detail(escape)}</small>
+      </button>
+    }
+  </section>
+}
+
+view Loads() {
+  live largest = max(1.0, findings.shares.map(share => share.abs()).max() else 1.0)
+
+  <section>
+    <header>
+      <h3>"Load on each stop"</h3>
+      <label class="setting">
+        "Clamp force (N)"
+        <input
+          inputmode="numeric"
+          value={document.current.force}
+          on.change={document.replace_with(Job { ..document.current, force: value })}
+        />
+      </label>
+    </header>
+    for index, share in findings.shares key index {
+      <div class="load stop-{index + 1}" class.unpressed={share <= 0.0}>
+        <span class="dot" aria-label="Stop {index + 1}" role="img">"{index + 1}"</span>
+        <span class="track">
+          <span style.width="{(share.abs() / @largest * 100.0).round()}%"></span>
+        </span>
+        <span class="amount">{words.load_text(share * F64(document.current.force))}</span>
+      </div>
+    }
+    if findings.shares.is_empty() {
+      <p class="muted">
+        "There are loads to show once three stops locate the part and it has a clamp."
+      </p>
+    }
+  </section>
+}

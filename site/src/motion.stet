@@ -1,0 +1,100 @@
+// Draws the part on the move, and the forces that decide whether it can.
+import ./drawing { Arrow, Part, outline_path, path_through }
+import ./rules/dirt { Nudge }
+import ./rules/outline { Outline }
+import ./rules/plan { Plan }
+import ./rules/review
+import ./rules/statics { Escape }
+import ./rules/vector { Vector }
+import ./rules/words
+
+// How far the fastest corner goes when a free motion is played, in millimeters.
+const travel = 9.0
+
+// The sums only say how a motion starts, so even a small part is only turned a little.
+const widest_turn = 0.12
+
+pub fn furthest_corner(nudge: Nudge, outline: Outline) -> F64 {
+  outline.edges().map(edge => nudge.at(edge.from).length()).max() else 0.0
+}
+
+fn nudge_for(escape: Escape, outline: Outline) -> Nudge {
+  motion = escape.motion
+  nudge = Nudge { slide: Vector { x: F64(motion.x), y: F64(motion.y) }, turn: F64(motion.turn) }
+  nudge.scaled(min(travel / furthest_corner(nudge, outline), widest_turn / nudge.turn.abs()))
+}
+
+// The part, with a dashed line where it should be. The style sheet moves it by the nudge.
+pub view Displaced(plan: Plan, nudge: Nudge, ...g) {
+  middle = plan.outline.middle()
+  <path class="seat" d={outline_path(plan.outline)}/>
+  <g
+    class="displaced"
+    style.transform-origin="{middle.x}px {middle.y}px"
+    style.--across="{nudge.at(middle).x.round_to(2)}px"
+    style.--up="{nudge.at(middle).y.round_to(2)}px"
+    style.--turn="{nudge.turn.to_degrees().round_to(2)}deg"
+    ...
+  >
+    <Part plan={plan}/>
+  </g>
+}
+
+pub view Escaping(plan: Plan, escape: Escape, is_paused: Bool) {
+  live nudge = nudge_for(escape, plan.outline)
+
+  <Displaced
+    plan={plan}
+    nudge={@nudge}
+    class={
+      if is_paused {
+        "paused"
+      } else if words.goes_both_ways(escape) {
+        "rocking"
+      } else {
+        "escaping"
+      }
+    }
+  />
+  for index, edge in plan.outline.edges() key index {
+    // Corners that hardly move, or that crowd the one before, get no arrow.
+    step = @nudge.at(edge.to) * 1.6
+    if step.length() > 5.0 and edge.length() > 25.0 {
+      <Arrow class="drift" from={edge.to} to={edge.to + step}/>
+    }
+  }
+  if review.movement(escape.motion) is :turn(pivot, _) {
+    <Pivot plan={plan} at={pivot} lifted={escape.lifts}/>
+  }
+  if escape.lifts is some(index) and plan.stops.get(index) is some(stop) {
+    tip = plan.outline.position(stop.spot)
+    <circle class="gap" cx={tip.x} cy={tip.y} r="8"/>
+  }
+}
+
+// The part turns about the point where the lines of the stops that it's still against meet.
+view Pivot(plan: Plan, at: Vector, lifted: Size?) {
+  for index, stop in plan.stops key index {
+    if index != lifted {
+      tip = plan.outline.position(stop.spot)
+      end = tip + (at - tip).unit() * min(tip.distance_to(at), 400.0)
+      <path class="sight-line stop-{index + 1}" d={path_through([tip, end])}/>
+    }
+  }
+  <circle class="pivot" cx={at.x} cy={at.y} r="2.6"/>
+}
+
+// An arrow at each stop and at the clamp, whose length shows how hard it pushes.
+pub view Forces(plan: Plan, shares: [F64]) {
+  scale = 30.0 / max(1.0, shares.max() else 1.0)
+
+  for index, stop in plan.stops key index {
+    head = stop.head(plan.outline)
+    length = 4.0 + (shares.get(index) else 0.0) * scale
+    <Arrow class="force stop-{index + 1}" from={head.tip} to={head.tip + head.aim * length}/>
+  }
+  if plan.clamp is some(clamp) {
+    head = clamp.head(plan.outline)
+    <Arrow class="force clamp" from={head.tip} to={head.tip + head.aim * (4.0 + scale)}/>
+  }
+}

@@ -1,0 +1,132 @@
+// What the page says about a plan.
+import ./plan { Piece, Plan }
+import ./review { Caution }
+import ./statics { Escape }
+import ./vector { Vector }
+
+pub fn name_of(piece: Piece) -> Text {
+  match piece {
+    :stop(index) => "Stop {index + 1}"
+    :clamp => "Clamp"
+    :probe(index) => "P{index + 1}"
+  }
+}
+
+// A piece's name as the subject of a sentence.
+fn subject(piece: Piece) -> Text {
+  if piece == :clamp { "The clamp" } else { name_of(piece) }
+}
+
+// A number with a true minus sign, and never a minus zero.
+pub fn figure(number: F64, places: Int = 0) -> Text {
+  digits = number.abs().to_fixed(places)
+  if number < 0.0 and digits != 0.0.to_fixed(places) { "−{digits}" } else { digits }
+}
+
+pub fn position(point: Vector, places: Int = 0) -> Text {
+  "({figure(point.x, places)}, {figure(point.y, places)})"
+}
+
+pub type Grade = unfinished | failed | passed
+pub data Verdict { grade: Grade, title: Text, detail: Text }
+
+pub fn verdict(plan: Plan) -> Verdict {
+  escapes = review.escapes(plan)
+  first = escapes.first() else return Verdict {
+    grade: :passed,
+    title: "Passes",
+    detail: "The clamp presses the part onto all three stops.",
+  }
+
+  if plan.stops.size < 3 {
+    missing = (3 - plan.stops.size).with_noun("more stop", "more stops")
+    return Verdict {
+      grade: :unfinished,
+      title: "Not held yet",
+      detail: "Place {missing} against its edges.",
+    }
+  }
+
+  if first.lifts is none { return loose(first) }
+  if plan.clamp is none {
+    return Verdict {
+      grade: :unfinished,
+      title: "Not held yet",
+      detail: "The stops locate the part. Add a clamp to press it onto them.",
+    }
+  }
+
+  stops = stops_named(escapes.filter_map(escape => escape.lifts))
+  detail = if escapes.any(escape => escape.is_driven) {
+    "A stop can only push, and this clamp needs one to pull. Move or lean the clamp, or move a stop."
+  } else {
+    "The clamp puts no load there, so nothing seats the part. Move or lean the clamp."
+  }
+
+  Verdict { grade: :failed, title: "Fails: it can lift off {stops}", detail }
+}
+
+fn loose(escape: Escape) -> Verdict {
+  (verb, detail) = if escape.motion.turn == 0 {
+    (
+      "slide",
+      "All three stops push along parallel lines. Move one to an edge that faces another way.",
+    )
+  } else {
+    ("turn", "The lines of all three stops meet in one point. Move a stop so that they don't.")
+  }
+
+  Verdict { grade: :failed, title: "Fails: it can {verb}", detail }
+}
+
+fn stops_named(indexes: [Size]) -> Text {
+  match indexes {
+    [one] => "stop {one + 1}"
+    [one, other] => "stops {one + 1} and {other + 1}"
+    else => "every stop"
+  }
+}
+
+pub fn escape_title(escape: Escape) -> Text {
+  if escape.lifts is some(index) { return "Lifts off stop {index + 1}" }
+  if escape.motion.turn == 0 { "Slides" } else { "Turns" }
+}
+
+// Whether the part is as free to go the opposite way.
+pub fn goes_both_ways(escape: Escape) -> Bool { escape.lifts is none and not escape.is_driven }
+
+pub fn escape_detail(escape: Escape) -> Text {
+  way = match review.movement(escape.motion) {
+    :slide(direction) if goes_both_ways(escape) => "{heading(direction)} or {heading(-direction)}"
+    :slide(direction) => heading(direction)
+    :turn(pivot, _) if goes_both_ways(escape) => "either way about {position(pivot)}"
+    :turn(pivot, true) => "clockwise about {position(pivot)}"
+    :turn(pivot, false) => "counterclockwise about {position(pivot)}"
+  }
+
+  if escape.is_driven { "The clamp drives it {way}." } else { "It's free to go {way}." }
+}
+
+fn heading(direction: Vector) -> Text {
+  across = if direction.x < 0.0 { "left" } else { "right" }
+  upright = if direction.y < 0.0 { "down" } else { "up" }
+  if direction.y.abs() < 0.2 { return across }
+  if direction.x.abs() < 0.2 { upright } else { "{upright} and {across}" }
+}
+
+pub fn caution_text(caution: Caution) -> Text {
+  match caution {
+    :on_rough_edge(stop) => "Stop {stop + 1} is on a rough edge, so parts won't seat alike."
+    :blocks_probe(piece, probe) => "{subject(piece)} blocks the probe's way to P{probe + 1}."
+    :barely_pressed(stop) =>
+      "Stop {stop + 1} is barely pressed, so friction could keep the part off it."
+    :wedged(stop) => "Stop {stop + 1} carries over three times the clamp's force."
+  }
+}
+
+// A load that isn't zero is never shown as zero, since that's the difference between pass and fail.
+pub fn load_text(newtons: F64) -> Text {
+  if newtons == 0.0 { return "no load" }
+  amount = if newtons.abs() < 1.0 { "under 1 N" } else { "{figure(newtons.abs())} N" }
+  if newtons < 0.0 { "would pull {amount}" } else { amount }
+}

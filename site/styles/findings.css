@@ -1,0 +1,59 @@
+/* The column beside the plate. */
+.findings { display: flex; flex-direction: column; gap: 0.9rem; padding: 1rem; overflow-y: auto }
+.findings > * { flex: none }
+.findings section:not(.verdict) { display: grid; gap: 0.55rem }
+.findings section > header { display: flex; align-items: center; justify-content: space-between; gap: 0.5rem }
+.findings :is(h2, h3, p) { margin: 0 }
+.findings h3 { font-size: 0.95rem }
+.findings .muted { font-size: 0.875rem }
+
+.verdict {
+  --tone: var(--muted-foreground);
+  display: grid;
+  grid-template-columns: auto 1fr;
+  align-content: start;
+  gap: 0.2rem 0.65rem;
+  min-height: 6.4rem;
+  padding: 0.9rem 1rem;
+  border: 1px solid color-mix(in oklab, var(--tone) 40%, transparent);
+  border-radius: 0.75rem;
+  background: color-mix(in oklab, var(--tone) 9%, transparent);
+}
+
+.verdict.passed { --tone: light-dark(#117a3d, #5be398) }
+.verdict.failed { --tone: light-dark(#c22727, #ff8a8a) }
+.verdict svg { width: 1.5rem; height: 1.5rem; color: var(--tone) }
+.verdict h2 { color: var(--tone); font-size: 1.15rem; line-height: 1.5rem }
+.verdict p { grid-column: 2; font-size: 0.9rem }
+
+.cautions { display: grid; gap: 0.35rem; margin: 0; padding: 0; list-style: none; font-size: 0.875rem }
+.cautions li { display: flex; gap: 0.5rem; margin: 0; color: light-dark(#8a5200, #ffc46b) }
+.cautions svg { flex: none; margin-top: 0.15rem }
+
+.choice { display: grid; padding: 0.55rem 0.8rem; border: 1px solid var(--border); border-radius: 0.6rem; text-align: start }
+.choice:hover { background: var(--muted) }
+.choice[aria-pressed="true"] { border-color: var(--primary); box-shadow: inset 0 0 0 1px var(--primary) }
+.choice small { color: var(--muted-foreground) }
+
+.setting { display: flex; align-items: center; gap: 0.45rem; font-size: 0.85rem; font-weight: 400; white-space: nowrap }
+.setting input { width: 4.2rem; text-align: end }
+
+.dot {
+  display: inline-grid;
+  flex: none;
+  place-items: center;
+  width: 1.4rem;
+  height: 1.4rem;
+  border-radius: 50%;
+  background: var(--piece);
+  color: #10151c;
+  font-size: 0.8rem;
+  font-weight: 700;
+}
+
+.load { display: grid; grid-template-columns: auto 1fr 8.5rem; align-items: center; gap: 0.6rem }
+.load .track { height: 0.6rem; border-radius: 1rem; background: var(--muted); overflow: hidden }
+.load .track span { display: block; height: 100%; border-radius: inherit; background: var(--piece) }
+.load .amount { font-size: 0.9rem; font-variant-numeric: tabular-nums; text-align: end }
+.load.unpressed .amount { color: light-dark(#c22727, #ff8a8a); font-weight: 600 }
+.load.unpressed .track span { background: repeating-linear-gradient(135deg, #e04848 0 4px, transparent 4px 7px) }

@@ -1,12 +1,14 @@
 import widgets/tooltips
 import ./board { Board }
 import ./hold_panel { HoldPanel, VerdictCard }
+import ./commands
+import ./inspector { Inspector }
 import ./top_bar { TopBar }
 
 view Page() {
-  <div class="app">
+  <div class="app" on.keydown={commands.press_key(event)}>
     <TopBar/>
-    <main class="bench dark"><Board/></main>
+    <main class="bench dark"><Board/><Inspector/></main>
     <aside class="findings" aria-label="Findings">
       <VerdictCard/>
       <HoldPanel/>

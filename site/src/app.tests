@@ -1,4 +1,5 @@
 import test_tabs { BrowserTab, css, open_tab }
+import ./steps { open_example }
 
 with test_tabs
 
@@ -9,11 +10,6 @@ test "the page opens with a bracket, three stops and a clamp" {
   expect tab.texts(css(".on-bolt")) == ["1", "2", "3", "C"]
   expect tab.texts(css(".probe")) == ["P1", "P2", "P3", "P4"]
   expect tab.count(css(".rough")) == 2
-}
-
-fn open_example(tab: BrowserTab, item: Str) {
-  tab.click("Examples")
-  tab.click(item)
 }
 
 fn motion_style(tab: BrowserTab) -> Text { tab.attribute(css(".displaced"), "style") else "" }

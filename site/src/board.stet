@@ -1,20 +1,73 @@
 // The plate, on which the layout is edited.
+import extra/zoomable { Zoomable }
 import ./document
 import ./drawing { Fixture, Part, Plate, Upright }
+import ./editor { Touch }
 import ./findings
+import ./handles { PieceHandles, Selection }
 import ./motion { Escaping, Forces }
+import ./rules/plate
+import ./rules/vector { Vector }
+
+// The drawing is as large as it can be in the middle of its element.
+fn touch_of(event: PointerEvent) -> Touch {
+  scale = min(event.width / drawing.width, event.height / drawing.height)
+  at = Vector {
+    x: F64(plate.width) / 2.0 + (event.x - event.width / 2.0) / scale,
+    y: F64(plate.height) / 2.0 - (event.y - event.height / 2.0) / scale,
+  }
+
+  Touch { id: event.id, at, slack: (if event.touch { 12.0 } else { 7.0 }) / scale }
+}
+
+fn press_key(event: KeyEvent) {
+  if editor.selected is none or event.ctrl or event.meta or event.alt { return }
+  direction = match event.key {
+    "ArrowLeft" => Vector { x: -1.0 }
+    "ArrowRight" => Vector { x: 1.0 }
+    "ArrowUp" => Vector { y: 1.0 }
+    "ArrowDown" => Vector { y: -1.0 }
+    else => return
+  }
+
+  event.prevent_default()
+  event.stop_propagation()
+  editor.step_selected(direction * (if event.shift { 10.0 } else { 1.0 }))
+}
 
 pub view Board() {
-  <svg class="picture board" viewBox={drawing.whole_plate} role="group" aria-label="The plate">
-    <Upright>
-      <Plate/>
-      if findings.shown_escape is some(escape) {
-        <Escaping plan={document.layout} escape={escape} is_paused={findings.is_paused}/>
-      } else {
-        <Part plan={document.layout}/>
-        <Forces plan={document.layout} shares={findings.shares}/>
+  <Zoomable label="The plate" fills most={4.0} class="stage">
+    <svg
+      id="board"
+      class="picture board"
+      viewBox={drawing.whole_plate}
+      role="group"
+      aria-label="The layout"
+      tabindex="-1"
+      on.pointerdown={
+        if event.button == 0 and editor.press(touch_of(event)) { event.stop_propagation() }
       }
-      <Fixture plan={document.layout}/>
-    </Upright>
-  </svg>
+      on.pointermove={editor.move_to(touch_of(event))}
+      on.pointerup={editor.release(event.id)}
+      on.pointercancel={editor.cancel_drag()}
+      on.keydown={press_key(event)}
+    >
+      <Upright>
+        <Plate/>
+        <Scene/>
+        <Fixture plan={document.layout}/>
+        if editor.selected is some(piece) { <Selection plan={document.layout} piece={piece}/> }
+        <PieceHandles plan={document.layout}/>
+      </Upright>
+    </svg>
+  </Zoomable>
+}
+
+view Scene() {
+  if findings.shown_escape is some(escape) {
+    <Escaping plan={document.layout} escape={escape} is_paused={findings.is_paused}/>
+  } else {
+    <Part plan={document.layout}/>
+    <Forces plan={document.layout} shares={findings.shares}/>
+  }
 }

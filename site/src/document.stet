@@ -2,30 +2,50 @@
 import storage
 import extra/undo
 import ./rules/job { Example, Job }
+import ./rules/plan { Plan }
 
 var history = undo.History<Job>.new(max_steps: 200)
 
-// Undo would erase what another tab has done, so the history starts again.
-live saved = storage.slot("job", Example.bracket.job(), on.outside_change: @history.clear())
+// A layout that's shown during a drag, and isn't saved unless the drag is finished. Any other
+// change throws it away.
+var trial: Plan? = none
+
+live saved = storage.slot("job", Example.bracket.job(), on.outside_change: start_again())
 
 pub live current = @saved.value
-pub live layout = @current.plan
+pub live layout = @trial else @current.plan
+pub live is_trying = @trial is not none
 pub live can_undo = @history.can_undo()
 pub live can_redo = @history.can_redo()
 
+// Undo would erase what another tab has done, so the history starts again.
+fn start_again() {
+  @history.clear()
+  @trial = none
+}
+
 // Makes a change as one step that can be undone.
 pub fn replace_with(next: Job) {
+  @trial = none
   if next == @saved.value { return }
   @history.record(@saved.value)
   @saved.set(next)
 }
 
+pub fn replace_layout(next: Plan) { replace_with(Job { ..@saved.value, plan: next }) }
+
+pub fn try_out(next: Plan) { @trial = next }
+pub fn keep_trial() { replace_layout(@trial else return) }
+pub fn drop_trial() { @trial = none }
+
 pub fn step_back() {
+  @trial = none
   var earlier = copy @saved.value
   if @history.undo(edit earlier) { @saved.set(earlier) }
 }
 
 pub fn step_forward() {
+  @trial = none
   var later = copy @saved.value
   if @history.redo(edit later) { @saved.set(later) }
 }

@@ -30,7 +30,7 @@
 .cautions li { display: flex; gap: 0.5rem; margin: 0; color: light-dark(#8a5200, #ffc46b) }
 .cautions svg { flex: none; margin-top: 0.15rem }
 
-.choice { display: grid; padding: 0.55rem 0.8rem; border: 1px solid var(--border); border-radius: 0.6rem; text-align: start }
+.choice { display: grid; justify-content: start; padding: 0.55rem 0.8rem; border: 1px solid var(--border); border-radius: 0.6rem; text-align: start }
 .choice:hover { background: var(--muted) }
 .choice[aria-pressed="true"] { border-color: var(--primary); box-shadow: inset 0 0 0 1px var(--primary) }
 .choice small { color: var(--muted-foreground) }

@@ -22,12 +22,10 @@
 
 .bench {
   display: grid;
-  grid-template: minmax(0, 1fr) / minmax(0, 1fr);
+  grid-template: minmax(0, 1fr) auto / minmax(0, 1fr);
   background: radial-gradient(circle at 50% 40%, #1a222c, #0e1319);
   color: var(--foreground);
 }
-
-.board { width: 100%; height: 100% }
 
 @media (max-width: 56rem) {
   .app { grid-template: auto auto auto / minmax(0, 1fr); height: auto }

@@ -1,5 +1,6 @@
 // What the page says about a plan.
-import ./plan { Piece, Plan }
+import ./outline { Flaw }
+import ./plan { Misfit, Piece, Plan }
 import ./review { Caution }
 import ./statics { Escape }
 import ./vector { Vector }
@@ -129,4 +130,22 @@ pub fn load_text(newtons: F64) -> Text {
   if newtons == 0.0 { return "no load" }
   amount = if newtons.abs() < 1.0 { "under 1 N" } else { "{figure(newtons.abs())} N" }
   if newtons < 0.0 { "would pull {amount}" } else { amount }
+}
+
+pub fn misfit_text(misfit: Misfit) -> Text {
+  match misfit {
+    :too_many_stops => "There are three stops already. Drag one to move it."
+    :too_many_probes => "A part can have up to {plan.most_probes} points to measure."
+    :hole_taken => "That hole is taken."
+    :no_room(piece) => "{subject(piece)} would have no room, or no free hole within reach."
+    :off_part(probe) => "P{probe + 1} is a bore, so it has to be at least 5 mm inside the part."
+  }
+}
+
+pub fn flaw_text(flaw: Flaw) -> Text {
+  match flaw {
+    :too_few_corners => "A part needs at least three corners."
+    :too_many_corners => "A part can have up to {outline.most_corners} corners."
+    :touches_itself => "The outline can't cross itself, or come within 2 mm of itself."
+  }
 }

@@ -1,0 +1,55 @@
+// What the board draws over the layout, to show what can be picked up and what has been.
+import ./document
+import ./drawing { Label, path_through }
+import ./editor
+import ./rules/moves
+import ./rules/plan { Piece, Plan }
+import ./rules/vector { Vector }
+import ./rules/words
+
+// These are for the keyboard, and to give the pointer its shape. The editor works out for itself
+// what a press is on.
+pub view PieceHandles(plan: Plan) {
+  for piece in plan.pieces() key words.name_of(piece) {
+    tip = moves.position_of(plan, piece)
+    points = plan.mounting(piece).map(((head, hole)) => [tip, head.joint, Vector.of(hole.center())])
+      else [tip, tip, tip]
+    <path
+      class="handle"
+      d={path_through(points)}
+      tabindex="0"
+      role="button"
+      aria-label={words.name_of(piece)}
+      on.focus={if not document.is_trying { editor.select(piece) }}
+    />
+  }
+}
+
+// A ring round the piece's tip, and its distance from the corner where its edge starts.
+pub view Selection(plan: Plan, piece: Piece) {
+  if piece is :probe(index) and plan.probes.get(index) is some(probe) {
+    room = probe.path(plan.outline)
+    <path
+      class="probe-room"
+      d={path_through([room.spine.from, room.spine.to])}
+      stroke-width={2.0 * room.radius}
+    />
+  }
+
+  tip = moves.position_of(plan, piece)
+
+  <circle class="selection" cx={tip.x} cy={tip.y} r="6.5"/>
+  if plan.spot_of(piece) is some(spot) {
+    (corner, inward) = (plan.outline.edge(spot.edge).from, plan.outline.inward(spot.edge))
+    <path
+      class="dimension"
+      d={path_through([
+        corner + inward * 3.0,
+        corner + inward * 5.0,
+        tip + inward * 5.0,
+        tip + inward * 3.0,
+      ])}
+    />
+    <Label class="measure" at={(corner + tip) / 2.0 + inward * 10.0} words="{spot.along}"/>
+  }
+}

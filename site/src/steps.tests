@@ -1,0 +1,36 @@
+// Steps that the page tests share. Positions are in millimeters on the plate.
+import test_tabs { BrowserTab, css }
+
+pub fn open_example(tab: BrowserTab, item: Str) {
+  tab.click("Examples")
+  tab.click(item)
+}
+
+pub fn point(tab: BrowserTab, x: F64, y: F64) { tab.point_at(css("#board"), x, 240.0 - y) }
+
+pub fn press_at(tab: BrowserTab, x: F64, y: F64) {
+  point(tab, x, y)
+  tab.pointer_down()
+}
+
+pub fn click_at(tab: BrowserTab, x: F64, y: F64) {
+  press_at(tab, x, y)
+  tab.pointer_up()
+}
+
+pub fn drag(tab: BrowserTab, from: (F64, F64), to: (F64, F64)) {
+  press_at(tab, from.0, from.1)
+  point(tab, to.0, to.1)
+  tab.pointer_up()
+}
+
+pub fn enter(tab: BrowserTab, field: Str, text: Str) {
+  tab.type(field, text)
+  tab.press("enter")
+}
+
+fn text_of(tab: BrowserTab, selector: Str) -> Text { tab.texts(css(selector)).join("\n") }
+
+pub fn verdict(tab: BrowserTab) -> Text { text_of(tab, ".verdict h2") }
+pub fn selection(tab: BrowserTab) -> Text { text_of(tab, ".inspector h2") }
+pub fn complaint(tab: BrowserTab) -> Text { text_of(tab, ".complaint") }

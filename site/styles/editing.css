@@ -1,0 +1,43 @@
+/* The board's handles, and the controls above and below it. */
+.board { width: 100%; height: 100%; outline: none; touch-action: none }
+
+.handle { fill: none; stroke: transparent; stroke-width: 11; outline: none; cursor: grab }
+.handle:hover, .handle:focus-visible { stroke: #ffffff26 }
+.handle:active { cursor: grabbing }
+
+.selection { fill: none; stroke: var(--moving); stroke-width: 0.9 }
+.probe-room { stroke: #f0386b38 }
+.dimension { fill: none; stroke: #42536a; stroke-width: 0.5 }
+.tag.measure { fill: #27364a; paint-order: stroke; stroke: var(--steel); stroke-width: 1.6 }
+
+.inspector {
+  position: relative;
+  display: flex;
+  flex-wrap: wrap;
+  align-items: center;
+  gap: 0.4rem 0.9rem;
+  min-height: 3.5rem;
+  padding: 0.5rem 1rem;
+  border-top: 1px solid #ffffff1a;
+}
+
+.inspector h2 { min-width: 8.5rem; margin: 0; font-size: 0.95rem; font-variant-numeric: tabular-nums }
+.inspector h2 small { color: var(--muted-foreground); font-weight: 400 }
+.inspector .hint { flex: 1 1 16rem; margin: 0; font-size: 0.9rem }
+.inspector .remove { margin-inline-start: auto }
+.inspector input[type="range"] { width: 7rem }
+.inspector output { width: 2.2rem; margin-inline-start: -0.5rem; font-size: 0.85rem }
+.inspector select { width: 4.8rem }
+
+/* It floats over the plate, so that the plate doesn't move under a drag when it appears. */
+.complaint {
+  position: absolute;
+  inset: auto 0 calc(100% + 0.6rem);
+  width: fit-content;
+  max-width: 90%;
+  margin: 0 auto;
+  font-size: 0.9rem;
+  pointer-events: none;
+}
+
+.complaint:not(:empty) { padding: 0.4rem 0.9rem; border-radius: 0.5rem; background: #ffd9a0; color: #3d2500 }

@@ -4,7 +4,7 @@ import ./document
 import ./drawing { Fixture, Part, Plate, Upright }
 import ./editor { Touch }
 import ./findings
-import ./handles { PieceHandles, Selection }
+import ./handles { EdgeHandles, PieceHandles, Selection }
 import ./motion { Escaping, Forces }
 import ./rules/plate
 import ./rules/vector { Vector }
@@ -40,6 +40,7 @@ pub view Board() {
     <svg
       id="board"
       class="picture board"
+      class.adding={editor.tool.adds is not none}
       viewBox={drawing.whole_plate}
       role="group"
       aria-label="The layout"
@@ -57,14 +58,20 @@ pub view Board() {
         <Scene/>
         <Fixture plan={document.layout}/>
         if editor.selected is some(piece) { <Selection plan={document.layout} piece={piece}/> }
-        <PieceHandles plan={document.layout}/>
+        if editor.tool == :rough {
+          <EdgeHandles outline={document.layout.outline}/>
+        } else {
+          <PieceHandles plan={document.layout}/>
+        }
       </Upright>
     </svg>
   </Zoomable>
 }
 
 view Scene() {
-  if findings.shown_escape is some(escape) {
+  if editor.is_part_still {
+    <Part plan={document.layout}/>
+  } else if findings.shown_escape is some(escape) {
     <Escaping plan={document.layout} escape={escape} is_paused={findings.is_paused}/>
   } else {
     <Part plan={document.layout}/>

@@ -1,5 +1,6 @@
 // What the rules say about the layout, and which of those findings the board is showing.
 import ./document
+import ./editor
 import ./rules/review
 import ./rules/words
 
@@ -18,6 +19,7 @@ pub live shown_escape = @escapes.get(@escape_index)
 pub fn show_escape(index: Size) {
   @chosen_escape = index
   @is_paused = false
+  editor.let_part_move()
 }
 
 pub fn toggle_pause() { @is_paused = not @is_paused }

@@ -3,6 +3,7 @@ import ./document
 import ./drawing { Label, path_through }
 import ./editor
 import ./rules/moves
+import ./rules/outline { Outline }
 import ./rules/plan { Piece, Plan }
 import ./rules/vector { Vector }
 import ./rules/words
@@ -21,6 +22,20 @@ pub view PieceHandles(plan: Plan) {
       role="button"
       aria-label={words.name_of(piece)}
       on.focus={if not document.is_trying { editor.select(piece) }}
+    />
+  }
+}
+
+pub view EdgeHandles(outline: Outline) {
+  for index, edge in outline.edges() key index {
+    <path
+      class="handle edge"
+      d={path_through([edge.from, edge.to])}
+      tabindex="0"
+      role="checkbox"
+      aria-checked={outline.is_rough(index)}
+      aria-label="Rough from {words.position(edge.from)} to {words.position(edge.to)}"
+      on.keydown.space.prevent={editor.toggle_rough(index)}
     />
   }
 }

@@ -4,6 +4,7 @@ import ./document
 import ./editor
 import ./rules/hardware { Clamp, Head }
 import ./rules/moves
+import ./rules/placing
 import ./rules/plan { Piece }
 import ./rules/plate { Hole, Point }
 import ./rules/vector { Vector }
@@ -14,10 +15,48 @@ pub view Inspector() {
     if editor.selected is some(piece) {
       <PieceFields piece={piece} key={words.name_of(piece)}/>
     } else {
-      <p class="hint">"Drag a stop, the clamp or a point along the part's edges."</p>
+      <Hint/>
     }
     <p class="complaint" role="alert">{editor.complaint}</p>
   </div>
+}
+
+view Hint() {
+  layout = document.layout
+
+  match editor.tool {
+    :move => <p class="hint">"Drag a stop, the clamp or a point along the part's edges."</p>
+    :rough => <p class="hint">
+      "Click an edge that's cast, torn or burred to mark it as rough, or again to clear it."
+    </p>
+    :measure => {
+      <p class="hint">"Click an edge to measure it there, or click inside the part for a bore."</p>
+      <button class="small" on.click={editor.add(:probe, it => placing.added_anywhere(it, :probe))}>
+        "Add on an edge"
+      </button>
+      <button class="small" on.click={editor.add(:probe, placing.with_bore_anywhere)}>
+        "Add a bore"
+      </button>
+    }
+    :stop if layout.stops.size == 3 => <p class="hint">
+      "All three stops are placed. Drag one to move it."
+    </p>
+    :stop => {
+      <p class="hint">"Click an edge to put stop {layout.stops.size + 1} against it."</p>
+      <button class="small" on.click={editor.add(:stop, it => placing.added_anywhere(it, :stop))}>
+        "Add a stop"
+      </button>
+    }
+    :clamp if layout.clamp is not none => <p class="hint">
+      "Click an edge to move the clamp there."
+    </p>
+    :clamp => {
+      <p class="hint">"Click an edge across from the stops to put the clamp there."</p>
+      <button class="small" on.click={editor.add(:clamp, it => placing.added_anywhere(it, :clamp))}>
+        "Add the clamp"
+      </button>
+    }
+  }
 }
 
 view PieceFields(piece: Piece) {
@@ -60,6 +99,13 @@ view PointFields(at: Point, on.move: Point) {
 }
 
 view LeanField(clamp: Clamp) {
+  live best = placing.best_lean(document.layout, clamp.spot)
+
+  fn aim() {
+    lean = @best else return
+    editor.apply(layout => layout.with_clamp(clamp.spot, lean))
+  }
+
   <label class="setting">
     "Lean"
     <input
@@ -73,6 +119,14 @@ view LeanField(clamp: Clamp) {
     />
   </label>
   <output>"{words.figure(F64(clamp.lean))}°"</output>
+  <button
+    class="small"
+    disabled={@best is none or @best == clamp.lean}
+    data-tip="Lean it so as to press all three stops"
+    on.click={aim()}
+  >
+    "Aim"
+  </button>
 }
 
 view HoleField(piece: Piece, head: Head, hole: Hole) {

@@ -1,9 +1,17 @@
 /* The board's handles, and the controls above and below it. */
+.toolbar { display: flex; justify-content: center; gap: 0.25rem; padding: 0.6rem 0.5rem 0 }
+.toolbar small { opacity: 0.75; font-variant-numeric: tabular-nums }
+.toolbar button[aria-pressed="true"] { background: #e8eef5; color: #10151c }
+
+.board.adding { cursor: crosshair }
 .board { width: 100%; height: 100%; outline: none; touch-action: none }
 
 .handle { fill: none; stroke: transparent; stroke-width: 11; outline: none; cursor: grab }
 .handle:hover, .handle:focus-visible { stroke: #ffffff26 }
 .handle:active { cursor: grabbing }
+
+.handle.edge { stroke-width: 7; cursor: pointer }
+.handle.edge:is(:hover, :focus-visible) { stroke: #ffb04d66 }
 
 .selection { fill: none; stroke: var(--moving); stroke-width: 0.9 }
 .probe-room { stroke: #f0386b38 }

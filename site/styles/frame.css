@@ -22,7 +22,7 @@
 
 .bench {
   display: grid;
-  grid-template: minmax(0, 1fr) auto / minmax(0, 1fr);
+  grid-template: auto minmax(0, 1fr) auto / minmax(0, 1fr);
   background: radial-gradient(circle at 50% 40%, #1a222c, #0e1319);
   color: var(--foreground);
 }

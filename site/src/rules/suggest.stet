@@ -15,7 +15,7 @@ spec fn is_fit_to_suggest(stop: Stop, plan: Plan) -> Bool {
     and (every probe in plan.probes { not blocks(footprint, probe, plan.outline) })
 }
 
-fn is_well_placed(stop: Stop, plan: Plan) -> Bool {
+pub fn is_well_placed(stop: Stop, plan: Plan) -> Bool {
   claim if result { is_fit_to_suggest(stop, plan) }
 
   footprint = stop.footprint(plan.outline)

@@ -1,7 +1,6 @@
 import ./dirt
 import ./hardware { Probe }
 import ./outline { Outline, Spot }
-import ./plate { Point }
 import ./shapes { block, corners_at, elbow, nested_block }
 import ./vector { Vector }
 

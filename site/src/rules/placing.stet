@@ -1,0 +1,111 @@
+// Adding a piece to a plan, either where it's pointed at or wherever there's room.
+import ./hardware { Lean, Probe, push_at }
+import ./moves { margin_for }
+import ./outline { Spot }
+import ./plan { Misfit, Piece, Plan }
+import ./plate
+import ./review
+import ./statics
+import ./suggest
+import ./vector { Vector }
+
+// How near to an edge a press has to be, from outside the part and from inside it.
+const reach_outside = 24.0
+const reach_inside = 6.0
+
+pub type Kind = stop | clamp | probe
+
+// The piece that adding one of this kind would make.
+pub fn next_piece(plan: Plan, kind: Kind) -> Piece {
+  match kind {
+    :stop => :stop(plan.stops.size)
+    :clamp => :clamp
+    :probe => :probe(plan.probes.size)
+  }
+}
+
+// Whether a press here is meant for the part, and not for the plate round it.
+pub fn is_near_part(plan: Plan, point: Vector) -> Bool {
+  plan.outline.contains(point) or plan.outline.distance_to(point) <= reach_outside
+}
+
+// A new piece goes against the nearest edge, except that a point well inside the part is a bore.
+pub fn added_at(plan: Plan, kind: Kind, point: Vector) -> Plan {
+  if kind == :probe
+      and plan.outline.contains(point)
+      and plan.outline.distance_to(point) > reach_inside {
+    return plan.with_probe(plan.probes.size, :bore(point.snapped()))
+  }
+
+  piece = next_piece(plan, kind)
+  put_at(
+    plan,
+    piece,
+    plan.outline.spot_on(plan.outline.nearest_edge(point), point, margin_for(piece)),
+  )
+}
+
+// Moves or adds a piece. A clamp that's new is aimed as well as it can be.
+pub fn put_at(plan: Plan, piece: Piece, spot: Spot) -> Plan {
+  if piece == :clamp {
+    plan.with_clamp(spot, lean_at(plan, spot))
+  } else {
+    plan.with_piece_at(piece, spot)
+  }
+}
+
+pub fn lean_at(plan: Plan, spot: Spot) -> Lean {
+  plan.clamp?.lean else best_lean(plan, spot) else 0
+}
+
+const leans: List<Lean> = [
+  0, -5, 5, -10, 10, -15, 15, -20, 20, -25, 25, -30, 30, -35, 35, -40, 40, -45, 45,
+]
+
+// The lean that presses the least pressed stop hardest. It's none if no lean presses all three.
+pub fn best_lean(plan: Plan, spot: Spot) -> Lean? {
+  stops = review.stop_pushes(plan)
+  holding = leans.filter(lean => statics.holds(stops, push_at(plan.outline, spot, lean)))
+  holding.max_by(lean => {
+    clamp = push_at(plan.outline, spot, lean)
+    least = [0, 1, 2].map(index => review.share(stops, index, clamp)).min() else 0.0
+    least.ordered_bits()
+  })
+}
+
+// For someone who has no pointer. It tries the middle of each edge first, from the longest down.
+pub fn added_anywhere(plan: Plan, kind: Kind) -> Plan {
+  piece = next_piece(plan, kind)
+  edges = List
+    .filled_by(plan.outline.edge_count(), edge => edge)
+    .sorted_by(edge => -plan.outline.whole_length(edge))
+  var latest = Misfit.no_room(piece)
+  for eighths in [4, 2, 6, 1, 7, 3, 5] {
+    for edge in edges {
+      spot = Spot { edge, along: plan.outline.whole_length(edge) * eighths / 8 }
+      if is_taken(plan, plan.outline.position(spot)) { continue }
+      added = put_at(plan, piece, spot) catch Misfit(misfit) {
+        latest = misfit
+        continue
+      }
+
+      if kind != :stop or suggest.is_well_placed(added.stops[plan.stops.size], added) {
+        return added
+      }
+    }
+  }
+
+  fail latest
+}
+
+// A bore goes over whichever hole of the plate is deepest inside the part and still free.
+pub fn with_bore_anywhere(plan: Plan) -> Plan {
+  centers = plate.holes.map(hole => Vector.of(hole.center()))
+  free = centers.filter(center => plan.outline.contains(center) and not is_taken(plan, center))
+  deepest = free.max_by(center => plan.outline.distance_to(center).ordered_bits())
+  plan.with_probe(plan.probes.size, Probe.bore((deepest else plan.outline.middle()).snapped()))
+}
+
+fn is_taken(plan: Plan, point: Vector) -> Bool {
+  plan.pieces().any(piece => moves.position_of(plan, piece).distance_to(point) < 10.0)
+}

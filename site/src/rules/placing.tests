@@ -1,0 +1,21 @@
+import ./shapes { block, nested_block }
+
+test "a point is on an edge if it's put near one, and otherwise it's a bore" {
+  expect added_at(Plan(block()), :probe, Vector { x: 150.0, y: 84.0 }).probes
+    == [:on_edge(Spot { edge: 0, along: 50 })]
+  expect added_at(Plan(block()), :probe, Vector { x: 150.2, y: 99.8 }).probes
+    == [:bore(plate.Point { x: 150, y: 100 })]
+}
+
+test "a new clamp is leaned so as to press all three stops, if it can be" {
+  expect review.passes(added_at(nested_block(), :clamp, Vector { x: 180.0, y: 165.0 }))
+  expect best_lean(nested_block(), Spot { edge: 0, along: 60 }) is none
+  expect added_at(nested_block(), :clamp, Vector { x: 160.0, y: 75.0 }).clamp?.lean == 0
+}
+
+test "a stop that's put anywhere keeps off rough edges, and out of the probe's way" {
+  plan = Plan(block(rough: [0]), probes: [:on_edge(Spot { edge: 2, along: 60 })])
+  expect added_anywhere(plan, :stop).stops[0].spot == Spot { edge: 1, along: 40 }
+  expect added_anywhere(Plan(block(rough: [0, 1, 2, 3])), :stop) fails Misfit.no_room(:stop(0))
+  expect added_anywhere(nested_block(), :stop) fails Misfit.too_many_stops
+}

@@ -1,0 +1,100 @@
+import test_tabs { BrowserTab, css, open_tab }
+import ./steps { click_at, complaint, point, press_at, selection, verdict }
+
+with test_tabs
+
+fn open_bare_bracket() -> BrowserTab {
+  tab = open_tab("/")
+  for piece in ["Stop 3", "Stop 2", "Stop 1", "Clamp"] {
+    tab.focus(piece)
+    tab.click("Remove")
+  }
+
+  tab
+}
+
+fn ways(tab: BrowserTab) -> List<Text> { tab.texts(css(".escape strong")) }
+
+test "each stop takes away a freedom, and the clamp holds the part" {
+  tab = open_bare_bracket()
+  expect ways(tab) == ["Slides", "Slides", "Turns"]
+  tab.click("Stop tool")
+  click_at(tab, 80.0, 50.0)
+  expect ways(tab) == ["Slides", "Turns"]
+  expect tab.texts(css(".escape small"))
+    == ["It's free to go left or right.", "It's free to go either way about (80, 56)."]
+  click_at(tab, 220.0, 50.0)
+  expect ways(tab) == ["Slides"] and tab.is_visible("Place 1 more stop against its edges.")
+  click_at(tab, 55.0, 120.0)
+  expect ways(tab) == ["Lifts off stop 1", "Lifts off stop 2", "Lifts off stop 3"]
+  expect verdict(tab) == "Not held yet" and tab.attribute("Move tool", "aria-pressed") == "true"
+
+  // Lifting off the second stop turns the part about the first one's line.
+  tab.click(css(".escape:nth-of-type(2)"))
+  expect tab.attribute(css(".pivot"), "cx") == "80" and tab.attribute(css(".gap"), "cx") == "220"
+
+  tab.press("c")
+  click_at(tab, 200.0, 112.0)
+  expect verdict(tab) == "Passes" and selection(tab) == "Clamp at (200, 108)"
+}
+
+test "a fourth stop is refused" {
+  tab = open_tab("/")
+  tab.click("Stop tool")
+  click_at(tab, 150.0, 50.0)
+  expect complaint(tab) == "There are three stops already. Drag one to move it."
+  expect tab.is_disabled("Undo")
+}
+
+test "Escape takes back a stop that's still being placed" {
+  tab = open_bare_bracket()
+  tab.click("Stop tool")
+  press_at(tab, 80.0, 50.0)
+  point(tab, 120.0, 50.0)
+  expect selection(tab) == "Stop 1 at (120, 56)"
+  tab.press("escape")
+  tab.pointer_up()
+  expect tab.count(css(".piece")) == 0
+}
+
+test "a stop on an edge that's marked as rough gets a caution" {
+  tab = open_tab("/")
+  tab.click("Rough tool")
+  click_at(tab, 61.0, 100.0)
+  expect tab.texts(css(".cautions li")) == ["Stop 3 is on a rough edge, so parts won't seat alike."]
+  tab.press_in("Rough from (60, 196) to (60, 56)", "space")
+  expect tab.count(css(".cautions li")) == 0 and tab.count(css(".rough")) == 2
+}
+
+test "a point beside a stop gets a caution" {
+  tab = open_tab("/")
+  tab.click("Measure tool")
+  click_at(tab, 105.0, 59.0)
+  expect tab.texts(css(".cautions li")) == ["Stop 1 blocks the probe's way to P5."]
+  click_at(tab, 130.0, 90.0)
+  expect selection(tab) == "P6 at (130, 90)" and tab.value("X") == "130"
+}
+
+test "pieces can be added without a pointer" {
+  tab = open_bare_bracket()
+  tab.press("s")
+  tab.click("Add a stop")
+  tab.press("right")
+  expect selection(tab) == "Stop 1 at (153, 56)"
+  tab.press("c")
+  tab.click("Add the clamp")
+  tab.press("m")
+  tab.click("Add a bore")
+  expect selection(tab).starts_with("P5") and tab.texts(css(".on-bolt")) == ["1", "C"]
+}
+
+test "Aim leans the clamp until the layout passes" {
+  tab = open_tab("/")
+  tab.focus("Clamp")
+  expect tab.is_disabled("Aim")
+  steps.enter(tab, "From corner (mm)", "84")
+  tab.type("Lean", "20")
+  expect verdict(tab) != "Passes"
+  tab.click("Aim")
+  expect verdict(tab) == "Passes"
+}

@@ -4,7 +4,7 @@ import ./document
 import ./drawing { Fixture, Part, Plate, Upright }
 import ./editor { Touch }
 import ./findings
-import ./handles { EdgeHandles, PieceHandles, Selection }
+import ./handles { CornerHandles, EdgeHandles, PieceHandles, Selection }
 import ./motion { Escaping, Forces }
 import ./rules/plate
 import ./rules/vector { Vector }
@@ -21,7 +21,8 @@ fn touch_of(event: PointerEvent) -> Touch {
 }
 
 fn press_key(event: KeyEvent) {
-  if editor.selected is none or event.ctrl or event.meta or event.alt { return }
+  if editor.selected is none and editor.selected_corner is none { return }
+  if event.ctrl or event.meta or event.alt { return }
   direction = match event.key {
     "ArrowLeft" => Vector { x: -1.0 }
     "ArrowRight" => Vector { x: 1.0 }
@@ -58,10 +59,10 @@ pub view Board() {
         <Scene/>
         <Fixture plan={document.layout}/>
         if editor.selected is some(piece) { <Selection plan={document.layout} piece={piece}/> }
-        if editor.tool == :rough {
-          <EdgeHandles outline={document.layout.outline}/>
-        } else {
-          <PieceHandles plan={document.layout}/>
+        match editor.tool {
+          :outline => <CornerHandles outline={document.layout.outline}/>
+          :rough => <EdgeHandles outline={document.layout.outline}/>
+          else => <PieceHandles plan={document.layout}/>
         }
       </Upright>
     </svg>

@@ -7,6 +7,7 @@ pub type Action = use(Tool) | undo | redo | remove | escape
 
 pub const commands: List<Command<Action>> = [
   Command { id: :use(:move), label: "Move pieces", keys: "v" },
+  Command { id: :use(:outline), label: "Change the outline", keys: "o" },
   Command { id: :use(:rough), label: "Mark rough edges", keys: "r" },
   Command { id: :use(:measure), label: "Add points to measure", keys: "m" },
   Command { id: :use(:stop), label: "Place stops", keys: "s" },

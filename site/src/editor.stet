@@ -5,11 +5,13 @@ import ./rules/moves
 import ./rules/outline { Flaw }
 import ./rules/placing { Kind }
 import ./rules/plan { Misfit, Piece, Plan }
+import ./rules/reshaping
 import ./rules/vector { Vector }
 import ./rules/words
 
 pub table Tool | label: Str | adds: Kind? {
   move         | "Move"     | none
+  outline      | "Outline"  | none
   rough        | "Rough"    | none
   measure      | "Measure"  | :probe
   stop         | "Stop"     | :stop
@@ -20,11 +22,22 @@ pub table Tool | label: Str | adds: Kind? {
 // pixels however large the plate is drawn.
 pub data Touch { id: Int, at: Vector, slack: F64 }
 
+type Grip = piece(Piece) | corner(Size) | whole_part
+
 // Each move is worked out from the layout as it was at the press, so going back undoes it exactly.
-data Drag { press: Touch, piece: Piece, start: Plan, has_moved: Bool = false }
+data Drag { press: Touch, grip: Grip, start: Plan, has_moved: Bool = false }
+
+fn Drag.layout_at(self, touch: Touch) -> Plan {
+  by = touch.at - @press.at
+  match @grip {
+    :piece(piece) => moves.dragged(@start, piece, @press.at, touch.at)
+    :corner(index) => reshaping.with_corner_dragged(@start, index, by, touch.slack / 2.0)
+    :whole_part => reshaping.with_part_shifted(@start, by)
+  }
+}
 
 pub var tool = Tool.move
-var chosen: Piece? = none
+var chosen: Grip? = none
 var drag: Drag? = none
 
 // Why the latest change couldn't be made.
@@ -38,18 +51,32 @@ task forget_complaint {
   @complaint = ""
 }
 
-// An undo may have taken away the piece that was chosen.
-pub live selected = document.layout.pieces().first_where(piece => piece == @chosen)
+// An undo may have taken away what was chosen.
+pub live selected = document.layout.pieces().first_where(piece => @chosen == :piece(piece))
+
+pub live selected_corner: Size? = match @chosen {
+  some(:corner(index)) if index < document.layout.outline.edge_count() => index
+  else => none
+}
 
 // The part keeps still for the tools that work on the part itself.
-pub live is_part_still = @tool is :rough | :measure
+pub live is_part_still = @tool is :outline | :rough | :measure
 
 pub fn let_part_move() {
   if @is_part_still { use_tool(:move) }
 }
 
-pub fn select(piece: Piece?) {
-  @chosen = piece
+// A press gives the focus to whatever handle is under it, which mustn't change what it picked up.
+pub fn focus_piece(piece: Piece) {
+  if @drag is none { select(:piece(piece)) }
+}
+
+pub fn focus_corner(index: Size) {
+  if @drag is none { select(:corner(index)) }
+}
+
+fn select(grip: Grip?) {
+  @chosen = grip
   @complaint = ""
 }
 
@@ -88,31 +115,51 @@ pub fn preview(change: fn(Plan) -> Plan fails Misfit | Flaw) {
 pub fn press(touch: Touch) -> Bool {
   cancel_drag()
   select(none)
-  layout = document.layout
-  if @tool == :rough {
-    if layout.outline.distance_to(touch.at) > 3.0 * touch.slack { return false }
-    toggle_rough(layout.outline.nearest_edge(touch.at))
-    return true
+  match @tool {
+    :outline => press_outline(document.layout, touch)
+    :rough => press_edge(document.layout, touch)
+    else => press_piece(document.layout, touch)
+  }
+}
+
+fn press_outline(layout: Plan, touch: Touch) -> Bool {
+  edge = layout.outline.nearest_edge(touch.at)
+  if reshaping.corner_at(layout.outline, touch.at, 2.0 * touch.slack) is some(index) {
+    pick_up(:corner(index), layout, touch)
+  } else if layout.outline.distance_to(touch.at) <= touch.slack {
+    split = attempt(() => reshaping.with_corner_added(layout, edge, touch.at)) else return true
+    pick_up(:corner(edge + 1), split, touch)
+  } else if layout.outline.contains(touch.at) {
+    pick_up(:whole_part, layout, touch)
   }
 
-  if moves.piece_at(layout, touch.at, if @tool == :move { touch.slack } else { 0.0 })
-      is some(piece) {
-    pick_up(piece, layout, touch)
+  @drag is not none
+}
+
+fn press_edge(layout: Plan, touch: Touch) -> Bool {
+  if layout.outline.distance_to(touch.at) > 3.0 * touch.slack { return false }
+  toggle_rough(layout.outline.nearest_edge(touch.at))
+  true
+}
+
+fn press_piece(layout: Plan, touch: Touch) -> Bool {
+  // While pieces are being added, a near miss adds one beside the last.
+  slack = if @tool == :move { touch.slack } else { 0.0 }
+  if moves.piece_at(layout, touch.at, slack) is some(piece) {
+    pick_up(:piece(piece), layout, touch)
     return true
   }
 
   kind = @tool.adds else return false
   if not placing.is_near_part(layout, touch.at) { return false }
-  if attempt(() => placing.added_at(layout, kind, touch.at)) is some(added) {
-    pick_up(placing.next_piece(layout, kind), added, touch)
-  }
-
+  added = attempt(() => placing.added_at(layout, kind, touch.at)) else return true
+  pick_up(:piece(placing.next_piece(layout, kind)), added, touch)
   true
 }
 
-fn pick_up(piece: Piece, layout: Plan, touch: Touch) {
-  @chosen = piece
-  @drag = Drag { press: touch, piece, start: layout }
+fn pick_up(grip: Grip, layout: Plan, touch: Touch) {
+  @chosen = grip
+  @drag = Drag { press: touch, grip, start: layout }
   document.try_out(layout)
 }
 
@@ -123,7 +170,7 @@ pub fn add(kind: Kind, change: fn(Plan) -> Plan fails Misfit | Flaw) {
   piece = placing.next_piece(document.current.plan, kind)
   apply(change)
   if not @complaint.is_empty() { return }
-  @chosen = piece
+  @chosen = :piece(piece)
   put_down_finished_tool()
   Window.focus("board")
 }
@@ -143,8 +190,8 @@ pub fn move_to(touch: Touch) {
   // A click that wobbles shouldn't move anything.
   if touch.at.distance_to(held.press.at) > touch.slack / 2.0 { held.has_moved = true }
   if not held.has_moved { return }
-  (start, piece, from) = (copy held.start, held.piece, held.press.at)
-  document.try_out(attempt(() => moves.dragged(start, piece, from, touch.at)) else return)
+  moving = copy held
+  document.try_out(attempt(() => moving.layout_at(touch)) else return)
 }
 
 pub fn release(id: Int) {
@@ -165,13 +212,22 @@ pub fn escape() {
 
 pub fn step_selected(step: Vector) {
   cancel_drag()
-  piece = @selected else return
-  apply(layout => moves.stepped(layout, piece, step))
+  if @selected is some(piece) { apply(layout => moves.stepped(layout, piece, step)) }
+  if @selected_corner is some(index) {
+    apply(layout => reshaping.with_corner_dragged(layout, index, step, 0.0))
+  }
 }
 
 pub fn remove_selected() {
   cancel_drag()
-  piece = @selected else return
-  apply(layout => layout.without(piece))
-  @chosen = none
+  if @selected is some(piece) { apply(layout => layout.without(piece)) }
+  if @selected_corner is some(index) { apply(layout => reshaping.without_corner(layout, index)) }
+  if @complaint.is_empty() { @chosen = none }
+}
+
+// This is how a corner is added without a pointer.
+pub fn split_after(index: Size) {
+  edge = document.layout.outline.edge(index)
+  apply(layout => reshaping.with_corner_added(layout, index, (edge.from + edge.to) / 2.0))
+  if @complaint.is_empty() { @chosen = :corner(index + 1) }
 }

@@ -1,5 +1,4 @@
 // What the board draws over the layout, to show what can be picked up and what has been.
-import ./document
 import ./drawing { Label, path_through }
 import ./editor
 import ./rules/moves
@@ -21,7 +20,7 @@ pub view PieceHandles(plan: Plan) {
       tabindex="0"
       role="button"
       aria-label={words.name_of(piece)}
-      on.focus={if not document.is_trying { editor.select(piece) }}
+      on.focus={editor.focus_piece(piece)}
     />
   }
 }
@@ -36,6 +35,27 @@ pub view EdgeHandles(outline: Outline) {
       aria-checked={outline.is_rough(index)}
       aria-label="Rough from {words.position(edge.from)} to {words.position(edge.to)}"
       on.keydown.space.prevent={editor.toggle_rough(index)}
+    />
+  }
+}
+
+// A square at each corner, and each edge's length.
+pub view CornerHandles(outline: Outline) {
+  for index, edge in outline.edges() key index {
+    if edge.length() >= 14.0 {
+      <Label class="measure" at={(edge.from + edge.to) / 2.0} words={words.figure(edge.length())}/>
+    }
+    <rect
+      class="corner"
+      class.chosen={editor.selected_corner == index}
+      x={edge.from.x - 2.0}
+      y={edge.from.y - 2.0}
+      width="4"
+      height="4"
+      tabindex="0"
+      role="button"
+      aria-label="Corner {index + 1}"
+      on.focus={editor.focus_corner(index)}
     />
   }
 }

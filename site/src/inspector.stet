@@ -7,6 +7,7 @@ import ./rules/moves
 import ./rules/placing
 import ./rules/plan { Piece }
 import ./rules/plate { Hole, Point }
+import ./rules/reshaping
 import ./rules/vector { Vector }
 import ./rules/words
 
@@ -14,6 +15,8 @@ pub view Inspector() {
   <div class="inspector">
     if editor.selected is some(piece) {
       <PieceFields piece={piece} key={words.name_of(piece)}/>
+    } else if editor.selected_corner is some(index) {
+      <CornerFields index={index} key={index}/>
     } else {
       <Hint/>
     }
@@ -26,6 +29,9 @@ view Hint() {
 
   match editor.tool {
     :move => <p class="hint">"Drag a stop, the clamp or a point along the part's edges."</p>
+    :outline => <p class="hint">
+      "Drag a corner, press an edge to add one, or drag the whole part across the plate."
+    </p>
     :rough => <p class="hint">
       "Click an edge that's cast, torn or burred to mark it as rough, or again to clear it."
     </p>
@@ -84,6 +90,22 @@ view PieceFields(piece: Piece) {
   if document.layout.mounting(piece) is some((head, hole)) {
     <HoleField piece={piece} head={head} hole={hole}/>
   }
+  <RemoveButton/>
+}
+
+view CornerFields(index: Size) {
+  corner = document.layout.outline.corners.get(index) else return
+
+  <h2>"Corner {index + 1}"</h2>
+  <PointFields
+    at={corner.at}
+    on.move={editor.apply(layout => reshaping.with_corner_at(layout, index, value))}
+  />
+  <button class="small" on.click={editor.split_after(index)}>"Split the next edge"</button>
+  <RemoveButton/>
+}
+
+view RemoveButton() {
   <button class="ghost small remove" on.click={editor.remove_selected()}>
     <Icon name={icons.trash_2}/>"Remove"
   </button>

@@ -28,6 +28,7 @@ view ToolIcon(tool: Tool) {
   <Icon
     name={match tool {
       :move => icons.mouse_pointer_2
+      :outline => icons.pentagon
       :rough => icons.activity
       :measure => icons.crosshair
       :stop => icons.circle_dot

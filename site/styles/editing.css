@@ -13,6 +13,9 @@
 .handle.edge { stroke-width: 7; cursor: pointer }
 .handle.edge:is(:hover, :focus-visible) { stroke: #ffb04d66 }
 
+.corner { fill: #fff; stroke: #10151c; stroke-width: 0.7; outline: none; cursor: move }
+.corner.chosen { fill: var(--moving) }
+
 .selection { fill: none; stroke: var(--moving); stroke-width: 0.9 }
 .probe-room { stroke: #f0386b38 }
 .dimension { fill: none; stroke: #42536a; stroke-width: 0.5 }

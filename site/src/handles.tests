@@ -1,0 +1,71 @@
+import test_tabs { BrowserTab, css, open_tab }
+import ./steps { click_at, complaint, drag, enter, selection }
+
+with test_tabs
+
+fn open_outline_tool() -> BrowserTab {
+  tab = open_tab("/")
+  tab.click("Outline tool")
+  tab
+}
+
+fn part_path(tab: BrowserTab) -> Text { tab.attribute(css(".board .part"), "d") else "" }
+
+fn place_of(tab: BrowserTab, piece: Str) -> Text {
+  tab.click("Move tool")
+  tab.focus(piece)
+  selection(tab)
+}
+
+test "a dragged corner lines up with its neighbor, and the stops follow their edge" {
+  tab = open_outline_tool()
+  drag(tab, (60.0, 56.0), (40.0, 57.0))
+  expect part_path(tab).starts_with("M 40 56 L 244 56")
+  expect place_of(tab, "Stop 1") == "Stop 1 at (100, 56)"
+
+  // The nearest spot to (60, 146) is 49 along the edge from (60, 196) to (40, 56).
+  expect place_of(tab, "Stop 3") == "Stop 3 at (53, 147)"
+}
+
+test "pressing an edge adds a corner, which can be removed again" {
+  tab = open_outline_tool()
+  before = part_path(tab)
+  drag(tab, (60.0, 100.0), (45.0, 100.0))
+  expect selection(tab) == "Corner 10" and part_path(tab).contains("L 60 196 L 45 100 Z")
+  tab.press("left")
+  expect tab.value("X") == "44"
+  tab.press("delete")
+  expect part_path(tab) == before
+}
+
+test "a corner can't be put where the outline would cross itself" {
+  tab = open_outline_tool()
+  tab.focus("Corner 5")
+  enter(tab, "Y", "30")
+  expect complaint(tab) == "The outline can't cross itself, or come within 2 mm of itself."
+  expect tab.value("Y") == "108" and tab.is_disabled("Undo")
+  tab.click("Split the next edge")
+  expect (selection(tab), tab.value("X"), tab.value("Y")) == ("Corner 6", "145", "133")
+}
+
+test "the whole part can be moved, with its pieces" {
+  tab = open_outline_tool()
+  drag(tab, (110.0, 90.0), (130.0, 100.0))
+  expect part_path(tab).starts_with("M 80 66 L 264 66")
+  expect place_of(tab, "P1") == "P1 at (110, 178)"
+  expect place_of(tab, "Stop 2") == "Stop 2 at (210, 66)"
+}
+
+test "the part can't be moved so near the rim that a stop has no hole" {
+  tab = open_outline_tool()
+  drag(tab, (110.0, 90.0), (110.0, 30.0))
+  expect complaint(tab) == "Stop 1 would have no room, or no free hole within reach."
+  expect tab.is_disabled("Undo")
+}
+
+test "undoing a new corner lets go of it" {
+  tab = open_outline_tool()
+  click_at(tab, 60.0, 100.0)
+  tab.click("Undo")
+  expect selection(tab) == "" and tab.count(css(".corner")) == 9
+}

@@ -1,8 +1,10 @@
 import widgets/tooltips
 import ./board { Board }
-import ./hold_panel { HoldPanel, VerdictCard }
 import ./commands
+import ./hold_panel { HoldPanel, VerdictCard }
 import ./inspector { Inspector }
+import ./sketch
+import ./sketch_views { SketchGuide }
 import ./toolbar { Toolbar }
 import ./top_bar { TopBar }
 
@@ -11,8 +13,12 @@ view Page() {
     <TopBar/>
     <main class="bench dark"><Toolbar/><Board/><Inspector/></main>
     <aside class="findings" aria-label="Findings">
-      <VerdictCard/>
-      <HoldPanel/>
+      if sketch.is_open {
+        <SketchGuide/>
+      } else {
+        <VerdictCard/>
+        <HoldPanel/>
+      }
     </aside>
     <tooltips.Tooltips/>
   </div>

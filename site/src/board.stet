@@ -8,6 +8,8 @@ import ./handles { CornerHandles, EdgeHandles, PieceHandles, Selection }
 import ./motion { Escaping, Forces }
 import ./rules/plate
 import ./rules/vector { Vector }
+import ./sketch
+import ./sketch_views { SketchLines }
 
 // The drawing is as large as it can be in the middle of its element.
 fn touch_of(event: PointerEvent) -> Touch {
@@ -18,6 +20,13 @@ fn touch_of(event: PointerEvent) -> Touch {
   }
 
   Touch { id: event.id, at, slack: (if event.touch { 12.0 } else { 7.0 }) / scale }
+}
+
+// A press that's on nothing goes on to the frame, which pans and zooms.
+fn press(event: PointerEvent) {
+  if event.button != 0 { return }
+  if sketch.is_open { sketch.press(touch_of(event)) }
+  if sketch.is_open or editor.press(touch_of(event)) { event.stop_propagation() }
 }
 
 fn press_key(event: KeyEvent) {
@@ -41,32 +50,42 @@ pub view Board() {
     <svg
       id="board"
       class="picture board"
-      class.adding={editor.tool.adds is not none}
+      class.adding={sketch.is_open or editor.tool.adds is not none}
       viewBox={drawing.whole_plate}
       role="group"
       aria-label="The layout"
       tabindex="-1"
-      on.pointerdown={
-        if event.button == 0 and editor.press(touch_of(event)) { event.stop_propagation() }
+      on.pointerdown={press(event)}
+      on.pointermove={
+        if sketch.is_open { sketch.aim(touch_of(event)) } else { editor.move_to(touch_of(event)) }
       }
-      on.pointermove={editor.move_to(touch_of(event))}
-      on.pointerup={editor.release(event.id)}
-      on.pointercancel={editor.cancel_drag()}
+      on.pointerup={
+        if sketch.is_open { sketch.release(event.id) } else { editor.release(event.id) }
+      }
+      on.pointercancel={
+        editor.cancel_drag()
+        sketch.look_away()
+      }
+      on.pointerleave={sketch.look_away()}
       on.keydown={press_key(event)}
     >
       <Upright>
         <Plate/>
-        <Scene/>
-        <Fixture plan={document.layout}/>
-        if editor.selected is some(piece) { <Selection plan={document.layout} piece={piece}/> }
-        match editor.tool {
-          :outline => <CornerHandles outline={document.layout.outline}/>
-          :rough => <EdgeHandles outline={document.layout.outline}/>
-          else => <PieceHandles plan={document.layout}/>
-        }
+        if sketch.is_open { <SketchLines/> } else { <Layout/> }
       </Upright>
     </svg>
   </Zoomable>
+}
+
+view Layout() {
+  <Scene/>
+  <Fixture plan={document.layout}/>
+  if editor.selected is some(piece) { <Selection plan={document.layout} piece={piece}/> }
+  match editor.tool {
+    :outline => <CornerHandles outline={document.layout.outline}/>
+    :rough => <EdgeHandles outline={document.layout.outline}/>
+    else => <PieceHandles plan={document.layout}/>
+  }
 }
 
 view Scene() {

@@ -1,7 +1,9 @@
-// The keyboard's shortcuts.
+// What the top bar's buttons and the keyboard's shortcuts do.
 import widgets/shortcuts { Command }
 import ./document
 import ./editor { Tool }
+import ./rules/job { Job }
+import ./sketch
 
 pub type Action = use(Tool) | undo | redo | remove | escape
 
@@ -22,8 +24,15 @@ var listener = shortcuts.Listener()
 
 pub fn press_key(event: KeyEvent) {
   // On a Mac, the key that's marked Delete is Backspace.
-  if event.key == "Backspace" and not event.in_text_field { return editor.remove_selected() }
-  chosen = @listener.press(event, commands) else return
+  if event.key == "Backspace" and not event.in_text_field { return run(:remove) }
+  run(@listener.press(event, commands) else return)
+}
+
+pub live can_undo = if sketch.is_open { not sketch.corners.is_empty() } else { document.can_undo }
+pub live can_redo = not sketch.is_open and document.can_redo
+
+pub fn run(chosen: Action) {
+  if sketch.is_open { return run_on_sketch(chosen) }
   match chosen {
     :use(tool) => editor.use_tool(tool)
     :undo => document.step_back()
@@ -31,4 +40,20 @@ pub fn press_key(event: KeyEvent) {
     :remove => editor.remove_selected()
     :escape => editor.escape()
   }
+}
+
+// A sketch can't be brought back, so Escape only closes one that has nothing in it.
+fn run_on_sketch(chosen: Action) {
+  match chosen {
+    :undo | :remove => sketch.take_back()
+    :escape if sketch.corners.is_empty() => sketch.abandon()
+    else => {}
+  }
+}
+
+// Puts another job on the plate, as a step that can be undone.
+pub fn open(job: Job) {
+  sketch.abandon()
+  editor.use_tool(:move)
+  document.replace_with(job)
 }

@@ -43,6 +43,8 @@ var drag: Drag? = none
 // Why the latest change couldn't be made.
 pub var complaint = ""
 
+pub fn complain(text: Str) { @complaint = text }
+
 task forget_complaint {
   run while not @complaint.is_empty()
   restart on @complaint

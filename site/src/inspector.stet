@@ -10,10 +10,14 @@ import ./rules/plate { Hole, Point }
 import ./rules/reshaping
 import ./rules/vector { Vector }
 import ./rules/words
+import ./sketch
+import ./sketch_views { SketchControls }
 
 pub view Inspector() {
   <div class="inspector">
-    if editor.selected is some(piece) {
+    if sketch.is_open {
+      <SketchControls/>
+    } else if editor.selected is some(piece) {
       <PieceFields piece={piece} key={words.name_of(piece)}/>
     } else if editor.selected_corner is some(index) {
       <CornerFields index={index} key={index}/>

@@ -3,6 +3,7 @@ import icons { Icon }
 import ./commands { commands }
 import ./document
 import ./editor { Tool }
+import ./sketch
 
 pub view Toolbar() {
   <div class="toolbar" role="group" aria-label="Tools">
@@ -11,14 +12,15 @@ pub view Toolbar() {
       <button
         class="ghost"
         aria-label="{tool.label} tool"
-        aria-pressed={tool == editor.tool}
+        aria-pressed={tool == editor.tool and not sketch.is_open}
+        disabled={sketch.is_open}
         data-tip={command.label}
         data-tip-keys={command.keys.upper_ascii()}
         on.click={editor.use_tool(tool)}
       >
         <ToolIcon tool={tool}/>
         <span>{tool.label}</span>
-        if tool == :stop { <small>"{document.layout.stops.size}/3"</small> }
+        if tool == :stop and not sketch.is_open { <small>"{document.layout.stops.size}/3"</small> }
       </button>
     }
   </div>

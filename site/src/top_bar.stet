@@ -1,7 +1,9 @@
 import icons { Icon }
 import widgets/menus
+import ./commands
 import ./document
 import ./rules/job { Example, Job }
+import ./sketch
 
 pub view TopBar() {
   <header class="top-bar">
@@ -11,6 +13,7 @@ pub view TopBar() {
       aria-label="Part name"
       placeholder="Name this part"
       maxlength="60"
+      disabled={sketch.is_open}
       value={document.current.name}
       on.change={document.replace_with(Job { ..document.current, name: value.trim() })}
     />
@@ -19,8 +22,8 @@ pub view TopBar() {
         class="ghost icon"
         aria-label="Undo"
         data-tip="Undo"
-        disabled={not document.can_undo}
-        on.click={document.step_back()}
+        disabled={not commands.can_undo}
+        on.click={commands.run(:undo)}
       >
         <Icon name={icons.undo_2}/>
       </button>
@@ -28,19 +31,22 @@ pub view TopBar() {
         class="ghost icon"
         aria-label="Redo"
         data-tip="Redo"
-        disabled={not document.can_redo}
-        on.click={document.step_forward()}
+        disabled={not commands.can_redo}
+        on.click={commands.run(:redo)}
       >
         <Icon name={icons.redo_2}/>
       </button>
       <menus.Menu class="ghost">
         view label() { "Examples" <Icon name={icons.chevron_down}/> }
         for example in Example.all {
-          <menus.MenuItem on.click={document.replace_with(example.job())}>
+          <menus.MenuItem on.click={commands.open(example.job())}>
             "{example.title}, which {example.fault}"
           </menus.MenuItem>
         }
       </menus.Menu>
+      <button disabled={sketch.is_open} on.click={sketch.begin()}>
+        <Icon name={icons.pen_tool}/>"Draw a part"
+      </button>
     </div>
   </header>
 }

@@ -52,3 +52,11 @@
 }
 
 .complaint:not(:empty) { padding: 0.4rem 0.9rem; border-radius: 0.5rem; background: #ffd9a0; color: #3d2500 }
+
+.sketch { fill: #d5dce426; stroke: var(--steel); stroke-width: 0.9 }
+.sketch.next { stroke: var(--moving); stroke-dasharray: 2 2 }
+.sketch-corner { fill: var(--steel) }
+.sketch-corner.first { fill: var(--good) }
+.tag.on-plate { fill: #fff; paint-order: stroke; stroke: var(--plate); stroke-width: 1.8 }
+.inspector form { display: flex; align-items: center; gap: 0.6rem }
+.guide ol { display: grid; gap: 0.5rem; margin: 0; padding-inline-start: 1.2rem }

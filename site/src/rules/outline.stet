@@ -65,14 +65,20 @@ fn is_counterclockwise(corners: [Corner]) -> Bool {
   twice_area > 0.0
 }
 
-fn is_simple(corners: [Corner]) -> Bool {
-  count = corners.size
+// What's wrong with an outline that's still being drawn, and so lacks its last edge.
+pub fn flaw_so_far(corners: [Corner]) -> Flaw? {
+  if corners.size > most_corners { return :too_many_corners }
+  if is_simple(corners, is_closed: false) { none } else { :touches_itself }
+}
+
+fn is_simple(corners: [Corner], is_closed: Bool = true) -> Bool {
+  count = if is_closed { corners.size } else { corners.size - 1 }
   for later in 1..count {
     for earlier in 0..later {
       (a, b) = (edge_of(corners, earlier), edge_of(corners, later))
       gap = if earlier + 1 == later {
         gap_beside_corner(a, b)
-      } else if earlier == 0 and later + 1 == count {
+      } else if is_closed and earlier == 0 and later + 1 == count {
         gap_beside_corner(b, a)
       } else {
         a.gap_to(b)

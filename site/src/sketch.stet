@@ -1,0 +1,86 @@
+// The outline of a new part, while it's being drawn. The job isn't touched until it's finished.
+import ./document
+import ./editor { Touch }
+import ./rules/job { Job }
+import ./rules/outline { Corner, Flaw, Outline }
+import ./rules/plan { Misfit, Plan }
+import ./rules/plate { Point }
+import ./rules/reshaping
+import ./rules/vector { Vector }
+import ./rules/words
+
+// A pointer puts corners on a grid of this many millimeters. Typed ones can go anywhere.
+const grid = 5.0
+
+pub var is_open = false
+pub var corners = List<Point>()
+
+// Where the next corner would go.
+pub var cursor: Point? = none
+
+// A corner is added when its press ends, so that a finger can slide it into place first.
+var pressing: Int? = none
+
+pub fn begin() {
+  if @is_open { return }
+  editor.use_tool(:move)
+  (@is_open, @cursor, @pressing) = (true, none, none)
+  @corners = []
+}
+
+pub fn abandon() {
+  editor.complain("")
+  @is_open = false
+}
+
+pub fn aim(touch: Touch) {
+  // Near the first corner, the pointer is taken to mean that the outline is finished.
+  if @corners.size >= 3 and Vector.of(@corners[0]).distance_to(touch.at) <= 2.0 * touch.slack {
+    @cursor = @corners[0]
+    return
+  }
+
+  guides = [@corners.last(), @corners.first()].filter_map(corner => corner)
+  @cursor = reshaping.lined_up(touch.at, guides, touch.slack / 2.0, step: grid)
+}
+
+pub fn press(touch: Touch) {
+  @pressing = touch.id
+  aim(touch)
+}
+
+pub fn release(id: Int) {
+  if @pressing != id { return }
+  @pressing = none
+  add(@cursor else return)
+}
+
+pub fn look_away() { (@cursor, @pressing) = (none, none) }
+
+pub fn add(point: Point) {
+  // The second half of a double click lands on the corner that the first half made.
+  if point == @corners.last() { return }
+  if point == @corners.first() { return finish() }
+  longer = @corners + [point]
+  flaw = outline.flaw_so_far(as_corners(longer))
+  editor.complain(flaw.map(words.flaw_text) else "")
+  if flaw is none { @corners = longer }
+}
+
+pub fn take_back() {
+  editor.complain("")
+  _ = @corners.pop()
+}
+
+pub fn finish() {
+  shape = Outline(as_corners(@corners)) catch Flaw(flaw) {
+    return editor.complain(words.flaw_text(flaw))
+  }
+
+  bare = Plan(shape) catch Misfit(_) { panic("A part with nothing round it always fits.") }
+  document.replace_with(Job { ..document.current, name: "New part", plan: bare })
+  @is_open = false
+  editor.use_tool(:stop)
+}
+
+fn as_corners(points: [Point]) -> List<Corner> { points.map(at => Corner { at }) }

@@ -79,6 +79,11 @@ pub view Board() {
 
 view Layout() {
   <Scene/>
+  <g class="stretches">
+    for index, stretch in findings.good_stretches key index {
+      <path class="good" d={drawing.path_through([stretch.from, stretch.to])}/>
+    }
+  </g>
   <Fixture plan={document.layout}/>
   if editor.selected is some(piece) { <Selection plan={document.layout} piece={piece}/> }
   match editor.tool {

@@ -61,6 +61,13 @@ pub live selected_corner: Size? = match @chosen {
   else => none
 }
 
+// The layout as it was when the drag began, if there is one.
+pub live settled_layout = if document.is_trying and @drag is some(held) {
+  held.start
+} else {
+  document.layout
+}
+
 // The part keeps still for the tools that work on the part itself.
 pub live is_part_still = @tool is :outline | :rough | :measure
 

@@ -1,13 +1,30 @@
 // What the rules say about the layout, and which of those findings the board is showing.
 import ./document
 import ./editor
+import ./rules/plan { Piece }
 import ./rules/review
+import ./rules/suggest
+import ./rules/vector { Segment }
 import ./rules/words
 
 pub live verdict = words.verdict(document.layout)
 pub live escapes = review.escapes(document.layout)
 pub live cautions = review.cautions(document.layout)
 pub live shares = review.shares(document.layout)
+
+// The piece whose good places are shown in green.
+pub live guided: Piece? = match (editor.selected, editor.tool) {
+  _ if editor.is_part_still => none
+  (_, :stop) if editor.settled_layout.stops.size < 3 => :stop(editor.settled_layout.stops.size)
+  (some(:probe(_)), _) => none
+  (some(piece), _) => piece
+  (none, :clamp) => :clamp
+  (none, :move) if not @escapes.is_empty() and document.layout.clamp is not none => :clamp
+  else => none
+}
+
+pub live good_stretches: List<Segment> =
+  @guided.map(piece => suggest.good_stretches(editor.settled_layout, piece)) else []
 
 var chosen_escape = 0
 pub var is_paused = false

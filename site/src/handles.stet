@@ -39,11 +39,16 @@ pub view EdgeHandles(outline: Outline) {
   }
 }
 
-// A square at each corner, and each edge's length.
+// A square at each corner, and the lengths of the edges beside the one that's selected.
 pub view CornerHandles(outline: Outline) {
   for index, edge in outline.edges() key index {
-    if edge.length() >= 14.0 {
-      <Label class="measure" at={(edge.from + edge.to) / 2.0} words={words.figure(edge.length())}/>
+    if editor.selected_corner == index
+        or editor.selected_corner == (index + 1) % outline.edge_count() {
+      <Label
+        class="measure"
+        at={(edge.from + edge.to) / 2.0 + outline.inward(index) * 7.0}
+        words={words.figure(edge.length())}
+      />
     }
     <rect
       class="corner"

@@ -3,6 +3,7 @@ import icons { Icon }
 import ./document
 import ./findings
 import ./rules/job { Job }
+import ./rules/plan { Piece }
 import ./rules/words
 
 pub view VerdictCard() {
@@ -29,8 +30,23 @@ pub view VerdictCard() {
 }
 
 pub view HoldPanel() {
+  if findings.guided is some(piece) { <Guidance piece={piece}/> }
   if not findings.escapes.is_empty() { <Escapes/> }
   <Loads/>
+}
+
+view Guidance(piece: Piece) {
+  name = if piece == :clamp { "the clamp" } else { words.name_of(piece).lower_ascii() }
+
+  if not findings.good_stretches.is_empty() {
+    <p class="guidance">
+      <span class="swatch"></span>"The layout passes with {name} anywhere on the green."
+    </p>
+  } else if findings.verdict.grade == :failed {
+    <p class="guidance">
+      "There's no good place to slide {name} to. Select another piece to see where that could go."
+    </p>
+  }
 }
 
 view Escapes() {

@@ -16,6 +16,7 @@
 .corner { fill: #fff; stroke: #10151c; stroke-width: 0.7; outline: none; cursor: move }
 .corner.chosen { fill: var(--moving) }
 
+.good { stroke: var(--good); stroke-width: 3 }
 .selection { fill: none; stroke: var(--moving); stroke-width: 0.9 }
 .probe-room { stroke: #f0386b38 }
 .dimension { fill: none; stroke: #42536a; stroke-width: 0.5 }

@@ -57,3 +57,6 @@
 .load .amount { font-size: 0.9rem; font-variant-numeric: tabular-nums; text-align: end }
 .load.unpressed .amount { color: light-dark(#c22727, #ff8a8a); font-weight: 600 }
 .load.unpressed .track span { background: repeating-linear-gradient(135deg, #e04848 0 4px, transparent 4px 7px) }
+
+.guidance { display: flex; align-items: center; gap: 0.6rem; min-height: 2.6rem; font-size: 0.9rem }
+.guidance .swatch { flex: none; width: 1.4rem; height: 0.5rem; border-radius: 1rem; background: var(--good) }

@@ -79,6 +79,8 @@ pub fn Head.fits(self, hole: Hole, outline: Outline) -> Bool {
   if not @reaches(hole) or not is_over_plate(@joint) { return false }
   shapes = @bolted_to(hole)
   for index, edge in outline.edges() {
+    if edge.distance_to(@joint) > longest_arm + washer_radius + clearance { continue }
+
     // The arm starts at the pin, so it may come as near to its own edge as the pin does.
     is_clear = if index == @edge {
       shapes[1..].all(shape => shape.gap_to(edge) > -0.001)

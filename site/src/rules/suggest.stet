@@ -1,8 +1,12 @@
 // What the page suggests, and the rules that a suggestion keeps.
 import ./hardware { Capsule, Stop, blocks }
-import ./plan { Misfit, Plan }
+import ./outline { Spot }
+import ./placing
+import ./plan { Misfit, Piece, Plan, corner_margin }
 import ./review { passes }
 import ./search
+import ./statics
+import ./vector { Segment }
 
 // No suggested stop touches an edge that's marked as rough, or blocks the measuring probe.
 // Near a corner, a stop that's on one edge could touch the next with its side.
@@ -67,4 +71,57 @@ pub fn layouts(plan: Plan, keeps_clamp: Bool) -> List<Plan> {
 
   // This is what the claim rests on, so that the search needs no proof.
   found.filter(layout => is_acceptable(layout, plan, clamp is not none))
+}
+
+// Whether a piece may be suggested for the place that it has in this layout.
+fn is_good_place(layout: Plan, piece: Piece) -> Bool {
+  claim if result { passes(layout) }
+  claim if result and piece is :stop(index) and layout.stops.get(index) is some(stop) {
+    is_fit_to_suggest(stop, layout)
+  }
+
+  passes(layout) and match piece {
+    :stop(index) => layout.stops.get(index) is some(stop) and is_well_placed(stop, layout)
+    else => is_clamp_clear(layout)
+  }
+}
+
+// The stretches of the outline where a stop or the clamp could go, to make the layout pass.
+pub fn good_stretches(plan: Plan, piece: Piece) -> List<Segment> {
+  var stretches = List<Segment>()
+  for edge in 0..plan.outline.edge_count() {
+    var follows_good_spot = false
+    for along in corner_margin..=plan.outline.whole_length(edge) - corner_margin {
+      spot = Spot { edge, along }
+      is_good = is_good_spot(plan, piece, spot)
+      at = plan.outline.position(spot)
+      if is_good and follows_good_spot {
+        stretches[stretches.size - 1].to = at
+      } else if is_good {
+        stretches.push(Segment { from: at, to: at })
+      }
+
+      follows_good_spot = is_good
+    }
+  }
+
+  stretches
+}
+
+fn is_good_spot(plan: Plan, piece: Piece, spot: Spot) -> Bool {
+  // Finding a hole is slow, so the forces are tried first.
+  if not would_hold(plan, piece, spot) { return false }
+  is_good_place(placing.put_at(plan, piece, spot) catch Misfit(_) { return false }, piece)
+}
+
+fn would_hold(plan: Plan, piece: Piece, spot: Spot) -> Bool {
+  var stops = review.stop_pushes(plan)
+  :stop(index) = piece else return statics.holds(
+    stops,
+    hardware.push_at(plan.outline, spot, placing.lean_at(plan, spot)),
+  )
+
+  moved = hardware.push_at(plan.outline, spot)
+  if index < stops.size { stops[index] = moved } else { stops.push(moved) }
+  review.clamp_push(plan) is some(clamp) and statics.holds(stops, clamp)
 }

@@ -55,3 +55,24 @@ test "no suggested pin or arm is at a rough edge, or where the probe goes" (
     }
   }
 }
+
+fn ends(stretches: [Segment]) -> List<Text> {
+  stretches.map(it => "{it.from.x},{it.from.y} to {it.to.x},{it.to.y}")
+}
+
+test "the clamp can go wherever its line crosses the side stop's between the other two" {
+  // That's from 130 to 190 along y = 130, and a clamp at 45 degrees is 30 further on at the top.
+  // From the right edge it would have to lean the other way.
+  plan = nested_block().with_clamp(Spot { edge: 2, along: 100 }, -45)
+  expect ends(good_stretches(plan, :clamp)) == ["216,160 to 161,160"]
+}
+
+test "a stop isn't sent to a rough edge, or into the probe's way" {
+  // The clamp's line is y = x - 40, and has to cross the side stop's between 130 and 190.
+  clamp = Spot { edge: 2, along: 20 }
+  plan = nested_block().with_clamp(clamp, -45)
+  expect ends(good_stretches(plan, :stop(2))) == ["100,149 to 100,91"]
+  measured = plan.with_probe(0, :on_edge(Spot { edge: 3, along: 60 }))
+  expect ends(good_stretches(measured, :stop(2))) == ["100,149 to 100,107", "100,93 to 100,91"]
+  expect good_stretches(nested_block(rough: [3]).with_clamp(clamp, -45), :stop(2)).is_empty()
+}

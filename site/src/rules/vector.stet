@@ -38,7 +38,13 @@ pub fn Segment.nearest(self, point: Vector) -> F64 {
   (point - @from).dot(@direction()).clamp(0.0, @length())
 }
 
-pub fn Segment.distance_to(self, point: Vector) -> F64 { @at(@nearest(point)).distance_to(point) }
+// Looking for a hole calls this thousands of times, so it takes only one square root.
+pub fn Segment.distance_to(self, point: Vector) -> F64 {
+  (run, offset) = (@to - @from, point - @from)
+  reach = offset.dot(run)
+  if reach <= 0.0 { return offset.length() }
+  (offset - run * min(reach / run.dot(run), 1.0)).length()
+}
 
 // The shortest distance between two segments, which is zero if they cross.
 pub fn Segment.gap_to(self, other: Segment) -> F64 {

@@ -1,10 +1,10 @@
+// A planner for inspection fixtures. The rules are in rules/, the state is in document.stet,
+// editor.stet, sketch.stet and findings.stet, and the other files are views.
 import widgets/tooltips
 import ./board { Board }
 import ./commands
-import ./hold_panel { HoldPanel, VerdictCard }
 import ./inspector { Inspector }
-import ./sketch
-import ./sketch_views { SketchGuide }
+import ./side_column { SideColumn }
 import ./toolbar { Toolbar }
 import ./top_bar { TopBar }
 
@@ -12,14 +12,7 @@ view Page() {
   <div class="app" on.keydown={commands.press_key(event)}>
     <TopBar/>
     <main class="bench dark"><Toolbar/><Board/><Inspector/></main>
-    <aside class="findings" aria-label="Findings">
-      if sketch.is_open {
-        <SketchGuide/>
-      } else {
-        <VerdictCard/>
-        <HoldPanel/>
-      }
-    </aside>
+    <SideColumn/>
     <tooltips.Tooltips/>
   </div>
 }

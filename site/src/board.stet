@@ -1,11 +1,11 @@
 // The plate, on which the layout is edited.
 import extra/zoomable { Zoomable }
 import ./document
-import ./drawing { Fixture, Part, Plate, Upright }
+import ./drawing { Fixture, Part, Plate, Points, Upright }
 import ./editor { Touch }
 import ./findings
 import ./handles { CornerHandles, EdgeHandles, PieceHandles, Selection }
-import ./motion { Escaping, Forces }
+import ./motion { Escaping, Forces, Speck }
 import ./rules/plate
 import ./rules/vector { Vector }
 import ./sketch
@@ -78,13 +78,14 @@ pub view Board() {
 }
 
 view Layout() {
+  <Fixture plan={document.layout}/>
   <Scene/>
+  <Points plan={document.layout}/>
   <g class="stretches">
     for index, stretch in findings.good_stretches key index {
       <path class="good" d={drawing.path_through([stretch.from, stretch.to])}/>
     }
   </g>
-  <Fixture plan={document.layout}/>
   if editor.selected is some(piece) { <Selection plan={document.layout} piece={piece}/> }
   match editor.tool {
     :outline => <CornerHandles outline={document.layout.outline}/>
@@ -96,6 +97,13 @@ view Layout() {
 view Scene() {
   if editor.is_part_still {
     <Part plan={document.layout}/>
+  } else if findings.shown_nudge is some(nudge) {
+    <Speck
+      plan={document.layout}
+      stop={findings.dirty_stop}
+      nudge={nudge}
+      microns={document.current.speck}
+    />
   } else if findings.shown_escape is some(escape) {
     <Escaping plan={document.layout} escape={escape} is_paused={findings.is_paused}/>
   } else {

@@ -54,12 +54,16 @@ pub view Plate() {
   }
 }
 
-// The part, with its bores cut through it, its rough edges, and its points to measure.
+// The part, with its rough edges and the bores that are cut through it.
 pub view Part(plan: Plan) {
   <path class="part" d={outline_path(plan.outline) + plan.probes.map(bore_path).join("")}/>
   for index, edge in plan.outline.rough_edges() key index {
     <path class="rough" d={zigzag(edge)}/>
   }
+}
+
+// The probe goes to the same places whatever the part does, so these never move with it.
+pub view Points(plan: Plan) {
   for index, probe in plan.probes key index {
     <ProbeMark probe={probe} outline={plan.outline} name="P{index + 1}"/>
   }

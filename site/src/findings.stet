@@ -1,20 +1,29 @@
 // What the rules say about the layout, and which of those findings the board is showing.
 import ./document
 import ./editor
+import ./rules/dirt
 import ./rules/plan { Piece }
 import ./rules/review
 import ./rules/suggest
 import ./rules/vector { Segment }
 import ./rules/words
 
+pub table Topic | label: Str {
+  hold          | "Hold"
+  dirt          | "Dirt"
+}
+
+pub var topic = Topic.hold
+
 pub live verdict = words.verdict(document.layout)
 pub live escapes = review.escapes(document.layout)
 pub live cautions = review.cautions(document.layout)
 pub live shares = review.shares(document.layout)
+pub live nudges = dirt.nudges(review.stop_pushes(document.layout))
 
 // The piece whose good places are shown in green.
 pub live guided: Piece? = match (editor.selected, editor.tool) {
-  _ if editor.is_part_still => none
+  _ if editor.is_part_still or @topic != :hold => none
   (_, :stop) if editor.settled_layout.stops.size < 3 => :stop(editor.settled_layout.stops.size)
   (some(:probe(_)), _) => none
   (some(piece), _) => piece
@@ -40,3 +49,16 @@ pub fn show_escape(index: Size) {
 }
 
 pub fn toggle_pause() { @is_paused = not @is_paused }
+
+pub var dirty_stop: Size = 0
+pub live shown_nudge = if @topic == :dirt { @nudges.get(@dirty_stop) } else { none }
+
+pub fn show_speck(stop: Size) {
+  @dirty_stop = stop
+  editor.let_part_move()
+}
+
+pub fn show_topic(next: Topic) {
+  @topic = next
+  editor.let_part_move()
+}

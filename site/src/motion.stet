@@ -1,6 +1,6 @@
 // Draws the part on the move, and the forces that decide whether it can.
-import ./drawing { Arrow, Part, outline_path, path_through }
-import ./rules/dirt { Nudge }
+import ./drawing { Arrow, Label, Part, outline_path, path_through }
+import ./rules/dirt { Gauge, Nudge }
 import ./rules/outline { Outline }
 import ./rules/plan { Plan }
 import ./rules/review
@@ -97,4 +97,40 @@ pub view Forces(plan: Plan, shares: [F64]) {
     head = clamp.head(plan.outline)
     <Arrow class="force clamp" from={head.tip} to={head.tip + head.aim * (4.0 + scale)}/>
   }
+}
+
+// The part held off one stop by a speck, with an arrow for what the probe would see at each point.
+pub view Speck(plan: Plan, stop: Size, nudge: Nudge, microns: Int) {
+  // The speck is drawn 4 mm thick, unless that would throw the part too far.
+  thickness =
+    min(4.0, min(travel / furthest_corner(nudge, plan.outline), widest_turn / nudge.turn.abs()))
+  head = (plan.stops.get(stop) else return).head(plan.outline)
+  center = head.tip + head.aim * (thickness / 2.0)
+
+  <Displaced plan={plan} nudge={nudge.scaled(thickness)} class="settling" key={stop}/>
+  <circle class="speck" cx={center.x} cy={center.y} r={max(thickness / 2.0, 1.0)}/>
+  for index, probe in plan.probes key index {
+    gauge = Gauge.of(probe, plan.outline)
+    shift = gauge.shift(nudge) * (3.0 * thickness)
+    if shift.length() > 0.5 {
+      <Arrow
+        class="reading"
+        from={gauge.at}
+        to={gauge.at + shift.unit() * max(shift.length(), 4.0)}
+      />
+    }
+    at = label_place(gauge, shift)
+    <rect class="pill" x={at.x - 13.5} y={at.y - 3.8} width="27" height="7.6" rx="3.8"/>
+    <Label
+      class="reading"
+      at={at}
+      words="{words.shift_text(gauge.reading(nudge) * F64(microns), is_signed: probe is :on_edge(_))} µm"
+    />
+  }
+}
+
+// A figure goes beyond the stylus of a point on an edge, and above a bore and its arrow.
+fn label_place(gauge: Gauge, shift: Vector) -> Vector {
+  outward = gauge.outward else return gauge.at + Vector { y: 11.0 + max(shift.y - 5.0, 0.0) }
+  gauge.at + outward * (max(shift.dot(outward), 17.0) + 5.0 + 9.0 * outward.x.abs())
 }

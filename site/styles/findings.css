@@ -1,7 +1,7 @@
 /* The column beside the plate. */
 .findings { display: flex; flex-direction: column; gap: 0.9rem; padding: 1rem; overflow-y: auto }
 .findings > * { flex: none }
-.findings section:not(.verdict) { display: grid; gap: 0.55rem }
+.findings section:not(.verdict) { display: grid; grid-template-columns: minmax(0, 1fr); gap: 0.55rem }
 .findings section > header { display: flex; align-items: center; justify-content: space-between; gap: 0.5rem }
 .findings :is(h2, h3, p) { margin: 0 }
 .findings h3 { font-size: 0.95rem }
@@ -60,3 +60,12 @@
 
 .guidance { display: flex; align-items: center; gap: 0.6rem; min-height: 2.6rem; font-size: 0.9rem }
 .guidance .swatch { flex: none; width: 1.4rem; height: 0.5rem; border-radius: 1rem; background: var(--good) }
+
+.topic { display: grid; grid-template-columns: minmax(0, 1fr); gap: 0.9rem; padding: 0 }
+.stop-choice { display: grid; grid-template-columns: repeat(3, 1fr); gap: 0.5rem }
+.stop-choice .choice { display: flex; align-items: center; justify-content: center; gap: 0.4rem }
+
+.shifts :is(th, td) { padding-inline: 0.45rem; white-space: nowrap }
+.shifts small { color: var(--muted-foreground) }
+.shifts td:has(.marked) { background: color-mix(in oklab, var(--primary) 11%, transparent) }
+.shift.notable { color: light-dark(#a34d00, #ffc46b); font-weight: 700 }

@@ -1,0 +1,120 @@
+// How a speck of dirt on each stop would shift the measurements.
+import fields
+import extra/data_table
+import ./document
+import ./findings
+import ./rules/dirt
+import ./rules/job { Job }
+import ./rules/words
+
+// A shift of more than this many times the speck is picked out.
+const notable_gain = 1.5
+
+pub view DirtPanel() {
+  <section>
+    <header>
+      <h3>"A speck of dirt on"</h3>
+      <label class="setting">
+        "Speck (µm)"
+        <input
+          inputmode="numeric"
+          value={document.current.speck}
+          on.change={document.replace_with(Job { ..document.current, speck: value })}
+        />
+      </label>
+    </header>
+    if findings.nudges.is_empty() {
+      <p class="muted">"There are shifts to show once three stops locate the part."</p>
+    } else {
+      <StopChoice/>
+      <Shifts/>
+    }
+  </section>
+}
+
+view StopChoice() {
+  <div class="stop-choice" role="group" aria-label="The stop with the speck on it">
+    for index in 0..3 {
+      <button
+        class="plain choice stop-{index + 1}"
+        aria-label="Speck on stop {index + 1}"
+        aria-pressed={index == findings.dirty_stop}
+        on.click={findings.show_speck(index)}
+      >
+        "Stop" <span class="dot">"{index + 1}"</span>
+      </button>
+    }
+  </div>
+}
+
+view Shifts() {
+  if document.layout.probes.is_empty() {
+    <p class="muted">"Add points with the Measure tool, to see how far each one would shift."</p>
+    return
+  }
+  <ShiftTable job={Job { ..document.current, plan: document.layout }} marked={findings.dirty_stop}/>
+  <p class="muted">{words.shift_key}" The picture exaggerates them."</p>
+  if findings.verdict.grade != :passed {
+    <p class="muted">
+      "These figures suppose that the part is pressed onto its stops, which this layout doesn't do yet."
+    </p>
+  }
+}
+
+data ShiftRow { number: Int, stop_1: F64, stop_2: F64, stop_3: F64, worst: F64 }
+ShiftRow is fields.Fields
+
+const columns: List<data_table.Column> = [
+  data_table.column("number", "Point"),
+  data_table.column("stop_1", "Stop 1", sortable: false, numeric: true),
+  data_table.column("stop_2", "Stop 2", sortable: false, numeric: true),
+  data_table.column("stop_3", "Stop 3", sortable: false, numeric: true),
+  data_table.column("worst", "Worst", numeric: true),
+]
+
+fn rows_of(job: Job) -> List<ShiftRow> {
+  effects = dirt.effects(job.plan)
+  List.filled_by(effects.size, index => {
+    gains = effects[index].readings
+    ShiftRow {
+      number: index + 1,
+      stop_1: gains[0],
+      stop_2: gains[1],
+      stop_3: gains[2],
+      worst: effects[index].worst,
+    }
+  })
+}
+
+table gain_in(field: Str, row: ShiftRow) -> F64 {
+  "stop_1" | _ => row.stop_1
+  "stop_2" | _ => row.stop_2
+  "stop_3" | _ => row.stop_3
+  _        | _ => row.worst
+}
+
+// `marked` is the stop whose column stands out.
+pub view ShiftTable(job: Job, marked: Size? = none) {
+  live table = data_table.table(rows_of(job), row => "{row.number}", columns)
+
+  <data_table.Table table={@table} label="Shifts in micrometers" cards={false} class="shifts">
+    view cell(row, field) {
+      probe = job.plan.probes.get(row.number - 1) else return
+      gain = gain_in(field, row)
+      if field == "number" {
+        "P{row.number} " <small>{words.kind_of(probe)}</small>
+      } else {
+        <span
+          class="shift"
+          class.notable={gain.abs() > notable_gain}
+          class.marked={marked is some(index) and field == "stop_{index + 1}"}
+        >
+          {words.shift_text(
+            gain * F64(job.speck),
+            is_signed: probe is :on_edge(_) and field != "worst",
+          )}
+        </span>
+      }
+    }
+  </data_table.Table>
+}

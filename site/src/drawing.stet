@@ -12,6 +12,17 @@ pub const width = F64(plate.width) + 2.0 * margin
 pub const height = F64(plate.height) + 2.0 * margin
 pub const whole_plate: Text = "{-margin} {-margin} {width} {height}"
 
+// A view box round just the part and its bolts.
+pub fn close_up(plan: Plan) -> Text {
+  bounds = plan.outline.bounds()
+  bolts = plan.pieces()
+    .filter_map(piece => plan.mounting(piece))
+    .map(((_, hole)) => Vector.of(hole.center()))
+  box = Segment.around(bolts + [bounds.from, bounds.to])
+  size = box.to - box.from + 2.0 * margin
+  "{box.from.x - margin} {F64(plate.height) - box.to.y - margin} {size.x} {size.y}"
+}
+
 pub fn coordinates(point: Vector) -> Text { "{point.x.round_to(2)} {point.y.round_to(2)}" }
 pub fn path_through(points: [Vector]) -> Text { "M " + points.map(coordinates).join(" L ") }
 

@@ -11,6 +11,7 @@ import ./rules/words
 pub table Topic | label: Str {
   hold          | "Hold"
   dirt          | "Dirt"
+  suggest       | "Suggestions"
 }
 
 pub var topic = Topic.hold

@@ -5,6 +5,7 @@ import ./findings { Topic }
 import ./hold_panel { HoldPanel, VerdictCard }
 import ./sketch
 import ./sketch_views { SketchGuide }
+import ./suggest_panel { SuggestPanel }
 
 pub view SideColumn() {
   <aside class="findings" aria-label="Findings">
@@ -25,6 +26,7 @@ pub view SideColumn() {
         match findings.topic {
           :hold => <HoldPanel/>
           :dirt => <DirtPanel/>
+          :suggest => <SuggestPanel/>
         }
       </tabs.Panel>
     }

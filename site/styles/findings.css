@@ -11,9 +11,9 @@
   --tone: var(--muted-foreground);
   display: grid;
   grid-template-columns: auto 1fr;
-  align-content: start;
+  align-content: center;
   gap: 0.2rem 0.65rem;
-  min-height: 6.4rem;
+  min-height: 7.5rem;
   padding: 0.9rem 1rem;
   border: 1px solid color-mix(in oklab, var(--tone) 40%, transparent);
   border-radius: 0.75rem;
@@ -69,3 +69,10 @@
 .shifts small { color: var(--muted-foreground) }
 .shifts td:has(.marked) { background: color-mix(in oklab, var(--primary) 11%, transparent) }
 .shift.notable { color: light-dark(#a34d00, #ffc46b); font-weight: 700 }
+
+.present { font-size: 0.9rem }
+.suggestion { grid-template-columns: 10rem 1fr; align-items: center; gap: 0.8rem; padding: 0.4rem }
+.suggestion svg { width: 100%; height: 6.6rem; border-radius: 0.4rem; background: var(--plate) }
+.suggestion > span { display: grid; gap: 0.1rem }
+.suggestion .probe .tag { display: none }
+.suggestion small.warning { color: light-dark(#8a5200, #ffc46b) }

@@ -70,3 +70,6 @@ pub fn effects(plan: Plan) -> List<Effect> {
     Effect { readings: each_stop.map(nudge => gauge.reading(nudge)), worst: gauge.worst(each_stop) }
   })
 }
+
+// The largest shift of any measurement. It's none if there are no figures.
+pub fn worst_gain(plan: Plan) -> F64? { effects(plan).map(effect => effect.worst).max() }

@@ -150,17 +150,7 @@ pub fn Outline.spot_on(self, edge: Size, point: Vector, margin: Size = 0) -> Spo
   Spot { edge, along: @edge(edge).nearest(point).round().to_int_clamped(room, length - room) }
 }
 
-// The diagonal of the smallest upright box that holds the part.
-pub fn Outline.bounds(self) -> Segment {
-  var low = @edge(0).from, high = @edge(0).from
-  for edge in @edges() {
-    low = Vector { x: min(low.x, edge.to.x), y: min(low.y, edge.to.y) }
-    high = Vector { x: max(high.x, edge.to.x), y: max(high.y, edge.to.y) }
-  }
-
-  Segment { from: low, to: high }
-}
-
+pub fn Outline.bounds(self) -> Segment { Segment.around(@edges().map(edge => edge.from)) }
 pub fn Outline.middle(self) -> Vector { (@bounds().from + @bounds().to) / 2.0 }
 
 pub fn Outline.with_rough_toggled(self, edge: Size) -> Outline {

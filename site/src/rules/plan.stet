@@ -248,3 +248,9 @@ pub fn Plan.with_piece_at(self, piece: Piece, spot: Spot) -> Plan {
     :probe(index) => @with_probe(index, :on_edge(spot))
   }
 }
+
+// The part and its points, with no stops.
+pub fn Plan.bare(self, keeps_clamp: Bool) -> Plan {
+  clamp = if keeps_clamp { @clamp } else { none }
+  Plan(@outline, [], clamp, @probes) catch Misfit(_) { panic("Taking pieces away leaves room.") }
+}

@@ -164,7 +164,7 @@ fn pressing(trio: Trio, places: [ClampPlace], is_choosy: Bool) -> List<ClampPlac
 
   found.sort_by(place => {
     (least, most) = share_range(trio, place.head)
-    (most / least + F64(place.lean.abs()) / 90.0).ordered_bits()
+    (most / least + F64(place.lean.abs()) / 30.0).ordered_bits()
   })
 
   found

@@ -62,15 +62,11 @@ pub fn layouts(plan: Plan, keeps_clamp: Bool) -> List<Plan> {
       and every stop in layout.stops { is_fit_to_suggest(stop, layout) }
   }
 
-  clamp = if keeps_clamp { plan.clamp } else { none }
-  bare = Plan(plan.outline, [], clamp, plan.probes) catch Misfit(_) {
-    panic("Taking pieces away leaves room.")
-  }
-
-  found = search.propose(bare, layout => is_acceptable(layout, plan, clamp is not none))
+  bare = plan.bare(keeps_clamp)
+  found = search.propose(bare, layout => is_acceptable(layout, plan, bare.clamp is not none))
 
   // This is what the claim rests on, so that the search needs no proof.
-  found.filter(layout => is_acceptable(layout, plan, clamp is not none))
+  found.filter(layout => is_acceptable(layout, plan, bare.clamp is not none))
 }
 
 // Whether a piece may be suggested for the place that it has in this layout.

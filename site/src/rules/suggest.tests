@@ -4,9 +4,7 @@ import ./outline { Outline, Spot }
 import ./shapes { block, corners_at, elbow, nested_block }
 import ./vector { Vector }
 
-fn worst_shift(plan: Plan) -> F64 {
-  dirt.effects(plan).map(effect => effect.worst).max() else 0.0
-}
+fn worst_shift(plan: Plan) -> F64 { dirt.worst_gain(plan) else panic("It has a point.") }
 
 test "the first suggestion is disturbed less than stops that are placed close together" {
   plan = nested_block().with_probe(0, :on_edge(Spot { edge: 2, along: 10 }))

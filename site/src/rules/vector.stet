@@ -29,6 +29,17 @@ pub fn Vector.snapped(self, step: F64 = 1.0) -> Point {
 
 pub data Segment { from: Vector, to: Vector }
 
+// The diagonal of the smallest upright box that holds the points.
+pub fn Segment.around(points: [Vector]) -> Segment {
+  var low = points[0], high = points[0]
+  for point in points {
+    low = Vector { x: min(low.x, point.x), y: min(low.y, point.y) }
+    high = Vector { x: max(high.x, point.x), y: max(high.y, point.y) }
+  }
+
+  Segment { from: low, to: high }
+}
+
 pub fn Segment.length(self) -> F64 { @from.distance_to(@to) }
 pub fn Segment.direction(self) -> Vector { (@to - @from).unit() }
 pub fn Segment.at(self, along: F64) -> Vector { @from + @direction() * along }

@@ -1,0 +1,68 @@
+// Layouts that the page has found for the part, to pick from.
+import ./document
+import ./drawing { Fixture, Part, Points, Upright }
+import ./editor
+import ./rules/dirt
+import ./rules/plan { Plan }
+import ./rules/review
+import ./rules/suggest
+import ./rules/words
+
+var keeps_clamp = false
+
+// The search is slow, so it's given only what it depends on. It doesn't run again when a stop is
+// moved or a suggestion is picked, or until a drag is over.
+live bare = document.current.plan.bare(@keeps_clamp)
+live found = suggest.layouts(@bare, true)
+
+pub view SuggestPanel() {
+  <section>
+    <p class="muted">
+      "Each of these passes, and keeps its stops off rough edges and out of the probe's way."
+    </p>
+    if document.layout.clamp is not none {
+      <label>
+        <input type="checkbox" checked={edit @keeps_clamp}/>"Keep the clamp where it is"
+      </label>
+    }
+    if dirt.worst_gain(document.layout) is some(gain) {
+      <p class="present">"On the plate now: " <span class="gain">{worst_shift(gain)}</span></p>
+    }
+    for index, layout in @found key index { <Suggestion layout={layout} number={index + 1}/> }
+    if @found.is_empty() {
+      <p class="alert warning">
+        "No layout was found. Stops need smooth edges that face at least two ways, with free holes behind them."
+        if @bare.clamp is not none { " Try letting the clamp move." }
+      </p>
+    }
+  </section>
+}
+
+view Suggestion(layout: Plan, number: Int) {
+  job = document.current
+  loads = review.shares(layout).map(share => words.figure(share * F64(job.force)))
+
+  <button
+    class="plain choice suggestion"
+    aria-label="Use layout {number}"
+    aria-pressed={layout == job.plan}
+    on.click={editor.apply(_ => layout)}
+  >
+    <svg class="picture" viewBox={drawing.close_up(layout)} aria-hidden="true">
+      <Upright><Fixture plan={layout}/><Part plan={layout}/><Points plan={layout}/></Upright>
+    </svg>
+    <span>
+      <strong>"Layout {number}"</strong>
+      if dirt.worst_gain(layout) is some(gain) { <span class="gain">{worst_shift(gain)}</span> }
+      <small>"Stops in {layout.stops.map(stop => stop.hole.name()).join(", ")}"</small>
+      <small>"Loads of {loads.join(", ")} N"</small>
+      if not review.cautions(layout).is_empty() {
+        <small class="warning">"It has a caution."</small>
+      }
+    </span>
+  </button>
+}
+
+fn worst_shift(gain: F64) -> Text {
+  "Worst shift {words.figure(gain * F64(document.current.speck), places: 1)} µm"
+}

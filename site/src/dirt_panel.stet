@@ -61,15 +61,15 @@ view Shifts() {
   }
 }
 
-data ShiftRow { number: Int, stop_1: F64, stop_2: F64, stop_3: F64, worst: F64 }
+data ShiftRow { index: Size, point: Text, stop_1: F64, stop_2: F64, stop_3: F64, worst: F64 }
 ShiftRow is fields.Fields
 
 const columns: List<data_table.Column> = [
-  data_table.column("number", "Point"),
+  data_table.column("point", "Point", sortable: false),
   data_table.column("stop_1", "Stop 1", sortable: false, numeric: true),
   data_table.column("stop_2", "Stop 2", sortable: false, numeric: true),
   data_table.column("stop_3", "Stop 3", sortable: false, numeric: true),
-  data_table.column("worst", "Worst", numeric: true),
+  data_table.column("worst", "Worst", sortable: false, numeric: true),
 ]
 
 fn rows_of(job: Job) -> List<ShiftRow> {
@@ -77,7 +77,8 @@ fn rows_of(job: Job) -> List<ShiftRow> {
   List.filled_by(effects.size, index => {
     gains = effects[index].readings
     ShiftRow {
-      number: index + 1,
+      index,
+      point: words.name_of(:probe(index)),
       stop_1: gains[0],
       stop_2: gains[1],
       stop_3: gains[2],
@@ -95,14 +96,14 @@ table gain_in(field: Str, row: ShiftRow) -> F64 {
 
 // `marked` is the stop whose column stands out.
 pub view ShiftTable(job: Job, marked: Size? = none) {
-  live table = data_table.table(rows_of(job), row => "{row.number}", columns)
+  live table = data_table.table(rows_of(job), row => row.point, columns)
 
   <data_table.Table table={@table} label="Shifts in micrometers" cards={false} class="shifts">
     view cell(row, field) {
-      probe = job.plan.probes.get(row.number - 1) else return
+      probe = job.plan.probes.get(row.index) else return
       gain = gain_in(field, row)
-      if field == "number" {
-        "P{row.number} " <small>{words.kind_of(probe)}</small>
+      if field == "point" {
+        "{row.point} " <small>{words.kind_of(probe)}</small>
       } else {
         <span
           class="shift"

@@ -31,7 +31,8 @@ test "the board shows the speck on the chosen stop, and that stop's figures" {
   expect tab.attribute(css(".speck"), "cx") == "100"
   tab.click("Speck on stop 3")
   expect tab.attribute(css(".speck"), "cy") == "146"
-  expect tab.texts(css(".tag.reading")) == ["50.0 µm", "50.0 µm", "+50.0 µm", "0.0 µm"]
+  expect tab.texts(css(".tag.reading"))
+    == ["P1: 50.0 µm", "P2: 50.0 µm", "P3: +50.0 µm", "P4: 0.0 µm"]
   expect tab.texts(css(".marked")) == ["50.0", "50.0", "+50.0", "0.0"]
 }
 

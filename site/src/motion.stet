@@ -120,11 +120,11 @@ pub view Speck(plan: Plan, stop: Size, nudge: Nudge, microns: Int) {
       />
     }
     at = label_place(gauge, shift)
-    <rect class="pill" x={at.x - 13.5} y={at.y - 3.8} width="27" height="7.6" rx="3.8"/>
+    <rect class="pill" x={at.x - 17.0} y={at.y - 3.8} width="34" height="7.6" rx="3.8"/>
     <Label
       class="reading"
       at={at}
-      words="{words.shift_text(gauge.reading(nudge) * F64(microns), is_signed: probe is :on_edge(_))} µm"
+      words="P{index + 1}: {words.shift_text(gauge.reading(nudge) * F64(microns), is_signed: probe is :on_edge(_))} µm"
     />
   }
 }
@@ -132,5 +132,5 @@ pub view Speck(plan: Plan, stop: Size, nudge: Nudge, microns: Int) {
 // A figure goes beyond the stylus of a point on an edge, and above a bore and its arrow.
 fn label_place(gauge: Gauge, shift: Vector) -> Vector {
   outward = gauge.outward else return gauge.at + Vector { y: 11.0 + max(shift.y - 5.0, 0.0) }
-  gauge.at + outward * (max(shift.dot(outward), 17.0) + 5.0 + 9.0 * outward.x.abs())
+  gauge.at + outward * (max(shift.dot(outward), 17.0) + 5.0 + 12.0 * outward.x.abs())
 }

@@ -3,9 +3,12 @@ import widgets/menus
 import ./commands
 import ./document
 import ./rules/job { Example, Job }
+import ./sheet { SetupSheet }
 import ./sketch
 
 pub view TopBar() {
+  var shows_sheet = false
+
   <header class="top-bar">
     <h1><Icon name={icons.locate_fixed}/><span>"Fixture Stops"</span></h1>
     <input
@@ -47,6 +50,12 @@ pub view TopBar() {
       <button disabled={sketch.is_open} on.click={sketch.begin()}>
         <Icon name={icons.pen_tool}/>"Draw a part"
       </button>
+      <button class="primary" disabled={sketch.is_open} on.click={@shows_sheet = true}>
+        <Icon name={icons.printer}/>"Setup sheet"
+      </button>
     </div>
   </header>
+  if @shows_sheet {
+    <SetupSheet job={document.current} on.close={@shows_sheet = false}/>
+  }
 }

@@ -10,6 +10,10 @@ pub type Microns = Int where 1 <= it <= 500, "The speck must be from 1 to 500 µ
 
 pub data Job is Json { name: Text, plan: Plan, force: Newtons = 100, speck: Microns = 50 }
 
+pub fn Job.title(self) -> Str {
+  if @name.is_blank() { "Unnamed part" } else { @name }
+}
+
 pub table Example | title: Str           | fault: Str {
   bracket         | "Alternator bracket" | "lifts off a stop"
   gusset          | "Frame gusset"       | "turns"

@@ -1,0 +1,59 @@
+import test_tabs { BrowserTab, css, open_tab }
+import ./steps { enter, open_example }
+
+with test_tabs
+
+fn places(tab: BrowserTab) -> List<Text> {
+  tab.texts(css(".places tbody td")).chunks(6).map(cells => cells.join(" | "))
+}
+
+test "the sheet gives each piece's hole, place, push and load" {
+  tab = open_tab("/")
+  tab.focus("Clamp")
+  enter(tab, "From corner (mm)", "84")
+  enter(tab, "Clamp force (N)", "200")
+  enter(tab, "Part name", " AB-114 ")
+  hole = tab.value("Hole")
+  tab.click("Setup sheet")
+  expect tab.texts(css(".setup-sheet h2")) == ["AB-114"]
+  expect tab.texts(css(".stamp p")) == [
+    "Passes. The clamp presses the part onto all three stops.",
+    "Caution: Stop 1 is barely pressed, so friction could keep the part off it.",
+  ]
+
+  expect places(tab) == [
+    "Stop 1 | E2 | 100.0 | 56.0 | 90° | 8 N",
+    "Stop 2 | J2 | 190.0 | 56.0 | 90° | 185 N",
+    "Stop 3 | B8 | 60.0 | 146.0 | 0° | 52 N",
+    "Clamp | {hole} | 176.0 | 108.0 | 255° | 200 N",
+    "P1 |  | 90.0 | 168.0 |  | ",
+    "P2 |  | 232.0 | 82.0 |  | ",
+    "P3 |  | 260.0 | 90.0 |  | ",
+    "P4 |  | 82.0 | 196.0 |  | ",
+  ]
+
+  expect tab.texts(css(".setup-sheet li strong")) == ["E2", "J2", "B8", hole, "200 N"]
+  expect tab.texts(css(".setup-sheet .shifts tbody td"))[15..]
+    == ["P4 edge", "+60.0", "−10.0", "0.0", "60.0"]
+}
+
+test "a layout that fails is stamped as not to be used" {
+  tab = open_tab("/")
+  open_example(tab, "Damper yoke, which slides")
+  tab.click("Setup sheet")
+  expect tab.texts(css(".stamp p")) == ["Do not use this layout. Fails: it can slide."]
+  expect tab.count(css(".setup-sheet .shifts")) == 0
+  tab.press("escape")
+  expect tab.count(css(".setup-sheet")) == 0
+}
+
+test "on paper there's only the sheet, and an example's fits on one page" {
+  tab = open_tab("/")
+  tab.click("Setup sheet")
+
+  // This is the room inside the margins of both A4 and US Letter.
+  tab.resize(710, 980)
+  tab.set_printing(true)
+  expect tab.is_visible("Places") and not tab.is_visible("Print") and not tab.is_visible("Examples")
+  expect tab.bounding_box(css(".setup-sheet")).height <= 980.0
+}

@@ -1,5 +1,6 @@
 // A planner for inspection fixtures. The rules are in rules/, the state is in document.stet,
 // editor.stet, sketch.stet and findings.stet, and the other files are views.
+import widgets/toasts
 import widgets/tooltips
 import ./board { Board }
 import ./commands
@@ -13,6 +14,7 @@ view Page() {
     <TopBar/>
     <main class="bench dark"><Toolbar/><Board/><Inspector/></main>
     <SideColumn/>
+    <toasts.ToastList/>
     <tooltips.Tooltips/>
   </div>
 }

@@ -75,3 +75,11 @@ test "Undo can't erase what another tab has done" {
   open_example(other, "Damper yoke, which slides")
   expect tab.value("Part name") == "Damper yoke" and tab.is_disabled("Undo")
 }
+
+test "the help lists the keys" {
+  tab = open_tab("/")
+  tab.click("Help")
+  expect tab.is_visible("Place stops")
+  tab.click("Close")
+  expect not tab.is_visible("Place stops")
+}

@@ -1,13 +1,18 @@
+// The bar along the top, with the part's name and whatever acts on the job as a whole.
 import icons { Icon }
+import uploads
 import widgets/menus
 import ./commands
 import ./document
+import ./help { Help }
+import ./job_files
 import ./rules/job { Example, Job }
 import ./sheet { SetupSheet }
 import ./sketch
 
 pub view TopBar() {
   var shows_sheet = false
+  var shows_help = false
 
   <header class="top-bar">
     <h1><Icon name={icons.locate_fixed}/><span>"Fixture Stops"</span></h1>
@@ -21,32 +26,31 @@ pub view TopBar() {
       on.change={document.replace_with(Job { ..document.current, name: value.trim() })}
     />
     <div class="actions">
-      <button
-        class="ghost icon"
-        aria-label="Undo"
-        data-tip="Undo"
-        disabled={not commands.can_undo}
-        on.click={commands.run(:undo)}
-      >
+      <IconButton label="Undo" disabled={not commands.can_undo} on.click={commands.run(:undo)}>
         <Icon name={icons.undo_2}/>
-      </button>
-      <button
-        class="ghost icon"
-        aria-label="Redo"
-        data-tip="Redo"
-        disabled={not commands.can_redo}
-        on.click={commands.run(:redo)}
-      >
+      </IconButton>
+      <IconButton label="Redo" disabled={not commands.can_redo} on.click={commands.run(:redo)}>
         <Icon name={icons.redo_2}/>
-      </button>
-      <menus.Menu class="ghost">
-        view label() { "Examples" <Icon name={icons.chevron_down}/> }
-        for example in Example.all {
-          <menus.MenuItem on.click={commands.open(example.job())}>
-            "{example.title}, which {example.fault}"
-          </menus.MenuItem>
-        }
-      </menus.Menu>
+      </IconButton>
+      <uploads.FileButton
+        class="ghost icon"
+        aria-label="Open a file"
+        data-tip="Open a file"
+        accept=".json"
+        multiple={false}
+        on.files={for file in value { job_files.open(file) }}
+      >
+        <Icon name={icons.folder_open}/>
+      </uploads.FileButton>
+      <IconButton label="Save as a file" disabled={sketch.is_open} on.click={job_files.download()}>
+        <Icon name={icons.download}/>
+      </IconButton>
+      <IconButton label="Help" on.click={@shows_help = true}>
+        <Icon name={icons.circle_question_mark}/>
+      </IconButton>
+    </div>
+    <div class="actions main">
+      <ExampleMenu/>
       <button disabled={sketch.is_open} on.click={sketch.begin()}>
         <Icon name={icons.pen_tool}/>"Draw a part"
       </button>
@@ -58,4 +62,20 @@ pub view TopBar() {
   if @shows_sheet {
     <SetupSheet job={document.current} on.close={@shows_sheet = false}/>
   }
+  if @shows_help { <Help on.close={@shows_help = false}/> }
+}
+
+view IconButton(label: Str, children: view(), ...button) {
+  <button class="ghost icon" aria-label={label} data-tip={label} ...>children()</button>
+}
+
+view ExampleMenu() {
+  <menus.Menu class="ghost">
+    view label() { "Examples" <Icon name={icons.chevron_down}/> }
+    for example in Example.all {
+      <menus.MenuItem on.click={commands.open(example.job())}>
+        "{example.title}, which {example.fault}"
+      </menus.MenuItem>
+    }
+  </menus.Menu>
 }

@@ -1,0 +1,23 @@
+import widgets/dialog
+import widgets/shortcuts
+import ./commands { commands }
+
+pub view Help(on.close) {
+  <dialog.Dialog class="help" aria-label="Help" on.close={on.close()}>
+    <h2>"How it works"</h2>
+    <p>
+      "A flat part can slide two ways and turn. Three stops take those freedoms away, but a stop can "
+      "only push. So a layout passes only when the clamp presses the part onto all three."
+    </p>
+    <p>
+      "The part is taken to be rigid, and the stops to have no friction. The clamp's pad grips, so "
+      "it pushes along its own barrel. The plate's holes are 20 mm apart."
+    </p>
+    <h3>"Keys"</h3>
+    <p>
+      "Tab goes from piece to piece. The arrows move the selected one by 1 mm, or by 10 with Shift."
+    </p>
+    <shortcuts.Sheet commands={commands}/>
+    <button on.click={on.close()}>"Close"</button>
+  </dialog.Dialog>
+}

@@ -1,0 +1,43 @@
+import test_tabs { BrowserTab, css, open_tab }
+import ./steps { open_example, verdict }
+
+with test_tabs
+
+fn open_file(tab: BrowserTab, text: Str) {
+  tab.add_file("part.json", "application/json", text.bytes)
+  tab.type(css("input[type=file]"), "part.json")
+}
+
+fn saved_text(tab: BrowserTab) -> Text {
+  tab.click("Save as a file")
+  (tab.downloads().last() else panic("It was saved.")).text()
+}
+
+test "a job that's saved as a file opens again, as a step that can be undone" {
+  tab = open_tab("/")
+  open_example(tab, "Exhaust hanger, which passes")
+  text = saved_text(tab)
+  expect tab.downloads()[0].name == "Exhaust hanger.fixture.json"
+  open_example(tab, "Frame gusset, which turns")
+  open_file(tab, text)
+  expect tab.value("Part name") == "Exhaust hanger" and verdict(tab) == "Passes"
+  tab.click("Undo")
+  expect tab.value("Part name") == "Frame gusset"
+}
+
+test "a file that's damaged, or that breaks a rule, is refused" {
+  (from, to) = each(
+    (`"plan"`, `"plain`),
+    (`"column":9,"row":1`, `"column":4,"row":1`),  // Two stops share a hole.
+    (`"column":9,"row":1`, `"column":9,"row":3`),  // A bolt is under the part.
+    (`"edge":8`, `"edge":9`),                      // There's no such edge.
+    (`"x":170,"y":108`, `"x":170,"y":20`),         // The outline crosses itself.
+  )
+
+  tab = open_tab("/")
+  text = saved_text(tab)
+  expect text.contains(from)
+  open_file(tab, text.replace(from, to))
+  expect tab.is_visible("That file isn't a fixture that this page can open. Nothing was changed.")
+  expect tab.is_disabled("Undo")
+}

@@ -83,3 +83,26 @@ test "the help lists the keys" {
   tab.click("Close")
   expect not tab.is_visible("Place stops")
 }
+
+test "every screen fits a phone" {
+  set_time_limit(120s)
+  tab = open_tab("/")
+  tab.resize(360, 740)
+  tab.focus("Clamp")
+  for control in ["Hold", "Dirt", "Suggestions", "Measure tool", "Draw a part"] {
+    tab.click(control)
+    expect not tab.overflows_horizontally(css("html"))
+  }
+}
+
+test "the plate keeps its size when a piece is selected" {
+  tab = open_tab("/")
+  for width in [970, 1260, 1270] {
+    tab.resize(width, 700)
+    before = tab.bounding_box(css("#board"))
+    tab.focus("Clamp")
+    expect tab.bounding_box(css("#board")) == before
+    tab.press("escape")
+    tab.focus("Part name")
+  }
+}

@@ -16,7 +16,7 @@
 .corner { fill: #fff; stroke: #10151c; stroke-width: 0.7; outline: none; cursor: move }
 .corner.chosen { fill: var(--moving) }
 
-.good { stroke: var(--good); stroke-width: 3 }
+.good { stroke: var(--good); stroke-width: 3; stroke-linecap: butt }
 .selection { fill: none; stroke: var(--moving); stroke-width: 0.9 }
 .probe-room { stroke: #f0386b38 }
 .dimension { fill: none; stroke: #42536a; stroke-width: 0.5 }
@@ -41,6 +41,11 @@
 .inspector output { width: 2.2rem; margin-inline-start: -0.5rem; font-size: 0.85rem }
 .inspector select { width: 4.8rem }
 
+/* There's always room for two rows here, or selecting a piece would shrink the plate mid-drag. */
+@media (60rem < width <= 79rem) {
+  .inspector { min-height: 5.75rem }
+}
+
 /* It floats over the plate, so that the plate doesn't move under a drag when it appears. */
 .complaint {
   position: absolute;
@@ -61,3 +66,14 @@
 .tag.on-plate { fill: #fff; paint-order: stroke; stroke: var(--plate); stroke-width: 1.8 }
 .inspector form { display: flex; align-items: center; gap: 0.6rem }
 .guide ol { display: grid; gap: 0.5rem; margin: 0; padding-inline-start: 1.2rem }
+.inspector button { align-self: center; margin-block: 0 }
+
+/* The zoom buttons go down the side, clear of the columns' letters. */
+.stage div:has(> button) { inset: 0.75rem 0.3rem auto auto; flex-direction: column }
+
+@media (max-width: 40rem) {
+  .toolbar { gap: 0 }
+  .toolbar button { flex: 1; flex-direction: column; gap: 0.1rem; height: auto; padding: 0.35rem 0; font-size: 0.75rem }
+  .toolbar small { display: none }
+  .inspector { padding-inline: 0.6rem }
+}

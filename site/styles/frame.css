@@ -31,6 +31,21 @@
 .help { display: grid; gap: 0.7rem }
 .help > * { margin: 0 }
 
-@media (max-width: 56rem) {
+@media (max-width: 79rem) {
+  .app { grid-template-columns: minmax(0, 1fr) 23rem }
+}
+
+/* On a narrow screen the findings go under the bench, and the whole page scrolls. */
+@media screen and (max-width: 60rem) {
   .app { grid-template: auto auto auto / minmax(0, 1fr); height: auto }
+  .bench { grid-template-rows: auto min(77vw, 70dvh) auto }
+}
+
+@media screen and (max-width: 40rem) {
+  .top-bar { gap: 0.4rem 0.5rem; padding-inline: 0.6rem }
+  .top-bar h1 span { position: absolute; clip-path: inset(50%) }
+  .top-bar .actions { gap: 0 }
+  .top-bar .actions.main { flex: 1 0 100% }
+  .top-bar .actions.main > button { flex: auto; padding-inline: 0.5rem }
+  .job-name { flex-basis: 5rem; width: 5rem }
 }

@@ -5,7 +5,7 @@ import ./editor { Tool }
 import ./rules/job { Job }
 import ./sketch
 
-pub type Action = use(Tool) | undo | redo | remove | escape
+pub type Action = use(Tool) | undo | redo | remove | escape | print
 
 pub const commands: List<Command<Action>> = [
   Command { id: :use(:move), label: "Move pieces", keys: "v" },
@@ -18,7 +18,12 @@ pub const commands: List<Command<Action>> = [
   Command { id: :escape, label: "Cancel", keys: "escape" },
   Command { id: :undo, label: "Undo", keys: "mod+z" },
   Command { id: :redo, label: "Redo", keys: "mod+shift+z" },
+  Command { id: :print, label: "Open the setup sheet", keys: "mod+p" },
 ]
+
+pub var shows_sheet = false
+
+pub fn close_sheet() { @shows_sheet = false }
 
 var listener = shortcuts.Listener()
 
@@ -39,6 +44,7 @@ pub fn run(chosen: Action) {
     :redo => document.step_forward()
     :remove => editor.remove_selected()
     :escape => editor.escape()
+    :print => @shows_sheet = true
   }
 }
 

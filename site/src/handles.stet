@@ -21,6 +21,7 @@ pub view PieceHandles(plan: Plan) {
       role="button"
       aria-label={words.name_of(piece)}
       on.focus={editor.focus_piece(piece)}
+      on.keydown.enter={editor.focus_piece(piece)}
     />
   }
 }
@@ -61,6 +62,7 @@ pub view CornerHandles(outline: Outline) {
       role="button"
       aria-label="Corner {index + 1}"
       on.focus={editor.focus_corner(index)}
+      on.keydown.enter={editor.focus_corner(index)}
     />
   }
 }

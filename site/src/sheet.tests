@@ -40,7 +40,7 @@ test "the sheet gives each piece's hole, place, push and load" {
 test "a layout that fails is stamped as not to be used" {
   tab = open_tab("/")
   open_example(tab, "Damper yoke, which slides")
-  tab.click("Setup sheet")
+  tab.press("ctrl+p")
   expect tab.texts(css(".stamp p")) == ["Do not use this layout. Fails: it can slide."]
   expect tab.count(css(".setup-sheet .shifts")) == 0
   tab.press("escape")

@@ -11,7 +11,6 @@ import ./sheet { SetupSheet }
 import ./sketch
 
 pub view TopBar() {
-  var shows_sheet = false
   var shows_help = false
 
   <header class="top-bar">
@@ -54,13 +53,13 @@ pub view TopBar() {
       <button disabled={sketch.is_open} on.click={sketch.begin()}>
         <Icon name={icons.pen_tool}/>"Draw a part"
       </button>
-      <button class="primary" disabled={sketch.is_open} on.click={@shows_sheet = true}>
+      <button class="primary" disabled={sketch.is_open} on.click={commands.run(:print)}>
         <Icon name={icons.printer}/>"Setup sheet"
       </button>
     </div>
   </header>
-  if @shows_sheet {
-    <SetupSheet job={document.current} on.close={@shows_sheet = false}/>
+  if commands.shows_sheet {
+    <SetupSheet job={document.current} on.close={commands.close_sheet()}/>
   }
   if @shows_help { <Help on.close={@shows_help = false}/> }
 }

@@ -1,0 +1,60 @@
+import test_tabs { css, open_blank_tab, open_tab, wait }
+import ./steps { click_at, drag, point, press_at, selection, verdict }
+
+with test_tabs
+
+test "a piece is dragged just as far when the plate is zoomed in" {
+  tab = open_tab("/")
+  tab.click("Zoom in")
+  wait(1s)
+  drag(tab, (224.0, 112.0), (177.0, 112.0))
+  expect selection(tab) == "Clamp at (177, 108)"
+}
+
+test "the arrow keys move a piece that was clicked" {
+  tab = open_tab("/")
+  click_at(tab, 30.0, 150.0)
+  tab.press("up")
+  expect selection(tab) == "Stop 3 at (60, 147)"
+  tab.press("escape")
+  tab.press("enter")
+  expect selection(tab) == "Stop 3 at (60, 147)"
+}
+
+test "a finger drags a piece, and a second finger puts it back" {
+  tab = open_blank_tab()
+  tab.add_touch_screen()
+  tab.visit("/")
+  board = css("#board")
+  tab.finger_down(board, 224.0, 128.0)
+  tab.finger_move(board, 177.0, 128.0)
+  expect verdict(tab) == "Passes"
+  tab.finger_down(board, 280.0, 30.0, finger: 2)
+  tab.finger_up(finger: 2)
+  tab.finger_up()
+  expect verdict(tab) != "Passes" and tab.is_disabled("Undo")
+}
+
+test "a drag can't overwrite a job that another tab has opened meanwhile" {
+  (other, tab) = (open_tab("/"), open_tab("/"))
+  press_at(tab, 224.0, 112.0)
+  point(tab, 177.0, 112.0)
+  steps.open_example(other, "Frame gusset, which turns")
+  point(tab, 176.0, 112.0)
+  tab.pointer_up()
+  expect verdict(tab) == "Fails: it can turn" and verdict(other) == "Fails: it can turn"
+}
+
+test "the layout can still be changed when the browser has no room to save it" {
+  tab = open_tab("/")
+  tab.set_storage_full(true)
+  tab.focus("Clamp")
+  steps.enter(tab, "From corner (mm)", "84")
+  expect verdict(tab) == "Passes"
+}
+
+test "random use never breaks the page" {
+  set_time_limit(180s)
+  tab = open_tab("/")
+  tab.run_random_steps(120)
+}

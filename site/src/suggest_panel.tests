@@ -1,4 +1,11 @@
+import json
 import test_tabs { BrowserTab, css, open_tab }
+import ./rules/hardware { Probe }
+import ./rules/job { Job }
+import ./rules/outline { Corner, Outline }
+import ./rules/plan { Plan }
+import ./rules/plate { Point }
+import ./rules/vector { Vector }
 import ./steps { verdict }
 
 with test_tabs
@@ -47,4 +54,37 @@ test "the suggestions follow the rough marks, until there are none to make" {
   expect tab.count(css(".suggestion")) == 2
   tab.press_in("Rough from (250, 60) to (160, 180)", "space")
   expect tab.count(css(".suggestion")) == 0 and tab.has_text(css(".alert"), "No layout was found.")
+}
+
+// A gear of 15 teeth has as many corners and points as a part can.
+fn gear() -> Job {
+  corners = List.filled_by(60, index => {
+    (angle, radius) = (F64(index * 6).to_radians(), if index % 4 < 2 { 92.0 } else { 70.0 })
+    Corner {
+      at: Vector { x: 160.0 + radius * angle.cos(), y: 120.0 + radius * angle.sin() }.snapped(),
+    }
+  })
+
+  probes = List.filled_by(12, index => Probe.bore(Point {
+    x: 130 + index % 4 * 20,
+    y: 100 + index / 4 * 20,
+  }))
+
+  Job { name: "Gear", plan: Plan(Outline(corners), probes: probes) }
+}
+
+test "the largest part gets suggestions, and green for its pieces" {
+  set_time_limit(180s)
+  tab = open_tab("/")
+  tab.store(:local, "job", json.encode(gear()))
+  tab.click("Suggestions")
+  tab.click("Use layout 1")
+  expect tab.value("Part name") == "Gear" and verdict(tab) == "Passes"
+  tab.click("Hold")
+  tab.focus("Stop 1")
+  expect tab.count(css(".good")) > 0
+  tab.focus("Clamp")
+  tab.click("Remove")
+  tab.click("Clamp tool")
+  expect tab.count(css(".good")) > 0
 }

@@ -83,7 +83,8 @@ pub fn added_anywhere(plan: Plan, kind: Kind) -> Plan {
   for eighths in [4, 2, 6, 1, 7, 3, 5] {
     for edge in edges {
       side = plan.outline.edge(edge)
-      spot = plan.outline.spot_on(edge, side.at(side.length() * F64(eighths) / 8.0), margin_for(piece))
+      spot =
+        plan.outline.spot_on(edge, side.at(side.length() * F64(eighths) / 8.0), margin_for(piece))
       if is_taken(plan, plan.outline.position(spot)) { continue }
       added = put_at(plan, piece, spot) catch Misfit(misfit) {
         latest = misfit

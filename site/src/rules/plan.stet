@@ -251,6 +251,8 @@ pub fn Plan.with_piece_at(self, piece: Piece, spot: Spot) -> Plan {
 
 // The part and its points, with no stops.
 pub fn Plan.bare(self, keeps_clamp: Bool) -> Plan {
+  claim result.outline == @outline and result.probes == @probes
+
   clamp = if keeps_clamp { @clamp } else { none }
   Plan(@outline, [], clamp, @probes) catch Misfit(_) { panic("Taking pieces away leaves room.") }
 }

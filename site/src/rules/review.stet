@@ -18,7 +18,11 @@ pub fn clamp_push(plan: Plan) -> Push? {
 }
 
 pub fn passes(plan: Plan) -> Bool {
-  claim if result { plan.stops.size == 3 and plan.clamp is not none }
+  claim if result {
+    plan.stops.size == 3
+      and clamp_push(plan) is some(clamp)
+      and statics.holds(stop_pushes(plan), clamp)
+  }
 
   clamp_push(plan) is some(clamp) and statics.holds(stop_pushes(plan), clamp)
 }

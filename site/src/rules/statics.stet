@@ -151,6 +151,31 @@ spec fn work(push: Push, motion: Motion) -> Int {
   push.x * motion.x + push.y * motion.y + push.moment * motion.turn
 }
 
+// Stops can only push. If the part is called held, then three pushes that are all above zero
+// balance the clamp exactly.
+pub proof fn held_part_presses_every_stop(stops: [Push], clamp: Push) {
+  require holds(stops, clamp)
+  claim pushes_balance(stops[0], stops[1], stops[2], clamp)
+
+  holding_means_positive_shares(stops, clamp)
+}
+
+// The loads come from Cramer's rule, and are all multiplied by `scale` to keep them whole.
+spec fn pushes_balance(a: Push, b: Push, c: Push, clamp: Push) -> Bool {
+  sign = if determinant(a, b, c) > 0 { 1 } else { -1 }
+  scale = sign * determinant(a, b, c)
+  on_a = -sign * determinant(clamp, b, c)
+  on_b = -sign * determinant(clamp, c, a)
+  on_c = -sign * determinant(clamp, a, b)
+  scale > 0
+    and on_a > 0
+    and on_b > 0
+    and on_c > 0
+    and on_a * a.x + on_b * b.x + on_c * c.x + scale * clamp.x == 0
+    and on_a * a.y + on_b * b.y + on_c * c.y + scale * clamp.y == 0
+    and on_a * a.moment + on_b * b.moment + on_c * c.moment + scale * clamp.moment == 0
+}
+
 // The harm that must never happen is that a part which is called held can still move.
 pub proof fn held_part_cannot_move(stops: [Push], clamp: Push, motion: Motion) {
   require holds(stops, clamp)
@@ -158,18 +183,42 @@ pub proof fn held_part_cannot_move(stops: [Push], clamp: Push, motion: Motion) {
 
   (a, b, c) = (stops[0], stops[1], stops[2])
   if is_free(motion, stops, clamp) {
+    holding_means_positive_shares(stops, clamp)
     pressed_stops_stay_touching(a, b, c, clamp, motion)
     touching_all_is_still(a, b, c, motion)
   }
 }
 
-// Each stop's share of the clamp's force is one of these determinants over minus the first.
-proof fn pressed_stops_stay_touching(a: Push, b: Push, c: Push, clamp: Push, motion: Motion) {
-  spec whole = determinant(a, b, c)
-  spec parts = [determinant(clamp, b, c), determinant(clamp, c, a), determinant(clamp, a, b)]
+// Each stop's share of the clamp's force is one of the last three determinants over minus the
+// first.
+spec fn shares_are_positive(a: Push, b: Push, c: Push, clamp: Push) -> Bool {
+  whole = determinant(a, b, c)
+  (on_a, on_b, on_c) =
+    (determinant(clamp, b, c), determinant(clamp, c, a), determinant(clamp, a, b))
+  (whole > 0 and on_a < 0 and on_b < 0 and on_c < 0)
+    or (whole < 0 and on_a > 0 and on_b > 0 and on_c > 0)
+}
 
-  require (whole > 0 and parts[0] < 0 and parts[1] < 0 and parts[2] < 0)
-    or (whole < 0 and parts[0] > 0 and parts[1] > 0 and parts[2] > 0)
+proof fn holding_means_positive_shares(stops: [Push], clamp: Push) {
+  require holds(stops, clamp)
+  claim shares_are_positive(stops[0], stops[1], stops[2], clamp)
+
+  (a, b, c) = (stops[0], stops[1], stops[2])
+  prove opposes(clamp, a, b, c)
+  prove opposes(clamp, b, c, a)
+  prove opposes(clamp, c, a, b)
+  prove determinant(a, b, c) == determinant(b, c, a)
+    and determinant(a, b, c) == determinant(c, a, b)
+}
+
+// Whether the clamp resists the motion that leaves `stop` and stays against the other two.
+spec fn opposes(clamp: Push, stop: Push, next: Push, last: Push) -> Bool {
+  (opening, driving) = (determinant(stop, next, last), determinant(clamp, next, last))
+  (opening > 0 and driving < 0) or (opening < 0 and driving > 0)
+}
+
+proof fn pressed_stops_stay_touching(a: Push, b: Push, c: Push, clamp: Push, motion: Motion) {
+  require shares_are_positive(a, b, c, clamp)
   require work(a, motion) >= 0, work(b, motion) >= 0, work(c, motion) >= 0, work(clamp, motion) >= 0
 
   claim work(a, motion) == 0 and work(b, motion) == 0 and work(c, motion) == 0

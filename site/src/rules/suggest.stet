@@ -52,8 +52,8 @@ fn is_acceptable(layout: Plan, plan: Plan, keeps_clamp: Bool) -> Bool {
     and (keeps_clamp or is_clamp_clear(layout))
 }
 
-// Up to three layouts for the same part and points, each on a different set of edges. The one that
-// dirt disturbs least comes first.
+// Up to three layouts for the same part and points, each on a different set of edges. Those that
+// dirt disturbs less come earlier.
 pub fn layouts(plan: Plan, keeps_clamp: Bool) -> List<Plan> {
   claim every layout in result {
     passes(layout)

@@ -207,8 +207,6 @@ proof fn holding_means_positive_shares(stops: [Push], clamp: Push) {
   prove opposes(clamp, a, b, c)
   prove opposes(clamp, b, c, a)
   prove opposes(clamp, c, a, b)
-  prove determinant(a, b, c) == determinant(b, c, a)
-    and determinant(a, b, c) == determinant(c, a, b)
 }
 
 // Whether the clamp resists the motion that leaves `stop` and stays against the other two.

@@ -10,6 +10,11 @@ import ./rules/words
 // A shift of more than this many times the speck is picked out.
 const notable_gain = 1.5
 
+pub const shift_key: Text =
+  "Shifts are in µm, and bold if they're over {notable_gain} times the speck. "
+    + "An edge's is + if it moves outward, and a bore's is how far its center moves. "
+    + "Worst allows for specks on several stops at once."
+
 pub view DirtPanel() {
   <section>
     <header>
@@ -53,7 +58,7 @@ view Shifts() {
     return
   }
   <ShiftTable job={Job { ..document.current, plan: document.layout }} marked={findings.dirty_stop}/>
-  <p class="muted">{words.shift_key}" The picture exaggerates them."</p>
+  <p class="muted">{shift_key}" The picture exaggerates the shifts."</p>
   if findings.verdict.grade != :passed {
     <p class="muted">
       "These figures suppose that the part is pressed onto its stops, which this layout doesn't do yet."

@@ -20,6 +20,7 @@ test "the table gives each point's shift for a speck on each stop" {
 
   // P1 is at (90, 168), and the specks move it by (12.2, 55.6), (-12.2, -5.6) and (50, 0).
   expect row(tab, 1) == ["P1 bore", "56.9", "13.4", "50.0", "83.4"]
+  expect tab.texts(css(".notable")) == ["83.4", "81.5", "112.7", "81.1"]
 
   enter(tab, "Speck (µm)", "10")
   expect row(tab, 4) == ["P4 edge", "+12.0", "−2.0", "0.0", "12.0"]

@@ -4,7 +4,7 @@ import icons { Icon }
 import locale
 import extra/data_table
 import widgets/dialog
-import ./dirt_panel { ShiftTable }
+import ./dirt_panel { ShiftTable, shift_key }
 import ./drawing { Fixture, Part, Plate, Points, Upright }
 import ./rules/dirt
 import ./rules/job { Job }
@@ -54,7 +54,7 @@ pub view SetupSheet(job: Job, on.close) {
       <section>
         <h3>"If a speck of {job.speck} µm is left on a stop"</h3>
         <ShiftTable job={job}/>
-        <p class="note">{words.shift_key}</p>
+        <p class="note">{shift_key}</p>
       </section>
     }
     <div class="signatures">

@@ -155,8 +155,6 @@ pub fn kind_of(probe: Probe) -> Str {
   if probe is :bore(_) { "bore" } else { "edge" }
 }
 
-pub const shift_key = "Shifts are in µm. An edge's is + if it moves outward, and a bore's is how far its center moves. Worst allows for specks on several stops at once."
-
 pub fn shift_text(microns: F64, is_signed: Bool) -> Text {
   digits = figure(microns, places: 1)
   if is_signed and microns > 0.0 and digits != "0.0" { "+{digits}" } else { digits }

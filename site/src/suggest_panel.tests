@@ -32,6 +32,8 @@ test "each suggestion passes with no cautions, and has the figures that it was o
   tab.click("Hold")
   loads = tab.texts(css(".amount")).map(load => load.replace(" N", ""))
   expect notes[5] == "Loads of {loads.join(", ")} N"
+  tab.click("Setup sheet")
+  expect notes[4] == "Stops in {tab.texts(css(".setup-sheet li strong"))[..3].join(", ")}"
 }
 
 test "the clamp stays put if it's asked to" {

@@ -32,7 +32,9 @@ view Hint() {
   layout = document.layout
 
   match editor.tool {
-    :move => <p class="hint">"Drag a stop, the clamp or a point along the part's edges."</p>
+    :move => <p class="hint">
+      "Drag the clamp (C), a stop (1 to 3) or a point to measure (P) along the part's edges."
+    </p>
     :outline => <p class="hint">
       "Drag a corner, press an edge to add one, or drag the whole part across the plate."
     </p>

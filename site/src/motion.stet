@@ -3,6 +3,7 @@ import ./drawing { Arrow, Label, Part, outline_path, path_through }
 import ./rules/dirt { Gauge, Nudge }
 import ./rules/outline { Outline }
 import ./rules/plan { Plan }
+import ./rules/plate
 import ./rules/review
 import ./rules/statics { Escape }
 import ./rules/vector { Vector }
@@ -119,7 +120,7 @@ pub view Speck(plan: Plan, stop: Size, nudge: Nudge, microns: Int) {
         to={gauge.at + shift.unit() * max(shift.length(), 4.0)}
       />
     }
-    at = label_place(gauge, shift)
+    at = within_plate(label_place(gauge, shift))
     <rect class="pill" x={at.x - 17.0} y={at.y - 3.8} width="34" height="7.6" rx="3.8"/>
     <Label
       class="reading"
@@ -127,6 +128,11 @@ pub view Speck(plan: Plan, stop: Size, nudge: Nudge, microns: Int) {
       words="P{index + 1}: {words.shift_text(gauge.reading(nudge) * F64(microns), is_signed: probe is :on_edge(_))} µm"
     />
   }
+}
+
+// A figure that's beside a point near the rim would otherwise be cut off.
+fn within_plate(at: Vector) -> Vector {
+  Vector { x: at.x.clamp(6.0, F64(plate.width) - 6.0), y: at.y.clamp(0.0, F64(plate.height)) }
 }
 
 // A figure goes beyond the stylus of a point on an edge, and above a bore and its arrow.

@@ -31,6 +31,7 @@ pub fn escapes(plan: Plan) -> List<Escape> {
   claim if passes(plan) returns is_passing { result.is_empty() == is_passing }
   claim every escape in result {
     statics.is_free(escape.motion, stop_pushes(plan), clamp_push(plan))
+      and statics.is_labeled_truly(escape, stop_pushes(plan), clamp_push(plan))
   }
 
   pivot =

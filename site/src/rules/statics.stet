@@ -27,7 +27,7 @@ fn Motion.reversed(self) -> Motion { Motion { x: -@x, y: -@y, turn: -@turn } }
 
 // The one motion that stays against both stops. It's still if they push along the same line.
 fn along_both(a: Push, b: Push) -> Motion {
-  claim a.rate(result) == 0 and b.rate(result) == 0
+  claim work(a, result) == 0 and work(b, result) == 0
 
   Motion {
     x: a.y * b.moment - a.moment * b.y,
@@ -45,7 +45,7 @@ pub fn locates(stops: [Push]) -> Bool {
 pub fn lift(stops: [Push], index: Size) -> Motion {
   require locates(stops), index < 3
   claim every i, stop in stops {
-    if i == index { stop.rate(result) > 0 } else { stop.rate(result) == 0 }
+    if i == index { work(stop, result) > 0 } else { work(stop, result) == 0 }
   }
 
   motion = match index {
@@ -78,6 +78,16 @@ pub fn escapes(stops: [Push], clamp: Push?, pivot: Point) -> List<Escape> {
   require stops.size <= 3
   claim result.is_empty() == (clamp is some(push) and holds(stops, push))
   claim every escape in result { is_free(escape.motion, stops, clamp) }
+  claim every escape in result { is_labeled_truly(escape, stops, clamp) }
+  claim every escape in result { (escape.lifts is not none) == locates(stops) }
+
+  // Once the part is located, every stop that isn't pressed is named.
+  claim if locates(stops) {
+    every index in 0..3 {
+      (clamp is some(push) and is_pressed(stops, index, push))
+        or any escape in result { escape.lifts == index }
+    }
+  }
 
   if not locates(stops) {
     return slack(stops, pivot).map(motion => with_clamp(motion, clamp))
@@ -112,7 +122,7 @@ fn slack(stops: [Push], pivot: Point) -> List<Motion> {
   require stops.size <= 3, not locates(stops)
   claim not result.is_empty()
   claim every motion in result {
-    not motion.is_still() and every stop in stops { stop.rate(motion) == 0 }
+    not motion.is_still() and every stop in stops { work(stop, motion) == 0 }
   }
 
   first = stops.first()
@@ -129,7 +139,7 @@ fn slack(stops: [Push], pivot: Point) -> List<Motion> {
 
 // A turn about the point of a push's line that's nearest to `pivot`.
 fn turn_on_line(push: Push, pivot: Point) -> Motion {
-  claim push.rate(result) == 0 and result.turn > 0
+  claim work(push, result) == 0 and result.turn > 0
 
   reach = pivot.x * push.x + pivot.y * push.y
   Motion {
@@ -145,6 +155,14 @@ pub spec fn is_free(motion: Motion, stops: [Push], clamp: Push?) -> Bool {
   motion != Motion {}
     and (every stop in stops { work(stop, motion) >= 0 })
     and (if clamp is some(push) { work(push, motion) >= 0 })
+}
+
+// The motion opens a gap at the stop that's named and at no other, and it's called driven just if
+// the clamp does work on it.
+pub spec fn is_labeled_truly(escape: Escape, stops: [Push], clamp: Push?) -> Bool {
+  (if escape.lifts is some(lifted) { lifted < stops.size })
+    and (every index, stop in stops { (work(stop, escape.motion) > 0) == (escape.lifts == index) })
+    and escape.is_driven == (clamp is some(push) and work(push, escape.motion) > 0)
 }
 
 spec fn work(push: Push, motion: Motion) -> Int {

@@ -48,3 +48,18 @@ test "three stops whose lines meet let the part turn about that point" {
 test "each of the first stops takes away one of the part's three freedoms" {
   expect [0, 1, 2].map(count => escapes(nest[..count], none, middle).size) == [3, 2, 1]
 }
+
+test "a clamp that's straight across from one stop leaves the other two with no load" {
+  expect lifted(push_at(20, 60, 0, -1)) == [(1, false), (2, false)]
+}
+
+test "a slide that the clamp pushes across isn't driven" {
+  row = [push_at(10, 0, 0, 1), push_at(50, 0, 0, 1), push_at(90, 0, 0, 1)]
+  expect escapes(row, push_at(80, 60, 0, -1), middle).map(escape => escape.is_driven) == [false]
+}
+
+test "stops that push along one line do no more than one of them" {
+  facing = [push_at(50, 0, 0, 1), push_at(50, 60, 0, -1)]
+  expect escapes(facing, none, middle).map(escape => escape.motion)
+    == [Motion { x: -1 }, Motion { x: 30, y: -50, turn: 1 }]
+}

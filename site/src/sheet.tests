@@ -47,6 +47,29 @@ test "a layout that fails is stamped as not to be used" {
   expect tab.count(css(".setup-sheet")) == 0
 }
 
+test "a layout whose clamp rests on one stop alone fails, on the page and on the sheet" {
+  tab = open_tab("/")
+  tab.focus("Clamp")
+
+  // This is at x = 190, straight across from the second stop.
+  enter(tab, "From corner (mm)", "70")
+  tab.type("Lean", "0")
+  expect tab.texts(css(".amount")) == ["no load", "100 N", "no load"]
+  expect tab.texts(css(".verdict.failed h2")) == ["Fails: it can lift off stops 1 and 3"]
+  tab.click("Setup sheet")
+  expect tab.texts(css(".stamp p"))
+    == ["Do not use this layout. Fails: it can lift off stops 1 and 3."]
+}
+
+test "a layout that's unfinished is stamped as not to be used" {
+  tab = open_tab("/")
+  open_example(tab, "Exhaust hanger, which passes")
+  tab.focus("Clamp")
+  tab.click("Remove")
+  tab.click("Setup sheet")
+  expect tab.texts(css(".stamp p")) == ["Do not use this layout. Not held yet."]
+}
+
 test "on paper there's only the sheet, and an example's fits on one page" {
   tab = open_tab("/")
   tab.click("Setup sheet")

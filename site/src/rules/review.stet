@@ -10,25 +10,29 @@ pub const lightest_share = 0.1
 pub const heaviest_share = 3.0
 
 pub fn stop_pushes(plan: Plan) -> List<Push> {
+  claim result.size == plan.stops.size
+  claim every index, stop in plan.stops { result[index] == push_at(plan.outline, stop.spot, 0) }
+
   plan.stops.map(stop => push_at(plan.outline, stop.spot))
 }
 
 pub fn clamp_push(plan: Plan) -> Push? {
+  claim (result is none) == (plan.clamp is none)
+  claim if plan.clamp is some(clamp) { result == push_at(plan.outline, clamp.spot, clamp.lean) }
+
   plan.clamp.map(clamp => push_at(plan.outline, clamp.spot, clamp.lean))
 }
 
 pub fn passes(plan: Plan) -> Bool {
-  claim if result {
-    plan.stops.size == 3
+  claim result == (plan.stops.size == 3
       and clamp_push(plan) is some(clamp)
-      and statics.holds(stop_pushes(plan), clamp)
-  }
+      and statics.holds(stop_pushes(plan), clamp))
 
   clamp_push(plan) is some(clamp) and statics.holds(stop_pushes(plan), clamp)
 }
 
 pub fn escapes(plan: Plan) -> List<Escape> {
-  claim if passes(plan) returns is_passing { result.is_empty() == is_passing }
+  claim result.is_empty() == passes(plan)
   claim every escape in result {
     statics.is_free(escape.motion, stop_pushes(plan), clamp_push(plan))
       and statics.is_labeled_truly(escape, stop_pushes(plan), clamp_push(plan))

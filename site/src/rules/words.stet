@@ -32,7 +32,12 @@ pub fn position(point: Vector, places: Int = 0) -> Text {
 pub type Grade = unfinished | failed | passed
 pub data Verdict { grade: Grade, title: Text, detail: Text }
 
+// The page and the setup sheet both show this.
 pub fn verdict(plan: Plan) -> Verdict {
+  claim (result.grade == :passed) == review.passes(plan)
+  claim (result.title == "Passes") == review.passes(plan)
+  claim if result.grade == :unfinished { plan.stops.size < 3 or plan.clamp is none }
+
   escapes = review.escapes(plan)
   first = escapes.first() else return Verdict {
     grade: :passed,

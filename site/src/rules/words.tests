@@ -1,0 +1,74 @@
+import ./hardware { Lean }
+import ./outline { Spot }
+import ./shapes { block, nested_block }
+
+// The block's stops are at (130, 80), (190, 80) and (100, 130).
+fn verdict_with_clamp(edge: Size, along: Size, lean: Lean) -> Verdict {
+  verdict(nested_block().with_clamp(Spot { edge, along }, lean))
+}
+
+const needs_a_pull =
+  "A stop can only push, and this clamp needs one to pull. Move or lean the clamp, or move a stop."
+
+const has_no_load =
+  "The clamp puts no load there, so nothing seats the part. Move or lean the clamp."
+
+fn failing(title: Str, detail: Str) -> Verdict { Verdict { grade: :failed, title, detail } }
+
+test "a layout fails if one stop, or two, carry no load" {
+  expect verdict_with_clamp(2, 60, 0) == failing("Fails: it can lift off stop 3", has_no_load)
+
+  // Each of these is straight across from a stop, which takes the whole force.
+  expect verdict_with_clamp(2, 90, 0)
+    == failing("Fails: it can lift off stops 2 and 3", has_no_load)
+  expect verdict_with_clamp(2, 30, 0)
+    == failing("Fails: it can lift off stops 1 and 3", has_no_load)
+  expect verdict_with_clamp(1, 50, 0)
+    == failing("Fails: it can lift off stops 1 and 2", has_no_load)
+}
+
+test "a layout fails if any of its stops would have to pull" {
+  expect verdict_with_clamp(2, 80, -45) == failing("Fails: it can lift off stop 2", needs_a_pull)
+  expect verdict_with_clamp(0, 10, -45)
+    == failing("Fails: it can lift off every stop", needs_a_pull)
+
+  // The first stop would pull, and the third has no load.
+  expect verdict_with_clamp(2, 10, 0)
+    == failing("Fails: it can lift off stops 1 and 3", needs_a_pull)
+}
+
+test "a layout that lacks a piece is unfinished, unless its stops are already at fault" {
+  expect verdict(Plan(block())).detail == "Place 3 more stops against its edges."
+  expect verdict(nested_block()).grade == :unfinished
+  in_a_row = nested_block().with_stop(2, Spot { edge: 0, along: 60 })
+  expect verdict(in_a_row).grade == :failed and verdict(in_a_row).title == "Fails: it can slide"
+}
+
+// The loads come from the lever rule, and not from the code that gives the verdict.
+test "wherever the clamp is on the block, it says Passes just if all three stops push" {
+  nest = nested_block()
+  for (edge, lean) in [0, 1, 2, 3].flat_map(edge => [(edge, -45), (edge, 0), (edge, 45)]) {
+    for along in 10..=nest.outline.whole_length(edge) - 10 by 10 {
+      plan = nest.with_clamp(Spot { edge, along }, lean) catch Misfit(_) { continue }
+      (x, y) = [(100 + along, 80), (220, 80 + along), (220 - along, 160), (100, 160 - along)][edge]
+      (in_x, in_y) = [(0, 1), (-1, 0), (0, -1), (1, 0)][edge]
+      (push_x, push_y) = (in_x - in_y * lean / 45, in_y + in_x * lean / 45)
+
+      // These are 60 times the bottom stops' loads, from moments about (190, 130) and (130, 130).
+      first = (x - 190) * push_y - (y - 130) * push_x
+      second = (y - 130) * push_x - (x - 130) * push_y
+      all_push = first > 0 and second > 0 and push_x < 0
+      said = verdict(plan)
+      expect (said.title == "Passes") == all_push and (said.grade == :passed) == all_push
+    }
+  }
+}
+
+test load_text {
+  0.0   => "no load"
+  -0.0  => "no load"
+  0.2   => "under 1 N"
+  -0.2  => "would pull under 1 N"
+  1.0   => "1 N"
+  -46.6 => "would pull 47 N"
+}

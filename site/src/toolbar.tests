@@ -62,6 +62,7 @@ test "a stop on an edge that's marked as rough gets a caution" {
   tab.click("Rough tool")
   click_at(tab, 61.0, 100.0)
   expect tab.texts(css(".cautions li")) == ["Stop 3 is on a rough edge, so parts won't seat alike."]
+  expect tab.count(css(".rough")) == 3
   tab.press_in("Rough from (60, 196) to (60, 56)", "space")
   expect tab.count(css(".cautions li")) == 0 and tab.count(css(".rough")) == 2
 }

@@ -38,7 +38,14 @@ fn capsule(from: Vector, to: Vector, radius: F64) -> Capsule {
 pub fn Capsule.gap_to(self, segment: Segment) -> F64 { @spine.gap_to(segment) - @radius }
 
 pub fn overlap(these: [Capsule], those: [Capsule]) -> Bool {
+  claim result == not every one in these { every other in those { are_apart(one, other) } }
+
   these.any(one => those.any(other => one.gap_to(other.spine) - other.radius < clearance))
+}
+
+// They don't come within half a millimeter of each other.
+pub spec fn are_apart(one: Capsule, other: Capsule) -> Bool {
+  not (one.spine.gap_to(other.spine) - one.radius - other.radius < 0.5)
 }
 
 // A stop or a clamp without its arm. The first of its shapes touches the edge, the arm is joined on

@@ -104,10 +104,28 @@ pub fn Outline.inward(self, edge: Size) -> Vector { @edge(edge).direction().left
 pub fn Outline.position(self, spot: Spot) -> Vector { @edge(spot.edge).at(F64(spot.along)) }
 
 pub fn Outline.rough_edges(self) -> List<Segment> {
-  List
-    .filled_by(@edge_count(), index => index)
-    .filter(index => @is_rough(index))
-    .map(index => @edge(index))
+  claim every index, corner in @corners {
+    if corner.is_rough {
+      any edge in result { identical(edge, side_from(self, index)) }
+    }
+  }
+
+  claim result.size == @corners.count(corner => corner.is_rough)
+
+  var rough = List<Segment>()
+  for index, corner in @corners {
+    if corner.is_rough { rough.push(@edge(index)) }
+  }
+
+  rough
+}
+
+// The edge from a corner to the next. Claims use this, so that they don't share a slip in `edge`.
+pub spec fn side_from(outline: Outline, index: Size) -> Segment {
+  require index < outline.corners.size
+
+  next = if index + 1 < outline.corners.size { index + 1 } else { 0 }
+  Segment { from: Vector.of(outline.corners[index].at), to: Vector.of(outline.corners[next].at) }
 }
 
 // The furthest that a spot can be along an edge.

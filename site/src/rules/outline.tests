@@ -42,3 +42,11 @@ test "splitting and joining edges never loses a rough mark" {
   expect rough_edges(block(rough: [0]).without_corner(0)) == [false, false, true]
   expect rough_edges(block(rough: [1]).without_corner(1)) == [true, false, false]
 }
+
+test "each edge that's marked is among the rough edges, including the one that closes the outline" {
+  edge = each(0..4)
+  corners = [(100.0, 80.0), (220.0, 80.0), (220.0, 160.0), (100.0, 160.0), (100.0, 80.0)]
+  expect block(rough: [edge]).rough_edges().map(it => [(it.from.x, it.from.y), (it.to.x, it.to.y)])
+    == [[corners[edge], corners[edge + 1]]]
+  expect block().with_rough_toggled(edge) == block(rough: [edge])
+}

@@ -10,13 +10,21 @@ import ./vector { Segment }
 
 // No suggested stop touches an edge that's marked as rough, or blocks the measuring probe.
 // Near a corner, a stop that's on one edge could touch the next with its side.
-spec fn is_fit_to_suggest(stop: Stop, plan: Plan) -> Bool {
+pub spec fn is_fit_to_suggest(stop: Stop, plan: Plan) -> Bool {
   footprint = stop.footprint(plan.outline)
-  not plan.outline.is_rough(stop.spot.edge)
-    and (every edge in plan.outline.rough_edges() {
-      every shape in footprint { shape.gap_to(edge) > 0.0 }
-    })
-    and (every probe in plan.probes { not blocks(footprint, probe, plan.outline) })
+  leaves_probe_room(footprint, plan) and every index, corner in plan.outline.corners {
+    if corner.is_rough {
+      index != stop.spot.edge and every shape in footprint {
+        shape.spine.gap_to(outline.side_from(plan.outline, index)) - shape.radius > 0.0
+      }
+    }
+  }
+}
+
+spec fn leaves_probe_room(footprint: [Capsule], plan: Plan) -> Bool {
+  every probe in plan.probes {
+    every shape in footprint { hardware.are_apart(shape, probe.path(plan.outline)) }
+  }
 }
 
 pub fn is_well_placed(stop: Stop, plan: Plan) -> Bool {
@@ -29,6 +37,8 @@ pub fn is_well_placed(stop: Stop, plan: Plan) -> Bool {
 }
 
 fn blocks_any(footprint: [Capsule], plan: Plan) -> Bool {
+  claim result == not leaves_probe_room(footprint, plan)
+
   plan.probes.any(probe => blocks(footprint, probe, plan.outline))
 }
 

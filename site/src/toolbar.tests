@@ -3,13 +3,16 @@ import ./steps { click_at, complaint, point, press_at, selection, verdict }
 
 with test_tabs
 
-fn open_bare_bracket() -> BrowserTab {
-  tab = open_tab("/")
+fn remove_fixture(tab: BrowserTab) {
   for piece in ["Stop 3", "Stop 2", "Stop 1", "Clamp"] {
     tab.focus(piece)
     tab.click("Remove")
   }
+}
 
+fn open_bare_bracket() -> BrowserTab {
+  tab = open_tab("/")
+  remove_fixture(tab)
   tab
 }
 
@@ -87,6 +90,21 @@ test "pieces can be added without a pointer" {
   tab.press("m")
   tab.click("Add a bore")
   expect selection(tab).starts_with("P5") and tab.texts(css(".on-bolt")) == ["1", "C"]
+}
+
+test "Add a stop passes over a place where the stop would block the probe" {
+  tab = open_tab("/")
+  steps.open_example(tab, "Frame gusset, which turns")
+  remove_fixture(tab)
+
+  // The middle of the longest edge is at x = 160, so its arm would have to swing toward one of
+  // these.
+  tab.click("Measure tool")
+  click_at(tab, 149.0, 59.0)
+  click_at(tab, 171.0, 59.0)
+  tab.click("Stop tool")
+  tab.click("Add a stop")
+  expect selection(tab) == "Stop 1 at (205, 120)" and tab.count(css(".cautions li")) == 0
 }
 
 test "Aim leans the clamp until the layout passes" {

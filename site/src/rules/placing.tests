@@ -19,3 +19,11 @@ test "a stop that's put anywhere keeps off rough edges, and out of the probe's w
   expect added_anywhere(Plan(block(rough: [0, 1, 2, 3])), :stop) fails Misfit.no_room(:stop(0))
   expect added_anywhere(nested_block(), :stop) fails Misfit.too_many_stops
 }
+
+test "a stop isn't put between two points where every arm would block one of them" {
+  // These are 11 mm to each side of the middle of the bottom edge, which is tried first.
+  probes = [49, 71].map(along => Probe.on_edge(Spot { edge: 0, along }))
+  plan = Plan(block(), probes: probes)
+  expect not review.cautions(plan.with_stop(0, Spot { edge: 0, along: 60 })).is_empty()
+  expect added_anywhere(plan, :stop).stops[0].spot == Spot { edge: 2, along: 60 }
+}

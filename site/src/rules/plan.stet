@@ -133,6 +133,15 @@ fn Plan.best_hole(self, piece: Piece, head: Head, present: Hole?) -> Hole {
 
 // Moves a stop, or adds one if the index is past the last. It keeps the hole `near` if that suits.
 pub fn Plan.with_stop(self, index: Size, spot: Spot, near: Hole? = none) -> Plan {
+  claim if succeeds {
+    result.outline == @outline and result.clamp == @clamp and result.probes == @probes
+  }
+  claim if succeeds and index <= @stops.size {
+    result.stops.size == max(@stops.size, index + 1)
+      and result.stops[index].spot == spot
+      and every other, stop in @stops { other == index or result.stops[other] == stop }
+  }
+
   if index >= 3 { fail Misfit.too_many_stops }
   if not @outline.has_spot(spot) { fail Misfit.no_room(:stop(index)) }
   hole =
@@ -141,6 +150,11 @@ pub fn Plan.with_stop(self, index: Size, spot: Spot, near: Hole? = none) -> Plan
 }
 
 pub fn Plan.with_clamp(self, spot: Spot, lean: Lean, near: Hole? = none) -> Plan {
+  claim if succeeds {
+    result.outline == @outline and result.stops == @stops and result.probes == @probes
+  }
+  claim if succeeds { result.clamp?.spot == spot and result.clamp?.lean == lean }
+
   if not @outline.has_spot(spot) { fail Misfit.no_room(:clamp) }
   hole = @best_hole(:clamp, hardware.clamp_head(@outline, spot, lean), near else @clamp?.hole)
   Plan(@outline, @stops, Clamp { spot, lean, hole }, @probes)

@@ -47,6 +47,15 @@ pub fn added_at(plan: Plan, kind: Kind, point: Vector) -> Plan {
 
 // Moves or adds a piece. A clamp that's new is aimed as well as it can be.
 pub fn put_at(plan: Plan, piece: Piece, spot: Spot) -> Plan {
+  claim if succeeds { result.outline == plan.outline }
+  claim if succeeds and piece is not :probe(_) { result.probes == plan.probes }
+  claim if succeeds and piece == :clamp {
+    result.clamp?.spot == spot and result.stops == plan.stops
+  }
+  claim if succeeds and piece is :stop(index) and index <= plan.stops.size {
+    result.stops.get(index)?.spot == spot and result.clamp == plan.clamp
+  }
+
   if piece == :clamp {
     plan.with_clamp(spot, lean_at(plan, spot))
   } else {

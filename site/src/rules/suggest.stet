@@ -81,10 +81,7 @@ pub fn layouts(plan: Plan, keeps_clamp: Bool) -> List<Plan> {
 
 // Whether a piece may be suggested for the place that it has in this layout.
 fn is_good_place(layout: Plan, piece: Piece) -> Bool {
-  claim if result { passes(layout) }
-  claim if result and piece is :stop(index) and layout.stops.get(index) is some(stop) {
-    is_fit_to_suggest(stop, layout)
-  }
+  claim if result { keeps_promise(layout, piece) }
 
   passes(layout) and match piece {
     :stop(index) => layout.stops.get(index) is some(stop) and is_well_placed(stop, layout)
@@ -92,29 +89,65 @@ fn is_good_place(layout: Plan, piece: Piece) -> Bool {
   }
 }
 
+// What the green promises about the layout that comes of putting a piece on it.
+spec fn keeps_promise(layout: Plan, piece: Piece) -> Bool {
+  passes(layout) and match piece {
+    :stop(index) => layout.stops.get(index) is some(stop) and is_fit_to_suggest(stop, layout)
+    else =>
+      layout.clamp is some(clamp) and leaves_probe_room(clamp.footprint(layout.outline), layout)
+  }
+}
+
+spec fn may_be_green(plan: Plan, piece: Piece, spot: Spot) -> Bool {
+  placing.put_at(plan, piece, spot) returns layout and keeps_promise(layout, piece)
+}
+
 // The stretches of the outline where a stop or the clamp could go, to make the layout pass.
 pub fn good_stretches(plan: Plan, piece: Piece) -> List<Segment> {
-  var stretches = List<Segment>()
+  joined(good_spots(plan, piece)).map(run => Segment {
+    from: plan.outline.position(Spot { edge: run.edge, along: run.first }),
+    to: plan.outline.position(Spot { edge: run.edge, along: run.last }),
+  })
+}
+
+fn good_spots(plan: Plan, piece: Piece) -> List<Spot> {
+  claim every spot in result { may_be_green(plan, piece, spot) }
+
+  var spots = List<Spot>()
   for edge in 0..plan.outline.edge_count() {
-    var follows_good_spot = false
     for along in corner_margin..=plan.outline.whole_length(edge) - corner_margin {
       spot = Spot { edge, along }
-      is_good = is_good_spot(plan, piece, spot)
-      at = plan.outline.position(spot)
-      if is_good and follows_good_spot {
-        stretches[stretches.size - 1].to = at
-      } else if is_good {
-        stretches.push(Segment { from: at, to: at })
-      }
-
-      follows_good_spot = is_good
+      if is_good_spot(plan, piece, spot) { spots.push(spot) }
     }
   }
 
-  stretches
+  spots
+}
+
+// The spots of an edge from `first` to `last`, including both.
+data Run { edge: Size, first: Size, last: Size }
+
+// A run never bridges a spot that was left out.
+fn joined(spots: [Spot]) -> List<Run> {
+  claim every run in result {
+    every along in run.first..=run.last { spots.has(Spot { edge: run.edge, along }) }
+  }
+
+  var runs = List<Run>()
+  for spot in spots {
+    if runs.last() is some(run) and run.edge == spot.edge and run.last == spot.along - 1 {
+      runs[runs.size - 1].last = spot.along
+    } else {
+      runs.push(Run { edge: spot.edge, first: spot.along, last: spot.along })
+    }
+  }
+
+  runs
 }
 
 fn is_good_spot(plan: Plan, piece: Piece, spot: Spot) -> Bool {
+  claim if result { may_be_green(plan, piece, spot) }
+
   // Finding a hole is slow, so the forces are tried first.
   if not would_hold(plan, piece, spot) { return false }
   is_good_place(placing.put_at(plan, piece, spot) catch Misfit(_) { return false }, piece)

@@ -1,5 +1,6 @@
 import ./dirt
 import ./hardware { Probe }
+import ./job { Example }
 import ./outline { Outline, Spot }
 import ./shapes { block, corners_at, elbow, nested_block }
 import ./vector { Vector }
@@ -73,4 +74,39 @@ test "a stop isn't sent to a rough edge, or into the probe's way" {
   measured = plan.with_probe(0, :on_edge(Spot { edge: 3, along: 60 }))
   expect ends(good_stretches(measured, :stop(2))) == ["100,149 to 100,107", "100,93 to 100,91"]
   expect good_stretches(nested_block(rough: [3]).with_clamp(clamp, -45), :stop(2)).is_empty()
+}
+
+test "the clamp isn't sent into the probe's way" {
+  // The probe's way is centered on x = 190, from y = 163.5 to 174. On its right, the nose has to be
+  // 6 from that, so the tip is at 186.5 + 6 * 1.414 or more. On its left, the barrel's end has to
+  // be 8.5 from it, and that's 15.6 further right than the tip.
+  plan = nested_block()
+    .with_clamp(Spot { edge: 2, along: 100 }, -45)
+    .with_probe(0, :on_edge(Spot { edge: 2, along: 30 }))
+  expect ends(good_stretches(plan, :clamp)) == ["216,160 to 195,160", "166,160 to 161,160"]
+}
+
+// This goes by the cautions that the inspector would see, and has no shortcut through the forces.
+test "the green is just the places that pass, with no caution about where that piece is" {
+  set_time_limit(120s)
+  piece = each(Piece.clamp, Piece.stop(0), Piece.stop(1), Piece.stop(2))
+  plan = Example.hanger.job().plan.with_probe(3, :on_edge(Spot { edge: 4, along: 20 }))
+  green = good_stretches(plan, piece)
+  expect not green.is_empty()
+  for edge in 0..plan.outline.edge_count() {
+    for along in 4..=plan.outline.whole_length(edge) - 4 {
+      spot = Spot { edge, along }
+      is_green = green.any(stretch => stretch.distance_to(plan.outline.position(spot)) < 0.01)
+      expect is_green
+        == (passes_quietly(plan.with_piece_at(piece, spot), piece) catch Misfit(_) { false })
+    }
+  }
+}
+
+fn passes_quietly(layout: Plan, piece: Piece) -> Bool {
+  passes(layout) and not review.cautions(layout).any(caution => match caution {
+    :on_rough_edge(stop) => piece == :stop(stop)
+    :blocks_probe(blocker, _) => piece == blocker
+    else => false
+  })
 }

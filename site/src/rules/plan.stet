@@ -265,7 +265,8 @@ pub fn Plan.with_piece_at(self, piece: Piece, spot: Spot) -> Plan {
 
 // The part and its points, with no stops.
 pub fn Plan.bare(self, keeps_clamp: Bool) -> Plan {
-  claim result.outline == @outline and result.probes == @probes
+  claim result.outline == @outline and result.probes == @probes and result.stops.is_empty()
+  claim result.clamp == if keeps_clamp { @clamp } else { none }
 
   clamp = if keeps_clamp { @clamp } else { none }
   Plan(@outline, [], clamp, @probes) catch Misfit(_) { panic("Taking pieces away leaves room.") }

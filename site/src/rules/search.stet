@@ -172,10 +172,11 @@ fn pressing(trio: Trio, places: [ClampPlace], is_choosy: Bool) -> List<ClampPlac
 
 // It's none if the pieces get in each other's way.
 fn assemble(plan: Plan, trio: Trio, place: ClampPlace) -> Plan? {
-  plan.with_clamp(place.spot, place.lean)
-      .with_stop(0, trio.spots[0])
-      .with_stop(1, trio.spots[1])
-      .with_stop(2, trio.spots[2]) catch Misfit(_) {
+  {
+    // Placing the plan's own clamp again could move it to another hole.
+    clamped = if plan.clamp is none { plan.with_clamp(place.spot, place.lean) } else { plan }
+    clamped.with_stop(0, trio.spots[0]).with_stop(1, trio.spots[1]).with_stop(2, trio.spots[2])
+  } catch Misfit(_) {
     none
   }
 }

@@ -46,37 +46,45 @@ fn is_clamp_clear(plan: Plan) -> Bool {
   plan.clamp is some(clamp) and not blocks_any(clamp.footprint(plan.outline), plan)
 }
 
-fn is_acceptable(layout: Plan, plan: Plan, keeps_clamp: Bool) -> Bool {
-  claim if result {
-    passes(layout) and layout.outline == plan.outline and layout.probes == plan.probes
-  }
+spec fn clamp_leaves_probe_room(plan: Plan) -> Bool {
+  plan.clamp is some(clamp) and leaves_probe_room(clamp.footprint(plan.outline), plan)
+}
 
-  claim if result {
-    every stop in layout.stops { is_fit_to_suggest(stop, layout) }
-  }
-
-  layout.outline == plan.outline
+// A clamp that's kept has the same place, lean and hole. One that the page chooses is out of the
+// probe's way.
+spec fn may_be_offered(layout: Plan, plan: Plan, keeps_clamp: Bool) -> Bool {
+  passes(layout)
+    and layout.outline == plan.outline
     and layout.probes == plan.probes
+    and (every stop in layout.stops { is_fit_to_suggest(stop, layout) })
+    and if keeps_clamp and plan.clamp is not none {
+      layout.clamp == plan.clamp
+    } else {
+      clamp_leaves_probe_room(layout)
+    }
+}
+
+// `bare` has a clamp only if it's to be kept.
+fn is_acceptable(layout: Plan, bare: Plan) -> Bool {
+  claim if result { may_be_offered(layout, bare, true) }
+
+  layout.outline == bare.outline
+    and layout.probes == bare.probes
     and passes(layout)
     and layout.stops.all(stop => is_well_placed(stop, layout))
-    and (keeps_clamp or is_clamp_clear(layout))
+    and (if bare.clamp is none { is_clamp_clear(layout) } else { layout.clamp == bare.clamp })
 }
 
 // Up to three layouts for the same part and points, each on a different set of edges. Those that
 // dirt disturbs less come earlier.
 pub fn layouts(plan: Plan, keeps_clamp: Bool) -> List<Plan> {
-  claim every layout in result {
-    passes(layout)
-      and layout.outline == plan.outline
-      and layout.probes == plan.probes
-      and every stop in layout.stops { is_fit_to_suggest(stop, layout) }
-  }
+  claim every layout in result { may_be_offered(layout, plan, keeps_clamp) }
 
   bare = plan.bare(keeps_clamp)
-  found = search.propose(bare, layout => is_acceptable(layout, plan, bare.clamp is not none))
+  found = search.propose(bare, layout => is_acceptable(layout, bare))
 
   // This is what the claim rests on, so that the search needs no proof.
-  found.filter(layout => is_acceptable(layout, plan, bare.clamp is not none))
+  found.filter(layout => is_acceptable(layout, bare))
 }
 
 // Whether a piece may be suggested for the place that it has in this layout.

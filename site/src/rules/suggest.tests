@@ -2,6 +2,7 @@ import ./dirt
 import ./hardware { Probe }
 import ./job { Example }
 import ./outline { Outline, Spot }
+import ./plate
 import ./shapes { block, corners_at, elbow, nested_block }
 import ./vector { Vector }
 
@@ -19,6 +20,16 @@ test "the clamp can be kept as it is" {
   plan = Plan(elbow()).with_clamp(Spot { edge: 2, along: 40 }, -30)
   found = layouts(plan, true)
   expect not found.is_empty() and found.all(layout => layout.clamp == plan.clamp)
+}
+
+test "a clamp that's kept stays in its hole, even if another would be out of the probe's way" {
+  plan = Plan(block())
+    .with_clamp(Spot { edge: 2, along: 20 }, -45)
+    .with_hole(:clamp, plate.Hole { column: 11, row: 7 })
+    .with_probe(0, :on_edge(Spot { edge: 1, along: 70 }))
+  found = layouts(plan, true)
+  expect not found.is_empty() and found.all(layout => layout.clamp == plan.clamp)
+  expect review.cautions(found[0]).has(:blocks_probe(:clamp, 0))
 }
 
 test "nothing is suggested if the smooth edges can't locate the part" {

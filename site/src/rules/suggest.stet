@@ -1,4 +1,5 @@
 // What the page suggests, and the rules that a suggestion keeps.
+import ./dirt
 import ./hardware { Capsule, Stop, blocks }
 import ./outline { Spot }
 import ./placing
@@ -53,6 +54,7 @@ spec fn clamp_leaves_probe_room(plan: Plan) -> Bool {
 // A clamp that's kept has the same place, lean and hole. One that the page chooses is out of the
 // probe's way.
 spec fn may_be_offered(layout: Plan, plan: Plan, keeps_clamp: Bool) -> Bool {
+  opaque
   passes(layout)
     and layout.outline == plan.outline
     and layout.probes == plan.probes
@@ -64,27 +66,39 @@ spec fn may_be_offered(layout: Plan, plan: Plan, keeps_clamp: Bool) -> Bool {
     }
 }
 
-// `bare` has a clamp only if it's to be kept.
-fn is_acceptable(layout: Plan, bare: Plan) -> Bool {
-  claim if result { may_be_offered(layout, bare, true) }
+fn is_acceptable(layout: Plan, plan: Plan, keeps_clamp: Bool) -> Bool {
+  claim if result { may_be_offered(layout, plan, keeps_clamp) }
 
-  layout.outline == bare.outline
-    and layout.probes == bare.probes
+  is_kept = keeps_clamp and plan.clamp is not none
+  layout.outline == plan.outline
+    and layout.probes == plan.probes
     and passes(layout)
     and layout.stops.all(stop => is_well_placed(stop, layout))
-    and (if bare.clamp is none { is_clamp_clear(layout) } else { layout.clamp == bare.clamp })
+    and (if is_kept { layout.clamp == plan.clamp } else { is_clamp_clear(layout) })
 }
 
 // Up to three layouts for the same part and points, each on a different set of edges. Those that
 // dirt disturbs less come earlier.
 pub fn layouts(plan: Plan, keeps_clamp: Bool) -> List<Plan> {
   claim every layout in result { may_be_offered(layout, plan, keeps_clamp) }
+  claim every i in 1..result.size { disturbance(result[i - 1]) <= disturbance(result[i]) }
 
-  bare = plan.bare(keeps_clamp)
-  found = search.propose(bare, layout => is_acceptable(layout, bare))
+  found = search.propose(plan.bare(keeps_clamp), layout => is_acceptable(layout, plan, keeps_clamp))
+  best_first(found, plan, keeps_clamp)
+}
 
-  // This is what the claim rests on, so that the search needs no proof.
-  found.filter(layout => is_acceptable(layout, bare))
+// This is what the claims above rest on, so that the search needs no proof.
+fn best_first(proposals: [Plan], plan: Plan, keeps_clamp: Bool) -> List<Plan> {
+  claim every layout in result { may_be_offered(layout, plan, keeps_clamp) }
+  claim every i in 1..result.size { disturbance(result[i - 1]) <= disturbance(result[i]) }
+
+  proposals.sorted_by(disturbance).filter(layout => is_acceptable(layout, plan, keeps_clamp))
+}
+
+// The worst shift that a layout is shown with, in millionths of the speck. Layouts that differ only
+// by rounding tie, and so stay in the search's order, which favors a wide stance.
+fn disturbance(layout: Plan) -> Int {
+  ((dirt.worst_gain(layout) else 0.0) * 1_000_000.0).round().to_int_clamped()
 }
 
 // Whether a piece may be suggested for the place that it has in this layout.

@@ -16,6 +16,17 @@ test "the first suggestion is disturbed less than stops that are placed close to
   expect found.all(layout => review.cautions(layout).is_empty())
 }
 
+test "the suggestions come in order of their worst shift, each on its own set of edges" {
+  set_time_limit(120s)
+
+  // With a point on any of these edges, the search comes on a better layout after a worse one.
+  edge = each(0, 1, 2, 5)
+  found = layouts(Plan(elbow(), probes: [:on_edge(Spot { edge, along: 20 })]), false)
+  shifts = found.map(layout => worst_shift(layout).round_to(4))
+  expect shifts.size == 3 and shifts[0] <= shifts[1] <= shifts[2]
+  expect Set.of(found.map(layout => layout.stops.map(stop => stop.spot.edge).sorted())).size == 3
+}
+
 test "the clamp can be kept as it is" {
   plan = Plan(elbow()).with_clamp(Spot { edge: 2, along: 40 }, -30)
   found = layouts(plan, true)

@@ -20,6 +20,8 @@ pub type Flaw = too_few_corners | too_many_corners | touches_itself
 pub type Outline { pub readonly corners: List<Corner> }
   claim 3 <= @corners.size <= most_corners
   claim is_simple(@corners) and is_counterclockwise(@corners)
+  // This follows from being simple, and is said in whole numbers so that proofs can use it.
+  claim has_no_empty_edge(@corners)
 
 pub Outline is Json
 
@@ -37,6 +39,7 @@ fn Outline.exactly(corners: [Corner]) -> Outline {
   if corners.size < 3 { fail Flaw.too_few_corners }
   if corners.size > most_corners { fail Flaw.too_many_corners }
   if not is_simple(corners) or not is_counterclockwise(corners) { fail Flaw.touches_itself }
+  if not has_no_empty_edge(corners) { fail Flaw.touches_itself }
   Outline { corners }
 }
 
@@ -53,6 +56,18 @@ fn edge_of(corners: [Corner], index: Size) -> Segment {
     from: Vector.of(corners[index].at),
     to: Vector.of(corners[(index + 1) % corners.size].at),
   }
+}
+
+fn has_no_empty_edge(corners: [Corner]) -> Bool {
+  claim result == every index in 0..corners.size {
+    corners[index].at != corners[(index + 1) % corners.size].at
+  }
+
+  for index, corner in corners {
+    if corner.at == corners[(index + 1) % corners.size].at { return false }
+  }
+
+  true
 }
 
 fn is_counterclockwise(corners: [Corner]) -> Bool {

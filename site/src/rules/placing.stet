@@ -52,6 +52,7 @@ pub fn put_at(plan: Plan, piece: Piece, spot: Spot) -> Plan {
   claim if succeeds and piece == :clamp {
     result.clamp?.spot == spot and result.stops == plan.stops
   }
+
   claim if succeeds and piece is :stop(index) and index <= plan.stops.size {
     result.stops.get(index)?.spot == spot and result.clamp == plan.clamp
   }

@@ -34,6 +34,26 @@ pub type Plan {
     every earlier in 0..later { @stops[earlier].hole != @stops[later].hole }
   }
   claim every stop in @stops { stop.hole != @clamp?.hole }
+  claim are_on_edges(@outline, @stops, @clamp)
+  claim can_be_bolted(@outline, @stops, @clamp)
+
+spec fn are_on_edges(outline: Outline, stops: [Stop], clamp: Clamp?) -> Bool {
+  (every stop in stops { outline.has_spot(stop.spot) })
+    and (if clamp is some(it) { outline.has_spot(it.spot) })
+}
+
+// Each arm reaches its hole, and clears the part and the other pieces.
+spec fn can_be_bolted(outline: Outline, stops: [Stop], clamp: Clamp?) -> Bool {
+  opaque
+  (every index, stop in stops {
+    is_bolted(stop.head(outline), stop.hole, outline, stops[..index])
+  }) and (if clamp is some(it) { is_bolted(it.head(outline), it.hole, outline, stops) })
+}
+
+spec fn is_bolted(head: Head, hole: Hole, outline: Outline, others: [Stop]) -> Bool {
+  head.fits(hole, outline)
+    and every other in others { not overlap(head.bolted_to(hole), other.footprint(outline)) }
+}
 
 // A plan is saved as its parts, so that one from a file goes through `Plan.new` like any other.
 pub data Parts is Json { outline: Outline, stops: List<Stop>, clamp: Clamp?, probes: List<Probe> }
@@ -83,8 +103,29 @@ pub fn Plan.new(
 // The pieces that are off their edges, can't reach their holes, or run into the part or an earlier
 // piece.
 fn crowded_pieces(outline: Outline, stops: [Stop], clamp: Clamp?) -> List<Piece> {
+  claim if result.is_empty() { are_on_edges(outline, stops, clamp) }
+  claim if result.is_empty() { can_be_bolted(outline, stops, clamp) }
+
   var crowded = List<Piece>(), taken = List<Capsule>()
   for index, stop in stops {
+    invariant if crowded.is_empty() {
+      every i in 0..index { outline.has_spot(stops[i].spot) }
+    }
+
+    invariant if crowded.is_empty() {
+      every i in 0..index {
+        every shape in stops[i].footprint(outline) {
+          any it in taken { identical(it, shape) }
+        }
+      }
+    }
+
+    invariant if crowded.is_empty() {
+      every i in 0..index {
+        is_bolted(stops[i].head(outline), stops[i].hole, outline, stops[..i])
+      }
+    }
+
     if outline.has_spot(stop.spot) and has_room(stop.head(outline), stop.hole, outline, taken) {
       taken.append(stop.footprint(outline))
     } else {
@@ -136,6 +177,7 @@ pub fn Plan.with_stop(self, index: Size, spot: Spot, near: Hole? = none) -> Plan
   claim if succeeds {
     result.outline == @outline and result.clamp == @clamp and result.probes == @probes
   }
+
   claim if succeeds and index <= @stops.size {
     result.stops.size == max(@stops.size, index + 1)
       and result.stops[index].spot == spot
@@ -153,6 +195,7 @@ pub fn Plan.with_clamp(self, spot: Spot, lean: Lean, near: Hole? = none) -> Plan
   claim if succeeds {
     result.outline == @outline and result.stops == @stops and result.probes == @probes
   }
+
   claim if succeeds { result.clamp?.spot == spot and result.clamp?.lean == lean }
 
   if not @outline.has_spot(spot) { fail Misfit.no_room(:clamp) }

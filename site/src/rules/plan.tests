@@ -53,6 +53,36 @@ test "a saved plan reads back, unless two of its stops share a hole" {
   expect shared != text and json.try_decode<Plan>(shared) is none
 }
 
+test "a plan that the first version saved still reads" {
+  text = `{"outline":{"corners":[{"at":{"x":100,"y":80},"is_rough":false},`
+    + `{"at":{"x":220,"y":80},"is_rough":true},{"at":{"x":220,"y":160},"is_rough":false},`
+    + `{"at":{"x":100,"y":160},"is_rough":false}]},`
+    + `"stops":[{"spot":{"edge":0,"along":30},"hole":{"column":6,"row":2}}],`
+    + `"clamp":{"spot":{"edge":2,"along":20},"lean":-45,"hole":{"column":11,"row":9}},"probes":[]}`
+  expect json.try_decode<Plan>(text)
+    == Plan(block(rough: [1]))
+      .with_stop(0, Spot { edge: 0, along: 30 })
+      .with_clamp(Spot { edge: 2, along: 20 }, -45)
+}
+
+test "a plan is refused if it has too many pieces, or its clamp has no place of its own" {
+  plan = nested_block().with_clamp(Spot { edge: 2, along: 20 }, -45)
+  clamp = plan.clamp else panic("It was placed.")
+  fourth = Plan(block()).with_stop(0, Spot { edge: 1, along: 30 }).stops[0]
+  expect Plan(block(), plan.stops + [fourth]) fails Misfit.too_many_stops
+  bores = List.filled_by(13, i => Probe.bore(Point { x: 110 + 8 * i, y: 120 }))
+  expect Plan(block(), probes: bores[..12]) succeeds
+  expect Plan(block(), probes: bores) fails Misfit.too_many_probes
+  expect plan.with_hole(:clamp, plan.stops[2].hole) fails Misfit.hole_taken
+  expect plan.with_hole(:clamp, Hole { column: 15, row: 11 }) fails Misfit.no_room(:clamp)
+  off_edge = Clamp { ..clamp, spot: Spot { edge: 4, along: 20 } }
+  expect Plan(block(), clamp: off_edge) fails Misfit.no_room(:clamp)
+
+  // Its hole is free and within reach, but its nose is where the first stop's pin is.
+  on_stop = Plan(block()).with_clamp(Spot { edge: 0, along: 33 }, 0).clamp
+  expect Plan(block(), plan.stops, on_stop) fails Misfit.no_room(:clamp)
+}
+
 type Few = Int where 0 <= it <= 5
 
 type Change =

@@ -4,7 +4,7 @@ import ./hardware { Probe }
 import ./outline { Outline }
 import ./plan { Plan }
 import ./review
-import ./statics { Push }
+import ./statics { StopPush }
 import ./vector { Vector }
 
 // How the whole part is displaced: it slides, and turns about the origin by an angle in radians.
@@ -15,7 +15,9 @@ pub fn Nudge.scaled(self, by: F64) -> Nudge { Nudge { slide: @slide * by, turn: 
 
 // A speck holds the part off its own stop, while the clamp keeps it against the other two. There's
 // a nudge for each stop, or none at all if they don't locate the part.
-pub fn nudges(stops: [Push]) -> List<Nudge> {
+pub fn nudges(stops: [StopPush]) -> List<Nudge> {
+  claim never panics
+
   if not statics.locates(stops) { return [] }
   List.filled_by(3, index => {
     motion = statics.lift(stops, index)

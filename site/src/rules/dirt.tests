@@ -33,7 +33,7 @@ test "there are no figures until the stops locate the part" {
 test "on slanted edges too, a speck opens a gap of its own size at its stop, and none at the others" {
   part = Outline(corners_at([(83, 61), (241, 79), (203, 177), (97, 151)]))
   spots = [Spot { edge: 0, along: 25 }, Spot { edge: 1, along: 70 }, Spot { edge: 3, along: 60 }]
-  for dirty, nudge in nudges(spots.map(spot => hardware.push_at(part, spot))) {
+  for dirty, nudge in nudges(spots.map(spot => hardware.stop_push_at(part, spot))) {
     for index, spot in spots {
       gap = nudge.at(part.position(spot)).dot(part.inward(spot.edge))
       expect gap.is_near(if index == dirty { 1.0 } else { 0.0 }, 0.001)

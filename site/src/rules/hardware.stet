@@ -2,7 +2,7 @@
 import json { Json }
 import ./outline { Outline, Spot }
 import ./plate { Hole, Point }
-import ./statics { Push }
+import ./statics { Push, StopPush }
 import ./vector { Segment, Vector }
 
 pub const pin_radius = 3.0
@@ -38,7 +38,9 @@ fn capsule(from: Vector, to: Vector, radius: F64) -> Capsule {
 pub fn Capsule.gap_to(self, segment: Segment) -> F64 { @spine.gap_to(segment) - @radius }
 
 pub fn overlap(these: [Capsule], those: [Capsule]) -> Bool {
-  claim result == not every one in these { every other in those { are_apart(one, other) } }
+  claim result == not every one in these {
+    every other in those { are_apart(one, other) }
+  }
 
   these.any(one => those.any(other => one.gap_to(other.spine) - other.radius < clearance))
 }
@@ -132,26 +134,62 @@ pub fn blocks(footprint: [Capsule], probe: Probe, outline: Outline) -> Bool {
   overlap(footprint, [probe.path(outline)])
 }
 
-// The push of a stop at this spot, or of a clamp with this lean.
-pub fn push_at(outline: Outline, spot: Spot, lean: Lean = 0) -> Push {
+// A stop pushes at right angles to its edge.
+pub fn stop_push_at(outline: Outline, spot: Spot) -> StopPush {
+  require spot.edge < outline.corners.size, spot.along <= 1000
+  claim never panics
+
+  push_at(outline, spot, 0)
+}
+
+// The push of a clamp with this lean.
+pub fn push_at(outline: Outline, spot: Spot, lean: Lean) -> Push {
+  require spot.edge < outline.corners.size, spot.along <= 1000
+  claim never panics
+  claim if lean == 0 { StopPush.of(result) is not none }
+
   from = outline.corners[spot.edge].at
   to = outline.corners[(spot.edge + 1) % outline.edge_count()].at
-
-  // On a slanted edge, a spot is rounded to one over the length of this vector. So a short edge's
-  // is made longer, which keeps the spot within a two-hundredth of a millimeter.
-  stretch = (400.0 / outline.edge(spot.edge).length()).to_int_clamped(1, 400)
-  (run, rise) = ((to.x - from.x) * stretch, (to.y - from.y) * stretch)
+  (run, rise) = stretched(to.x - from.x, to.y - from.y)
 
   // These are the moments of a push into the edge, and of one along it.
-  into =
-    from.x * run + from.y * rise + (spot.along * spot.along * (run * run + rise * rise)).isqrt()
+  into = from.x * run + from.y * rise + times_length(spot.along, run, rise)
   along = from.x * rise - from.y * run
+  prove -224_000 <= into <= 624_000 and -224_000 <= along <= 224_000
   (cos, sin) = cosine_and_sine(lean)
+  prove -6_240_000_000 <= into * cos <= 6_240_000_000
+  prove -2_240_000_000 <= along * sin <= 2_240_000_000
   Push { x: -rise * cos - run * sin, y: run * cos - rise * sin, moment: into * cos - along * sin }
+}
+
+// On a slanted edge, a spot is rounded to one over the length of this vector. So a short edge's is
+// made longer, which keeps the spot within a two-hundredth of a millimeter.
+fn stretched(run: Int, rise: Int) -> (Int, Int) {
+  require -320 <= run <= 320, -240 <= rise <= 240, run != 0 or rise != 0
+  claim never panics
+  claim -400 <= result.0 <= 400 and -400 <= result.1 <= 400
+  claim 200 * 200 < result.0 * result.0 + result.1 * result.1 <= 400 * 400
+
+  stretch = (400 * 400 / (run * run + rise * rise)).isqrt()
+  (run * stretch, rise * stretch)
+}
+
+// A distance times the length of a vector, rounded down.
+fn times_length(distance: Size, run: Int, rise: Int) -> Int {
+  require distance <= 1000, -400 <= run <= 400, -400 <= rise <= 400
+  require run * run + rise * rise <= 400 * 400
+  claim 0 <= result <= 400_000
+
+  square = distance * distance * (run * run + rise * rise)
+  prove square <= 400_000 * 400_000
+  square.isqrt()
 }
 
 // Only their ratio matters. It's exact at 0 and 45 degrees.
 fn cosine_and_sine(lean: Lean) -> (Int, Int) {
+  claim 1 <= result.0 <= 10_000 and -result.0 <= result.1 <= result.0
+  claim if lean == 0 { result == (1, 0) }
+
   if lean == 0 { return (1, 0) }
-  (10_000, (F64(lean).to_radians().tan() * 10_000.0).round().to_int_clamped())
+  (10_000, (F64(lean).to_radians().tan() * 10_000.0).round().to_int_clamped(-10_000, 10_000))
 }

@@ -1,7 +1,7 @@
 // Whether a plan passes, what each stop carries, and what else the inspector should know about it.
-import ./hardware { blocks, push_at }
+import ./hardware { blocks, push_at, stop_push_at }
 import ./plan { Piece, Plan }
-import ./statics { Escape, Motion, Push }
+import ./statics { Escape, Motion, Push, SmallMotion, StopPush }
 import ./vector { Vector }
 
 // These are shares of the clamp's force. Below the first, friction could keep the part from
@@ -9,14 +9,16 @@ import ./vector { Vector }
 pub const lightest_share = 0.1
 pub const heaviest_share = 3.0
 
-pub fn stop_pushes(plan: Plan) -> List<Push> {
+pub fn stop_pushes(plan: Plan) -> List<StopPush> {
+  claim never panics
   claim result.size == plan.stops.size
   claim every index, stop in plan.stops { result[index] == push_at(plan.outline, stop.spot, 0) }
 
-  plan.stops.map(stop => push_at(plan.outline, stop.spot))
+  plan.stops.map(stop => stop_push_at(plan.outline, stop.spot))
 }
 
 pub fn clamp_push(plan: Plan) -> Push? {
+  claim never panics
   claim (result is none) == (plan.clamp is none)
   claim if plan.clamp is some(clamp) { result == push_at(plan.outline, clamp.spot, clamp.lean) }
 
@@ -24,7 +26,9 @@ pub fn clamp_push(plan: Plan) -> Push? {
 }
 
 pub fn passes(plan: Plan) -> Bool {
-  claim result == (plan.stops.size == 3
+  claim never panics
+  claim result
+    == (plan.stops.size == 3
       and clamp_push(plan) is some(clamp)
       and statics.holds(stop_pushes(plan), clamp))
 
@@ -32,6 +36,7 @@ pub fn passes(plan: Plan) -> Bool {
 }
 
 pub fn escapes(plan: Plan) -> List<Escape> {
+  claim never panics
   claim result.is_empty() == passes(plan)
   claim every escape in result {
     statics.is_free(escape.motion, stop_pushes(plan), clamp_push(plan))
@@ -46,6 +51,8 @@ pub fn escapes(plan: Plan) -> List<Escape> {
 // The share of the clamp's force that each stop pushes back with. It's negative where a stop would
 // have to pull, and there are none until the stops locate the part and there's a clamp.
 pub fn shares(plan: Plan) -> List<F64> {
+  claim never panics
+
   stops = stop_pushes(plan)
   clamp = clamp_push(plan) else return []
   if not statics.locates(stops) { return [] }
@@ -53,12 +60,12 @@ pub fn shares(plan: Plan) -> List<F64> {
 }
 
 // While the part lifts off one stop the others do no work, so that stop's work cancels the clamp's.
-pub fn share(stops: [Push], index: Size, clamp: Push) -> F64 {
+pub fn share(stops: [StopPush], index: Size, clamp: Push) -> F64 {
   motion = statics.lift(stops, index)
   speed_along(clamp, motion) / -speed_along(stops[index], motion)
 }
 
-pub fn speed_along(push: Push, motion: Motion) -> F64 {
+pub fn speed_along(push: Push, motion: SmallMotion) -> F64 {
   F64(push.rate(motion)) / F64(push.x).hypot(F64(push.y))
 }
 

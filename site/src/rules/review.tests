@@ -79,3 +79,13 @@ test "the shares balance the clamp, and it passes if they all push" (
   size = 1.0 + loads.sum(load => load.abs())
   expect force.length() < 0.0001 * size and moment.abs() < 0.03 * size
 }
+
+test "the largest numbers, from the plate's far corner, still give the lever rule's loads" {
+  // The block is moved by (90, 55), which leaves just room for the clamp's hole.
+  plan = Plan(outline.Outline(shapes.corners_at([(190, 135), (310, 135), (310, 215), (190, 215)])))
+    .with_stop(0, Spot { edge: 0, along: 30 })
+    .with_stop(1, Spot { edge: 0, along: 90 })
+    .with_stop(2, Spot { edge: 3, along: 30 })
+    .with_clamp(Spot { edge: 2, along: 20 }, -45)
+  expect shares(plan).map(load => load.to_fixed(3)) == ["0.236", "0.471", "0.707"]
+}

@@ -61,7 +61,7 @@ fn trios(plan: Plan) -> List<Trio> {
   spots = thinned(
     smooth.filter(spot => has_free_hole(plan, :stop(0), hardware.stop_head(plan.outline, spot)))
   )
-  pushes = spots.map(spot => hardware.push_at(plan.outline, spot))
+  pushes = spots.map(spot => hardware.stop_push_at(plan.outline, spot))
   measured = plan.probes.map(probe => Gauge.of(probe, plan.outline))
   ends = [plan.outline.bounds().from, plan.outline.bounds().to].map(at => Gauge { at })
 

@@ -5,12 +5,26 @@
 import ./plate { Point }
 
 // A force on the part, with its counterclockwise moment about the origin. Only its line and its
-// direction matter, so it can have any length but zero.
-pub data Push { x: Int, y: Int, moment: Int } where x != 0 or y != 0
+// direction matter, so its length needn't be the force's. The limits are enough for anything on the
+// plate, and keep the sums here from overflowing.
+pub data Push { x: Component, y: Component, moment: Torque } where x != 0 or y != 0
+pub type Component = Int where -8_000_000 <= it <= 8_000_000
+pub type Torque = Int where -10_000_000_000 <= it <= 10_000_000_000
+
+// A stop can't lean, so its push is written in smaller numbers than the clamp's.
+pub type StopPush = Push
+  where -400 <= it.x <= 400 and -400 <= it.y <= 400 and -700_000 <= it.moment <= 700_000
 
 // The start of a movement, in which the part turns counterclockwise about the origin as it slides.
 // A turn about any other point can be written this way too.
 pub data Motion { x: Int = 0, y: Int = 0, turn: Int = 0 }
+
+// A motion that's worked out from the stops is no larger than this. The proofs below that a part
+// can't move are about motions of any size.
+pub type SmallMotion = Motion
+  where -560_000_000 <= it.x <= 560_000_000
+    and -560_000_000 <= it.y <= 560_000_000
+    and -320_000 <= it.turn <= 320_000
 
 // A way in which the part can still move. `lifts` is the stop that it leaves, if there is one, and
 // `is_driven` says that the clamp itself pushes it that way.
@@ -18,7 +32,9 @@ pub data Escape { motion: Motion, lifts: Size?, is_driven: Bool }
 
 // How fast a motion carries the part in the direction of a push. At a stop, a positive rate opens a
 // gap, and a negative one would take the part through the stop.
-pub fn Push.rate(self, motion: Motion) -> Int {
+pub fn Push.rate(self, motion: SmallMotion) -> Int {
+  claim never panics
+
   @x * motion.x + @y * motion.y + @moment * motion.turn
 }
 
@@ -26,7 +42,7 @@ fn Motion.is_still(self) -> Bool { @x == 0 and @y == 0 and @turn == 0 }
 fn Motion.reversed(self) -> Motion { Motion { x: -@x, y: -@y, turn: -@turn } }
 
 // The one motion that stays against both stops. It's still if they push along the same line.
-fn along_both(a: Push, b: Push) -> Motion {
+fn along_both(a: StopPush, b: StopPush) -> SmallMotion {
   claim work(a, result) == 0 and work(b, result) == 0
 
   Motion {
@@ -37,12 +53,12 @@ fn along_both(a: Push, b: Push) -> Motion {
 }
 
 // Three stops locate the part unless their lines are all parallel, or all meet in one point.
-pub fn locates(stops: [Push]) -> Bool {
+pub fn locates(stops: [StopPush]) -> Bool {
   stops.size == 3 and stops[0].rate(along_both(stops[1], stops[2])) != 0
 }
 
 // The motion that leaves one stop, and stays against the other two.
-pub fn lift(stops: [Push], index: Size) -> Motion {
+pub fn lift(stops: [StopPush], index: Size) -> SmallMotion {
   require locates(stops), index < 3
   claim every i, stop in stops {
     if i == index { work(stop, result) > 0 } else { work(stop, result) == 0 }
@@ -58,13 +74,15 @@ pub fn lift(stops: [Push], index: Size) -> Motion {
 }
 
 // A stop is pressed if the part could only leave it by pushing the clamp back.
-pub fn is_pressed(stops: [Push], index: Size, clamp: Push) -> Bool {
+pub fn is_pressed(stops: [StopPush], index: Size, clamp: Push) -> Bool {
   require locates(stops), index < 3
 
   clamp.rate(lift(stops, index)) < 0
 }
 
-pub fn holds(stops: [Push], clamp: Push) -> Bool {
+pub fn holds(stops: [StopPush], clamp: Push) -> Bool {
+  claim never panics
+
   locates(stops)
     and is_pressed(stops, 0, clamp)
     and is_pressed(stops, 1, clamp)
@@ -74,8 +92,9 @@ pub fn holds(stops: [Push], clamp: Push) -> Bool {
 // The ways in which the part can still move. Until the stops locate it, those are the slides and
 // turns that keep it against all of them. After that, they're the stops that it can lift off.
 // Where a turn could be about many points, it's about the one that's nearest to `pivot`.
-pub fn escapes(stops: [Push], clamp: Push?, pivot: Point) -> List<Escape> {
+pub fn escapes(stops: [StopPush], clamp: Push?, pivot: Point) -> List<Escape> {
   require stops.size <= 3
+  claim never panics
   claim result.is_empty() == (clamp is some(push) and holds(stops, push))
   claim every escape in result { is_free(escape.motion, stops, clamp) }
   claim every escape in result { is_labeled_truly(escape, stops, clamp) }
@@ -105,10 +124,10 @@ pub fn escapes(stops: [Push], clamp: Push?, pivot: Point) -> List<Escape> {
   found
 }
 
-fn drive_of(motion: Motion, clamp: Push?) -> Int { clamp?.rate(motion) else 0 }
+fn drive_of(motion: SmallMotion, clamp: Push?) -> Int { clamp?.rate(motion) else 0 }
 
 // A slide or a turn can go either way, so this picks the way that the clamp doesn't resist.
-fn with_clamp(motion: Motion, clamp: Push?) -> Escape {
+fn with_clamp(motion: SmallMotion, clamp: Push?) -> Escape {
   drive = drive_of(motion, clamp)
   Escape {
     motion: if drive < 0 { motion.reversed() } else { motion },
@@ -118,7 +137,7 @@ fn with_clamp(motion: Motion, clamp: Push?) -> Escape {
 }
 
 // The motions that stay against every stop.
-fn slack(stops: [Push], pivot: Point) -> List<Motion> {
+fn slack(stops: [StopPush], pivot: Point) -> List<SmallMotion> {
   require stops.size <= 3, not locates(stops)
   claim not result.is_empty()
   claim every motion in result {
@@ -138,7 +157,7 @@ fn slack(stops: [Push], pivot: Point) -> List<Motion> {
 }
 
 // A turn about the point of a push's line that's nearest to `pivot`.
-fn turn_on_line(push: Push, pivot: Point) -> Motion {
+fn turn_on_line(push: StopPush, pivot: Point) -> SmallMotion {
   claim work(push, result) == 0 and result.turn > 0
 
   reach = pivot.x * push.x + pivot.y * push.y
@@ -151,7 +170,7 @@ fn turn_on_line(push: Push, pivot: Point) -> Motion {
 
 // What it means for the part to be free to move: it goes through no stop, and the clamp doesn't
 // resist it.
-pub spec fn is_free(motion: Motion, stops: [Push], clamp: Push?) -> Bool {
+pub spec fn is_free(motion: Motion, stops: [StopPush], clamp: Push?) -> Bool {
   motion != Motion {}
     and (every stop in stops { work(stop, motion) >= 0 })
     and (if clamp is some(push) { work(push, motion) >= 0 })
@@ -159,7 +178,7 @@ pub spec fn is_free(motion: Motion, stops: [Push], clamp: Push?) -> Bool {
 
 // The motion opens a gap at the stop that's named and at no other, and it's called driven just if
 // the clamp does work on it.
-pub spec fn is_labeled_truly(escape: Escape, stops: [Push], clamp: Push?) -> Bool {
+pub spec fn is_labeled_truly(escape: Escape, stops: [StopPush], clamp: Push?) -> Bool {
   (if escape.lifts is some(lifted) { lifted < stops.size })
     and (every index, stop in stops { (work(stop, escape.motion) > 0) == (escape.lifts == index) })
     and escape.is_driven == (clamp is some(push) and work(push, escape.motion) > 0)
@@ -171,7 +190,7 @@ spec fn work(push: Push, motion: Motion) -> Int {
 
 // Stops can only push. If the part is called held, then three pushes that are all above zero
 // balance the clamp exactly.
-pub proof fn held_part_presses_every_stop(stops: [Push], clamp: Push) {
+pub proof fn held_part_presses_every_stop(stops: [StopPush], clamp: Push) {
   require holds(stops, clamp)
   claim pushes_balance(stops[0], stops[1], stops[2], clamp)
 
@@ -195,7 +214,7 @@ spec fn pushes_balance(a: Push, b: Push, c: Push, clamp: Push) -> Bool {
 }
 
 // The harm that must never happen is that a part which is called held can still move.
-pub proof fn held_part_cannot_move(stops: [Push], clamp: Push, motion: Motion) {
+pub proof fn held_part_cannot_move(stops: [StopPush], clamp: Push, motion: Motion) {
   require holds(stops, clamp)
   claim not is_free(motion, stops, clamp)
 
@@ -217,7 +236,7 @@ spec fn shares_are_positive(a: Push, b: Push, c: Push, clamp: Push) -> Bool {
     or (whole < 0 and on_a > 0 and on_b > 0 and on_c > 0)
 }
 
-proof fn holding_means_positive_shares(stops: [Push], clamp: Push) {
+proof fn holding_means_positive_shares(stops: [StopPush], clamp: Push) {
   require holds(stops, clamp)
   claim shares_are_positive(stops[0], stops[1], stops[2], clamp)
 

@@ -1,10 +1,10 @@
 // The stops here are round a block of 100 by 60, whose bottom left corner is the origin.
-fn push_at(x: Int, y: Int, toward_x: Int, toward_y: Int) -> Push {
+fn push_at(x: Int, y: Int, toward_x: Int, toward_y: Int) -> StopPush {
   Push { x: toward_x, y: toward_y, moment: x * toward_y - y * toward_x }
 }
 
 const middle = Point { x: 50, y: 30 }
-const nest: List<Push> = [push_at(20, 0, 0, 1), push_at(80, 0, 0, 1), push_at(0, 30, 1, 0)]
+const nest: List<StopPush> = [push_at(20, 0, 0, 1), push_at(80, 0, 0, 1), push_at(0, 30, 1, 0)]
 
 fn lifted(clamp: Push?) -> List<(Size?, Bool)> {
   escapes(nest, clamp, middle).map(escape => (escape.lifts, escape.is_driven))

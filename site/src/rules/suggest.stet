@@ -182,7 +182,7 @@ fn would_hold(plan: Plan, piece: Piece, spot: Spot) -> Bool {
     hardware.push_at(plan.outline, spot, placing.lean_at(plan, spot)),
   )
 
-  moved = hardware.push_at(plan.outline, spot)
+  moved = hardware.stop_push_at(plan.outline, spot)
   if index < stops.size { stops[index] = moved } else { stops.push(moved) }
   review.clamp_push(plan) is some(clamp) and statics.holds(stops, clamp)
 }

@@ -34,6 +34,7 @@ pub data Verdict { grade: Grade, title: Text, detail: Text }
 
 // The page and the setup sheet both show this.
 pub fn verdict(plan: Plan) -> Verdict {
+  claim never panics
   claim (result.grade == :passed) == review.passes(plan)
   claim (result.title == "Passes") == review.passes(plan)
   claim if result.grade == :unfinished { plan.stops.size < 3 or plan.clamp is none }

@@ -150,7 +150,8 @@ pub fn push_at(outline: Outline, spot: Spot, lean: Lean) -> Push {
 
   from = outline.corners[spot.edge].at
   to = outline.corners[(spot.edge + 1) % outline.edge_count()].at
-  (run, rise) = stretched(to.x - from.x, to.y - from.y)
+  slope = lowest_terms(to.x - from.x, to.y - from.y)
+  (run, rise) = stretched(slope.0, slope.1)
 
   // These are the moments of a push into the edge, and of one along it.
   into = from.x * run + from.y * rise + times_length(spot.along, run, rise)
@@ -160,6 +161,16 @@ pub fn push_at(outline: Outline, spot: Spot, lean: Lean) -> Push {
   prove -6_240_000_000 <= into * cos <= 6_240_000_000
   prove -2_240_000_000 <= along * sin <= 2_240_000_000
   Push { x: -rise * cos - run * sin, y: run * cos - rise * sin, moment: into * cos - along * sin }
+}
+
+// Edges with the same slope get the same vector, so that they round alike, and lines that meet
+// exactly still do.
+fn lowest_terms(run: Int, rise: Int) -> (Int, Int) {
+  require -320 <= run <= 320, -240 <= rise <= 240, run != 0 or rise != 0
+  claim -320 <= result.0 <= 320 and -240 <= result.1 <= 240 and result != (0, 0)
+
+  common = run.gcd(rise)
+  (run / common, rise / common)
 }
 
 // On a slanted edge, a spot is rounded to one over the length of this vector. So a short edge's is

@@ -89,3 +89,19 @@ test "the largest numbers, from the plate's far corner, still give the lever rul
     .with_clamp(Spot { edge: 2, along: 20 }, -45)
   expect shares(plan).map(load => load.to_fixed(3)) == ["0.236", "0.471", "0.707"]
 }
+
+test "stops whose lines meet in a point fail, even on chamfers of different lengths" {
+  // The chamfers start at (100, 100) and (180, 60). Stops that are equally far along them push on
+  // lines that cross at y = 120, and that's the third stop's line.
+  part = outline.Outline(shapes.corners_at([
+    (100, 100), (140, 60), (180, 60), (230, 110), (230, 170), (100, 170),
+  ]))
+
+  for along in 10..=45 {
+    plan = Plan(part)
+      .with_stop(0, Spot { edge: 0, along })
+      .with_stop(1, Spot { edge: 2, along })
+      .with_stop(2, Spot { edge: 3, along: 10 })
+    expect escapes(plan).map(escape => (escape.lifts, escape.motion.turn != 0)) == [(none, true)]
+  }
+}

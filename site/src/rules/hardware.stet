@@ -138,29 +138,86 @@ pub fn blocks(footprint: [Capsule], probe: Probe, outline: Outline) -> Bool {
 pub fn stop_push_at(outline: Outline, spot: Spot) -> StopPush {
   require spot.edge < outline.corners.size, spot.along <= 1000
   claim never panics
+  claim is_square_push(result, outline, spot)
 
-  push_at(outline, spot, 0)
+  from = outline.corners[spot.edge].at
+  to = outline.corners[(spot.edge + 1) % outline.edge_count()].at
+  slope = lowest_terms(to.x - from.x, to.y - from.y)
+  (run, rise) = stretched(slope.0, slope.1)
+  Push {
+    x: -rise,
+    y: run,
+    moment: from.x * run + from.y * rise + times_length(spot.along, run, rise),
+  }
+}
+
+// It points straight into the part, on a line that's within 0.005 mm of the spot. That's because
+// its moment about the edge's corner is `along` times its length, rounded down, and it's over 200
+// long.
+pub spec fn is_square_push(push: Push, outline: Outline, spot: Spot) -> Bool {
+  require spot.edge < outline.corners.size
+
+  from = outline.corners[spot.edge].at
+  to = outline.corners[if spot.edge + 1 < outline.corners.size { spot.edge + 1 } else { 0 }].at
+  (run, rise) = (to.x - from.x, to.y - from.y)
+  length_squared = push.x * push.x + push.y * push.y
+  moment = moment_about(from, push)
+  run * push.x + rise * push.y == 0
+    and run * push.y - rise * push.x > 0
+    and length_squared > 200 * 200
+    and moment >= 0
+    and moment * moment <= spot.along * spot.along * length_squared < (moment + 1) * (moment + 1)
 }
 
 // The push of a clamp with this lean.
 pub fn push_at(outline: Outline, spot: Spot, lean: Lean) -> Push {
   require spot.edge < outline.corners.size, spot.along <= 1000
   claim never panics
-  claim if lean == 0 { StopPush.of(result) is not none }
+  claim if lean == 0 { result == stop_push_at(outline, spot) }
+  claim leans_from(result, stop_push_at(outline, spot), outline.corners[spot.edge].at)
 
-  from = outline.corners[spot.edge].at
-  to = outline.corners[(spot.edge + 1) % outline.edge_count()].at
-  slope = lowest_terms(to.x - from.x, to.y - from.y)
-  (run, rise) = stretched(slope.0, slope.1)
-
-  // These are the moments of a push into the edge, and of one along it.
-  into = from.x * run + from.y * rise + times_length(spot.along, run, rise)
-  along = from.x * rise - from.y * run
-  prove -224_000 <= into <= 624_000 and -224_000 <= along <= 224_000
   (cos, sin) = cosine_and_sine(lean)
-  prove -6_240_000_000 <= into * cos <= 6_240_000_000
-  prove -2_240_000_000 <= along * sin <= 2_240_000_000
-  Push { x: -rise * cos - run * sin, y: run * cos - rise * sin, moment: into * cos - along * sin }
+  leaned(stop_push_at(outline, spot), outline.corners[spot.edge].at, cos, sin)
+}
+
+// Adds a push along the edge, whose line goes through `corner`, to the one that goes into it.
+fn leaned(square: StopPush, corner: Point, cos: Int, sin: Int) -> Push {
+  require 1 <= cos <= 10_000, -cos <= sin <= cos
+  claim never panics
+  claim leans_from(result, square, corner)
+
+  along = -corner.x * square.x - corner.y * square.y
+  push = Push {
+    x: square.x * cos - square.y * sin,
+    y: square.y * cos + square.x * sin,
+    moment: square.moment * cos - along * sin,
+  }
+
+  spec length_squared = square.x * square.x + square.y * square.y
+  prove length_squared > 0
+  prove push.x * square.x + push.y * square.y == cos * length_squared
+  prove push.y * square.x - push.x * square.y == sin * length_squared
+  prove moment_about(corner, push) == cos * moment_about(corner, square)
+  push
+}
+
+// It's within 45 degrees of the square push, and crosses the edge at the same place. Each one's
+// moment about the corner is that distance times the part of it that goes into the edge.
+spec fn leans_from(push: Push, square: Push, corner: Point) -> Bool {
+  into = push.x * square.x + push.y * square.y
+  across = push.y * square.x - push.x * square.y
+  into > 0
+    and -into <= across <= into
+    and moment_about(corner, push) * (square.x * square.x + square.y * square.y)
+      == moment_about(corner, square) * into
+}
+
+spec fn moment_about(point: Point, push: Push) -> Int {
+  push.moment - (point.x * push.y - point.y * push.x)
+}
+
+spec fn points_same_way(vector: (Int, Int), run: Int, rise: Int) -> Bool {
+  vector.0 * rise == vector.1 * run and vector.0 * run + vector.1 * rise > 0
 }
 
 // Edges with the same slope get the same vector, so that they round alike, and lines that meet
@@ -168,6 +225,7 @@ pub fn push_at(outline: Outline, spot: Spot, lean: Lean) -> Push {
 fn lowest_terms(run: Int, rise: Int) -> (Int, Int) {
   require -320 <= run <= 320, -240 <= rise <= 240, run != 0 or rise != 0
   claim -320 <= result.0 <= 320 and -240 <= result.1 <= 240 and result != (0, 0)
+  claim points_same_way(result, run, rise)
 
   common = run.gcd(rise)
   (run / common, rise / common)
@@ -180,6 +238,7 @@ fn stretched(run: Int, rise: Int) -> (Int, Int) {
   claim never panics
   claim -400 <= result.0 <= 400 and -400 <= result.1 <= 400
   claim 200 * 200 < result.0 * result.0 + result.1 * result.1 <= 400 * 400
+  claim points_same_way(result, run, rise)
 
   stretch = (400 * 400 / (run * run + rise * rise)).isqrt()
   (run * stretch, rise * stretch)

@@ -48,3 +48,58 @@ test "a push acts where its head is drawn, and the way that it's aimed" (
   expect force.unit().distance_to(head.aim) < 0.0001
   expect F64(push.moment).is_near(head.tip.cross(force), force.length() / 200.0)
 }
+
+test "an arm reaches from 9 to 32 mm" {
+  // The pin is 3 below the edge, and the hole is at (150, 50).
+  reached = [61, 62, 85, 86].map(bottom => {
+    part = Outline(corners_at([(100, bottom), (220, bottom), (160, 160)]))
+    stop_head(part, underneath).fits(Hole { column: 7, row: 2 }, part)
+  })
+
+  expect reached == [false, true, true, false]
+}
+
+test "a bolt's washer has to clear the stop's own edge, and any other" {
+  // The hole is at (170, 70), and the washer's radius is 5.5.
+  cleared = [75, 76].map(bottom => {
+    part = Outline(corners_at([(100, bottom), (220, bottom), (160, 160)]))
+    stop_head(part, underneath).fits(Hole { column: 8, row: 3 }, part)
+  })
+
+  expect cleared == [false, true]
+
+  // The pin is at (149, 103), and the hole is at (130, 110). The elbow's upright is moved toward
+  // it.
+  beside = [124, 125].map(x => {
+    part = Outline(corners_at([(60, 60), (240, 60), (240, 100), (x, 100), (x, 180), (60, 180)]))
+    stop_head(part, Spot { edge: 2, along: 91 }).fits(Hole { column: 6, row: 5 }, part)
+  })
+
+  expect beside == [true, false]
+}
+
+test "the clamp's barrel can't hang over the rim of the plate" {
+  // Its joint is 22 below the edge, and the hole is at (170, 10).
+  fitting = [21, 22].map(bottom => {
+    part = Outline(corners_at([(100, bottom), (220, bottom), (160, 160)]))
+    clamp_head(part, underneath, 0).fits(Hole { column: 8, row: 0 }, part)
+  })
+
+  expect fitting == [false, true]
+}
+
+test "the probe needs 9 mm round a bore, and comes at an edge from 17.5 mm away" {
+  speck = [capsule(Vector { x: 150.0, y: 62.1 }, Vector { x: 150.0, y: 62.1 }, 0.0)]
+  further = [capsule(Vector { x: 150.0, y: 61.9 }, Vector { x: 150.0, y: 61.9 }, 0.0)]
+  expect blocks(speck, :on_edge(underneath), block())
+  expect not blocks(further, :on_edge(underneath), block())
+
+  footprint = Stop { spot: underneath, hole: Hole { column: 7, row: 2 } }.footprint(block())
+  expect blocks(footprint, :bore(Point { x: 150, y: 89 }), block())
+}
+
+test "a bore is at least 5 mm inside the part, and a point on an edge isn't past its end" {
+  expect [84, 85].map(y => Probe.bore(Point { x: 150, y }).is_on(block())) == [false, true]
+  expect [120, 121].map(along => Probe.on_edge(Spot { edge: 0, along }).is_on(block()))
+    == [true, false]
+}

@@ -50,3 +50,21 @@ test "each edge that's marked is among the rough edges, including the one that c
     == [[corners[edge], corners[edge + 1]]]
   expect block().with_rough_toggled(edge) == block(rough: [edge])
 }
+
+test "an outline that's drawn clockwise keeps whichever edge was marked" {
+  edge = each(0..6)
+  drawn = corners_at([(60, 60), (60, 180), (120, 180), (120, 100), (240, 100), (240, 60)], [edge])
+  expect Outline(drawn) == elbow(rough: [5 - edge])
+}
+
+test "a part is at least 2 mm thick" {
+  expect Outline(corners_at([(0, 0), (50, 0), (50, 2), (0, 2)])) succeeds
+  expect Outline(corners_at([(0, 0), (50, 0), (50, 1), (0, 1)])) fails Flaw.touches_itself
+}
+
+test "a point that's level with a corner is on the right side of the outline" {
+  diamond = Outline(corners_at([(100, 50), (150, 100), (100, 150), (50, 100)]))
+  expect [20.0, 100.0, 180.0].map(x => diamond.contains(Vector { x, y: 100.0 }))
+    == [false, true, false]
+  expect not diamond.contains(Vector { x: 20.0, y: 150.0 })
+}

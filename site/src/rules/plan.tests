@@ -1,6 +1,7 @@
 import json
 import ./outline
 import ./plate { Point }
+import ./reshaping
 import ./shapes { block, corners_at, elbow, nested_block }
 
 fn hole_names(plan: Plan) -> List<Text> { plan.stops.map(stop => stop.hole.name()) }
@@ -114,4 +115,19 @@ test "whatever is changed, no bolt or arm is under the part" (changes: List<Chan
       }
     }
   }
+}
+
+test "a stop that's moved a little keeps the hole that it was given" {
+  bolted = nested_block().with_hole(:stop(0), Hole { column: 5, row: 3 })
+  expect hole_names(bolted.with_stop(0, Spot { edge: 0, along: 31 })) == ["F4", "J3", "D7"]
+}
+
+test "a part that's moved across the plate takes its bores and its clamp's lean along" {
+  plan = nested_block()
+    .with_clamp(Spot { edge: 2, along: 20 }, -45)
+    .with_probe(0, :bore(Point { x: 160, y: 120 }))
+  moved = reshaping.with_part_shifted(plan, Vector { x: 20.0, y: -20.0 })
+  expect moved.probes == [:bore(Point { x: 180, y: 100 })]
+  expect moved.clamp.map(clamp => (clamp.spot, clamp.lean)) == (Spot { edge: 2, along: 20 }, -45)
+  expect moved.stops.map(stop => stop.spot) == plan.stops.map(stop => stop.spot)
 }

@@ -30,3 +30,6 @@ pub const holes: List<Hole> =
 
 expect Hole { column: 2, row: 3 }.name() == "C4"
 expect Hole { column: 15, row: 11 }.center() == Point { x: 310, y: 230 }
+
+// The setup sheet tells holes apart by their names.
+expect Set.of(holes.map(hole => hole.name())).size == columns * rows

@@ -50,3 +50,12 @@ test "it says why when there are no figures" {
   expect tab.is_visible("There are shifts to show once three stops locate the part.")
   expect tab.count(css(".speck")) == 0
 }
+
+test "it says when the figures are for a layout that doesn't hold the part" {
+  doubt = "These figures suppose that the part is pressed onto its stops, which this layout doesn't do yet."
+  tab = open_tab("/")
+  tab.click("Dirt")
+  expect tab.is_visible(doubt)
+  open_example(tab, "Exhaust hanger, which passes")
+  expect tab.count(css(".shifts")) == 1 and not tab.is_visible(doubt)
+}

@@ -40,3 +40,13 @@ test "a speck on the side stop pushes the part, and its points, away from that s
   expect attribute(tab, ".displaced", "style").contains("--across: 4px")
   expect attribute(tab, ".speck + .arrow", "transform") == "translate(102 168) rotate(0)"
 }
+
+test "the part only rocks both ways if it can, and never back through a stop" {
+  tab = open_tab("/")
+  tab.focus("Clamp")
+  tab.click("Remove")
+  expect tab.count(css(".escaping")) == 1 and tab.count(css(".rocking")) == 0
+  tab.focus("Stop 3")
+  tab.click("Remove")
+  expect tab.count(css(".escaping")) == 0 and tab.count(css(".rocking")) == 1
+}

@@ -33,6 +33,8 @@ test "the sheet gives each piece's hole, place, push and load" {
   ]
 
   expect tab.texts(css(".setup-sheet li strong")) == ["E2", "J2", "B8", hole, "200 N"]
+  expect tab.texts(css(".setup-sheet li"))[..3]
+    == ["Bolt stop 1 in hole E2.", "Bolt stop 2 in hole J2.", "Bolt stop 3 in hole B8."]
   expect tab.texts(css(".setup-sheet .shifts tbody td"))[15..]
     == ["P4 edge", "+60.0", "−10.0", "0.0", "60.0"]
 }
@@ -55,6 +57,7 @@ test "a layout whose clamp rests on one stop alone fails, on the page and on the
   enter(tab, "From corner (mm)", "70")
   tab.type("Lean", "0")
   expect tab.texts(css(".amount")) == ["no load", "100 N", "no load"]
+  expect tab.texts(css(".unpressed .dot")) == ["1", "3"]
   expect tab.texts(css(".verdict.failed h2")) == ["Fails: it can lift off stops 1 and 3"]
   tab.click("Setup sheet")
   expect tab.texts(css(".stamp p"))

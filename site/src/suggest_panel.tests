@@ -90,3 +90,22 @@ test "the largest part gets suggestions, and green for its pieces" {
   tab.click("Clamp tool")
   expect tab.count(css(".good")) > 0
 }
+
+test "the clamp is moved unless it's asked to stay" {
+  set_time_limit(120s)
+  tab = open_suggestions()
+  tab.click("Use layout 1")
+  tab.focus("Clamp")
+  expect verdict(tab) == "Passes" and steps.selection(tab) != "Clamp at (224, 108)"
+}
+
+test "a suggestion says so if the clamp that's kept is in the probe's way" {
+  set_time_limit(120s)
+  tab = open_tab("/")
+  tab.click("Measure tool")
+  steps.click_at(tab, 224.0, 100.0)
+  tab.click("Suggestions")
+  expect tab.count(css(".suggestion")) > 0 and tab.count(css(".suggestion .warning")) == 0
+  tab.click("Keep the clamp where it is")
+  expect tab.texts(css(".suggestion .warning")).first() == "It has a caution."
+}

@@ -40,3 +40,39 @@ test "on slanted edges too, a speck opens a gap of its own size at its stop, and
     }
   }
 }
+
+test "the worst gain is that of whichever point is shifted most" {
+  plan = nested_block()
+    .with_probe(0, :on_edge(Spot { edge: 2, along: 10 }))
+    .with_probe(1, :on_edge(Spot { edge: 1, along: 20 }))
+    .with_probe(2, :bore(Point { x: 160, y: 130 }))
+  expect worst_gain(plan).map(gain => gain.round_to(3)) == 1.5
+}
+
+// This seats the part from the stops' places alone, and doesn't use the statics.
+test "the worst shift is the largest that any set of dirty stops gives" {
+  // The bottom stops are at x = 130 and 190, and the side stop is at y = 130.
+  for x in 110..=210 by 20 {
+    for y in 90..=150 by 20 {
+      var worst = 0.0
+      for dirty in 1..8 {
+        (first, second, side) = (F64(dirty & 1), F64((dirty >> 1) & 1), F64(dirty >> 2))
+        tilt = (second - first) / 60.0
+        worst = max(worst, (side - tilt * F64(y - 130)).hypot(first + tilt * F64(x - 130)))
+      }
+
+      plan = nested_block().with_probe(0, :bore(Point { x, y }))
+      expect effects(plan)[0].worst.is_near(worst, 0.000001)
+    }
+  }
+}
+
+test "the worst shift can come from any one, two or three of the stops" {
+  gauge = Gauge { at: Vector {}, outward: Vector { x: 1.0 } }
+  for dirty in 1..8 {
+    // The dirty stops each move the point out by 1, and a speck on any other would move it back.
+    slides = [0, 1, 2].map(stop => if ((dirty >> stop) & 1) == 1 { 1.0 } else { -0.1 })
+    each_stop = slides.map(x => Nudge { slide: Vector { x }, turn: 0.0 })
+    expect gauge.worst(each_stop) == F64(slides.count(x => x > 0.0))
+  }
+}

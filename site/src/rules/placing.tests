@@ -27,3 +27,9 @@ test "a stop isn't put between two points where every arm would block one of the
   expect not review.cautions(plan.with_stop(0, Spot { edge: 0, along: 60 })).is_empty()
   expect added_anywhere(plan, :stop).stops[0].spot == Spot { edge: 2, along: 60 }
 }
+
+test "the best lean is the one that presses the least pressed stop hardest" {
+  // From the middle of the top, the side stop carries the lean's sine, and the second has half of
+  // its cosine less its sine. The lesser is 0.26 at 15 degrees, 0.30 at 20 and 0.24 at 25.
+  expect best_lean(nested_block(), Spot { edge: 2, along: 60 }) == -20
+}

@@ -12,7 +12,9 @@ pub const heaviest_share = 3.0
 pub fn stop_pushes(plan: Plan) -> List<StopPush> {
   claim never panics
   claim result.size == plan.stops.size
-  claim every index, stop in plan.stops { hardware.is_square_push(result[index], plan.outline, stop.spot) }
+  claim every index, stop in plan.stops {
+    hardware.is_square_push(result[index], plan.outline, stop.spot)
+  }
 
   var pushes = List<StopPush>()
   for stop in plan.stops { pushes.push(stop_push_at(plan.outline, stop.spot)) }

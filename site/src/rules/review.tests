@@ -105,3 +105,17 @@ test "stops whose lines meet in a point fail, even on chamfers of different leng
     expect escapes(plan).map(escape => (escape.lifts, escape.motion.turn != 0)) == [(none, true)]
   }
 }
+
+test "a load is cautioned about below a tenth of the clamp's force, and above three times it" {
+  // The second stop carries 0.707 * 9 / 60, and then 0.707 * 8 / 60.
+  expect cautions(clamped(51, -45)).is_empty()
+  expect cautions(clamped(52, -45)) == [:barely_pressed(1)]
+
+  // The clamp is 29 and then 31 from the third stop's line, and the other two are 10 apart.
+  stops = Plan(shapes.block())
+    .with_stop(0, Spot { edge: 0, along: 50 })
+    .with_stop(1, Spot { edge: 2, along: 60 })
+    .with_stop(2, Spot { edge: 3, along: 75 })
+  expect cautions(stops.with_clamp(Spot { edge: 1, along: 34 }, 0)).is_empty()
+  expect cautions(stops.with_clamp(Spot { edge: 1, along: 36 }, 0)) == [:wedged(0), :wedged(1)]
+}

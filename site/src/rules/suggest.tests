@@ -132,3 +132,10 @@ fn passes_quietly(layout: Plan, piece: Piece) -> Bool {
     else => false
   })
 }
+
+test "layouts with a lightly pressed stop are offered when there are no others" {
+  // Only the left edge can resist this clamp's lean, with 0.09 of its force.
+  plan = Plan(block(rough: [1, 2])).with_clamp(Spot { edge: 2, along: 60 }, -5)
+  found = layouts(plan, true)
+  expect not found.is_empty() and found.all(layout => not review.cautions(layout).is_empty())
+}

@@ -72,3 +72,19 @@ test load_text {
   1.0   => "1 N"
   -46.6 => "would pull 47 N"
 }
+
+fn ways(plan: Plan) -> List<Text> { review.escapes(plan).map(escape_detail) }
+
+test "a slide is described by the way that the clamp drives it, or as going both ways" {
+  on_side = Plan(block())
+    .with_stop(0, Spot { edge: 3, along: 20 })
+    .with_stop(1, Spot { edge: 3, along: 60 })
+  expect ways(on_side) == ["It's free to go down or up."]
+  expect ways(on_side.with_clamp(Spot { edge: 2, along: 60 }, 0)) == ["The clamp drives it down."]
+  expect ways(on_side.with_clamp(Spot { edge: 0, along: 60 }, 0)) == ["The clamp drives it up."]
+}
+
+test caution_text {
+  :wedged(0)                => "Stop 1 carries over three times the clamp's force."
+  :blocks_probe(:clamp, 11) => "The clamp blocks the probe's way to P12."
+}

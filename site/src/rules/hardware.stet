@@ -187,18 +187,11 @@ fn leaned(square: StopPush, corner: Point, cos: Int, sin: Int) -> Push {
   claim leans_from(result, square, corner)
 
   along = -corner.x * square.x - corner.y * square.y
-  push = Push {
+  Push {
     x: square.x * cos - square.y * sin,
     y: square.y * cos + square.x * sin,
     moment: square.moment * cos - along * sin,
   }
-
-  spec length_squared = square.x * square.x + square.y * square.y
-  prove length_squared > 0
-  prove push.x * square.x + push.y * square.y == cos * length_squared
-  prove push.y * square.x - push.x * square.y == sin * length_squared
-  prove moment_about(corner, push) == cos * moment_about(corner, square)
-  push
 }
 
 // It's within 45 degrees of the square push, and crosses the edge at the same place. Each one's
@@ -250,9 +243,7 @@ fn times_length(distance: Size, run: Int, rise: Int) -> Int {
   require run * run + rise * rise <= 400 * 400
   claim 0 <= result <= 400_000
 
-  square = distance * distance * (run * run + rise * rise)
-  prove square <= 400_000 * 400_000
-  square.isqrt()
+  (distance * distance * (run * run + rise * rise)).isqrt()
 }
 
 // Only their ratio matters. It's exact at 0 and 45 degrees.

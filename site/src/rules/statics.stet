@@ -241,6 +241,8 @@ proof fn holding_means_positive_shares(stops: [StopPush], clamp: Push) {
   claim shares_are_positive(stops[0], stops[1], stops[2], clamp)
 
   (a, b, c) = (stops[0], stops[1], stops[2])
+
+  // The same holds of each stop in turn.
   prove opposes(clamp, a, b, c)
   prove opposes(clamp, b, c, a)
   prove opposes(clamp, c, a, b)

@@ -92,7 +92,14 @@ fn best_first(proposals: [Plan], plan: Plan, keeps_clamp: Bool) -> List<Plan> {
   claim every layout in result { may_be_offered(layout, plan, keeps_clamp) }
   claim every i in 1..result.size { disturbance(result[i - 1]) <= disturbance(result[i]) }
 
-  proposals.sorted_by(disturbance).filter(layout => is_acceptable(layout, plan, keeps_clamp))
+  ranked = proposals.sorted_by(disturbance)
+
+  // Any two are in order, so dropping some leaves the rest in order.
+  prove every j in 0..ranked.size {
+    every i in 0..j { disturbance(ranked[i]) <= disturbance(ranked[j]) }
+  }
+
+  ranked.filter(layout => is_acceptable(layout, plan, keeps_clamp))
 }
 
 // The worst shift that a layout is shown with, in millionths of the speck. Layouts that differ only

@@ -1,4 +1,5 @@
 import ./hardware { Lean }
+import ./job
 import ./outline { Spot }
 import ./plate
 import ./shapes { elbow, nested_block }
@@ -118,4 +119,26 @@ test "a load is cautioned about below a tenth of the clamp's force, and above th
     .with_stop(2, Spot { edge: 3, along: 75 })
   expect cautions(stops.with_clamp(Spot { edge: 1, along: 34 }, 0)).is_empty()
   expect cautions(stops.with_clamp(Spot { edge: 1, along: 36 }, 0)) == [:wedged(0), :wedged(1)]
+}
+
+fn laid_out(part: outline.Outline, spots: [Spot], lean: Lean) -> Plan {
+  Plan(part)
+    .with_stop(0, spots[0])
+    .with_stop(1, spots[1])
+    .with_stop(2, spots[2])
+    .with_clamp(spots[3], lean)
+}
+
+fn spots_at(places: [(Size, Size)]) -> List<Spot> {
+  places.map(((edge, along)) => Spot { edge, along })
+}
+
+test "a layout fails if a stop would have to pull, however near that is to the limit" {
+  // The third stop would pull with 0.00005 of the clamp's force.
+  hanger = job.Example.hanger.job().plan.outline
+  expect not passes(laid_out(hanger, spots_at([(1, 36), (2, 40), (7, 28), (4, 63)]), 22))
+
+  // These stops' lines very nearly meet, and each would pull with 30,000 times the clamp's force.
+  triangle = outline.Outline(shapes.corners_at([(80, 60), (240, 80), (150, 190)]))
+  expect not passes(laid_out(triangle, spots_at([(2, 49), (1, 135), (0, 47), (0, 128)]), 0))
 }

@@ -1,6 +1,8 @@
-import ./hardware { Lean }
+import random
+import ./hardware { Head, Lean, clamp_head, stop_head }
 import ./job
 import ./outline { Spot }
+import ./plan { Misfit }
 import ./plate
 import ./shapes { elbow, nested_block }
 
@@ -141,4 +143,60 @@ test "a layout fails if a stop would have to pull, however near that is to the l
   // These stops' lines very nearly meet, and each would pull with 30,000 times the clamp's force.
   triangle = outline.Outline(shapes.corners_at([(80, 60), (240, 80), (150, 190)]))
   expect not passes(laid_out(triangle, spots_at([(2, 49), (1, 135), (0, 47), (0, 128)]), 0))
+}
+
+// The least share that a stop carries. It's worked out from where the heads are drawn, by Cramer's
+// rule, and so has none of the verdict's rounding.
+fn least_true_share(a: Head, b: Head, c: Head, clamp: Head) -> F64 {
+  whole = -determinant(a, b, c)
+  min(
+    determinant(clamp, b, c) / whole,
+    min(determinant(clamp, c, a) / whole, determinant(clamp, a, b) / whole),
+  )
+}
+
+fn determinant(a: Head, b: Head, c: Head) -> F64 {
+  a.tip.cross(a.aim) * b.aim.cross(c.aim)
+    + b.tip.cross(b.aim) * c.aim.cross(a.aim)
+    + c.tip.cross(c.aim) * a.aim.cross(b.aim)
+}
+
+// Few layouts are near the limit, so this slides one piece along its edge at each lean, and looks
+// at the last place before the limit and the first one after it.
+test "no layout passes unless its real lines press every stop" (seed: u32) {
+  set_time_limit(120s)
+  var rng = random.new(seed)
+  corners: List<(plate.X, plate.Y)> = [
+    (60 + rng.below(30), 50 + rng.below(30)),
+    (230 + rng.below(30), 50 + rng.below(30)),
+    (100 + rng.below(120), 160 + rng.below(30)),
+  ]
+
+  part = outline.Outline(shapes.corners_at(corners))
+  var spots = List<Spot>()
+  for edge in [0, 1, rng.below(3), 2] {
+    spots.push(Spot { edge, along: 10 + rng.below(part.whole_length(edge) - 20) })
+  }
+
+  slid = rng.below(4)
+  for lean in -45..=45 {
+    var before: F64? = none
+    for along in 10..part.whole_length(spots[slid].edge) - 10 {
+      spots[slid].along = along
+      least = least_true_share(
+        stop_head(part, spots[0]),
+        stop_head(part, spots[1]),
+        stop_head(part, spots[2]),
+        clamp_head(part, spots[3], lean),
+      )
+
+      if before is some(last) and (last > 0.0) != (least > 0.0) {
+        var beyond = copy spots
+        if least > 0.0 { beyond[slid].along = along - 1 }
+        expect not (passes(laid_out(part, beyond, lean)) catch Misfit(_) { false })
+      }
+
+      before = least
+    }
+  }
 }

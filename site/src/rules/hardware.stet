@@ -139,6 +139,7 @@ pub fn stop_push_at(outline: Outline, spot: Spot) -> StopPush {
   require spot.edge < outline.corners.size, spot.along <= 1000
   claim never panics
   claim is_square_push(result, outline, spot)
+  claim result.moment < 700_000
 
   from = outline.corners[spot.edge].at
   to = outline.corners[(spot.edge + 1) % outline.edge_count()].at
@@ -178,6 +179,39 @@ pub fn push_at(outline: Outline, spot: Spot, lean: Lean) -> Push {
 
   (cos, sin) = cosine_and_sine(lean)
   leaned(stop_push_at(outline, spot), outline.corners[spot.edge].at, cos, sin)
+}
+
+// A stop's real line is between these two. The first one's moment is rounded down, and the second's
+// is one more.
+pub fn stop_bounds(outline: Outline, spot: Spot) -> List<StopPush> {
+  require spot.edge < outline.corners.size, spot.along <= 1000
+  claim never panics
+  claim result.size == 2 and is_square_push(result[0], outline, spot)
+  claim result[1].x == result[0].x and result[1].y == result[0].y
+  claim result[1].moment == result[0].moment + 1
+
+  low = stop_push_at(outline, spot)
+  [low, Push { ..low, moment: low.moment + 1 }]
+}
+
+// The clamp's real line is among these four, which have its place and its lean rounded each way.
+pub fn clamp_bounds(outline: Outline, spot: Spot, lean: Lean) -> List<Push> {
+  require spot.edge < outline.corners.size, spot.along <= 1000
+  claim never panics
+  claim result.size == 4
+  claim every index, push in result {
+    leans_from(push, stop_bounds(outline, spot)[index / 2], outline.corners[spot.edge].at)
+  }
+
+  (squares, corner) = (stop_bounds(outline, spot), outline.corners[spot.edge].at)
+  (_, sin) = cosine_and_sine(lean)
+  (least, most) = (max(sin - 1, -10_000), min(sin + 1, 10_000))
+  [
+    leaned(squares[0], corner, 10_000, least),
+    leaned(squares[0], corner, 10_000, most),
+    leaned(squares[1], corner, 10_000, least),
+    leaned(squares[1], corner, 10_000, most),
+  ]
 }
 
 // Adds a push along the edge, whose line goes through `corner`, to the one that goes into it.

@@ -1,5 +1,5 @@
 // Whether a plan passes, what each stop carries, and what else the inspector should know about it.
-import ./hardware { blocks, push_at, stop_push_at }
+import ./hardware { blocks, clamp_bounds, push_at, stop_bounds, stop_push_at }
 import ./plan { Piece, Plan }
 import ./statics { Escape, Motion, Push, SmallMotion, StopPush }
 import ./vector { Vector }
@@ -29,27 +29,125 @@ pub fn clamp_push(plan: Plan) -> Push? {
   plan.clamp.map(clamp => push_at(plan.outline, clamp.spot, clamp.lean))
 }
 
+// The lines of force that a plan is judged by.
+pub data Lines { stops: List<StopPush>, clamp: Push? }
+
+pub fn Lines.hold(self) -> Bool { @clamp is some(clamp) and statics.holds(@stops, clamp) }
+
+// Rounding could make a layout that's just past the limit seem to hold. So if there's a way of
+// rounding its lines by which it doesn't, it's judged by that one.
+pub fn worst_lines(plan: Plan) -> Lines {
+  claim never panics
+  claim result.hold() == holds_however_rounded(plan)
+  claim result.stops.size == plan.stops.size and (result.clamp is none) == (plan.clamp is none)
+  claim every index, stop in plan.stops {
+    result.stops[index] == stop_pushes(plan)[index]
+      or stop_bounds(plan.outline, stop.spot).has(result.stops[index])
+  }
+
+  claim if plan.clamp is some(clamp) and result.clamp is some(push) {
+    push == clamp_push(plan) or clamp_bounds(plan.outline, clamp.spot, clamp.lean).has(push)
+  }
+
+  usual = Lines { stops: stop_pushes(plan), clamp: clamp_push(plan) }
+  clamp = plan.clamp else return usual
+  if not usual.hold() { return usual }
+
+  first_to_fail(
+    stop_bounds(plan.outline, plan.stops[0].spot),
+    stop_bounds(plan.outline, plan.stops[1].spot),
+    stop_bounds(plan.outline, plan.stops[2].spot),
+    clamp_bounds(plan.outline, clamp.spot, clamp.lean),
+  ) else usual
+}
+
+fn first_to_fail(
+  firsts: [StopPush],
+  seconds: [StopPush],
+  thirds: [StopPush],
+  clamps: [Push],
+) -> Lines? {
+  claim never panics
+  claim (result is none) == all_hold(firsts, seconds, thirds, clamps)
+  claim if result is some(lines) {
+    not lines.hold()
+      and lines.stops.size == 3
+      and firsts.has(lines.stops[0])
+      and seconds.has(lines.stops[1])
+      and thirds.has(lines.stops[2])
+      and lines.clamp is some(clamp)
+      and clamps.has(clamp)
+  }
+
+  for k, clamp in clamps {
+    invariant all_hold(firsts, seconds, thirds, clamps[..k])
+
+    for i, a in firsts {
+      invariant all_hold(firsts[..i], seconds, thirds, [clamp])
+
+      for j, b in seconds {
+        invariant all_hold([a], seconds[..j], thirds, [clamp])
+
+        if thirds.first_where(c => not hold_on(a, b, c, clamp)) is some(c) {
+          return Lines { stops: [a, b, c], clamp }
+        }
+      }
+    }
+  }
+
+  none
+}
+
+fn hold_on(a: StopPush, b: StopPush, c: StopPush, clamp: Push) -> Bool {
+  statics.holds([a, b, c], clamp)
+}
+
+spec fn all_hold(
+  firsts: [StopPush],
+  seconds: [StopPush],
+  thirds: [StopPush],
+  clamps: [Push],
+) -> Bool {
+  every clamp in clamps {
+    every a in firsts {
+      every b in seconds {
+        every c in thirds { hold_on(a, b, c, clamp) }
+      }
+    }
+  }
+}
+
+spec fn holds_however_rounded(plan: Plan) -> Bool {
+  plan.stops.size == 3
+    and plan.clamp is some(clamp)
+    and statics.holds(stop_pushes(plan), push_at(plan.outline, clamp.spot, clamp.lean))
+    and all_hold(
+      stop_bounds(plan.outline, plan.stops[0].spot),
+      stop_bounds(plan.outline, plan.stops[1].spot),
+      stop_bounds(plan.outline, plan.stops[2].spot),
+      clamp_bounds(plan.outline, clamp.spot, clamp.lean),
+    )
+}
+
 pub fn passes(plan: Plan) -> Bool {
   claim never panics
-  claim result
-    == (plan.stops.size == 3
-      and clamp_push(plan) is some(clamp)
-      and statics.holds(stop_pushes(plan), clamp))
+  claim result == holds_however_rounded(plan)
 
-  clamp_push(plan) is some(clamp) and statics.holds(stop_pushes(plan), clamp)
+  worst_lines(plan).hold()
 }
 
 pub fn escapes(plan: Plan) -> List<Escape> {
   claim never panics
   claim result.is_empty() == passes(plan)
   claim every escape in result {
-    statics.is_free(escape.motion, stop_pushes(plan), clamp_push(plan))
-      and statics.is_labeled_truly(escape, stop_pushes(plan), clamp_push(plan))
+    statics.is_free(escape.motion, worst_lines(plan).stops, worst_lines(plan).clamp)
+      and statics.is_labeled_truly(escape, worst_lines(plan).stops, worst_lines(plan).clamp)
   }
 
   pivot =
     plan.stops.first().map(stop => plan.outline.position(stop.spot)) else plan.outline.middle()
-  statics.escapes(stop_pushes(plan), clamp_push(plan), pivot.snapped())
+  lines = worst_lines(plan)
+  statics.escapes(lines.stops, lines.clamp, pivot.snapped())
 }
 
 // The share of the clamp's force that each stop pushes back with. It's negative where a stop would
@@ -57,10 +155,10 @@ pub fn escapes(plan: Plan) -> List<Escape> {
 pub fn shares(plan: Plan) -> List<F64> {
   claim never panics
 
-  stops = stop_pushes(plan)
-  clamp = clamp_push(plan) else return []
-  if not statics.locates(stops) { return [] }
-  List.filled_by(3, index => share(stops, index, clamp))
+  lines = worst_lines(plan)
+  clamp = lines.clamp else return []
+  if not statics.locates(lines.stops) { return [] }
+  List.filled_by(3, index => share(lines.stops, index, clamp))
 }
 
 // While the part lifts off one stop the others do no work, so that stop's work cancels the clamp's.

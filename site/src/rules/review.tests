@@ -200,3 +200,8 @@ test "no layout passes unless its real lines press every stop" (seed: u32) {
     }
   }
 }
+
+test "a layout that's a few hundredths of a millimeter inside the limit passes" {
+  // The clamp is at x = 146, and its line has to cross y = 130 beyond 130. It's at 130.049.
+  expect passes(clamped(74, -28)) and not passes(clamped(75, -28))
+}

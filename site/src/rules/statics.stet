@@ -226,6 +226,67 @@ pub proof fn held_part_cannot_move(stops: [StopPush], clamp: Push, motion: Motio
   }
 }
 
+// A real line lies between two rounded ones. If the part is held with a stop on either of those,
+// it's held with the stop anywhere between them.
+pub proof fn held_between_stops(
+  low: Push,
+  high: Push,
+  between: Push,
+  weights: (Int, Int),
+  b: Push,
+  c: Push,
+  clamp: Push,
+) {
+  require is_between(between, low, high, weights)
+  require shares_are_positive(low, b, c, clamp), shares_are_positive(high, b, c, clamp)
+  claim shares_are_positive(between, b, c, clamp)
+
+  sign_is_kept(low, high, between, weights, b, c)
+  sign_is_kept(low, high, between, weights, clamp, c)
+  sign_is_kept(low, high, between, weights, b, clamp)
+}
+
+// The same goes for the clamp.
+pub proof fn held_between_clamps(
+  low: Push,
+  high: Push,
+  between: Push,
+  weights: (Int, Int),
+  a: Push,
+  b: Push,
+  c: Push,
+) {
+  require is_between(between, low, high, weights)
+  require shares_are_positive(a, b, c, low), shares_are_positive(a, b, c, high)
+  claim shares_are_positive(a, b, c, between)
+
+  sign_is_kept(low, high, between, weights, b, c)
+  sign_is_kept(low, high, between, weights, c, a)
+  sign_is_kept(low, high, between, weights, a, b)
+}
+
+spec fn is_between(push: Push, low: Push, high: Push, weights: (Int, Int)) -> Bool {
+  weights.0 > 0
+    and weights.1 > 0
+    and push.x == weights.0 * low.x + weights.1 * high.x
+    and push.y == weights.0 * low.y + weights.1 * high.y
+    and push.moment == weights.0 * low.moment + weights.1 * high.moment
+}
+
+proof fn sign_is_kept(low: Push, high: Push, between: Push, weights: (Int, Int), b: Push, c: Push) {
+  require is_between(between, low, high, weights)
+  claim if determinant(low, b, c) > 0 and determinant(high, b, c) > 0 {
+    determinant(between, b, c) > 0
+  }
+
+  claim if determinant(low, b, c) < 0 and determinant(high, b, c) < 0 {
+    determinant(between, b, c) < 0
+  }
+
+  prove determinant(between, b, c)
+    == weights.0 * determinant(low, b, c) + weights.1 * determinant(high, b, c)
+}
+
 // Each stop's share of the clamp's force is one of the last three determinants over minus the
 // first.
 spec fn shares_are_positive(a: Push, b: Push, c: Push, clamp: Push) -> Bool {

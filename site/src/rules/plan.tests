@@ -131,3 +131,9 @@ test "a part that's moved across the plate takes its bores and its clamp's lean 
   expect moved.clamp.map(clamp => (clamp.spot, clamp.lean)) == (Spot { edge: 2, along: 20 }, -45)
   expect moved.stops.map(stop => stop.spot) == plan.stops.map(stop => stop.spot)
 }
+
+test "a point stays on its own side of the part when a corner is removed" {
+  // It's at (120, 110). The new edge runs from (240, 100) to (120, 180), and the bottom is nearer.
+  plan = Plan(elbow(), probes: [:on_edge(Spot { edge: 3, along: 10 })])
+  expect reshaping.without_corner(plan, 3).probes == [:on_edge(Spot { edge: 2, along: 105 })]
+}

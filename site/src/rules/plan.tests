@@ -137,3 +137,32 @@ test "a point stays on its own side of the part when a corner is removed" {
   plan = Plan(elbow(), probes: [:on_edge(Spot { edge: 3, along: 10 })])
   expect reshaping.without_corner(plan, 3).probes == [:on_edge(Spot { edge: 2, along: 105 })]
 }
+
+type Percent = Int where 0 <= it <= 100
+
+// The edges' new numbers are worked out by counting, and not from where they are.
+test "when a corner is added or removed, a piece stays on what has become of its edge" (
+  corner: Few,
+  edge: Few,
+  percent: Percent,
+) {
+  piece = each(Piece.stop(0), Piece.clamp, Piece.probe(0))
+  spot = Spot { edge, along: 4 + (elbow().whole_length(edge) - 8) * percent / 100 }
+  plan = Plan(elbow()).with_piece_at(piece, spot) catch Misfit(_) { return }
+
+  split = reshaping.with_corner_added(plan, corner, elbow().edge(corner).at(20.0))
+  halves: List<Int> = if edge == corner {
+    [edge, edge + 1]
+  } else if edge < corner {
+    [edge]
+  } else {
+    [edge + 1]
+  }
+
+  expect split.spot_of(piece) is some(now) and halves.has(now.edge)
+  expect edge == corner or split.spot_of(piece)?.along == spot.along
+
+  joined = reshaping.without_corner(plan, corner) catch Misfit(_) | outline.Flaw(_) { return }
+  expect joined.spot_of(piece)?.edge == if edge < corner { edge } else { (edge + 4) % 5 }
+  expect edge == corner or (edge + 1) % 6 == corner or joined.spot_of(piece)?.along == spot.along
+}

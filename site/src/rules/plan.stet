@@ -257,15 +257,16 @@ pub fn Plan.with_outline(self, outline: Outline, shift: Vector = Vector {}) -> P
 
 fn Plan.follow(self, spot: Spot, outline: Outline, shift: Vector, margin: Size) -> Spot {
   at = @outline.position(spot) + shift
+  if outline.edge_count() == @outline.edge_count() { return outline.spot_on(spot.edge, at, margin) }
 
-  // Adding or removing a corner gives the edges new numbers.
-  edge = if outline.edge_count() == @outline.edge_count() {
-    spot.edge
-  } else {
-    outline.nearest_edge(at)
-  }
-
-  outline.spot_on(edge, at, margin)
+  // Adding or removing a corner gives the edges new numbers, but each keeps at least one of its
+  // ends.
+  was = @outline.edge(spot.edge)
+  edge = List
+    .filled_by(outline.edge_count(), edge => edge)
+    .filter(edge => outline.edge(edge).from == was.from or outline.edge(edge).to == was.to)
+    .min_by(edge => outline.edge(edge).distance_to(at).ordered_bits())
+  outline.spot_on(edge else panic("Corners come and go one at a time."), at, margin)
 }
 
 // Marking an edge moves nothing.

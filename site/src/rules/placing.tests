@@ -33,3 +33,10 @@ test "the best lean is the one that presses the least pressed stop hardest" {
   // its cosine less its sine. The lesser is 0.26 at 15 degrees, 0.30 at 20 and 0.24 at 25.
   expect best_lean(nested_block(), Spot { edge: 2, along: 60 }) == -20
 }
+
+test "a clamp that's put anywhere keeps out of the probe's way" {
+  // This bore is beside the middle of the bottom edge, which is tried first.
+  plan = Plan(block(), probes: [:bore(plate.Point { x: 168, y: 86 })])
+  expect added_anywhere(plan, :clamp).clamp?.spot == Spot { edge: 2, along: 60 }
+  expect review.cautions(added_anywhere(plan, :clamp)).is_empty()
+}

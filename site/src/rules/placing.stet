@@ -85,13 +85,20 @@ pub fn best_lean(plan: Plan, spot: Spot) -> Lean? {
 
 // For someone who has no pointer. It tries the middle of each edge first, from the longest down.
 pub fn added_anywhere(plan: Plan, kind: Kind) -> Plan {
-  // The page chooses the place, so this is a suggested stop.
+  // The page chooses the place, so this is a suggestion.
   claim if succeeds and kind == :stop {
     result.outline == plan.outline
       and result.probes == plan.probes
       and result.stops.last() is some(stop)
       and result.stops == plan.stops + [stop]
       and suggest.is_fit_to_suggest(stop, result)
+  }
+
+  claim if succeeds and kind == :clamp {
+    result.outline == plan.outline
+      and result.probes == plan.probes
+      and result.stops == plan.stops
+      and suggest.clamp_leaves_probe_room(result)
   }
 
   piece = next_piece(plan, kind)

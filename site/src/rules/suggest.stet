@@ -47,7 +47,7 @@ fn is_clamp_clear(plan: Plan) -> Bool {
   plan.clamp is some(clamp) and not blocks_any(clamp.footprint(plan.outline), plan)
 }
 
-spec fn clamp_leaves_probe_room(plan: Plan) -> Bool {
+pub spec fn clamp_leaves_probe_room(plan: Plan) -> Bool {
   plan.clamp is some(clamp) and leaves_probe_room(clamp.footprint(plan.outline), plan)
 }
 

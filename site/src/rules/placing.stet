@@ -117,9 +117,13 @@ pub fn added_anywhere(plan: Plan, kind: Kind) -> Plan {
         continue
       }
 
-      if kind != :stop or suggest.is_well_placed(added.stops[plan.stops.size], added) {
-        return added
+      may_be_suggested = match kind {
+        :stop => suggest.is_well_placed(added.stops[plan.stops.size], added)
+        :clamp => suggest.is_clamp_clear(added)
+        :probe => true
       }
+
+      if may_be_suggested { return added }
     }
   }
 

@@ -43,7 +43,7 @@ fn blocks_any(footprint: [Capsule], plan: Plan) -> Bool {
   plan.probes.any(probe => blocks(footprint, probe, plan.outline))
 }
 
-fn is_clamp_clear(plan: Plan) -> Bool {
+pub fn is_clamp_clear(plan: Plan) -> Bool {
   plan.clamp is some(clamp) and not blocks_any(clamp.footprint(plan.outline), plan)
 }
 

@@ -139,3 +139,25 @@ test "layouts with a lightly pressed stop are offered when there are no others" 
   found = layouts(plan, true)
   expect not found.is_empty() and found.all(layout => not review.cautions(layout).is_empty())
 }
+
+// The block, with its top right corner cut off by a chamfer, which is edge 2.
+fn chamfered(size: Int) -> Plan {
+  Plan(Outline(corners_at([
+    (100, 80),
+    (220, 80),
+    (220, 160 - size),
+    (220 - size, 160),
+    (100, 160),
+  ])))
+    .with_stop(0, Spot { edge: 0, along: 30 })
+    .with_stop(1, Spot { edge: 0, along: 100 })
+    .with_stop(2, Spot { edge: 4, along: 30 })
+    .with_clamp(Spot { edge: 3, along: 40 }, 0)
+}
+
+test "a short edge has green that can be seen, if the layout passes there" {
+  // These are 7 and 8 mm long, so each has one place for the clamp.
+  plan = chamfered(each(5, 6))
+  expect passes(plan.with_piece_at(:clamp, plan.outline.spot_on(2, Vector {}, corner_margin)))
+  expect good_stretches(plan, :clamp).any(stretch => stretch.length() > 0.5)
+}

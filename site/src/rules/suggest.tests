@@ -1,6 +1,7 @@
 import ./dirt
 import ./hardware { Probe }
 import ./job { Example }
+import ./moves
 import ./outline { Outline, Spot }
 import ./plate
 import ./shapes { block, corners_at, elbow, nested_block }
@@ -160,4 +161,23 @@ test "a short edge has green that can be seen, if the layout passes there" {
   plan = chamfered(each(5, 6))
   expect passes(plan.with_piece_at(:clamp, plan.outline.spot_on(2, Vector {}, corner_margin)))
   expect good_stretches(plan, :clamp).any(stretch => stretch.length() > 0.5)
+}
+
+// The places come from pressing on the outline, so they're the ones that the inspector can choose.
+test "wherever a press on the outline makes the layout pass there's green, and nowhere else" {
+  set_time_limit(120s)
+  (plan, piece) = (chamfered(each(2, 3, 4, 5, 6, 7, 8)), each(Piece.clamp, Piece.stop(1)))
+  green = good_stretches(plan, piece)
+  for edge, side in plan.outline.edges() {
+    for along in 0..=plan.outline.whole_length(edge) {
+      spot = plan.outline.spot_on(edge, side.at(F64(along)), moves.margin_for(piece))
+      is_good = passes_quietly(plan.with_piece_at(piece, spot), piece) catch Misfit(_) { false }
+
+      // A place's green has to be wide enough to see.
+      for offset in [-0.3, 0.3] {
+        point = side.at(F64(spot.along) + offset)
+        expect green.any(stretch => stretch.distance_to(point) < 0.01) == is_good
+      }
+    }
+  }
 }

@@ -101,12 +101,12 @@ test "the green shows where the selected piece makes the layout pass" {
   expect tab.texts(css(".guidance")) == ["The layout passes with the clamp anywhere on the green."]
 
   // The clamp's line reaches y = 146 at 38 * tan 15 = 10.2 to its right, which has to be under 190.
-  expect tab.attribute(css(".good:first-of-type"), "d") == "M 179 108 L 174 108"
+  expect tab.attribute(css(".good:first-of-type"), "d") == "M 179.4 108 L 173.6 108"
 
   // The second stop has to be beyond where that line is now, at 234.2.
   tab.focus("Stop 2")
   expect tab.texts(css(".guidance")) == ["The layout passes with stop 2 anywhere on the green."]
-  expect tab.attribute(css(".good:first-of-type"), "d") == "M 235 56 L 240 56"
+  expect tab.attribute(css(".good:first-of-type"), "d") == "M 234.6 56 L 240.4 56"
   drag(tab, (190.0, 53.0), (237.0, 53.0))
   expect verdict(tab) == "Passes"
 }

@@ -175,12 +175,17 @@ pub fn Outline.distance_to(self, point: Vector) -> F64 {
   @edge(@nearest_edge(point)).distance_to(point)
 }
 
-// The spot of an edge that's nearest to a point. It stays `margin` from both corners if the edge is
-// long enough.
-pub fn Outline.spot_on(self, edge: Size, point: Vector, margin: Size = 0) -> Spot {
+// The first and last places along an edge. They're `margin` from the corners if it's long enough.
+pub fn Outline.span(self, edge: Size, margin: Size) -> (Size, Size) {
   length = @whole_length(edge)
   room = min(margin, length / 2)
-  Spot { edge, along: @edge(edge).nearest(point).round().to_int_clamped(room, length - room) }
+  (room, length - room)
+}
+
+// The spot of an edge that's nearest to a point.
+pub fn Outline.spot_on(self, edge: Size, point: Vector, margin: Size = 0) -> Spot {
+  (first, last) = @span(edge, margin)
+  Spot { edge, along: @edge(edge).nearest(point).round().to_int_clamped(first, last) }
 }
 
 pub fn Outline.bounds(self) -> Segment { Segment.around(@edges().map(edge => edge.from)) }

@@ -131,11 +131,15 @@ spec fn may_be_green(plan: Plan, piece: Piece, spot: Spot) -> Bool {
   placing.put_at(plan, piece, spot) returns layout and keeps_promise(layout, piece)
 }
 
+// The green goes this far past its last place, so that one place alone can be seen. A press there
+// is rounded to that place.
+const overhang = 0.4
+
 // The stretches of the outline where a stop or the clamp could go, to make the layout pass.
 pub fn good_stretches(plan: Plan, piece: Piece) -> List<Segment> {
   joined(good_spots(plan, piece)).map(run => Segment {
-    from: plan.outline.position(Spot { edge: run.edge, along: run.first }),
-    to: plan.outline.position(Spot { edge: run.edge, along: run.last }),
+    from: plan.outline.edge(run.edge).at(F64(run.first) - overhang),
+    to: plan.outline.edge(run.edge).at(F64(run.last) + overhang),
   })
 }
 
@@ -144,7 +148,8 @@ fn good_spots(plan: Plan, piece: Piece) -> List<Spot> {
 
   var spots = List<Spot>()
   for edge in 0..plan.outline.edge_count() {
-    for along in corner_margin..=plan.outline.whole_length(edge) - corner_margin {
+    (first, last) = plan.outline.span(edge, corner_margin)
+    for along in first..=last {
       spot = Spot { edge, along }
       if is_good_spot(plan, piece, spot) { spots.push(spot) }
     }

@@ -86,16 +86,17 @@ test "the clamp can go wherever its line crosses the side stop's between the oth
   // That's from 130 to 190 along y = 130, and a clamp at 45 degrees is 30 further on at the top.
   // From the right edge it would have to lean the other way.
   plan = nested_block().with_clamp(Spot { edge: 2, along: 100 }, -45)
-  expect ends(good_stretches(plan, :clamp)) == ["216,160 to 161,160"]
+  expect ends(good_stretches(plan, :clamp)) == ["216.4,160 to 160.6,160"]
 }
 
 test "a stop isn't sent to a rough edge, or into the probe's way" {
   // The clamp's line is y = x - 40, and has to cross the side stop's between 130 and 190.
   clamp = Spot { edge: 2, along: 20 }
   plan = nested_block().with_clamp(clamp, -45)
-  expect ends(good_stretches(plan, :stop(2))) == ["100,149 to 100,91"]
+  expect ends(good_stretches(plan, :stop(2))) == ["100,149.4 to 100,90.6"]
   measured = plan.with_probe(0, :on_edge(Spot { edge: 3, along: 60 }))
-  expect ends(good_stretches(measured, :stop(2))) == ["100,149 to 100,107", "100,93 to 100,91"]
+  expect ends(good_stretches(measured, :stop(2)))
+    == ["100,149.4 to 100,106.6", "100,93.4 to 100,90.6"]
   expect good_stretches(nested_block(rough: [3]).with_clamp(clamp, -45), :stop(2)).is_empty()
 }
 
@@ -106,7 +107,7 @@ test "the clamp isn't sent into the probe's way" {
   plan = nested_block()
     .with_clamp(Spot { edge: 2, along: 100 }, -45)
     .with_probe(0, :on_edge(Spot { edge: 2, along: 30 }))
-  expect ends(good_stretches(plan, :clamp)) == ["216,160 to 195,160", "166,160 to 161,160"]
+  expect ends(good_stretches(plan, :clamp)) == ["216.4,160 to 194.6,160", "166.4,160 to 160.6,160"]
 }
 
 // This goes by the cautions that the inspector would see, and has no shortcut through the forces.

@@ -182,3 +182,13 @@ test "wherever a press on the outline makes the layout pass there's green, and n
     }
   }
 }
+
+// A block whose only smooth edges are the bottom and the left.
+fn small_block(width: Int, height: Int) -> Plan {
+  (right, top) = (140 + width, 100 + height)
+  Plan(Outline(corners_at([(140, 100), (right, 100), (right, top), (140, top)], rough: [1, 2])))
+}
+
+test "a small part with two smooth edges gets a suggestion" {
+  expect not layouts(small_block(18, 18), false).is_empty()
+}

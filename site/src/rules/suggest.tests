@@ -192,3 +192,31 @@ fn small_block(width: Int, height: Int) -> Plan {
 test "a small part with two smooth edges gets a suggestion" {
   expect not layouts(small_block(18, 18), false).is_empty()
 }
+
+// Two stops go near the ends of the bottom edge, and the third in the middle of the left.
+test "if the textbook layout passes with no cautions, something is suggested" {
+  set_time_limit(120s)
+  var tried = 0
+  for width in 14..=38 by 4 {
+    for height in 10..=30 by 4 {
+      bare = small_block(width, height)
+      textbook = placing.put_at(
+        bare
+          .with_stop(0, Spot { edge: 0, along: 4 })
+          .with_stop(1, Spot { edge: 0, along: width - 4 })
+          .with_stop(2, Spot { edge: 3, along: height / 2 }),
+        :clamp,
+        Spot { edge: 2, along: 4 },
+      ) catch Misfit(_) {
+        continue
+      }
+
+      if not passes(textbook) or not review.cautions(textbook).is_empty() { continue }
+      tried += 1
+      expect not layouts(bare, false).is_empty()
+      expect not layouts(textbook, true).is_empty()
+    }
+  }
+
+  expect tried > 20
+}

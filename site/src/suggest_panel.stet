@@ -31,7 +31,8 @@ pub view SuggestPanel() {
     for index, layout in @found key index { <Suggestion layout={layout} number={index + 1}/> }
     if @found.is_empty() {
       <p class="alert warning">
-        "No layout was found. Stops need smooth edges that face at least two ways, with free holes behind them."
+        "No layout was found. The search doesn't try every place. "
+        "Stops need smooth edges that face at least two ways, with free holes behind them."
         if @bare.clamp is not none { " Try letting the clamp move." }
       </p>
     }

@@ -15,6 +15,10 @@ const most_proposals = 3
 // The search gives up once this many layouts have turned out not to fit together.
 const most_misfits = 300
 
+// Roomy spots keep well away from the corners, and are tried first. A small or crowded part may need
+// tight ones, which are picked from all the places that a piece can be put.
+type Spacing = roomy | tight
+
 // Three spots for stops. A lower cost is better.
 data Trio { spots: List<Spot>, nudges: List<Nudge>, cost: F64 }
 
@@ -23,10 +27,15 @@ data ClampPlace { spot: Spot, lean: Lean, head: Head }
 // The best layouts that `accepts` agrees to, each on a different set of edges. `bare` has no stops.
 // Layouts with uneven loads are only proposed if there are no others.
 pub fn propose(bare: Plan, accepts: fn(Plan) -> Bool) -> List<Plan> {
-  (ranked, places) = (trios(bare), clamp_places(bare))
-  even = first_few(bare, ranked, trio => pressing(trio, places, true), accepts)
-  if not even.is_empty() { return even }
-  first_few(bare, ranked, trio => pressing(trio, places, false), accepts)
+  for is_choosy in [true, false] {
+    for spacing in Spacing.all {
+      places = clamp_places(bare, spacing)
+      found = first_few(bare, trios(bare, spacing), trio => pressing(trio, places, is_choosy), accepts)
+      if not found.is_empty() { return found }
+    }
+  }
+
+  []
 }
 
 fn first_few(
@@ -56,8 +65,8 @@ fn first_few(
 }
 
 // Every way to locate the part on three spots, with the best first.
-fn trios(plan: Plan) -> List<Trio> {
-  smooth = spread_spots(plan.outline, edge => not plan.outline.is_rough(edge))
+fn trios(plan: Plan, spacing: Spacing) -> List<Trio> {
+  smooth = spread_spots(plan.outline, spacing, edge => not plan.outline.is_rough(edge))
   spots = thinned(
     smooth.filter(spot => has_free_hole(plan, :stop(0), hardware.stop_head(plan.outline, spot)))
   )
@@ -90,8 +99,9 @@ fn worst_of(gauges: [Gauge], nudges: [Nudge]) -> F64 {
 }
 
 // Spots at even steps along the chosen edges. A long edge has one near each end.
-fn spread_spots(outline: Outline, is_chosen: fn(Size) -> Bool) -> List<Spot> {
+fn spread_spots(outline: Outline, spacing: Spacing, is_chosen: fn(Size) -> Bool) -> List<Spot> {
   edges = List.filled_by(outline.edge_count(), edge => edge).filter(edge => is_chosen(edge))
+  if spacing == :tight { return edges.flat_map(edge => all_spots(outline, edge)) }
   step = max(edges.sum(edge => outline.edge(edge).length()) / F64(spot_count), 4.0)
 
   var spots = List<Spot>()
@@ -112,7 +122,12 @@ fn spread_spots(outline: Outline, is_chosen: fn(Size) -> Bool) -> List<Spot> {
   spots
 }
 
-// An outline with many short edges has a spot on each, which would make too many trios.
+fn all_spots(outline: Outline, edge: Size) -> List<Spot> {
+  (first, last) = outline.span(edge, corner_margin)
+  List.filled_by(last - first + 1, index => Spot { edge, along: first + index })
+}
+
+// Tight spots, or one on each of many short edges, would make too many trios.
 fn thinned(spots: [Spot]) -> List<Spot> {
   count = min(spots.size, spot_count + 8)
   List.filled_by(count, index => spots[index * spots.size / count])
@@ -125,12 +140,13 @@ fn has_free_hole(plan: Plan, piece: Piece, head: Head) -> Bool {
 }
 
 // The plan's own clamp if it has one, and otherwise places for it all round the part.
-fn clamp_places(plan: Plan) -> List<ClampPlace> {
+fn clamp_places(plan: Plan, spacing: Spacing) -> List<ClampPlace> {
   if plan.clamp is some(clamp) {
     return [ClampPlace { spot: clamp.spot, lean: clamp.lean, head: clamp.head(plan.outline) }]
   }
 
-  places = spread_spots(plan.outline, _ => true).flat_map(spot => {
+  spots = spread_spots(plan.outline, spacing, _ => true)
+  places = (if spacing == :tight { thinned(spots) } else { spots }).flat_map(spot => {
     leans.map(lean => ClampPlace {
       spot,
       lean,

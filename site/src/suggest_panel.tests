@@ -109,3 +109,11 @@ test "a suggestion says so if the clamp that's kept is in the probe's way" {
   tab.click("Keep the clamp where it is")
   expect tab.texts(css(".suggestion .warning")).first() == "It has a caution."
 }
+
+test "a suggestion's light loads aren't shown as zero" {
+  set_time_limit(120s)
+  tab = open_tab("/")
+  steps.enter(tab, "Clamp force (N)", "1")
+  tab.click("Suggestions")
+  expect tab.texts(css(".suggestion small"))[1] == "Loads of under 1 N, under 1 N, under 1 N"
+}

@@ -41,7 +41,7 @@ pub view SuggestPanel() {
 
 view Suggestion(layout: Plan, number: Int) {
   job = document.current
-  loads = review.shares(layout).map(share => words.figure(share * F64(job.force)))
+  loads = review.shares(layout).map(share => words.load_text(share * F64(job.force)))
 
   <button
     class="plain choice suggestion"
@@ -56,7 +56,7 @@ view Suggestion(layout: Plan, number: Int) {
       <strong>"Layout {number}"</strong>
       if dirt.worst_gain(layout) is some(gain) { <span class="gain">{worst_shift(gain)}</span> }
       <small>"Stops in {layout.stops.map(stop => stop.hole.name()).join(", ")}"</small>
-      <small>"Loads of {loads.join(", ")} N"</small>
+      <small>"Loads of {loads.join(", ")}"</small>
       if not review.cautions(layout).is_empty() {
         <small class="warning">"It has a caution."</small>
       }

@@ -30,8 +30,7 @@ test "each suggestion passes with no cautions, and has the figures that it was o
   }
 
   tab.click("Hold")
-  loads = tab.texts(css(".amount")).map(load => load.replace(" N", ""))
-  expect notes[5] == "Loads of {loads.join(", ")} N"
+  expect notes[5] == "Loads of {tab.texts(css(".amount")).join(", ")}"
   tab.click("Setup sheet")
   expect notes[4] == "Stops in {tab.texts(css(".setup-sheet li strong"))[..3].join(", ")}"
 }

@@ -21,3 +21,50 @@ test "the clamp can be leaned from the keyboard" {
   tab.press("right")
   expect selection(tab) == "Clamp at (224, 108)" and tab.value("Lean") == "-14"
 }
+
+// Goes through the strip under the plate, and gives the name of each control that it comes to.
+fn controls_reached(tab: BrowserTab) -> List<Text> {
+  tab_to(tab, css(".inspector :focus"))
+  var names = List<Text>()
+  while tab.count(css(".inspector :focus")) == 1 {
+    names.push(tab.name_of(css(".inspector :focus")))
+    tab.press("tab")
+  }
+
+  names
+}
+
+const controls = ".inspector :is(input, select, button):enabled"
+
+test "each setting of every piece and corner can be reached" {
+  set_time_limit(120s)
+  (key, handles) = each(("v", ".handle"), ("o", ".corner"))
+  tab = open_tab("/")
+  tab.press(key)
+  count = tab.count(css(handles))
+  expect count >= 8
+  for index in 0..count {
+    tab.reload()
+    tab.press(key)
+    tab_to(tab, css("{handles}:focus"))
+    for _ in 0..index { tab.press("tab") }
+    (chosen, offered) = (selection(tab), tab.count(css(controls)))
+    tab.press("enter")
+    expect controls_reached(tab).size == offered and selection(tab) == chosen
+  }
+}
+
+test "each button that adds a piece can be reached" {
+  (key, buttons) =
+    each(("s", "Add a stop"), ("c", "Add the clamp"), ("m", "Add on an edge, Add a bore"))
+
+  tab = open_tab("/")
+  for piece in ["Stop 3", "Clamp"] {
+    tab_to(tab, piece)
+    tab.press("delete")
+  }
+
+  tab_to(tab, "Stop 1")
+  tab.press(key)
+  expect controls_reached(tab).join(", ") == buttons
+}

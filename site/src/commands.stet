@@ -39,7 +39,10 @@ pub live can_redo = not sketch.is_open and document.can_redo
 pub fn run(chosen: Action) {
   if sketch.is_open { return run_on_sketch(chosen) }
   match chosen {
-    :use(tool) => editor.use_tool(tool)
+    :use(tool) => {
+      editor.use_tool(tool)
+      if tool.adds is not none { editor.focus_strip() }
+    }
     :undo => document.step_back()
     :redo => document.step_forward()
     :remove => editor.remove_selected()

@@ -84,6 +84,10 @@ pub fn focus_corner(index: Size) {
   if @drag is none { select(:corner(index)) }
 }
 
+// Tab selects each piece or corner that it passes, so the keys need a direct way to the strip under
+// the plate.
+pub fn focus_strip() { Window.focus_match(".inspector :is(input, select, button)", 0) }
+
 fn select(grip: Grip?) {
   @chosen = grip
   @complaint = ""

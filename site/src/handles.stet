@@ -21,7 +21,10 @@ pub view PieceHandles(plan: Plan) {
       role="button"
       aria-label={words.name_of(piece)}
       on.focus={editor.focus_piece(piece)}
-      on.keydown.enter={editor.focus_piece(piece)}
+      on.keydown.enter.prevent={
+        editor.focus_piece(piece)
+        editor.focus_strip()
+      }
     />
   }
 }
@@ -62,7 +65,10 @@ pub view CornerHandles(outline: Outline) {
       role="button"
       aria-label="Corner {index + 1}"
       on.focus={editor.focus_corner(index)}
-      on.keydown.enter={editor.focus_corner(index)}
+      on.keydown.enter.prevent={
+        editor.focus_corner(index)
+        editor.focus_strip()
+      }
     />
   }
 }

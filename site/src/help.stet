@@ -15,7 +15,8 @@ pub view Help(on.close) {
     </p>
     <h3>"Keys"</h3>
     <p>
-      "Tab goes from piece to piece. The arrows move the selected one by 1 mm, or by 10 with Shift."
+      "Tab goes from piece to piece. The arrows move the selected one by 1 mm, or by 10 with Shift, "
+      "and Enter goes to its settings. M, S and C go to the button that adds a piece."
     </p>
     <shortcuts.Sheet commands={commands}/>
     <button on.click={on.close()}>"Close"</button>

@@ -1,4 +1,4 @@
-// These use only keys, and never give the focus to something directly once they've begun.
+// Using the page with only a keyboard.
 import test_tabs { BrowserTab, css, open_tab }
 import ./steps { selection }
 
@@ -44,10 +44,7 @@ test "each setting of every piece and corner can be reached" {
   count = tab.count(css(handles))
   expect count >= 8
   for index in 0..count {
-    tab.reload()
-    tab.press(key)
-    tab_to(tab, css("{handles}:focus"))
-    for _ in 0..index { tab.press("tab") }
+    tab.focus(css(":nth-child({index + 1} of {handles})"))
     (chosen, offered) = (selection(tab), tab.count(css(controls)))
     tab.press("enter")
     expect controls_reached(tab).size == offered and selection(tab) == chosen

@@ -65,3 +65,17 @@ test "each button that adds a piece can be reached" {
   tab.press(key)
   expect controls_reached(tab).join(", ") == buttons
 }
+
+test "the whole part can be moved from the keyboard, with its pieces" {
+  tab = open_tab("/")
+  tab.press("o")
+  tab_to(tab, "Whole part")
+  tab.press("shift+right")
+  tab.press("up")
+  expect selection(tab) == "Whole part"
+  expect tab.attribute(css(".board .part"), "d") is some(path)
+    and path.starts_with("M 70 57 L 254 57")
+  tab.press("v")
+  tab_to(tab, "P1")
+  expect selection(tab) == "P1 at (100, 169)"
+}

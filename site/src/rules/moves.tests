@@ -1,3 +1,4 @@
+import ./plate
 import ./shapes { nested_block }
 
 test "a stop can be picked up by its bolt, and keeps its offset from the pointer" {
@@ -22,4 +23,14 @@ test "an arrow key takes a stop round a corner, and over another stop" {
 
   beside = slid_to(nested_block(), :stop(1), 37)
   expect stepped(beside, :stop(1), Vector { x: -1.0 }).stops[1].spot == Spot { edge: 0, along: 23 }
+}
+
+// Its ends are so near the rim that nothing fits against them.
+fn wide_block(height: plate.Y) -> Plan {
+  Plan(Outline(shapes.corners_at([(5, 40), (315, 40), (315, 40 + height), (5, 40 + height)])))
+}
+
+test "an arrow key takes the clamp past a long edge that has no room for it" {
+  plan = wide_block(120).with_clamp(Spot { edge: 0, along: 306 }, 0)
+  expect stepped(plan, :clamp, Vector { x: 1.0 }).clamp?.spot == Spot { edge: 2, along: 4 }
 }

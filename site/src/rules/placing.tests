@@ -1,3 +1,4 @@
+import ./outline
 import ./shapes { block, nested_block }
 
 test "a point is on an edge if it's put near one, and otherwise it's a bore" {
@@ -39,4 +40,12 @@ test "a clamp that's put anywhere keeps out of the probe's way" {
   plan = Plan(block(), probes: [:bore(plate.Point { x: 168, y: 86 })])
   expect added_anywhere(plan, :clamp).clamp?.spot == Spot { edge: 2, along: 60 }
   expect review.cautions(added_anywhere(plan, :clamp)).is_empty()
+}
+
+fn strip(bottom: plate.Y, top: plate.Y) -> Plan {
+  Plan(outline.Outline(shapes.corners_at([(60, bottom), (260, bottom), (260, top), (60, top)])))
+}
+
+test "a bore can be added to a strip that has no hole of the plate near its middle" {
+  expect with_bore_anywhere(strip(108, 124)) succeeds
 }

@@ -34,3 +34,19 @@ test "an arrow key takes the clamp past a long edge that has no room for it" {
   plan = wide_block(120).with_clamp(Spot { edge: 0, along: 306 }, 0)
   expect stepped(plan, :clamp, Vector { x: 1.0 }).clamp?.spot == Spot { edge: 2, along: 4 }
 }
+
+type Height = Int where 20 <= it <= 170
+
+test "the arrow keys take a piece to every edge that has room for it" (height: Height) {
+  set_time_limit(120s)
+  piece = each(Piece.stop(0), Piece.clamp)
+  var plan = wide_block(height).with_piece_at(piece, Spot { edge: 0, along: 300 })
+  var edges = Set<Size>()
+  for _ in 0..3 {
+    spot = plan.spot_of(piece) else panic("It was placed.")
+    edges.add(spot.edge)
+    plan = stepped(plan, piece, plan.outline.edge(spot.edge).direction() * 10.0)
+  }
+
+  expect edges.has(0) and edges.has(2)
+}

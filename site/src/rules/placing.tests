@@ -49,3 +49,14 @@ fn strip(bottom: plate.Y, top: plate.Y) -> Plan {
 test "a bore can be added to a strip that has no hole of the plate near its middle" {
   expect with_bore_anywhere(strip(108, 124)) succeeds
 }
+
+type Bottom = Int where 90 <= it < 110
+type Width = Int where 2 <= it <= 40
+
+test "a bore can be added without a pointer just if the part is wide enough for one" (
+  bottom: Bottom,
+  width: Width,
+) {
+  plan = strip(bottom, bottom + width)
+  expect (with_bore_anywhere(plan) succeeds) == (width >= 10)
+}

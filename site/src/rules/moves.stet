@@ -62,7 +62,8 @@ pub fn stepped(plan: Plan, piece: Piece, step: Vector) -> Plan {
   if agreement == 0.0 { return plan }
 
   var spot = start
-  for count in 1..=100 {
+  once_round = plan.outline.edges().sum(edge => edge.length() + 1.0).to_int_clamped()
+  for count in 1..=once_round {
     spot = next_spot(plan.outline, spot, agreement > 0.0, margin_for(piece))
     if F64(count) < step.length() { continue }
     return plan.with_piece_at(piece, spot) catch Misfit(_) { continue }

@@ -3,7 +3,7 @@ import ./hardware { Lean, Probe, push_at }
 import ./moves { margin_for }
 import ./outline { Spot }
 import ./plan { Misfit, Piece, Plan }
-import ./plate
+import ./plate { Point }
 import ./review
 import ./statics
 import ./suggest
@@ -130,12 +130,29 @@ pub fn added_anywhere(plan: Plan, kind: Kind) -> Plan {
   fail latest
 }
 
-// A bore goes over whichever hole of the plate is deepest inside the part and still free.
+// A bore goes over whichever hole of the plate is deepest inside the part and still free. If the
+// part is too narrow there, it goes in the first place that has room.
 pub fn with_bore_anywhere(plan: Plan) -> Plan {
-  centers = plate.holes.map(hole => Vector.of(hole.center()))
-  free = centers.filter(center => plan.outline.contains(center) and not is_taken(plan, center))
-  deepest = free.max_by(center => plan.outline.distance_to(center).ordered_bits())
-  plan.with_probe(plan.probes.size, Probe.bore((deepest else plan.outline.middle()).snapped()))
+  free = plate.holes.map(hole => hole.center()).filter(center => has_room_for_bore(plan, center))
+  center = free.max_by(center => plan.outline.distance_to(Vector.of(center)).ordered_bits())
+    else first_room_for_bore(plan)
+    else fail Misfit.no_room(next_piece(plan, :probe))
+  plan.with_probe(plan.probes.size, :bore(center))
+}
+
+fn first_room_for_bore(plan: Plan) -> Point? {
+  (low, high) = (plan.outline.bounds().from.snapped(), plan.outline.bounds().to.snapped())
+  for x in low.x..=high.x {
+    for y in low.y..=high.y {
+      if has_room_for_bore(plan, Point { x, y }) { return Point { x, y } }
+    }
+  }
+
+  none
+}
+
+fn has_room_for_bore(plan: Plan, center: Point) -> Bool {
+  Probe.bore(center).is_on(plan.outline) and not is_taken(plan, Vector.of(center))
 }
 
 fn is_taken(plan: Plan, point: Vector) -> Bool {

@@ -61,6 +61,8 @@ pub live selected_corner: Size? = match @chosen {
   else => none
 }
 
+pub live is_part_selected = @chosen == :whole_part
+
 // The layout as it was when the drag began, if there is one.
 pub live settled_layout = if document.is_trying and @drag is some(held) {
   held.start
@@ -82,6 +84,10 @@ pub fn focus_piece(piece: Piece) {
 
 pub fn focus_corner(index: Size) {
   if @drag is none { select(:corner(index)) }
+}
+
+pub fn focus_part() {
+  if @drag is none { select(:whole_part) }
 }
 
 // Tab selects each piece or corner that it passes, so the keys need a direct way to the strip under
@@ -229,6 +235,8 @@ pub fn step_selected(step: Vector) {
   if @selected_corner is some(index) {
     apply(layout => reshaping.with_corner_dragged(layout, index, step, 0.0))
   }
+
+  if @is_part_selected { apply(layout => reshaping.with_part_shifted(layout, step)) }
 }
 
 pub fn remove_selected() {

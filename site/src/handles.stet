@@ -1,5 +1,5 @@
 // What the board draws over the layout, to show what can be picked up and what has been.
-import ./drawing { Label, path_through }
+import ./drawing { Label, outline_path, path_through }
 import ./editor
 import ./rules/moves
 import ./rules/outline { Outline }
@@ -43,8 +43,18 @@ pub view EdgeHandles(outline: Outline) {
   }
 }
 
-// A square at each corner, and the lengths of the edges beside the one that's selected.
+// The whole part, a square at each corner, and the lengths of the edges beside the selected one.
 pub view CornerHandles(outline: Outline) {
+  <path
+    class="whole-part"
+    class.chosen={editor.is_part_selected}
+    d={outline_path(outline)}
+    tabindex="0"
+    role="button"
+    aria-label="Whole part"
+    on.focus={editor.focus_part()}
+    on.keydown.enter={editor.focus_part()}
+  />
   for index, edge in outline.edges() key index {
     if editor.selected_corner == index
         or editor.selected_corner == (index + 1) % outline.edge_count() {

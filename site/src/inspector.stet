@@ -21,6 +21,9 @@ pub view Inspector() {
       <PieceFields piece={piece} key={words.name_of(piece)}/>
     } else if editor.selected_corner is some(index) {
       <CornerFields index={index} key={index}/>
+    } else if editor.is_part_selected {
+      <h2>"Whole part"</h2>
+      <p class="hint">"Drag it across the plate, or move it with the arrow keys."</p>
     } else {
       <Hint/>
     }

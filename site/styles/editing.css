@@ -13,6 +13,9 @@
 .handle.edge { stroke-width: 7; cursor: pointer }
 .handle.edge:is(:hover, :focus-visible) { stroke: #ffb04d66 }
 
+.whole-part { fill: none; outline: none; pointer-events: none }
+.whole-part.chosen { stroke: var(--moving); stroke-width: 0.9 }
+
 .corner { fill: #fff; stroke: #10151c; stroke-width: 0.7; outline: none; cursor: move }
 .corner.chosen { fill: var(--moving) }
 

@@ -106,3 +106,22 @@ test "the plate keeps its size when a piece is selected" {
     tab.focus("Part name")
   }
 }
+
+test "a job isn't lost by looking at an example, and then reloading" {
+  tab = open_tab("/")
+  steps.enter(tab, "Part name", "AB-114")
+  open_example(tab, "Frame gusset, which turns")
+  tab.reload()
+  tab.click("Earlier jobs")
+  tab.click("AB-114")
+  expect tab.value("Part name") == "AB-114"
+}
+
+test "it says so if the saved job can't be read" {
+  tab = test_tabs.open_blank_tab()
+  tab.store(:local, "job", `{"name":"AB-114"}`)
+  tab.visit("/")
+  expect tab.is_visible(
+    "The job that was saved in this browser couldn't be read, so this is an example."
+  )
+}

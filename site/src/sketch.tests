@@ -56,3 +56,10 @@ test "a double click makes one corner, and a sketch that's canceled changes noth
   tab.click("Draw a part")
   expect tab.count(css(".sketch-corner")) == 0
 }
+
+test "looking at an example doesn't throw away the corners drawn so far" {
+  tab = start_drawing([(100.0, 80.0), (200.0, 80.0), (200.0, 160.0)])
+  steps.open_example(tab, "Frame gusset, which turns")
+  tab.click("Draw a part")
+  expect tab.count(css(".sketch-corner")) == 3
+}

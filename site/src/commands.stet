@@ -51,7 +51,7 @@ pub fn run(chosen: Action) {
   }
 }
 
-// A sketch can't be brought back, so Escape only closes one that has nothing in it.
+// A sketch that's canceled can't be brought back, so Escape only closes one that has nothing in it.
 fn run_on_sketch(chosen: Action) {
   match chosen {
     :undo | :remove => sketch.take_back()
@@ -62,7 +62,7 @@ fn run_on_sketch(chosen: Action) {
 
 // Puts another job on the plate, as a step that can be undone.
 pub fn open(job: Job) {
-  sketch.abandon()
+  sketch.set_aside()
   editor.use_tool(:move)
   document.replace_with(job)
 }

@@ -1,4 +1,5 @@
 // The outline of a new part, while it's being drawn. The job isn't touched until it's finished.
+import storage
 import ./document
 import ./editor { Touch }
 import ./rules/job { Job }
@@ -12,8 +13,11 @@ import ./rules/words
 // A pointer puts corners on a grid of this many millimeters. Typed ones can go anywhere.
 const grid = 5.0
 
-pub var is_open = false
-pub var corners = List<Point>()
+// The corners are kept in the browser until the outline is finished or canceled.
+live saved = storage.slot("sketch", List<Point>())
+
+pub live corners = @saved.value
+pub var is_open = not @corners.is_empty()
 
 // Where the next corner would go.
 pub var cursor: Point? = none
@@ -21,16 +25,21 @@ pub var cursor: Point? = none
 // A corner is added when its press ends, so that a finger can slide it into place first.
 var pressing: Int? = none
 
+// It carries on from any corners that were set aside.
 pub fn begin() {
   if @is_open { return }
   editor.use_tool(:move)
   (@is_open, @cursor, @pressing) = (true, none, none)
-  @corners = []
+}
+
+pub fn set_aside() {
+  editor.complain("")
+  @is_open = false
 }
 
 pub fn abandon() {
-  editor.complain("")
-  @is_open = false
+  set_aside()
+  @saved.set([])
 }
 
 pub fn aim(touch: Touch) {
@@ -64,12 +73,12 @@ pub fn add(point: Point) {
   longer = @corners + [point]
   flaw = outline.flaw_so_far(as_corners(longer))
   editor.complain(flaw.map(words.flaw_text) else "")
-  if flaw is none { @corners = longer }
+  if flaw is none { @saved.set(longer) }
 }
 
 pub fn take_back() {
   editor.complain("")
-  _ = @corners.pop()
+  @saved.change(corners => _ = corners.pop())
 }
 
 pub fn finish() {
@@ -79,7 +88,7 @@ pub fn finish() {
 
   bare = Plan(shape) catch Misfit(_) { panic("A part with nothing round it always fits.") }
   document.replace_with(Job { ..document.current, name: "New part", plan: bare })
-  @is_open = false
+  abandon()
   editor.use_tool(:stop)
 }
 

@@ -64,5 +64,5 @@ fn run_on_sketch(chosen: Action) {
 pub fn open(job: Job) {
   sketch.set_aside()
   editor.use_tool(:move)
-  document.replace_with(job)
+  document.switch_to(job)
 }

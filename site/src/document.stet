@@ -11,9 +11,11 @@ var history = undo.History<Job>.new(max_steps: 200)
 var trial: Plan? = none
 
 live saved = storage.slot("job", Example.bracket.job(), on.outside_change: start_again())
+live shelf = storage.slot("earlier", List<Job>())
 
 pub live current = @saved.value
 pub live layout = @trial else @current.plan
+pub live earlier_jobs = @shelf.value.filter(other => other != @current)
 pub live is_trying = @trial is not none
 pub live can_undo = @history.can_undo()
 pub live can_redo = @history.can_redo()
@@ -30,6 +32,13 @@ pub fn replace_with(next: Job) {
   if next == @saved.value { return }
   @history.record(@saved.value)
   @saved.set(next)
+}
+
+// Puts another job on the plate. Undo doesn't outlast the visit, so this one is kept as well.
+pub fn switch_to(next: Job) {
+  leaving = copy @saved.value
+  @shelf.change(jobs => jobs = job.shelved(jobs, leaving))
+  replace_with(next)
 }
 
 pub fn replace_layout(next: Plan) { replace_with(Job { ..@saved.value, plan: next }) }

@@ -87,7 +87,7 @@ pub fn finish() {
   }
 
   bare = Plan(shape) catch Misfit(_) { panic("A part with nothing round it always fits.") }
-  document.replace_with(Job { ..document.current, name: "New part", plan: bare })
+  document.switch_to(Job { ..document.current, name: "New part", plan: bare })
   abandon()
   editor.use_tool(:stop)
 }

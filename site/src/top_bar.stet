@@ -44,6 +44,7 @@ pub view TopBar() {
       <IconButton label="Save as a file" disabled={sketch.is_open} on.click={job_files.download()}>
         <Icon name={icons.download}/>
       </IconButton>
+      <EarlierMenu/>
       <IconButton label="Help" on.click={@shows_help = true}>
         <Icon name={icons.circle_question_mark}/>
       </IconButton>
@@ -66,6 +67,20 @@ pub view TopBar() {
 
 view IconButton(label: Str, children: view(), ...button) {
   <button class="ghost icon" aria-label={label} data-tip={label} ...>children()</button>
+}
+
+view EarlierMenu() {
+  <menus.Menu
+    class="ghost icon"
+    aria-label="Earlier jobs"
+    data-tip="Earlier jobs"
+    disabled={document.earlier_jobs.is_empty()}
+  >
+    view label() { <Icon name={icons.history}/> }
+    for index, job in document.earlier_jobs key index {
+      <menus.MenuItem on.click={commands.open(job)}>{job.title()}</menus.MenuItem>
+    }
+  </menus.Menu>
 }
 
 view ExampleMenu() {

@@ -14,6 +14,16 @@ pub fn Job.title(self) -> Str {
   if @name.is_blank() { "Unnamed part" } else { @name }
 }
 
+pub const most_earlier_jobs = 20
+
+// Adds a job that's leaving the plate to the earlier ones, which have the latest first. An example
+// that hasn't been changed isn't kept, so that looking through them never crowds out real work.
+pub fn shelved(earlier: [Job], job: Job) -> List<Job> {
+  if Example.all.any(example => example.job() == job) { return earlier }
+  others = earlier.filter(other => other != job)
+  [job] + others[..min(others.size, most_earlier_jobs - 1)]
+}
+
 pub table Example | title: Str           | fault: Str {
   bracket         | "Alternator bracket" | "lifts off a stop"
   gusset          | "Frame gusset"       | "turns"

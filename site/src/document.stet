@@ -1,6 +1,7 @@
 // The job that's being worked on, which is saved in the browser after every change.
 import storage
 import extra/undo
+import widgets/toasts
 import ./rules/job { Example, Job }
 import ./rules/plan { Plan }
 
@@ -19,6 +20,16 @@ pub live earlier_jobs = @shelf.value.filter(other => other != @current)
 pub live is_trying = @trial is not none
 pub live can_undo = @history.can_undo()
 pub live can_redo = @history.can_redo()
+
+task tell_if_unreadable {
+  run while @saved.is_unreadable
+
+  toasts.show(
+    "The job that was saved in this browser couldn't be read, so this is an example.",
+    kind: :error,
+    duration: 0s,
+  )
+}
 
 // Undo would erase what another tab has done, so the history starts again.
 fn start_again() {

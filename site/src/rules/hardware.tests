@@ -103,3 +103,14 @@ test "a bore is at least 5 mm inside the part, and a point on an edge isn't past
   expect [120, 121].map(along => Probe.on_edge(Spot { edge: 0, along }).is_on(block()))
     == [true, false]
 }
+
+test "at every lean, the clamp's real aim is between its two roundings" {
+  part = Outline(corners_at([(80, 60), (240, 80), (150, 190)]))
+  for lean in -45..=45 {
+    aim = clamp_head(part, underneath, lean).aim
+    sides = clamp_bounds(part, underneath, lean)
+      .map(push => aim.cross(Vector { x: F64(push.x), y: F64(push.y) }.unit()))
+    expect sides[..2] == sides[2..]
+    expect -0.00015 < sides[0] < 1.0e-12 and -1.0e-12 < sides[1] < 0.00015
+  }
+}

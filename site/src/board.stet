@@ -30,7 +30,10 @@ fn press(event: PointerEvent) {
 }
 
 fn press_key(event: KeyEvent) {
-  if editor.selected is none and editor.selected_corner is none and not editor.is_part_selected { return }
+  if editor.selected is none and editor.selected_corner is none and not editor.is_part_selected {
+    return
+  }
+
   if event.ctrl or event.meta or event.alt { return }
   direction = match event.key {
     "ArrowLeft" => Vector { x: -1.0 }

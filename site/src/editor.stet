@@ -92,7 +92,9 @@ pub fn focus_part() {
 
 // Tab selects each piece or corner that it passes, so the keys need a direct way to the strip under
 // the plate.
-pub fn focus_strip() { Window.focus_match(".inspector :is(input, select, button)", 0) }
+pub fn focus_strip() {
+  Window.focus_match(".inspector :is(input, select, button)", 0)
+}
 
 fn select(grip: Grip?) {
   @chosen = grip

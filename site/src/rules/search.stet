@@ -15,8 +15,8 @@ const most_proposals = 3
 // The search gives up once this many layouts have turned out not to fit together.
 const most_misfits = 300
 
-// Roomy spots keep well away from the corners, and are tried first. A small or crowded part may need
-// tight ones, which are picked from all the places that a piece can be put.
+// Roomy spots keep well away from the corners, and are tried first. A small or crowded part may
+// need tight ones, which are picked from all the places that a piece can be put.
 type Spacing = roomy | tight
 
 // Three spots for stops. A lower cost is better.
@@ -30,7 +30,8 @@ pub fn propose(bare: Plan, accepts: fn(Plan) -> Bool) -> List<Plan> {
   for is_choosy in [true, false] {
     for spacing in Spacing.all {
       places = clamp_places(bare, spacing)
-      found = first_few(bare, trios(bare, spacing), trio => pressing(trio, places, is_choosy), accepts)
+      found =
+        first_few(bare, trios(bare, spacing), trio => pressing(trio, places, is_choosy), accepts)
       if not found.is_empty() { return found }
     }
   }

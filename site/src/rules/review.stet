@@ -79,9 +79,7 @@ fn first_to_fail(
       and clamps.has(clamp)
   }
 
-  for k, clamp in clamps {
-    invariant all_hold(firsts, seconds, thirds, clamps[..k])
-
+  for clamp in clamps {
     for i, a in firsts {
       invariant all_hold(firsts[..i], seconds, thirds, [clamp])
 

@@ -283,6 +283,7 @@ proof fn sign_is_kept(low: Push, high: Push, between: Push, weights: (Int, Int),
     determinant(between, b, c) < 0
   }
 
+  // A determinant is linear in each of its pushes.
   prove determinant(between, b, c)
     == weights.0 * determinant(low, b, c) + weights.1 * determinant(high, b, c)
 }

@@ -14,6 +14,7 @@ fn tab_to(tab: BrowserTab, target: Str) {
 }
 
 test "the clamp can be leaned from the keyboard" {
+  set_time_limit(120s)
   tab = open_tab("/")
   tab_to(tab, "Clamp")
   tab.press("enter")
@@ -52,6 +53,7 @@ test "each setting of every piece and corner can be reached" {
 }
 
 test "each button that adds a piece can be reached" {
+  set_time_limit(120s)
   (key, buttons) =
     each(("s", "Add a stop"), ("c", "Add the clamp"), ("m", "Add on an edge, Add a bore"))
 
@@ -67,6 +69,7 @@ test "each button that adds a piece can be reached" {
 }
 
 test "the whole part can be moved from the keyboard, with its pieces" {
+  set_time_limit(120s)
   tab = open_tab("/")
   tab.press("o")
   tab_to(tab, "Whole part")

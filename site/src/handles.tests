@@ -1,4 +1,5 @@
 import test_tabs { BrowserTab, css, open_tab }
+import ./rules/shapes
 import ./steps { click_at, complaint, drag, enter, selection }
 
 with test_tabs
@@ -68,4 +69,14 @@ test "undoing a new corner lets go of it" {
   click_at(tab, 60.0, 100.0)
   tab.click("Undo")
   expect selection(tab) == "" and tab.count(css(".corner")) == 9
+}
+
+test "a stop stays in the hole that was chosen for it when a far corner is dragged" {
+  tab = steps.open_saved(shapes.block_with_chosen_hole())
+  tab.click("Outline tool")
+  drag(tab, (220.0, 160.0), (230.0, 165.0))
+  expect part_path(tab) == "M 100 80 L 220 80 L 230 165 L 100 160 Z"
+  expect tab.texts(css(".cautions li")) == ["Stop 1 blocks the probe's way to P1."]
+  tab.click("Setup sheet")
+  expect tab.texts(css(".setup-sheet li"))[0] == "Bolt stop 1 in hole G4."
 }

@@ -1,5 +1,16 @@
 // Steps that the page tests share. Positions are in millimeters on the plate.
+import json
 import test_tabs { BrowserTab, css }
+import ./rules/job { Job }
+import ./rules/plan { Plan }
+
+// Opens the page on a job that was saved with this layout.
+pub fn open_saved(plan: Plan) -> BrowserTab {
+  tab = test_tabs.open_blank_tab()
+  tab.store(:local, "job", json.encode(Job { name: "Saved", plan }))
+  tab.visit("/")
+  tab
+}
 
 pub fn open_example(tab: BrowserTab, item: Str) {
   tab.click("Examples")

@@ -2,6 +2,7 @@ import json
 import ./outline
 import ./plate { Point }
 import ./reshaping
+import ./review
 import ./shapes { block, corners_at, elbow, nested_block }
 
 fn hole_names(plan: Plan) -> List<Text> { plan.stops.map(stop => stop.hole.name()) }
@@ -165,4 +166,12 @@ test "when a corner is added or removed, a piece stays on what has become of its
   joined = reshaping.without_corner(plan, corner) catch Misfit(_) | outline.Flaw(_) { return }
   expect joined.spot_of(piece)?.edge == if edge < corner { edge } else { (edge + 4) % 5 }
   expect edge == corner or (edge + 1) % 6 == corner or joined.spot_of(piece)?.along == spot.along
+}
+
+test "a stop in the probe's way keeps its hole when the part is moved, until it's out of reach" {
+  plan = shapes.block_with_chosen_hole()
+  nudged = reshaping.with_part_shifted(plan, Vector { x: 1.0 })
+  expect hole_names(nudged) == ["G4"] and review.cautions(nudged) == [:blocks_probe(:stop(0), 0)]
+  raised = reshaping.with_part_shifted(plan, Vector { y: 30.0 })
+  expect hole_names(raised) == ["F5"] and review.cautions(raised).is_empty()
 }

@@ -1,7 +1,7 @@
 // Parts that the tests of the rules share.
 import ./outline { Corner, Outline, Spot }
 import ./plan { Plan }
-import ./plate { Point, X, Y }
+import ./plate { Hole, Point, X, Y }
 
 pub fn corners_at(points: [(X, Y)], rough: [Int] = []) -> List<Corner> {
   List.filled_by(points.size, i => Corner {
@@ -26,4 +26,11 @@ pub fn nested_block(rough: [Int] = []) -> Plan {
     .with_stop(0, Spot { edge: 0, along: 30 })
     .with_stop(1, Spot { edge: 0, along: 90 })
     .with_stop(2, Spot { edge: 3, along: 30 })
+}
+
+// The block, with a stop at (120, 80) that's bolted to G4, in the way of a point at (135, 80).
+pub fn block_with_chosen_hole() -> Plan {
+  Plan(block(), probes: [:on_edge(Spot { edge: 0, along: 35 })])
+    .with_stop(0, Spot { edge: 0, along: 20 })
+    .with_hole(:stop(0), Hole { column: 6, row: 3 })
 }

@@ -241,6 +241,15 @@ pub fn Plan.without(self, piece: Piece) -> Plan {
 // Changes the part's shape, and has each piece follow its edge. `shift` is how far the part as a
 // whole has moved.
 pub fn Plan.with_outline(self, outline: Outline, shift: Vector = Vector {}) -> Plan {
+  // If the pieces can all be in their new places and their old holes, then they are.
+  claim if succeeds {
+    every other: Plan {
+      if has_same_places(other, result) and has_same_holes(other, self) {
+        has_same_holes(result, self)
+      }
+    }
+  }
+
   probes = @probes.map(probe => match probe {
     :on_edge(spot) => Probe.on_edge(@follow(spot, outline, shift, margin: 1))
     :bore(center) => Probe.bore((Vector.of(center) + shift).snapped())
@@ -253,6 +262,20 @@ pub fn Plan.with_outline(self, outline: Outline, shift: Vector = Vector {}) -> P
 
   clamp = @clamp else return plan
   plan.with_clamp(@follow(clamp.spot, outline, shift, corner_margin), clamp.lean, near: clamp.hole)
+}
+
+spec fn has_same_places(plan: Plan, other: Plan) -> Bool {
+  plan.outline == other.outline
+    and plan.stops.size == other.stops.size
+    and (every index, stop in plan.stops { stop.spot == other.stops[index].spot })
+    and plan.clamp?.spot == other.clamp?.spot
+    and plan.clamp?.lean == other.clamp?.lean
+}
+
+spec fn has_same_holes(plan: Plan, other: Plan) -> Bool {
+  plan.stops.size == other.stops.size
+    and (every index, stop in plan.stops { stop.hole == other.stops[index].hole })
+    and plan.clamp?.hole == other.clamp?.hole
 }
 
 fn Plan.follow(self, spot: Spot, outline: Outline, shift: Vector, margin: Size) -> Spot {

@@ -1,4 +1,5 @@
 import json
+import random
 import ./outline
 import ./plate { Point }
 import ./reshaping
@@ -174,4 +175,84 @@ test "a stop in the probe's way keeps its hole when the part is moved, until it'
   expect hole_names(nudged) == ["G4"] and review.cautions(nudged) == [:blocks_probe(:stop(0), 0)]
   raised = reshaping.with_part_shifted(plan, Vector { y: 30.0 })
   expect hole_names(raised) == ["F5"] and review.cautions(raised).is_empty()
+}
+
+// The pieces and two points are all near the block's bottom left corner, in any holes that fit.
+fn crowded_block(seed: u32) -> Plan {
+  var rng = random.new(seed), plan = Plan(block())
+  for piece in [Piece.stop(0), :stop(1), :stop(2), :clamp, :probe(0), :probe(1)] {
+    while not plan.pieces().has(piece) {
+      (edge, first) = if rng.below(3) == 0 { (3, 21) } else { (0, 4) }
+      spot = Spot { edge, along: first + rng.below(56) }
+      plan = plan.with_piece_at(piece, spot) catch Misfit(_) { continue }
+    }
+
+    (head, _) = plan.mounting(piece) else continue
+    holes = plan.holes_for(piece, head)
+    plan = plan.with_hole(piece, holes[rng.below(holes.size)])
+  }
+
+  plan
+}
+
+// Every plan that has these pieces on the new outline, found by trying each hole for each of them.
+fn every_bolting(plan: Plan, part: Outline, shift: Vector) -> List<Plan> {
+  var plans: List<Plan> = [Plan(part)]
+  for stop in plan.stops {
+    spot = plan.follow(stop.spot, part, shift, corner_margin)
+    holes = plate.holes.filter(hole => hardware.stop_head(part, spot).reaches(hole))
+    plans = plans.flat_map(so_far => holes.filter_map(hole => {
+      some(Plan(part, so_far.stops + [Stop { spot, hole }])) catch Misfit(_) { none }
+    }))
+  }
+
+  clamp = plan.clamp else return plans
+  moved = Clamp { ..clamp, spot: plan.follow(clamp.spot, part, shift, corner_margin) }
+  holes = plate.holes.filter(hole => moved.head(part).reaches(hole))
+  plans.flat_map(so_far => holes.filter_map(hole => {
+    some(Plan(part, so_far.stops, Clamp { ..moved, hole })) catch Misfit(_) { none }
+  }))
+}
+
+fn hole_of(plan: Plan, piece: Piece) -> Hole? { plan.mounting(piece).map(((_, hole)) => hole) }
+
+fn in_other_holes(before: Plan, after: Plan) -> List<Piece> {
+  before.pieces().filter(piece => hole_of(before, piece) != hole_of(after, piece))
+}
+
+// The hole that a piece would be given if it were taken away, and put back as a new one.
+fn hole_if_new(plan: Plan, piece: Piece) -> Hole? {
+  newest = if piece == :clamp { piece } else { Piece.stop(plan.stops.size - 1) }
+  hole_of(plan.without(piece).with_piece_at(newest, try plan.spot_of(piece)), newest)
+}
+
+type Reshape = move_corner | add_corner | remove_corner | move_part
+type Offset = Int where -12 <= it <= 12
+type BlockCorner = Int where 0 <= it < 4
+
+test "a change to the outline takes as few pieces from their holes as it can" (
+  seed: u32,
+  reshape: Reshape,
+  corner: BlockCorner,
+  offset: (Offset, Offset),
+) {
+  set_time_limit(120s)
+  (plan, by) = (crowded_block(seed), Vector { x: F64(offset.0), y: F64(offset.1) })
+  part = match reshape {
+    :move_corner => block().with_corner_moved(corner, (block().edge(corner).from + by).snapped())
+    :add_corner => block().with_edge_split(corner, (block().edge(corner).at(40.0) + by).snapped())
+    :remove_corner => block().without_corner(corner)
+    :move_part => reshaping.with_part_shifted(Plan(block()), by).outline
+  }
+
+  shift = if reshape == :move_part { by } else { Vector {} }
+  fewest = every_bolting(plan, part, shift).map(other => in_other_holes(plan, other).size).min()
+  after = plan.with_outline(part, shift: shift) catch Misfit(_) {
+    expect fewest is none
+    return
+  }
+
+  moved = in_other_holes(plan, after)
+  expect moved.size == fewest
+  expect moved.all(piece => hole_of(after, piece) == hole_if_new(after, piece))
 }

@@ -37,6 +37,12 @@ pub type Plan {
   claim are_on_edges(@outline, @stops, @clamp)
   claim can_be_bolted(@outline, @stops, @clamp)
 
+spec fn have_own_holes(stops: [Stop], clamp: Clamp?) -> Bool {
+  every index, stop in stops {
+    stop.hole != clamp?.hole and every earlier in 0..index { stops[earlier].hole != stop.hole }
+  }
+}
+
 spec fn are_on_edges(outline: Outline, stops: [Stop], clamp: Clamp?) -> Bool {
   (every stop in stops { outline.has_spot(stop.spot) })
     and (if clamp is some(it) { outline.has_spot(it.spot) })
@@ -84,6 +90,14 @@ pub fn Plan.new(
       and result.probes == probes
   }
 
+  claim succeeds
+    == (stops.size <= 3
+      and probes.size <= most_probes
+      and have_own_holes(stops, clamp)
+      and are_on_edges(outline, stops, clamp)
+      and can_be_bolted(outline, stops, clamp)
+      and every probe in probes { probe.is_on(outline) })
+
   if stops.size > 3 { fail Misfit.too_many_stops }
   if probes.size > most_probes { fail Misfit.too_many_probes }
   for index, stop in stops {
@@ -105,6 +119,9 @@ pub fn Plan.new(
 fn crowded_pieces(outline: Outline, stops: [Stop], clamp: Clamp?) -> List<Piece> {
   claim if result.is_empty() { are_on_edges(outline, stops, clamp) }
   claim if result.is_empty() { can_be_bolted(outline, stops, clamp) }
+  claim if are_on_edges(outline, stops, clamp) and can_be_bolted(outline, stops, clamp) {
+    result.is_empty()
+  }
 
   var crowded = List<Piece>(), taken = List<Capsule>()
   for index, stop in stops {
@@ -124,6 +141,16 @@ fn crowded_pieces(outline: Outline, stops: [Stop], clamp: Clamp?) -> List<Piece>
       every i in 0..index {
         is_bolted(stops[i].head(outline), stops[i].hole, outline, stops[..i])
       }
+    }
+
+    invariant every shape in taken {
+      any i in 0..index {
+        any it in stops[i].footprint(outline) { identical(it, shape) }
+      }
+    }
+
+    invariant if are_on_edges(outline, stops, clamp) and can_be_bolted(outline, stops, clamp) {
+      crowded.is_empty()
     }
 
     if outline.has_spot(stop.spot) and has_room(stop.head(outline), stop.hole, outline, taken) {
@@ -159,21 +186,23 @@ pub fn Plan.holes_for(self, piece: Piece, head: Head) -> List<Hole> {
 
 // A hole that leaves the probe's way clear comes first. Next is the one that the piece is in, and
 // then the one that's most nearly straight behind it.
-fn Plan.best_hole(self, piece: Piece, head: Head, present: Hole?) -> Hole {
+fn Plan.ranked_holes(self, piece: Piece, head: Head, present: Hole?) -> List<Hole> {
   behind = head.joint - head.aim * 15.0
-  best = @holes_for(piece, head).min_by(
+  @holes_for(piece, head).sorted_by(
     hole => (
       @probes.any(probe => blocks(head.bolted_to(hole), probe, @outline)),
       hole != present,
       (behind.distance_to(Vector.of(hole.center())) * 100.0).to_int_clamped(),
     )
   )
-
-  best else fail Misfit.no_room(piece)
 }
 
-// Moves a stop, or adds one if the index is past the last. It keeps the hole `near` if that suits.
-pub fn Plan.with_stop(self, index: Size, spot: Spot, near: Hole? = none) -> Plan {
+fn Plan.best_hole(self, piece: Piece, head: Head, present: Hole?) -> Hole {
+  @ranked_holes(piece, head, present).first() else fail Misfit.no_room(piece)
+}
+
+// Moves a stop, or adds one if the index is past the last.
+pub fn Plan.with_stop(self, index: Size, spot: Spot) -> Plan {
   claim if succeeds {
     result.outline == @outline and result.clamp == @clamp and result.probes == @probes
   }
@@ -186,12 +215,11 @@ pub fn Plan.with_stop(self, index: Size, spot: Spot, near: Hole? = none) -> Plan
 
   if index >= 3 { fail Misfit.too_many_stops }
   if not @outline.has_spot(spot) { fail Misfit.no_room(:stop(index)) }
-  hole =
-    @best_hole(:stop(index), hardware.stop_head(@outline, spot), near else @stops.get(index)?.hole)
+  hole = @best_hole(:stop(index), hardware.stop_head(@outline, spot), @stops.get(index)?.hole)
   Plan(copy @outline, put(@stops, index, Stop { spot, hole }), @clamp, @probes)
 }
 
-pub fn Plan.with_clamp(self, spot: Spot, lean: Lean, near: Hole? = none) -> Plan {
+pub fn Plan.with_clamp(self, spot: Spot, lean: Lean) -> Plan {
   claim if succeeds {
     result.outline == @outline and result.stops == @stops and result.probes == @probes
   }
@@ -199,7 +227,7 @@ pub fn Plan.with_clamp(self, spot: Spot, lean: Lean, near: Hole? = none) -> Plan
   claim if succeeds { result.clamp?.spot == spot and result.clamp?.lean == lean }
 
   if not @outline.has_spot(spot) { fail Misfit.no_room(:clamp) }
-  hole = @best_hole(:clamp, hardware.clamp_head(@outline, spot, lean), near else @clamp?.hole)
+  hole = @best_hole(:clamp, hardware.clamp_head(@outline, spot, lean), @clamp?.hole)
   Plan(@outline, @stops, Clamp { spot, lean, hole }, @probes)
 }
 
@@ -241,6 +269,8 @@ pub fn Plan.without(self, piece: Piece) -> Plan {
 // Changes the part's shape, and has each piece follow its edge. `shift` is how far the part as a
 // whole has moved.
 pub fn Plan.with_outline(self, outline: Outline, shift: Vector = Vector {}) -> Plan {
+  claim if succeeds { result.outline == outline }
+
   // If the pieces can all be in their new places and their old holes, then they are.
   claim if succeeds {
     every other: Plan {
@@ -255,13 +285,60 @@ pub fn Plan.with_outline(self, outline: Outline, shift: Vector = Vector {}) -> P
     :bore(center) => Probe.bore((Vector.of(center) + shift).snapped())
   })
 
-  var plan = Plan(outline, probes: probes)
-  for index, stop in @stops {
-    plan = plan.with_stop(index, @follow(stop.spot, outline, shift, corner_margin), near: stop.hole)
+  stops =
+    @stops.map(stop => Stop { ..stop, spot: @follow(stop.spot, outline, shift, corner_margin) })
+  clamp = @clamp.map(it => Clamp { ..it, spot: @follow(it.spot, outline, shift, corner_margin) })
+
+  // Such a plan has just these pieces, so they aren't refused.
+  prove every other: Plan {
+    if other.stops.size == stops.size
+        and (every index, stop in other.stops { stop.spot == stops[index].spot })
+        and has_same_holes(other, self) {
+      identical(other.stops, stops)
+    }
   }
 
-  clamp = @clamp else return plan
-  plan.with_clamp(@follow(clamp.spot, outline, shift, corner_margin), clamp.lean, near: clamp.hole)
+  Plan(outline, stops, clamp, probes) catch Misfit(_) {
+    rebolted(Plan(outline, probes: probes), stops, clamp)
+  }
+}
+
+// Puts the pieces round a bare part, with as few as possible in other holes than their own.
+fn rebolted(bare: Plan, stops: [Stop], clamp: Clamp?) -> Plan {
+  holes = holes_with_fewest_changes(bare, stops, clamp)
+  Plan(
+    bare.outline,
+    List.filled_by(stops.size, index => Stop { ..stops[index], hole: holes[index] }),
+    clamp.map(it => Clamp { ..it, hole: holes[stops.size] }),
+    bare.probes,
+  )
+}
+
+// Holes for the first few pieces, and the room that those pieces take when they're bolted there.
+data Bolting { holes: List<Hole> = [], taken: List<Capsule> = [], changes: Int = 0 }
+
+// A hole for each stop, and then the clamp. Where there's a choice, an earlier piece picks first.
+fn holes_with_fewest_changes(bare: Plan, stops: [Stop], clamp: Clamp?) -> List<Hole> {
+  var mountings =
+    List.filled_by(stops.size, i => (Piece.stop(i), stops[i].head(bare.outline), stops[i].hole))
+  if clamp is some(it) { mountings.push((:clamp, it.head(bare.outline), it.hole)) }
+
+  // An arm reaches only a few holes, so every way can be tried.
+  var ways: List<Bolting> = [Bolting {}]
+  for (piece, head, own) in mountings {
+    holes = bare.ranked_holes(piece, head, own).sorted_by(hole => hole != own)
+    ways = ways.flat_map(way => holes.filter_map(hole => way.with_piece(head, hole, own)))
+    if ways.is_empty() { fail Misfit.no_room(piece) }
+  }
+
+  ways.min_by(way => way.changes)?.holes else panic("Each piece has been left a way.")
+}
+
+fn Bolting.with_piece(self, head: Head, hole: Hole, own: Hole) -> Bolting? {
+  footprint = head.bolted_to(hole)
+  if overlap(footprint, @taken) { return none }
+  changes = if hole == own { @changes } else { @changes + 1 }
+  Bolting { holes: @holes + [hole], taken: @taken + footprint, changes }
 }
 
 spec fn has_same_places(plan: Plan, other: Plan) -> Bool {

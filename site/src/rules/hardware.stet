@@ -214,11 +214,80 @@ pub fn clamp_bounds(outline: Outline, spot: Spot, lean: Lean) -> List<Push> {
   ]
 }
 
+// Nobody sets an arm exactly. A stop that's up to half a millimeter along its edge from its spot is
+// between these two lines, even if that's past a corner.
+pub fn stop_extremes(outline: Outline, spot: Spot) -> List<StopPush> {
+  require spot.edge < outline.corners.size, spot.along <= 1000
+  claim never panics
+  claim result.size == 2
+
+  // They're rounded outward, to the very next lines that can be written.
+  spec at_corner = stop_push_at(outline, Spot { ..spot, along: 0 })
+  claim every push in result { push.x == at_corner.x and push.y == at_corner.y }
+  claim is_rounded_up(at_corner.moment - result[0].moment, 1 - 2 * spot.along, at_corner)
+  claim is_rounded_up(result[1].moment - at_corner.moment, 1 + 2 * spot.along, at_corner)
+
+  start = stop_push_at(outline, Spot { ..spot, along: 0 })
+  [
+    Push { ..start, moment: start.moment - moment_rounded_up(1 - 2 * spot.along, start) },
+    Push { ..start, moment: start.moment + moment_rounded_up(1 + 2 * spot.along, start) },
+  ]
+}
+
+// The moment of a push on a lever of so many half millimeters.
+fn moment_rounded_up(halves: Int, push: StopPush) -> Int {
+  require -2001 <= halves <= 2001, push.x * push.x + push.y * push.y <= 400 * 400
+  claim never panics
+  claim is_rounded_up(result, halves, push)
+  claim -400_200 <= result <= 400_200
+
+  squared = halves * halves * (push.x * push.x + push.y * push.y)
+  if halves > 0 { (squared - 1).isqrt() / 2 + 1 } else { -(squared.isqrt() / 2) }
+}
+
+// It's the least whole number that's at least the exact moment.
+spec fn is_rounded_up(moment: Int, halves: Int, push: Push) -> Bool {
+  exact = signed_square(halves) * (push.x * push.x + push.y * push.y)
+  signed_square(2 * moment - 2) < exact <= signed_square(2 * moment)
+}
+
+spec fn signed_square(n: Int) -> Int {
+  if n < 0 { -n * n } else { n * n }
+}
+
+// The clamp may be as far from its spot as a stop, and lean this many degrees off as well.
+const lean_margin = 2
+
+// However the clamp is set within its margin, its line is among these four.
+pub fn clamp_extremes(outline: Outline, spot: Spot, lean: Lean) -> List<Push> {
+  require spot.edge < outline.corners.size, spot.along <= 1000
+  claim never panics
+  claim result.size == 4
+  claim every index, push in result {
+    enters_with(push, stop_extremes(outline, spot)[index / 2], outline.corners[spot.edge].at)
+  }
+
+  (squares, corner) = (stop_extremes(outline, spot), outline.corners[spot.edge].at)
+  least = slope_of(lean - lean_margin).floor().to_int_clamped(-steepest, steepest)
+  most = slope_of(lean + lean_margin).ceil().to_int_clamped(-steepest, steepest)
+  [
+    leaned(squares[0], corner, 10_000, least),
+    leaned(squares[0], corner, 10_000, most),
+    leaned(squares[1], corner, 10_000, least),
+    leaned(squares[1], corner, 10_000, most),
+  ]
+}
+
+// An angle's tangent, in ten-thousandths. The steepest is that of 47 degrees.
+fn slope_of(degrees: Int) -> F64 { F64(degrees).to_radians().tan() * 10_000.0 }
+const steepest = 10_724
+
 // Adds a push along the edge, whose line goes through `corner`, to the one that goes into it.
 fn leaned(square: StopPush, corner: Point, cos: Int, sin: Int) -> Push {
-  require 1 <= cos <= 10_000, -cos <= sin <= cos
+  require 1 <= cos <= 10_000, -steepest <= sin <= steepest
   claim never panics
-  claim leans_from(result, square, corner)
+  claim enters_with(result, square, corner)
+  claim if -cos <= sin <= cos { leans_from(result, square, corner) }
 
   along = -corner.x * square.x - corner.y * square.y
   Push {
@@ -228,13 +297,18 @@ fn leaned(square: StopPush, corner: Point, cos: Int, sin: Int) -> Push {
   }
 }
 
-// It's within 45 degrees of the square push, and crosses the edge at the same place. Each one's
-// moment about the corner is that distance times the part of it that goes into the edge.
+// It's within 45 degrees of the square push, and crosses the edge at the same place.
 spec fn leans_from(push: Push, square: Push, corner: Point) -> Bool {
   into = push.x * square.x + push.y * square.y
   across = push.y * square.x - push.x * square.y
+  enters_with(push, square, corner) and -into <= across <= into
+}
+
+// It goes into the edge at the same place as the square push. Each one's moment about the corner is
+// that distance times the part of it that goes into the edge.
+spec fn enters_with(push: Push, square: Push, corner: Point) -> Bool {
+  into = push.x * square.x + push.y * square.y
   into > 0
-    and -into <= across <= into
     and moment_about(corner, push) * (square.x * square.x + square.y * square.y)
       == moment_about(corner, square) * into
 }
@@ -286,5 +360,5 @@ fn cosine_and_sine(lean: Lean) -> (Int, Int) {
   claim if lean == 0 { result == (1, 0) }
 
   if lean == 0 { return (1, 0) }
-  (10_000, (F64(lean).to_radians().tan() * 10_000.0).round().to_int_clamped(-10_000, 10_000))
+  (10_000, slope_of(lean).round().to_int_clamped(-10_000, 10_000))
 }

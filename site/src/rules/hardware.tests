@@ -114,3 +114,23 @@ test "at every lean, the clamp's real aim is between its two roundings" {
     expect -0.00015 < sides[0] < 1.0e-12 and -1.0e-12 < sides[1] < 0.00015
   }
 }
+
+test "at every lean, the clamp's extremes are 2 degrees off, and under 0.006 more" {
+  part = Outline(corners_at([(80, 60), (240, 80), (150, 190)]))
+  for lean in -45..=45 {
+    aim = clamp_head(part, underneath, lean).aim
+    for index, push in clamp_extremes(part, underneath, lean) {
+      force = Vector { x: F64(push.x), y: F64(push.y) }
+      off = aim.cross(force).atan2(aim.dot(force)).to_degrees()
+      expect 2.0 - 1.0e-9 < (if index % 2 == 0 { -off } else { off }) < 2.006
+    }
+  }
+}
+
+test "a stop's extremes are half a millimeter each way, even past a corner" {
+  crossings = [0, 50, 120].map(along => {
+    stop_extremes(block(), Spot { edge: 0, along }).map(push => F64(push.moment) / F64(push.y))
+  })
+
+  expect crossings == [[99.5, 100.5], [149.5, 150.5], [219.5, 220.5]]
+}

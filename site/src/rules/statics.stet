@@ -8,7 +8,7 @@ import ./plate { Point }
 // direction matter, so its length needn't be the force's. The limits are enough for anything on the
 // plate, and keep the sums here from overflowing.
 pub data Push { x: Component, y: Component, moment: Torque } where x != 0 or y != 0
-pub type Component = Int where -8_000_000 <= it <= 8_000_000
+pub type Component = Int where -8_300_000 <= it <= 8_300_000
 pub type Torque = Int where -10_000_000_000 <= it <= 10_000_000_000
 
 // A stop can't lean, so its push is written in smaller numbers than the clamp's.

@@ -100,13 +100,14 @@ test "the green shows where the selected piece makes the layout pass" {
   tab = open_tab("/")
   expect tab.texts(css(".guidance")) == ["The layout passes with the clamp anywhere on the green."]
 
-  // The clamp's line reaches y = 146 at 38 * tan 15 = 10.2 to its right, which has to be under 190.
-  expect tab.attribute(css(".good:first-of-type"), "d") == "M 179.4 108 L 173.6 108"
+  // At worst, the clamp's line reaches the side stop's at 0.5 + 38.5 * tan 17 = 12.3 to its right,
+  // which has to be under 189.5.
+  expect tab.attribute(css(".good:first-of-type"), "d") == "M 177.4 108 L 173.6 108"
 
-  // The second stop has to be beyond where that line is now, at 234.2.
+  // The second stop has to be beyond where that line could be now, at 236.3, by half a millimeter.
   tab.focus("Stop 2")
   expect tab.texts(css(".guidance")) == ["The layout passes with stop 2 anywhere on the green."]
-  expect tab.attribute(css(".good:first-of-type"), "d") == "M 234.6 56 L 240.4 56"
+  expect tab.attribute(css(".good:first-of-type"), "d") == "M 236.6 56 L 240.4 56"
   drag(tab, (190.0, 53.0), (237.0, 53.0))
   expect verdict(tab) == "Passes"
 }

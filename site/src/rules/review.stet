@@ -1,5 +1,7 @@
 // Whether a plan passes, what each stop carries, and what else the inspector should know about it.
-import ./hardware { blocks, clamp_bounds, push_at, stop_bounds, stop_push_at }
+import ./hardware {
+  blocks, clamp_bounds, clamp_extremes, push_at, stop_bounds, stop_extremes, stop_push_at,
+}
 import ./plan { Piece, Plan }
 import ./statics { Escape, Motion, Push, SmallMotion, StopPush }
 import ./vector { Vector }
@@ -36,7 +38,7 @@ pub fn Lines.hold(self) -> Bool { @clamp is some(clamp) and statics.holds(@stops
 
 // Rounding could make a layout that's just past the limit seem to hold. So if there's a way of
 // rounding its lines by which it doesn't, it's judged by that one.
-pub fn worst_lines(plan: Plan) -> Lines {
+fn drawn_lines(plan: Plan) -> Lines {
   claim never panics
   claim result.hold() == holds_however_rounded(plan)
   claim result.stops.size == plan.stops.size and (result.clamp is none) == (plan.clamp is none)
@@ -59,6 +61,42 @@ pub fn worst_lines(plan: Plan) -> Lines {
     stop_bounds(plan.outline, plan.stops[2].spot),
     clamp_bounds(plan.outline, clamp.spot, clamp.lean),
   ) else usual
+}
+
+// The lines by which a plan fails, if it does. They're the drawn ones, unless those hold and a
+// setting at the end of the margin doesn't.
+fn worst_lines(plan: Plan) -> Lines {
+  claim never panics
+  claim result.hold() == passes(plan)
+  claim result == drawn_lines(plan) or (is_too_close(plan) and is_extreme_setting(result, plan))
+
+  drawn = drawn_lines(plan)
+  if drawn.hold() { failing_setting(plan) else drawn } else { drawn }
+}
+
+fn failing_setting(plan: Plan) -> Lines? {
+  require plan.stops.size == 3
+  claim never panics
+  claim (result is none) == (plan.clamp is none or holds_at_extremes(plan))
+  claim if result is some(lines) { not lines.hold() and is_extreme_setting(lines, plan) }
+
+  clamp = try plan.clamp
+  first_to_fail(
+    stop_extremes(plan.outline, plan.stops[0].spot),
+    stop_extremes(plan.outline, plan.stops[1].spot),
+    stop_extremes(plan.outline, plan.stops[2].spot),
+    clamp_extremes(plan.outline, clamp.spot, clamp.lean),
+  )
+}
+
+spec fn is_extreme_setting(lines: Lines, plan: Plan) -> Bool {
+  lines.stops.size == plan.stops.size
+    and (every index, stop in plan.stops {
+      stop_extremes(plan.outline, stop.spot).has(lines.stops[index])
+    })
+    and plan.clamp is some(clamp)
+    and lines.clamp is some(push)
+    and clamp_extremes(plan.outline, clamp.spot, clamp.lean).has(push)
 }
 
 fn first_to_fail(
@@ -127,11 +165,30 @@ spec fn holds_however_rounded(plan: Plan) -> Bool {
     )
 }
 
+spec fn holds_at_extremes(plan: Plan) -> Bool {
+  plan.stops.size == 3
+    and plan.clamp is some(clamp)
+    and all_hold(
+      stop_extremes(plan.outline, plan.stops[0].spot),
+      stop_extremes(plan.outline, plan.stops[1].spot),
+      stop_extremes(plan.outline, plan.stops[2].spot),
+      clamp_extremes(plan.outline, clamp.spot, clamp.lean),
+    )
+}
+
 pub fn passes(plan: Plan) -> Bool {
   claim never panics
-  claim result == holds_however_rounded(plan)
+  claim result == (holds_however_rounded(plan) and holds_at_extremes(plan))
 
-  worst_lines(plan).hold()
+  drawn_lines(plan).hold() and failing_setting(plan) is none
+}
+
+// It holds as drawn, but a small error in setting it up would let the part move.
+pub fn is_too_close(plan: Plan) -> Bool {
+  claim never panics
+  claim result == (holds_however_rounded(plan) and not holds_at_extremes(plan))
+
+  drawn_lines(plan).hold() and failing_setting(plan) is not none
 }
 
 pub fn escapes(plan: Plan) -> List<Escape> {
@@ -148,12 +205,12 @@ pub fn escapes(plan: Plan) -> List<Escape> {
   statics.escapes(lines.stops, lines.clamp, pivot.snapped())
 }
 
-// The share of the clamp's force that each stop pushes back with. It's negative where a stop would
-// have to pull, and there are none until the stops locate the part and there's a clamp.
+// The share of the clamp's force that each stop pushes back with, as drawn. It's negative where a
+// stop would have to pull, and there are none until the stops locate the part and there's a clamp.
 pub fn shares(plan: Plan) -> List<F64> {
   claim never panics
 
-  lines = worst_lines(plan)
+  lines = drawn_lines(plan)
   clamp = lines.clamp else return []
   if not statics.locates(lines.stops) { return [] }
   List.filled_by(3, index => share(lines.stops, index, clamp))

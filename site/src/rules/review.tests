@@ -19,10 +19,13 @@ test "the stops share the clamp's force as the lever rule says" {
   expect cautions(clamped(20, -45)).is_empty()
 }
 
-test "a clamp whose line goes exactly through a pivot fails, and a millimeter further it passes" {
+test "a clamp whose line goes exactly through a pivot fails, and it takes 4 mm more to pass" {
   expect not passes(clamped(60, -45))
     and escapes(clamped(60, -45)).map(escape => escape.lifts) == [1]
-  expect passes(clamped(59, -45)) and cautions(clamped(59, -45)) == [:barely_pressed(1)]
+  expect [60, 59, 57].map(along => is_too_close(clamped(along, -45))) == [false, true, true]
+
+  // The margin takes up 1 + 30.5 * tan 47 - 30 = 3.7 mm.
+  expect passes(clamped(56, -45)) and cautions(clamped(56, -45)) == [:barely_pressed(1)]
 }
 
 test "the part lifts off a stop by turning about where the other two stops' lines meet" {
@@ -50,7 +53,7 @@ test "a stop on a rough edge, and one in the probe's way, are pointed out" {
 type Edge = Int where 0 <= it < 6
 type Percent = Int where 10 <= it <= 90
 
-test "the shares balance the clamp, and it passes if they all push" (
+test "the shares balance the clamp, and it holds as drawn if they all push" (
   places: [(Edge, Percent); 4],
   lean: Lean,
 ) {
@@ -69,7 +72,7 @@ test "the shares balance the clamp, and it passes if they all push" (
   }
 
   loads = shares(plan)
-  expect passes(plan) == (loads.size == 3 and loads.all(load => load > 0.0))
+  expect (passes(plan) or is_too_close(plan)) == (loads.size == 3 and loads.all(load => load > 0.0))
   if loads.is_empty() { return }
 
   var force = Vector {}, moment = 0.0
@@ -161,10 +164,8 @@ fn determinant(a: Head, b: Head, c: Head) -> F64 {
     + c.tip.cross(c.aim) * a.aim.cross(b.aim)
 }
 
-// Few layouts are near the limit, so this slides one piece along its edge at each lean, and looks
-// at the last place before the limit and the first one after it.
-test "no layout passes unless its real lines press every stop" (seed: u32) {
-  set_time_limit(120s)
+// A triangle, spots on it for three stops and the clamp, and which of those to slide.
+fn random_triangle(seed: u32) -> (outline.Outline, List<Spot>, Size) {
   var rng = random.new(seed)
   corners: List<(plate.X, plate.Y)> = [
     (60 + rng.below(30), 50 + rng.below(30)),
@@ -178,7 +179,15 @@ test "no layout passes unless its real lines press every stop" (seed: u32) {
     spots.push(Spot { edge, along: 10 + rng.below(part.whole_length(edge) - 20) })
   }
 
-  slid = rng.below(4)
+  (part, spots, rng.below(4))
+}
+
+// Few layouts are near the limit, so this slides one piece along its edge at each lean, and looks
+// at the last place before the limit and the first one after it.
+test "no layout passes unless its real lines press every stop" (seed: u32) {
+  set_time_limit(120s)
+  (part, start, slid) = random_triangle(seed)
+  var spots = copy start
   for lean in -45..=45 {
     var before: F64? = none
     for along in 10..part.whole_length(spots[slid].edge) - 10 {
@@ -194,6 +203,7 @@ test "no layout passes unless its real lines press every stop" (seed: u32) {
         var beyond = copy spots
         if least > 0.0 { beyond[slid].along = along - 1 }
         expect not (passes(laid_out(part, beyond, lean)) catch Misfit(_) { false })
+        expect not (is_too_close(laid_out(part, beyond, lean)) catch Misfit(_) { false })
       }
 
       before = least
@@ -201,7 +211,50 @@ test "no layout passes unless its real lines press every stop" (seed: u32) {
   }
 }
 
-test "a layout that's a few hundredths of a millimeter inside the limit passes" {
+// Whether every stop is pressed with each tip `slip` off either way, and the lean `tilt` off.
+fn holds_when_off(part: outline.Outline, spots: [Spot], lean: Lean, slip: F64, tilt: F64) -> Bool {
+  for signs in 0..32 {
+    var heads = List.filled_by(4, index => {
+      head = stop_head(part, spots[index])
+      Head {
+        ..head,
+        tip: head.tip + head.aim.left() * (if (signs >> index) & 1 == 0 { slip } else { -slip }),
+      }
+    })
+
+    angle = (F64(lean) + (if signs < 16 { tilt } else { -tilt })).to_radians()
+    heads[3].aim = heads[3].aim * angle.cos() + heads[3].aim.left() * angle.sin()
+    if not (least_true_share(heads[0], heads[1], heads[2], heads[3]) > 1.0e-12) { return false }
+  }
+
+  true
+}
+
+test "a layout passes just if it holds throughout its margin, give or take the rounding" (
+  seed: u32,
+  lean: Lean,
+) {
+  set_time_limit(120s)
+  (part, start, slid) = random_triangle(seed)
+  var spots = copy start
+  for along in 10..part.whole_length(spots[slid].edge) - 10 {
+    spots[slid].along = along
+    plan = laid_out(part, spots, lean) catch Misfit(_) { continue }
+    if passes(plan) {
+      expect holds_when_off(part, spots, lean, 0.5, 2.0)
+    } else {
+      expect not holds_when_off(part, spots, lean, 0.505, 2.006)
+    }
+  }
+}
+
+test "a layout that's a few hundredths of a millimeter inside the limit holds as drawn" {
   // The clamp is at x = 146, and its line has to cross y = 130 beyond 130. It's at 130.049.
-  expect passes(clamped(74, -28)) and not passes(clamped(75, -28))
+  expect is_too_close(clamped(74, -28))
+  expect not is_too_close(clamped(75, -28)) and not passes(clamped(75, -28))
+}
+
+test "a few hundredths of a millimeter decide whether a layout has its margin" {
+  // The clamp has to be beyond 131 by 30.5 * tan 23 = 12.946, and then by 30.5 * tan 13 = 7.041.
+  expect passes(clamped(220 - 144, -21)) and is_too_close(clamped(220 - 138, -11))
 }

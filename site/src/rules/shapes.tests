@@ -1,4 +1,5 @@
 // Parts that the tests of the rules share.
+import ./hardware { Lean }
 import ./outline { Corner, Outline, Spot }
 import ./plan { Plan }
 import ./plate { Hole, Point, X, Y }
@@ -33,4 +34,22 @@ pub fn block_with_chosen_hole() -> Plan {
   Plan(block(), probes: [:on_edge(Spot { edge: 0, along: 35 })])
     .with_stop(0, Spot { edge: 0, along: 20 })
     .with_hole(:stop(0), Hole { column: 6, row: 3 })
+}
+
+// The block, with stops at (120, 80), (200, 80) and (100, 120), and the clamp on its top edge.
+pub fn block_clamped_at(x: X, lean: Lean) -> Plan {
+  Plan(block())
+    .with_stop(0, Spot { edge: 0, along: 20 })
+    .with_stop(1, Spot { edge: 0, along: 100 })
+    .with_stop(2, Spot { edge: 3, along: 40 })
+    .with_clamp(Spot { edge: 2, along: 220 - x }, lean)
+}
+
+// The block, with stops at (140, 80), (154, 80) and (100, 100), and the clamp at (174, 160).
+pub fn block_on_close_stops() -> Plan {
+  Plan(block())
+    .with_stop(0, Spot { edge: 0, along: 40 })
+    .with_stop(1, Spot { edge: 0, along: 54 })
+    .with_stop(2, Spot { edge: 3, along: 60 })
+    .with_clamp(Spot { edge: 2, along: 46 }, -20)
 }

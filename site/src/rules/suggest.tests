@@ -83,20 +83,21 @@ fn ends(stretches: [Segment]) -> List<Text> {
 }
 
 test "the clamp can go wherever its line crosses the side stop's between the other two" {
-  // That's from 130 to 190 along y = 130, and a clamp at 45 degrees is 30 further on at the top.
-  // From the right edge it would have to lean the other way.
+  // At worst that's from 130.5 along y = 129.5, and the clamp is 0.5 + 30.5 * tan 47 = 33.2 further
+  // on at the top. From the right edge it would have to lean the other way.
   plan = nested_block().with_clamp(Spot { edge: 2, along: 100 }, -45)
-  expect ends(good_stretches(plan, :clamp)) == ["216.4,160 to 160.6,160"]
+  expect ends(good_stretches(plan, :clamp)) == ["216.4,160 to 163.6,160"]
 }
 
 test "a stop isn't sent to a rough edge, or into the probe's way" {
-  // The clamp's line is y = x - 40, and has to cross the side stop's between 130 and 190.
+  // The clamp's line has to cross the side stop's between 130.5 and 189.5. So that's less than
+  // 69 / tan 47 - 0.5 = 63.8 below the top, and more than 11 / tan 43 + 0.5 = 12.3.
   clamp = Spot { edge: 2, along: 20 }
   plan = nested_block().with_clamp(clamp, -45)
-  expect ends(good_stretches(plan, :stop(2))) == ["100,149.4 to 100,90.6"]
-  measured = plan.with_probe(0, :on_edge(Spot { edge: 3, along: 60 }))
+  expect ends(good_stretches(plan, :stop(2))) == ["100,147.4 to 100,96.6"]
+  measured = plan.with_probe(0, :on_edge(Spot { edge: 3, along: 50 }))
   expect ends(good_stretches(measured, :stop(2)))
-    == ["100,149.4 to 100,106.6", "100,93.4 to 100,90.6"]
+    == ["100,147.4 to 100,116.6", "100,103.4 to 100,96.6"]
   expect good_stretches(nested_block(rough: [3]).with_clamp(clamp, -45), :stop(2)).is_empty()
 }
 
@@ -107,7 +108,7 @@ test "the clamp isn't sent into the probe's way" {
   plan = nested_block()
     .with_clamp(Spot { edge: 2, along: 100 }, -45)
     .with_probe(0, :on_edge(Spot { edge: 2, along: 30 }))
-  expect ends(good_stretches(plan, :clamp)) == ["216.4,160 to 194.6,160", "166.4,160 to 160.6,160"]
+  expect ends(good_stretches(plan, :clamp)) == ["216.4,160 to 194.6,160", "166.4,160 to 163.6,160"]
 }
 
 // This goes by the cautions that the inspector would see, and has no shortcut through the forces.
@@ -219,4 +220,10 @@ test "if the textbook layout passes with no cautions, something is suggested" {
   }
 
   expect tried > 20
+}
+
+test "the clamp's green leaves out the places that are too close to the limit" {
+  expect ends(good_stretches(shapes.block_clamped_at(160, -20), :clamp))
+      .filter(it => it.contains(",160"))
+    == ["211.4,160 to 137.6,160"]
 }

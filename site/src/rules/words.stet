@@ -37,7 +37,17 @@ pub fn verdict(plan: Plan) -> Verdict {
   claim never panics
   claim (result.grade == :passed) == review.passes(plan)
   claim (result.title == "Passes") == review.passes(plan)
+  claim (result.title == "Fails: too close to the limit") == review.is_too_close(plan)
   claim if result.grade == :unfinished { plan.stops.size < 3 or plan.clamp is none }
+
+  if review.is_too_close(plan) {
+    return Verdict {
+      grade: :failed,
+      title: "Fails: too close to the limit",
+      detail: "A small error in setting up would let the part move. "
+        + "Move or lean the clamp, or spread the stops.",
+    }
+  }
 
   escapes = review.escapes(plan)
   first = escapes.first() else return Verdict {

@@ -1,5 +1,7 @@
 import ./hardware { Lean }
+import ./job
 import ./outline { Spot }
+import ./plate
 import ./shapes { block, nested_block }
 
 // The block's stops are at (130, 80), (190, 80) and (100, 130).
@@ -87,4 +89,38 @@ test "a slide is described by the way that the clamp drives it, or as going both
 test caution_text {
   :wedged(0)                => "Stop 1 carries over three times the clamp's force."
   :blocks_probe(:clamp, 11) => "The clamp blocks the probe's way to P12."
+}
+
+const too_close = "Fails: too close to the limit"
+
+fn title_at(x: plate.X, lean: Lean) -> Text { verdict(shapes.block_clamped_at(x, lean)).title }
+
+test "a lean has to be over 2 degrees inside the limit" {
+  expect title_at(160, 0) == "Fails: it can lift off stop 3"
+  expect title_at(160, each(-1, -2, -42)) == too_close
+  expect title_at(160, each(-3, -41)) == "Passes"
+
+  slight = shapes.block_clamped_at(160, -3)
+  expect review.shares(slight).map(share => load_text(share * 100.0)) == ["53 N", "47 N", "5 N"]
+  expect review.cautions(slight) == [:barely_pressed(2)]
+}
+
+test "the clamp has to be far enough along its edge from each limit" {
+  for x in 138..=211 { expect title_at(x, -20) == "Passes" }
+  expect title_at(137, -20) == too_close and title_at(212, -20) == too_close
+}
+
+test "a setting that leaves a stop with no load at all frees the part, but doesn't drive it" {
+  expect ways(shapes.block_clamped_at(160, -2)) == ["It's free to go right."]
+  expect ways(shapes.block_clamped_at(160, -1)) == ["The clamp drives it right."]
+}
+
+test "stops whose lines very nearly meet are too close to the limit, however hard they're pressed" {
+  plan = job.Example.bracket.job().plan
+    .bare(false)
+    .with_stop(0, Spot { edge: 6, along: 5 })
+    .with_stop(1, Spot { edge: 0, along: 48 })
+    .with_stop(2, Spot { edge: 8, along: 21 })
+    .with_clamp(Spot { edge: 3, along: 44 }, 0)
+  expect verdict(plan).title == too_close and review.shares(plan)[0] > 2000.0
 }

@@ -191,6 +191,85 @@ pub fn is_too_close(plan: Plan) -> Bool {
   drawn_lines(plan).hold() and failing_setting(plan) is not none
 }
 
+// A setting anywhere from one extreme to the other, as a weight for each.
+pub spec data Blend { low: Int, high: Int }
+
+spec fn Blend.is_valid(self) -> Bool { @low >= 0 and @high >= 0 and @low + @high > 0 }
+
+spec fn Blend.of(self, low: Int, high: Int) -> Int {
+  claim if @is_valid() and low < 0 and high < 0 { result < 0 }
+
+  @low * low + @high * high
+}
+
+spec fn Blend.work(self, low: Push, high: Push, motion: Motion) -> Int {
+  @of(statics.work(low, motion), statics.work(high, motion))
+}
+
+// The harm is that a part can move in a fixture that passed, and was set as well as the sheet asks.
+// However it's set, every motion either goes through a stop or pushes the clamp back.
+pub proof fn passed_part_cannot_move(
+  plan: Plan,
+  stops: [Blend],
+  place: Blend,
+  lean: Blend,
+  motion: Motion,
+) {
+  require passes(plan), motion != Motion {}
+  require stops.size == 3, every stop in stops { stop.is_valid() }
+  require place.is_valid(), lean.is_valid()
+  claim (any index in 0..3 { goes_through_stop(plan, index, stops[index], motion) })
+    or pushes_clamp_back(plan, place, lean, motion)
+
+  // A motion that was free at this setting would be free at an extreme one too.
+  clamp = plan.clamp else return
+  if pushes_clamp_back(plan, place, lean, motion) { return }
+  if goes_through_stop(plan, 0, stops[0], motion) { return }
+  if goes_through_stop(plan, 1, stops[1], motion) { return }
+  if goes_through_stop(plan, 2, stops[2], motion) { return }
+  none_is_free(
+    stop_extremes(plan.outline, plan.stops[0].spot),
+    stop_extremes(plan.outline, plan.stops[1].spot),
+    stop_extremes(plan.outline, plan.stops[2].spot),
+    clamp_extremes(plan.outline, clamp.spot, clamp.lean),
+    motion,
+  )
+}
+
+spec fn goes_through_stop(plan: Plan, index: Size, place: Blend, motion: Motion) -> Bool {
+  require index < plan.stops.size
+
+  ends = stop_extremes(plan.outline, plan.stops[index].spot)
+  place.work(ends[0], ends[1], motion) < 0
+}
+
+spec fn pushes_clamp_back(plan: Plan, place: Blend, lean: Blend, motion: Motion) -> Bool {
+  clamp = plan.clamp else return false
+  ends = clamp_extremes(plan.outline, clamp.spot, clamp.lean)
+  place.of(lean.work(ends[0], ends[1], motion), lean.work(ends[2], ends[3], motion)) < 0
+}
+
+proof fn none_is_free(
+  firsts: [StopPush],
+  seconds: [StopPush],
+  thirds: [StopPush],
+  clamps: [Push],
+  motion: Motion,
+) {
+  require all_hold(firsts, seconds, thirds, clamps), motion != Motion {}
+  claim (every a in firsts { statics.work(a, motion) < 0 })
+    or (every b in seconds { statics.work(b, motion) < 0 })
+    or (every c in thirds { statics.work(c, motion) < 0 })
+    or (every clamp in clamps { statics.work(clamp, motion) < 0 })
+
+  a = firsts.first_where(push => statics.work(push, motion) >= 0) else return
+  b = seconds.first_where(push => statics.work(push, motion) >= 0) else return
+  c = thirds.first_where(push => statics.work(push, motion) >= 0) else return
+  clamp = clamps.first_where(push => statics.work(push, motion) >= 0) else return
+  prove hold_on(a, b, c, clamp)
+  statics.held_part_cannot_move([a, b, c], clamp, motion)
+}
+
 pub fn escapes(plan: Plan) -> List<Escape> {
   claim never panics
   claim result.is_empty() == passes(plan)

@@ -184,7 +184,7 @@ pub spec fn is_labeled_truly(escape: Escape, stops: [StopPush], clamp: Push?) ->
     and escape.is_driven == (clamp is some(push) and work(push, escape.motion) > 0)
 }
 
-spec fn work(push: Push, motion: Motion) -> Int {
+pub spec fn work(push: Push, motion: Motion) -> Int {
   push.x * motion.x + push.y * motion.y + push.moment * motion.turn
 }
 

@@ -17,6 +17,7 @@ pub table Topic | label: Str {
 pub var topic = Topic.hold
 
 pub live verdict = words.verdict(document.layout)
+pub live is_too_close = review.is_too_close(document.layout)
 pub live escapes = review.escapes(document.layout)
 pub live cautions = review.cautions(document.layout)
 pub live shares = review.shares(document.layout)

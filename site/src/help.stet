@@ -7,7 +7,8 @@ pub view Help(on.close) {
     <h2>"How it works"</h2>
     <p>
       "A flat part can slide two ways and turn. Three stops take those freedoms away, but a stop can "
-      "only push. So a layout passes only when the clamp presses the part onto all three."
+      "only push. So a layout passes only when the clamp presses the part onto all three, even with "
+      "each piece 0.5 mm along its edge from its place, and the lean 2° off."
     </p>
     <p>
       "The part is taken to be rigid, and the stops to have no friction. The clamp's pad grips, so "

@@ -61,6 +61,11 @@ view Escapes() {
         }
       </button>
     </header>
+    if findings.is_too_close {
+      <p class="muted">
+        "This is for a setting that is slightly off. The loads are those as drawn."
+      </p>
+    }
     for index, escape in findings.escapes key index {
       <button
         class="plain choice escape"

@@ -89,7 +89,10 @@ view Steps(job: Job) {
       if job.plan.clamp is some(clamp) {
         <li>"Bolt the clamp in hole " <strong>{clamp.hole.name()}</strong> "."</li>
       }
-      <li>"Swing and slide each arm until its tip is at the place given below, and tighten it."</li>
+      <li>
+        "Swing and slide the arms to set each tip within 0.4 mm, and the clamp's push within 1°, of "
+        "the figures below. Tighten them."
+      </li>
       <li>"Wipe the stops and the part's edges, and lay the part against all three stops."</li>
       <li>"Close the clamp to " <strong>"{job.force} N"</strong> "."</li>
       <li>"Check that a feeler gauge won't go in at any stop, and then measure."</li>

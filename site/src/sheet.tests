@@ -83,3 +83,12 @@ test "on paper there's only the sheet, and an example's fits on one page" {
   expect tab.is_visible("Places") and not tab.is_visible("Print") and not tab.is_visible("Examples")
   expect tab.bounding_box(css(".setup-sheet")).height <= 980.0
 }
+
+test "the sheet says how closely to set the pieces" {
+  tab = open_tab("/")
+  open_example(tab, "Exhaust hanger, which passes")
+  expect steps.verdict(tab) == "Passes" and tab.texts(css(".amount")) == ["42 N", "40 N", "57 N"]
+  tab.click("Setup sheet")
+  expect tab.texts(css(".setup-sheet li"))[4]
+    == "Swing and slide the arms to set each tip within 0.4 mm, and the clamp's push within 1°, of the figures below. Tighten them."
+}

@@ -27,3 +27,11 @@ test "a layout that fails as drawn doesn't blame the setting" {
   tab = open_tab("/")
   expect verdict(tab) == "Fails: it can lift off stop 1" and not tab.is_visible(slightly_off)
 }
+
+test "Aim mends a layout that's too close to the limit" {
+  tab = open_saved(shapes.block_clamped_at(137, -20))
+  expect verdict(tab) == "Fails: too close to the limit"
+  tab.focus("Clamp")
+  tab.click("Aim")
+  expect verdict(tab) == "Passes" and not tab.is_visible(slightly_off)
+}

@@ -72,15 +72,32 @@ const leans: List<Lean> = [
   0, -5, 5, -10, 10, -15, 15, -20, 20, -25, 25, -30, 30, -35, 35, -40, 40, -45, 45,
 ]
 
-// The lean that presses the least pressed stop hardest. It's none if no lean presses all three.
+// Of the leans that pass, the one that presses the least pressed stop hardest. It's a multiple of 5
+// if any of those passes, and none if no lean does.
 pub fn best_lean(plan: Plan, spot: Spot) -> Lean? {
+  claim if result is some(lean) {
+    review.has_margin(plan.outline, review.stop_spots(plan), spot, lean)
+  }
+
   stops = review.stop_pushes(plan)
   holding = leans.filter(lean => statics.holds(stops, push_at(plan.outline, spot, lean)))
-  holding.max_by(lean => {
+
+  // A lean that passes also holds 2 degrees either way, so it's that near to one of these.
+  best_among(holding, plan, spot) else best_among(holding.flat_map(leans_beside), plan, spot)
+}
+
+fn leans_beside(lean: Lean) -> List<Lean> { [-2, -1, 1, 2].filter_map(by => Lean.of(lean + by)) }
+
+fn best_among(choices: [Lean], plan: Plan, spot: Spot) -> Lean? {
+  if choices.is_empty() { return none }
+  stops = review.stop_pushes(plan)
+  ranked = choices.sorted_by(lean => {
     clamp = push_at(plan.outline, spot, lean)
     least = [0, 1, 2].map(index => review.share(stops, index, clamp)).min() else 0.0
-    least.ordered_bits()
+    (-least).ordered_bits()
   })
+
+  ranked.first_where(lean => review.has_margin(plan.outline, review.stop_spots(plan), spot, lean))
 }
 
 // For someone who has no pointer. It tries the middle of each edge first, from the longest down.

@@ -60,3 +60,25 @@ test "a bore can be added without a pointer just if the part is wide enough for 
   plan = strip(bottom, bottom + width)
   expect (with_bore_anywhere(plan) succeeds) == (width >= 10)
 }
+
+test "a lean that's too close to the limit is never the best one" {
+  // From x = 200, the lean has to stay from atan(47 / 59.5) = 38.3 to atan(59 / 60.5) = 44.3.
+  stops = shapes.block_on_close_stops().without(:clamp)
+  expect review.is_too_close(stops.with_clamp(Spot { edge: 2, along: 20 }, -40))
+  expect put_at(stops, :clamp, Spot { edge: 2, along: 20 }).clamp?.lean == -41
+
+  // From x = 210, it has to stay over 43.8.
+  expect review.is_too_close(stops.with_clamp(Spot { edge: 2, along: 10 }, -45))
+  expect best_lean(stops, Spot { edge: 2, along: 10 }) is none
+}
+
+test "there's a best lean wherever any lean passes, and it passes" {
+  set_time_limit(120s)
+  (stops, edge) = (shapes.block_on_close_stops().without(:clamp), each(1, 2))
+  for along in 4..=stops.outline.whole_length(edge) - 4 {
+    spot = Spot { edge, along }
+    passing =
+      List.filled_by(91, i => i - 45).filter(lean => review.passes(stops.with_clamp(spot, lean)))
+    expect if best_lean(stops, spot) is some(best) { passing.has(best) } else { passing.is_empty() }
+  }
+}

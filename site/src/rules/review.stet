@@ -1,7 +1,8 @@
 // Whether a plan passes, what each stop carries, and what else the inspector should know about it.
 import ./hardware {
-  blocks, clamp_bounds, clamp_extremes, push_at, stop_bounds, stop_extremes, stop_push_at,
+  Lean, blocks, clamp_bounds, clamp_extremes, push_at, stop_bounds, stop_extremes, stop_push_at,
 }
+import ./outline { Outline, Spot }
 import ./plan { Piece, Plan }
 import ./statics { Escape, Motion, Push, SmallMotion, StopPush }
 import ./vector { Vector }
@@ -81,11 +82,22 @@ fn failing_setting(plan: Plan) -> Lines? {
   claim if result is some(lines) { not lines.hold() and is_extreme_setting(lines, plan) }
 
   clamp = try plan.clamp
+  failing_extreme(plan.outline, stop_spots(plan), clamp.spot, clamp.lean)
+}
+
+pub fn stop_spots(plan: Plan) -> List<Spot> { plan.stops.map(stop => stop.spot) }
+
+// Whether pieces in these places would hold throughout their margin. It needs no holes for them.
+pub fn has_margin(outline: Outline, stops: [Spot], clamp: Spot, lean: Lean) -> Bool {
+  stops.size == 3 and failing_extreme(outline, stops, clamp, lean) is none
+}
+
+fn failing_extreme(outline: Outline, stops: [Spot], clamp: Spot, lean: Lean) -> Lines? {
   first_to_fail(
-    stop_extremes(plan.outline, plan.stops[0].spot),
-    stop_extremes(plan.outline, plan.stops[1].spot),
-    stop_extremes(plan.outline, plan.stops[2].spot),
-    clamp_extremes(plan.outline, clamp.spot, clamp.lean),
+    stop_extremes(outline, stops[0]),
+    stop_extremes(outline, stops[1]),
+    stop_extremes(outline, stops[2]),
+    clamp_extremes(outline, clamp, lean),
   )
 }
 

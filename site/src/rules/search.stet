@@ -50,8 +50,14 @@ fn first_few(
     if found.size == most_proposals or misfits > most_misfits { break }
     edges = trio.spots.map(spot => spot.edge)
     if edges_used.has(edges) { continue }
-    places = places_for(trio)
-    for place in places[..min(places.size, 5)] {
+
+    var tries = 0
+    for place in places_for(trio) {
+      if tries == 5 { break }
+
+      // Many of the best trios may be too close to the limit, which is no reason to give up.
+      if not review.has_margin(bare.outline, trio.spots, place.spot, place.lean) { continue }
+      tries += 1
       if assemble(bare, trio, place) is some(layout) and accepts(layout) {
         found.push(layout)
         edges_used.add(edges)

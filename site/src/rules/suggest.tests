@@ -227,3 +227,16 @@ test "the clamp's green leaves out the places that are too close to the limit" {
       .filter(it => it.contains(",160"))
     == ["211.4,160 to 137.6,160"]
 }
+
+test "the search goes on past hundreds of layouts that are too close to the limit" {
+  part = Outline(corners_at([(120, 100), (142, 100), (144, 131), (120, 134)], rough: [1]))
+  plan = Plan(part, probes: [:on_edge(Spot { edge: 3, along: 5 })])
+    .with_clamp(Spot { edge: 2, along: 15 }, 7)
+  expect not layouts(plan, true).is_empty()
+}
+
+test "nothing is suggested for a clamp that's kept, if its lean leaves no margin" {
+  bare = Plan(block(rough: [1, 2]))
+  expect layouts(bare.with_clamp(Spot { edge: 2, along: 60 }, -2), true).is_empty()
+  expect not layouts(bare.with_clamp(Spot { edge: 2, along: 60 }, -3), true).is_empty()
+}

@@ -28,3 +28,42 @@ test "a typed corner that's refused gets both ranges, and can be corrected" {
   enter(tab, "Y", "40")
   expect complaint(tab) == "" and tab.attribute(css(".sketch-corner"), "cx") == "82"
 }
+
+// Each screen that has number fields: what's clicked, and then what's given the focus.
+const screens: List<(Text, Text)> = [
+  ("Hold", "Stop 1"), ("Dirt", "Clamp"), ("Hold", "P1"), ("Hold", "P3"),
+  ("Outline tool", "Corner 1"), ("Draw a part", "X"),
+]
+
+table range_of(field: Str) -> Str {
+  "Clamp force (N)"  => "a whole number from 1 to 5000 N."
+  "Speck (µm)"       => "a whole number from 1 to 500 µm."
+  "X"                => "a whole number from 0 to 320 mm."
+  "Y"                => "a whole number from 0 to 240 mm."
+  "From corner (mm)" => "a whole number, 0 mm or more."
+  else               => panic("Say here what this field takes.")
+}
+
+test "every number field says what it takes when it refuses something" {
+  set_time_limit(180s)
+  ((button, piece), text) = (each(screens), each("-1", "12.5", "ten", "99999999999999999999"))
+  tab = open_tab("/")
+  tab.click(button)
+  tab.focus(piece)
+  fields = tab.texts(css("label:has([inputmode=numeric])"))
+  expect fields.size >= 2
+  for field in fields {
+    enter(tab, field, text)
+    expect tab.has_text(css("body"), range_of(field))
+  }
+
+  expect tab.is_disabled("Undo")
+}
+
+test "a number can be at either end of its range, and can be spelled in the usual ways" {
+  (typed, force) = each(("1", 1), ("5000", 5000), (" +12 ", 12), ("1,000", 1000), ("１２", 12))
+  tab = open_tab("/")
+  enter(tab, "Clamp force (N)", typed)
+  tab.reload()
+  expect tab.value("Clamp force (N)") == "{force}"
+}

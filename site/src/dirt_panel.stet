@@ -1,8 +1,10 @@
 // How a speck of dirt on each stop would shift the measurements.
 import fields
 import extra/data_table
+import widgets/toasts
 import ./document
 import ./findings
+import ./number_field { NumberField }
 import ./rules/dirt
 import ./rules/job { Job }
 import ./rules/words
@@ -19,14 +21,12 @@ pub view DirtPanel() {
   <section>
     <header>
       <h3>"A speck of dirt on"</h3>
-      <label class="setting">
-        "Speck (µm)"
-        <input
-          inputmode="numeric"
-          value={document.current.speck}
-          on.change={document.replace_with(Job { ..document.current, speck: value })}
-        />
-      </label>
+      <NumberField
+        field={:speck}
+        number={document.current.speck}
+        on.accept={document.replace_with(Job { ..document.current, speck: value })}
+        on.refuse={toasts.show(value, kind: :error)}
+      />
     </header>
     if findings.nudges.is_empty() {
       <p class="muted">"There are shifts to show once three stops locate the part."</p>

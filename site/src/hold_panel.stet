@@ -1,7 +1,9 @@
 // Whether the part is held, how it can still move, and what each stop carries.
 import icons { Icon }
+import widgets/toasts
 import ./document
 import ./findings
+import ./number_field { NumberField }
 import ./rules/job { Job }
 import ./rules/plan { Piece }
 import ./rules/words
@@ -85,14 +87,12 @@ view Loads() {
   <section>
     <header>
       <h3>"Load on each stop"</h3>
-      <label class="setting">
-        "Clamp force (N)"
-        <input
-          inputmode="numeric"
-          value={document.current.force}
-          on.change={document.replace_with(Job { ..document.current, force: value })}
-        />
-      </label>
+      <NumberField
+        field={:force}
+        number={document.current.force}
+        on.accept={document.replace_with(Job { ..document.current, force: value })}
+        on.refuse={toasts.show(value, kind: :error)}
+      />
     </header>
     for index, share in findings.shares key index {
       <div class="load stop-{index + 1}" class.unpressed={share <= 0.0}>

@@ -2,6 +2,7 @@
 import icons { Icon }
 import ./document
 import ./editor
+import ./number_field { NumberField }
 import ./rules/hardware { Clamp, Head }
 import ./rules/moves
 import ./rules/placing
@@ -81,14 +82,12 @@ view PieceFields(piece: Piece) {
 
   <h2>{words.name_of(piece)} <small>" at {words.position(at)}"</small></h2>
   if document.layout.spot_of(piece) is some(spot) {
-    <label class="setting">
-      "From corner (mm)"
-      <input
-        inputmode="numeric"
-        value={spot.along}
-        on.change={editor.apply(layout => moves.slid_to(layout, piece, value))}
-      />
-    </label>
+    <NumberField
+      field={:along}
+      number={spot.along}
+      on.accept={editor.apply(layout => moves.slid_to(layout, piece, value))}
+      on.refuse={editor.complain(value)}
+    />
   } else {
     <PointFields
       at={at.snapped()}
@@ -121,12 +120,18 @@ view RemoveButton() {
 }
 
 view PointFields(at: Point, on.move: Point) {
-  <label class="setting">
-    "X" <input inputmode="numeric" value={at.x} on.change={on.move(Point { ..at, x: value })}/>
-  </label>
-  <label class="setting">
-    "Y" <input inputmode="numeric" value={at.y} on.change={on.move(Point { ..at, y: value })}/>
-  </label>
+  <NumberField
+    field={:x}
+    number={at.x}
+    on.accept={on.move(Point { ..at, x: value })}
+    on.refuse={editor.complain(value)}
+  />
+  <NumberField
+    field={:y}
+    number={at.y}
+    on.accept={on.move(Point { ..at, y: value })}
+    on.refuse={editor.complain(value)}
+  />
 }
 
 view LeanField(clamp: Clamp) {

@@ -67,3 +67,21 @@ test "a number can be at either end of its range, and can be spelled in the usua
   tab.reload()
   expect tab.value("Clamp force (N)") == "{force}"
 }
+
+test "a decimal comma isn't taken for one after the thousands" {
+  tab = open_tab("/")
+  enter(tab, "Clamp force (N)", each("12,5", "0,500", ""))
+  expect tab.is_visible(Field.force.refusal) and tab.is_disabled("Undo")
+}
+
+test "a typed corner that crosses the outline still says so" {
+  tab = open_tab("/")
+  tab.click("Draw a part")
+  for (x, y) in [(0, 80), (320, 80), (320, 240), (150, 0)] {
+    tab.type("X", "{x}")
+    enter(tab, "Y", "{y}")
+  }
+
+  expect complaint(tab) == "The outline can't cross itself, or come within 2 mm of itself."
+  expect tab.count(css(".sketch-corner")) == 3
+}

@@ -1,6 +1,8 @@
 // What the board, the strip under it and the side column show while a new part is being drawn.
 import ./drawing { Label, path_through }
-import ./rules/plate { Point, X, Y }
+import ./editor
+import ./number_field { Field }
+import ./rules/plate { Point }
 import ./rules/vector { Vector }
 import ./rules/words
 import ./sketch
@@ -33,19 +35,28 @@ pub view SketchLines() {
 }
 
 pub view SketchControls() {
-  var x: X? = none
-  var y: Y? = none
+  var x = ""
+  var y = ""
+
+  // What's refused stays in its field, to be corrected.
+  fn explain_refusals() {
+    refused = [(Field.x, @x), (Field.y, @y)].filter(
+      ((field, text)) => not text.is_blank() and field.read(text) is none
+    )
+    editor.complain(refused.map(((field, _)) => field.refusal).join(" "))
+  }
 
   fn add_typed() {
-    sketch.add(Point { x: @x else return, y: @y else return })
-    (@x, @y) = (none, none)
+    explain_refusals()
+    sketch.add(Point { x: Field.x.read(@x) else return, y: Field.y.read(@y) else return })
+    (@x, @y) = ("", "")
     Window.focus("corner-x")
   }
 
-  <form on.submit={add_typed()}>
+  <form on.submit={add_typed()} on.change={explain_refusals()}>
     <label class="setting">"X" <input id="corner-x" inputmode="numeric" value={edit @x}/></label>
     <label class="setting">"Y" <input inputmode="numeric" value={edit @y}/></label>
-    <button class="small" disabled={@x is none or @y is none}>"Add corner"</button>
+    <button class="small" disabled={@x.is_blank() or @y.is_blank()}>"Add corner"</button>
   </form>
   <button class="ghost small remove" on.click={sketch.abandon()}>"Cancel"</button>
   <button class="primary small" disabled={sketch.corners.size < 3} on.click={sketch.finish()}>

@@ -58,3 +58,11 @@ test "random use never breaks the page" {
   tab = open_tab("/")
   tab.run_random_steps(120)
 }
+
+test "on a phone, the zoom buttons cover none of the plate" {
+  tab = open_tab("/")
+  tab.resize(390, 800)
+  for button in ["Zoom in", "Zoom out", "Show all"] {
+    expect not tab.bounding_box(button).overlaps(tab.bounding_box(css("#board .plate")))
+  }
+}

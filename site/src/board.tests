@@ -66,3 +66,19 @@ test "on a phone, the zoom buttons cover none of the plate" {
     expect not tab.bounding_box(button).overlaps(tab.bounding_box(css("#board .plate")))
   }
 }
+
+test "no button covers the plate or another button, in a window of any shape" {
+  set_time_limit(120s)
+  tab = open_blank_tab()
+  if each(false, true) { tab.add_touch_screen() }
+  tab.visit("/")
+  for width in [320, 390, 640, 641, 844, 960, 961, 1280, 1920] {
+    for height in [390, 800, 1400] {
+      tab.resize(width, height)
+      plate = tab.bounding_box(css("#board .plate"))
+      buttons = tab.bounding_boxes(css(".bench button"))
+      expect buttons.size == 9 and not buttons.any(button => button.overlaps(plate))
+      expect buttons.all(button => buttons.count(other => other.overlaps(button)) == 1)
+    }
+  }
+}

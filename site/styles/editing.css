@@ -71,10 +71,13 @@
 .guide ol { display: grid; gap: 0.5rem; margin: 0; padding-inline-start: 1.2rem }
 .inspector button { align-self: center; margin-block: 0 }
 
-/* The zoom buttons go down the side, clear of the columns' letters. */
+/* The zoom buttons have a strip of their own, down the side or on a phone under the plate. */
+.stage { padding-right: 2.6rem }
 .stage div:has(> button) { inset: 0.75rem 0.3rem auto auto; flex-direction: column }
 
 @media (max-width: 40rem) {
+  .stage { padding: 0 0 2.5rem }
+  .stage div:has(> button) { inset: auto 0.6rem 0.4rem auto; flex-direction: row }
   .toolbar { gap: 0 }
   .toolbar button { flex: 1; flex-direction: column; gap: 0.1rem; height: auto; padding: 0.35rem 0; font-size: 0.75rem }
   .toolbar small { display: none }

@@ -42,6 +42,7 @@
 }
 
 @media screen and (max-width: 40rem) {
+  .bench { grid-template-rows: auto calc(min(77vw, 70dvh) + 2.5rem) auto }
   .top-bar { gap: 0.4rem 0.5rem; padding-inline: 0.6rem }
   .top-bar h1 span { position: absolute; clip-path: inset(50%) }
   .top-bar .actions { gap: 0 }

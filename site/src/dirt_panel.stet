@@ -1,7 +1,6 @@
 // How a speck of dirt on each stop would shift the measurements.
 import fields
 import extra/data_table
-import widgets/toasts
 import ./document
 import ./findings
 import ./number_field { NumberField }
@@ -25,7 +24,6 @@ pub view DirtPanel() {
         field={:speck}
         number={document.current.speck}
         on.accept={document.replace_with(Job { ..document.current, speck: value })}
-        on.refuse={toasts.show(value, kind: :error)}
       />
     </header>
     if findings.nudges.is_empty() {

@@ -1,6 +1,5 @@
 // Whether the part is held, how it can still move, and what each stop carries.
 import icons { Icon }
-import widgets/toasts
 import ./document
 import ./findings
 import ./number_field { NumberField }
@@ -91,7 +90,6 @@ view Loads() {
         field={:force}
         number={document.current.force}
         on.accept={document.replace_with(Job { ..document.current, force: value })}
-        on.refuse={toasts.show(value, kind: :error)}
       />
     </header>
     for index, share in findings.shares key index {

@@ -86,7 +86,6 @@ view PieceFields(piece: Piece) {
       field={:along}
       number={spot.along}
       on.accept={editor.apply(layout => moves.slid_to(layout, piece, value))}
-      on.refuse={editor.complain(value)}
     />
   } else {
     <PointFields
@@ -120,18 +119,8 @@ view RemoveButton() {
 }
 
 view PointFields(at: Point, on.move: Point) {
-  <NumberField
-    field={:x}
-    number={at.x}
-    on.accept={on.move(Point { ..at, x: value })}
-    on.refuse={editor.complain(value)}
-  />
-  <NumberField
-    field={:y}
-    number={at.y}
-    on.accept={on.move(Point { ..at, y: value })}
-    on.refuse={editor.complain(value)}
-  />
+  <NumberField field={:x} number={at.x} on.accept={on.move(Point { ..at, x: value })}/>
+  <NumberField field={:y} number={at.y} on.accept={on.move(Point { ..at, y: value })}/>
 }
 
 view LeanField(clamp: Clamp) {

@@ -1,6 +1,7 @@
 // The fields that take a number. They read their own text, since one that's tied to a number can
 // only say that an entry isn't valid, and not what it takes.
 import unicode
+import widgets/toasts
 import ./rules/job { Microns, Newtons }
 import ./rules/plate { X, Y }
 
@@ -35,9 +36,10 @@ fn whole_number(text: Str) -> Int? {
   if rest.size == 3 and (try thousands.to_int()) != 0 { (thousands + rest).to_int() } else { none }
 }
 
-pub view NumberField(field: Field, number: Int, on.accept: Int, on.refuse: Text) {
+pub view NumberField(field: Field, number: Int, on.accept: Int) {
   fn enter(text: Str) {
-    if field.read(text) is some(typed) { on.accept(typed) } else { on.refuse(field.refusal) }
+    typed = field.read(text) else return toasts.show(field.refusal, kind: :error)
+    on.accept(typed)
   }
 
   <label class="setting">

@@ -85,3 +85,11 @@ test "a typed corner that crosses the outline still says so" {
   expect complaint(tab) == "The outline can't cross itself, or come within 2 mm of itself."
   expect tab.count(css(".sketch-corner")) == 3
 }
+
+test "a refusal is still shown if the field is left by a press on the plate" {
+  tab = open_tab("/")
+  tab.focus("P1")
+  tab.type("X", "321")
+  steps.click_at(tab, 280.0, 200.0)
+  expect tab.is_visible("X must be a whole number from 0 to 320 mm.")
+}

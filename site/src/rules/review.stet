@@ -278,7 +278,6 @@ proof fn none_is_free(
   b = seconds.first_where(push => statics.work(push, motion) >= 0) else return
   c = thirds.first_where(push => statics.work(push, motion) >= 0) else return
   clamp = clamps.first_where(push => statics.work(push, motion) >= 0) else return
-  prove hold_on(a, b, c, clamp)
   statics.held_part_cannot_move([a, b, c], clamp, motion)
 }
 

@@ -8,8 +8,16 @@ pub const most_corners = 60
 // The outline never comes nearer to itself than this, which also keeps it from crossing itself.
 const least_thickness = 2.0
 
-// `is_rough` is about the edge from this corner to the next.
-pub data Corner is Json { at: Point, is_rough: Bool = false }
+// The edges by which the part's drawing locates it, and how many stops have to be on each.
+pub table Datum | letter: Str | stops: Size {
+  a             | "A"         | 2
+  b             | "B"         | 1
+}
+
+pub Datum is Json
+
+// `is_rough` and `datum` are about the edge from this corner to the next.
+pub data Corner is Json { at: Point, is_rough: Bool = false, datum: Datum? = none }
 
 // A place on an edge, as a distance from the corner where that edge starts.
 pub data Spot is Json { edge: Size, along: Size }
@@ -46,8 +54,8 @@ fn Outline.exactly(corners: [Corner]) -> Outline {
 fn reversed(corners: [Corner]) -> List<Corner> {
   count = corners.size
   List.filled_by(count, i => Corner {
+    ..corners[count - 1 - i],
     at: corners[(count - i) % count].at,
-    is_rough: corners[count - 1 - i].is_rough,
   })
 }
 
@@ -115,6 +123,7 @@ pub fn Outline.edge_count(self) -> Size { @corners.size }
 pub fn Outline.edge(self, index: Size) -> Segment { edge_of(@corners, index) }
 pub fn Outline.edges(self) -> List<Segment> { List.filled_by(@edge_count(), index => @edge(index)) }
 pub fn Outline.is_rough(self, edge: Size) -> Bool { @corners[edge].is_rough }
+pub fn Outline.datum(self, edge: Size) -> Datum? { @corners[edge].datum }
 pub fn Outline.inward(self, edge: Size) -> Vector { @edge(edge).direction().left() }
 pub fn Outline.position(self, spot: Spot) -> Vector { @edge(spot.edge).at(F64(spot.along)) }
 
@@ -197,26 +206,40 @@ pub fn Outline.with_rough_toggled(self, edge: Size) -> Outline {
   Outline.exactly(corners)
 }
 
+pub fn Outline.with_datum(self, edge: Size, datum: Datum?) -> Outline {
+  var corners = @corners
+  corners[edge].datum = datum
+  Outline.exactly(corners)
+}
+
 pub fn Outline.with_corner_moved(self, index: Size, to: Point) -> Outline {
   var corners = @corners
   corners[index].at = to
   Outline.exactly(corners)
 }
 
-// Both halves of a rough edge are rough.
+// Both halves of a rough edge are rough, and both halves of a datum have its letter.
 pub fn Outline.with_edge_split(self, edge: Size, at: Point) -> Outline {
   var corners = @corners
-  corners.insert(edge + 1, Corner { at, is_rough: @is_rough(edge) })
+  corners.insert(edge + 1, Corner { ..@corners[edge], at })
   Outline.exactly(corners)
 }
 
-// The edge that takes the place of two is rough if either of them was.
+// The edge that takes the place of two is rough if either of them was, and has a letter only if
+// both had it.
 pub fn Outline.without_corner(self, index: Size) -> Outline {
   var corners = @corners
-  if @is_rough(index) {
-    corners[(index + corners.size - 1) % corners.size].is_rough = true
-  }
-
+  before = @edge_before(index)
+  if @is_rough(index) { corners[before].is_rough = true }
+  if @datum(index) != @datum(before) { corners[before].datum = none }
   _ = corners.remove(index)
   Outline.exactly(corners)
 }
+
+// The letters that removing this corner would drop.
+pub fn Outline.letters_lost_with(self, corner: Size) -> List<Datum> {
+  sides = [@datum(@edge_before(corner)), @datum(corner)]
+  Datum.all.filter(datum => sides.count(side => side == datum) == 1)
+}
+
+fn Outline.edge_before(self, corner: Size) -> Size { (corner + @edge_count() - 1) % @edge_count() }

@@ -1,4 +1,4 @@
-import ./shapes { block, corners_at, elbow }
+import ./shapes { block, corners_at, elbow, letters }
 
 fn rough_edges(outline: Outline) -> List<Bool> { outline.corners.map(corner => corner.is_rough) }
 
@@ -67,4 +67,37 @@ test "a point that's level with a corner is on the right side of the outline" {
   expect [20.0, 100.0, 180.0].map(x => diamond.contains(Vector { x, y: 100.0 }))
     == [false, true, false]
   expect not diamond.contains(Vector { x: 20.0, y: 150.0 })
+}
+
+test "an edge has one letter at most, which can be cleared, and it may be rough too" {
+  marked = block(rough: [0]).with_datum(0, :a).with_datum(2, :a).with_datum(3, :b)
+  expect letters(marked) == "A-AB" and marked.is_rough(0)
+  expect letters(marked.with_datum(0, :b).with_datum(2, none)) == "B--B"
+  expect letters(marked.with_rough_toggled(0)) == "A-AB"
+}
+
+test "both halves of a datum have its letter" {
+  marked = block().with_datum(0, :a).with_datum(3, :b)
+  expect letters(marked.with_edge_split(0, Point { x: 160, y: 80 })) == "AA--B"
+  expect letters(marked.with_edge_split(1, Point { x: 220, y: 99 })) == "A---B"
+  expect letters(marked.with_edge_split(3, Point { x: 100, y: 99 })) == "A--BB"
+}
+
+test "removing a corner keeps a letter only if both edges had it, and tells which were dropped" (
+  before: Datum?,
+  after: Datum?,
+) {
+  (corner, edge_before, joined) = each((0, 3, 2), (1, 0, 0), (3, 2, 2))
+  marked = block().with_datum(edge_before, before).with_datum(corner, after)
+  expect marked.without_corner(corner) == block()
+    .without_corner(corner)
+    .with_datum(joined, if before == after { before } else { none })
+  expect marked.letters_lost_with(corner)
+    == Datum.all.filter(datum => before != after and (before == datum or after == datum))
+}
+
+test "an outline that's drawn clockwise keeps its letters" {
+  var drawn = corners_at([(100, 80), (100, 160), (220, 160), (220, 80)])
+  drawn[0].datum = :b
+  expect letters(Outline(drawn)) == "---B"
 }

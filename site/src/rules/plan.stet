@@ -2,7 +2,7 @@
 // built, though it may not hold the part.
 import json { Json }
 import ./hardware { Capsule, Clamp, Head, Lean, Probe, Stop, blocks, overlap }
-import ./outline { Outline, Spot }
+import ./outline { Datum, Outline, Spot }
 import ./plate { Hole }
 import ./vector { Vector }
 
@@ -372,6 +372,10 @@ fn Plan.follow(self, spot: Spot, outline: Outline, shift: Vector, margin: Size) 
 // Marking an edge moves nothing.
 pub fn Plan.with_rough_toggled(self, edge: Size) -> Plan {
   Plan(@outline.with_rough_toggled(edge), @stops, @clamp, @probes)
+}
+
+pub fn Plan.with_datum(self, edge: Size, datum: Datum?) -> Plan {
+  Plan(@outline.with_datum(edge, datum), @stops, @clamp, @probes)
 }
 
 pub fn Plan.pieces(self) -> List<Piece> {

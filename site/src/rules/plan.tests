@@ -256,3 +256,12 @@ test "a change to the outline takes as few pieces from their holes as it can" (
   expect moved.size == fewest
   expect moved.all(piece => hole_of(after, piece) == hole_if_new(after, piece))
 }
+
+test "the letters stay when a corner or the whole part is moved, and are saved" {
+  plan = shapes.lettered(nested_block(), a: [0], b: [3])
+  expect plan.stops == nested_block().stops
+  moved = reshaping.with_part_shifted(plan, Vector { x: 20.0, y: -20.0 })
+  reshaped = reshaping.with_corner_at(moved, 0, Point { x: 115, y: 58 })
+  expect shapes.letters(reshaped.outline) == "A--B"
+  expect json.try_decode<Plan>(json.encode(reshaped)) == reshaped
+}

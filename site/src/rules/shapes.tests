@@ -53,3 +53,15 @@ pub fn block_on_close_stops() -> Plan {
     .with_stop(2, Spot { edge: 3, along: 60 })
     .with_clamp(Spot { edge: 2, along: 46 }, -20)
 }
+
+// Marks some edges as datum A, and some as B.
+pub fn lettered(take plan: Plan, a: [Size] = [], b: [Size] = []) -> Plan {
+  for edge in a { plan = plan.with_datum(edge, :a) }
+  for edge in b { plan = plan.with_datum(edge, :b) }
+  plan
+}
+
+// Each edge's letter in turn, with a dash for one that has none.
+pub fn letters(outline: Outline) -> Text {
+  outline.corners.map(corner => corner.datum?.letter else "-").join("")
+}

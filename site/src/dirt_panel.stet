@@ -57,7 +57,9 @@ view Shifts() {
   }
   <ShiftTable job={Job { ..document.current, plan: document.layout }} marked={findings.dirty_stop}/>
   <p class="muted">{shift_key}" The picture exaggerates the shifts."</p>
-  if findings.verdict.grade != :passed {
+  if findings.is_off_datums {
+    <p class="muted">"These figures are for stops that are off the part's datums."</p>
+  } else if findings.verdict.grade != :passed {
     doubt = if findings.is_too_close { "may not do once it's set up" } else { "doesn't do yet" }
     <p class="muted">
       "These figures suppose that the part is pressed onto its stops, which this layout {doubt}."

@@ -18,6 +18,7 @@ pub var topic = Topic.hold
 
 pub live verdict = words.verdict(document.layout)
 pub live is_too_close = review.is_too_close(document.layout)
+pub live is_off_datums = review.is_off_datums(document.layout)
 pub live escapes = review.escapes(document.layout)
 pub live cautions = review.cautions(document.layout)
 pub live shares = review.shares(document.layout)

@@ -35,3 +35,17 @@ test "Aim mends a layout that's too close to the limit" {
   tab.click("Aim")
   expect verdict(tab) == "Passes" and not tab.is_visible(slightly_off)
 }
+
+test "a layout that's off its datums keeps its loads and shifts, lists no motion, and isn't to be used" {
+  counts = "Datum A has 1 stop and needs 2. Datum B has 2 stops and needs 1."
+  plan = shapes.block_clamped_at(160, -20).with_probe(0, :bore(Point { x: 205, y: 145 }))
+  tab = open_saved(shapes.lettered(plan, a: [3], b: [0]))
+  expect tab.texts(css(".verdict.failed :is(h2, p)")) == ["Fails: off its datums", counts]
+  expect tab.texts(css(".amount")) == ["64 N", "30 N", "34 N"]
+  expect tab.count(css(".escape")) == 0 and tab.count(css(".displaced")) == 0
+  tab.click("Dirt")
+  expect tab.texts(css(".shifts td")).last() == "70.7"
+  expect tab.is_visible("These figures are for stops that are off the part's datums.")
+  tab.click("Setup sheet")
+  expect tab.texts(css(".stamp p")) == ["Do not use this layout. Fails: off its datums.", counts]
+}

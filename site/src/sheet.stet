@@ -72,6 +72,7 @@ view Stamp(plan: Plan) {
       <p><strong>"Passes. "</strong>{verdict.detail}</p>
     } else {
       <p><strong>"Do not use this layout. "</strong>"{verdict.title}."</p>
+      if review.is_off_datums(plan) { <p>{verdict.detail}</p> }
     }
     for index, caution in review.cautions(plan) key index {
       <p>"Caution: {words.caution_text(caution)}"</p>

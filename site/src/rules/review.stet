@@ -1,4 +1,5 @@
 // Whether a plan passes, what each stop carries, and what else the inspector should know about it.
+import ./datums
 import ./hardware {
   Lean, blocks, clamp_bounds, clamp_extremes, push_at, stop_bounds, stop_extremes, stop_push_at,
 }
@@ -68,7 +69,7 @@ fn drawn_lines(plan: Plan) -> Lines {
 // setting at the end of the margin doesn't.
 fn worst_lines(plan: Plan) -> Lines {
   claim never panics
-  claim result.hold() == passes(plan)
+  claim result.hold() == is_held(plan)
   claim result == drawn_lines(plan) or (is_too_close(plan) and is_extreme_setting(result, plan))
 
   drawn = drawn_lines(plan)
@@ -190,6 +191,23 @@ spec fn holds_at_extremes(plan: Plan) -> Bool {
 
 pub fn passes(plan: Plan) -> Bool {
   claim never panics
+  claim result
+    == (holds_however_rounded(plan) and holds_at_extremes(plan) and datums.is_on_datums(plan))
+
+  datums.are_met(plan) and is_held(plan)
+}
+
+// It would pass, if its stops were on its datums.
+pub fn is_off_datums(plan: Plan) -> Bool {
+  claim never panics
+  claim result == (is_held(plan) and not datums.is_on_datums(plan))
+
+  not datums.are_met(plan) and is_held(plan)
+}
+
+// All three stops are pressed throughout the margin, whichever edges they're on.
+pub fn is_held(plan: Plan) -> Bool {
+  claim never panics
   claim result == (holds_however_rounded(plan) and holds_at_extremes(plan))
 
   drawn_lines(plan).hold() and failing_setting(plan) is none
@@ -283,7 +301,7 @@ proof fn none_is_free(
 
 pub fn escapes(plan: Plan) -> List<Escape> {
   claim never panics
-  claim result.is_empty() == passes(plan)
+  claim result.is_empty() == is_held(plan)
   claim every escape in result {
     statics.is_free(escape.motion, worst_lines(plan).stops, worst_lines(plan).clamp)
       and statics.is_labeled_truly(escape, worst_lines(plan).stops, worst_lines(plan).clamp)

@@ -1,4 +1,5 @@
 // What the page says about a plan.
+import ./datums
 import ./hardware { Probe }
 import ./outline { Flaw }
 import ./plan { Misfit, Piece, Plan }
@@ -38,6 +39,7 @@ pub fn verdict(plan: Plan) -> Verdict {
   claim (result.grade == :passed) == review.passes(plan)
   claim (result.title == "Passes") == review.passes(plan)
   claim (result.title == "Fails: too close to the limit") == review.is_too_close(plan)
+  claim (result.title == "Fails: off its datums") == review.is_off_datums(plan)
   claim if result.grade == :unfinished { plan.stops.size < 3 or plan.clamp is none }
 
   if review.is_too_close(plan) {
@@ -47,6 +49,10 @@ pub fn verdict(plan: Plan) -> Verdict {
       detail: "A small error in setting up would let the part move. "
         + "Move or lean the clamp, or spread the stops.",
     }
+  }
+
+  if review.is_off_datums(plan) {
+    return Verdict { grade: :failed, title: "Fails: off its datums", detail: datum_counts(plan) }
   }
 
   escapes = review.escapes(plan)
@@ -82,6 +88,15 @@ pub fn verdict(plan: Plan) -> Verdict {
   }
 
   Verdict { grade: :failed, title: "Fails: it can lift off {stops}", detail }
+}
+
+fn datum_counts(plan: Plan) -> Text {
+  datums.marked(plan.outline)
+    .map(datum => {
+      has = datums.stops_on(plan, datum).with_noun("stop", "stops")
+      "Datum {datum.letter} has {has} and needs {datum.stops}."
+    })
+    .join(" ")
 }
 
 fn loose(escape: Escape) -> Verdict {

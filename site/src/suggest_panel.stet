@@ -2,6 +2,7 @@
 import ./document
 import ./drawing { Fixture, Part, Points, Upright }
 import ./editor
+import ./rules/datums
 import ./rules/dirt
 import ./rules/plan { Plan }
 import ./rules/review
@@ -29,14 +30,24 @@ pub view SuggestPanel() {
       <p class="present">"On the plate now: " <span class="gain">{worst_shift(gain)}</span></p>
     }
     for index, layout in @found key index { <Suggestion layout={layout} number={index + 1}/> }
-    if @found.is_empty() {
-      <p class="alert warning">
-        "No layout was found. The search doesn't try every place. "
-        "Stops need smooth edges that face at least two ways, with free holes behind them."
-        if @bare.clamp is not none { " Try letting the clamp move." }
-      </p>
-    }
+    if @found.is_empty() { <NothingFound/> }
   </section>
+}
+
+view NothingFound() {
+  rough = datums.all_rough(@bare.outline)
+
+  <p class="alert warning">
+    "No layout was found. "
+    if rough.is_empty() {
+      "The search doesn't try every place. "
+      "Stops need smooth edges that face at least two ways, with free holes behind them."
+      if not datums.marked(@bare.outline).is_empty() { " They have to be on the datums too." }
+      if @bare.clamp is not none { " Try letting the clamp move." }
+    } else {
+      "Every edge of {words.datums_named(rough)} is rough, and no stop is suggested on a rough edge."
+    }
+  </p>
 }
 
 view Suggestion(layout: Plan, number: Int) {

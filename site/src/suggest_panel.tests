@@ -1,10 +1,11 @@
 import json
 import test_tabs { BrowserTab, css, open_tab }
 import ./rules/hardware { Probe }
-import ./rules/job { Job }
+import ./rules/job { Example, Job }
 import ./rules/outline { Corner, Outline }
 import ./rules/plan { Plan }
 import ./rules/plate { Point }
+import ./rules/shapes
 import ./rules/vector { Vector }
 import ./steps { verdict }
 
@@ -115,4 +116,25 @@ test "a suggestion's light loads aren't shown as zero" {
   steps.enter(tab, "Clamp force (N)", "1")
   tab.click("Suggestions")
   expect tab.texts(css(".suggestion small"))[1] == "Loads of under 1 N, under 1 N, under 1 N"
+}
+
+fn open_bracket_on_datums() -> BrowserTab {
+  tab = steps.open_saved(shapes.lettered(Example.bracket.job().plan, a: [0], b: [8]))
+  tab.click("Suggestions")
+  tab
+}
+
+test "a datum whose edges are all rough is named as the reason for finding nothing" {
+  set_time_limit(120s)
+  tab = open_bracket_on_datums()
+  tab.click("Use layout 1")
+  expect verdict(tab) == "Passes" and tab.count(css(".suggestion")) == 1
+  tab.click("Rough tool")
+  tab.press_in("Rough from (60, 196) to (60, 56)", "space")
+  expect tab.count(css(".suggestion")) == 0 and verdict(tab) == "Passes"
+  expect tab.texts(css(".topic .alert")) == [
+    "No layout was found. Every edge of datum B is rough, and no stop is suggested on a rough edge.",
+  ]
+  tab.press_in("Rough from (60, 56) to (244, 56)", "space")
+  expect tab.has_text(css(".topic .alert"), "Every edge of datums A and B is rough")
 }

@@ -11,6 +11,17 @@ fn is_marked(outline: Outline, datum: Datum) -> Bool {
   outline.corners.any(corner => corner.datum == datum)
 }
 
+// The letter of each stop's edge in a layout that's on its datums: A, then B, and then none.
+pub fn wanted(outline: Outline) -> List<Datum?> {
+  lettered = marked(outline).flat_map(datum => List.filled(datum.stops, some(datum)))
+  List.filled_by(3, index => lettered.get(index) else none)
+}
+
+// The datums that no stop can be suggested for, since all their edges are rough.
+pub fn all_rough(outline: Outline) -> List<Datum> {
+  marked(outline).filter(datum => outline.smooth_edges(datum).is_empty())
+}
+
 pub fn stops_on(plan: Plan, datum: Datum) -> Size {
   plan.stops.count(stop => plan.outline.datum(stop.spot.edge) == datum)
 }

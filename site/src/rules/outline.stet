@@ -120,6 +120,7 @@ fn gap_beside_corner(before: Segment, after: Segment) -> F64 {
 }
 
 pub fn Outline.edge_count(self) -> Size { @corners.size }
+pub fn Outline.edge_numbers(self) -> List<Size> { List.filled_by(@edge_count(), edge => edge) }
 pub fn Outline.edge(self, index: Size) -> Segment { edge_of(@corners, index) }
 pub fn Outline.edges(self) -> List<Segment> { List.filled_by(@edge_count(), index => @edge(index)) }
 pub fn Outline.is_rough(self, edge: Size) -> Bool { @corners[edge].is_rough }
@@ -142,6 +143,11 @@ pub fn Outline.rough_edges(self) -> List<Segment> {
   }
 
   rough
+}
+
+// The edges that aren't rough and have this letter, or that have none.
+pub fn Outline.smooth_edges(self, datum: Datum?) -> List<Size> {
+  @edge_numbers().filter(edge => not @is_rough(edge) and @datum(edge) == datum)
 }
 
 // The edge from a corner to the next. Claims use this, so that they don't share a slip in `edge`.

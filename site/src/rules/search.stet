@@ -1,13 +1,17 @@
 // Looks for layouts that dirt disturbs little. It only proposes them, so it's free to round and to
 // guess. suggest.stet decides whether one may be offered.
+import ./datums
 import ./dirt { Gauge, Nudge }
 import ./hardware { Head, Lean, blocks }
-import ./outline { Outline, Spot }
+import ./outline { Datum, Outline, Spot }
 import ./plan { Misfit, Piece, Plan, corner_margin }
 import ./review
 
 // About this many spots round the part are tried for each stop.
 const spot_count = 44
+
+// With datums, each stop has fewer edges to go on, and those get this many however short they are.
+const spots_per_datum = 28
 const leans: List<Lean> = [0, -15, 15, -30, 30, -45, 45]
 
 const most_proposals = 3
@@ -71,20 +75,28 @@ fn first_few(
   found
 }
 
-// Every way to locate the part on three spots, with the best first.
+// Every way to locate the part on three spots that are on its datums, with the best first.
 fn trios(plan: Plan, spacing: Spacing) -> List<Trio> {
-  smooth = spread_spots(plan.outline, spacing, edge => not plan.outline.is_rough(edge))
-  spots = thinned(
-    smooth.filter(spot => has_free_hole(plan, :stop(0), hardware.stop_head(plan.outline, spot)))
-  )
+  wanted = datums.wanted(plan.outline)
+  spots = if wanted[0] is none {
+    stop_spots(plan, spacing, none, spot_count)
+  } else {
+    // The middle stop shares its letter with one of the others.
+    [wanted[0], wanted[2]].flat_map(datum => stop_spots(plan, spacing, datum, spots_per_datum))
+  }
+
+  letters = spots.map(spot => plan.outline.datum(spot.edge))
   pushes = spots.map(spot => hardware.stop_push_at(plan.outline, spot))
   measured = plan.probes.map(probe => Gauge.of(probe, plan.outline))
   ends = [plan.outline.bounds().from, plan.outline.bounds().to].map(at => Gauge { at })
 
   var found = List<Trio>()
   for c in 0..spots.size {
+    if letters[c] != wanted[2] { continue }
     for b in 0..c {
+      if letters[b] != wanted[1] { continue }
       for a in 0..b {
+        if letters[a] != wanted[0] { continue }
         nudges = dirt.nudges([pushes[a], pushes[b], pushes[c]])
         if nudges.is_empty() { continue }
 
@@ -105,17 +117,25 @@ fn worst_of(gauges: [Gauge], nudges: [Nudge]) -> F64 {
   worst
 }
 
-// Spots at even steps along the chosen edges. A long edge has one near each end.
-fn spread_spots(outline: Outline, spacing: Spacing, is_chosen: fn(Size) -> Bool) -> List<Spot> {
-  edges = List.filled_by(outline.edge_count(), edge => edge).filter(edge => is_chosen(edge))
+// About `count` spots for a stop, on the smooth edges that have this letter.
+fn stop_spots(plan: Plan, spacing: Spacing, datum: Datum?, count: Size) -> List<Spot> {
+  smooth = spread_spots(plan.outline, spacing, plan.outline.smooth_edges(datum), count)
+  thinned(
+    smooth.filter(spot => has_free_hole(plan, :stop(0), hardware.stop_head(plan.outline, spot))),
+    count,
+  )
+}
+
+// Spots at even steps along these edges. A long edge has one near each end.
+fn spread_spots(outline: Outline, spacing: Spacing, edges: [Size], count: Size) -> List<Spot> {
   if spacing == :tight { return edges.flat_map(edge => all_spots(outline, edge)) }
-  step = max(edges.sum(edge => outline.edge(edge).length()) / F64(spot_count), 4.0)
+  step = max(edges.sum(edge => outline.edge(edge).length()) / F64(count), 4.0)
 
   var spots = List<Spot>()
   for edge in edges {
     length = outline.whole_length(edge)
     usable = length - 4 * corner_margin
-    steps = (F64(usable) / step).to_int_clamped(0, spot_count)
+    steps = (F64(usable) / step).to_int_clamped(0, count)
     if steps == 0 {
       spots.push(Spot { edge, along: length / 2 })
       continue
@@ -135,8 +155,8 @@ fn all_spots(outline: Outline, edge: Size) -> List<Spot> {
 }
 
 // Tight spots, or one on each of many short edges, would make too many trios.
-fn thinned(spots: [Spot]) -> List<Spot> {
-  count = min(spots.size, spot_count + 8)
+fn thinned(spots: [Spot], about: Size) -> List<Spot> {
+  count = min(spots.size, about + 8)
   List.filled_by(count, index => spots[index * spots.size / count])
 }
 
@@ -152,8 +172,8 @@ fn clamp_places(plan: Plan, spacing: Spacing) -> List<ClampPlace> {
     return [ClampPlace { spot: clamp.spot, lean: clamp.lean, head: clamp.head(plan.outline) }]
   }
 
-  spots = spread_spots(plan.outline, spacing, _ => true)
-  places = (if spacing == :tight { thinned(spots) } else { spots }).flat_map(spot => {
+  spots = spread_spots(plan.outline, spacing, plan.outline.edge_numbers(), spot_count)
+  places = (if spacing == :tight { thinned(spots, spot_count) } else { spots }).flat_map(spot => {
     leans.map(lean => ClampPlace {
       spot,
       lean,

@@ -1,4 +1,5 @@
 // What the page suggests, and the rules that a suggestion keeps.
+import ./datums
 import ./dirt
 import ./hardware { Capsule, Stop, blocks }
 import ./outline { Spot }
@@ -56,6 +57,7 @@ pub spec fn clamp_leaves_probe_room(plan: Plan) -> Bool {
 spec fn may_be_offered(layout: Plan, plan: Plan, keeps_clamp: Bool) -> Bool {
   opaque
   passes(layout)
+    and datums.is_on_datums(layout)
     and layout.outline == plan.outline
     and layout.probes == plan.probes
     and (every stop in layout.stops { is_fit_to_suggest(stop, layout) })
@@ -120,7 +122,7 @@ fn is_good_place(layout: Plan, piece: Piece) -> Bool {
 
 // What the green promises about the layout that comes of putting a piece on it.
 spec fn keeps_promise(layout: Plan, piece: Piece) -> Bool {
-  passes(layout) and match piece {
+  passes(layout) and datums.is_on_datums(layout) and match piece {
     :stop(index) => layout.stops.get(index) is some(stop) and is_fit_to_suggest(stop, layout)
     else =>
       layout.clamp is some(clamp) and leaves_probe_room(clamp.footprint(layout.outline), layout)

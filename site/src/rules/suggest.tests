@@ -4,7 +4,7 @@ import ./job { Example }
 import ./moves
 import ./outline { Outline, Spot }
 import ./plate
-import ./shapes { block, corners_at, elbow, nested_block }
+import ./shapes { block, corners_at, elbow, lettered, nested_block }
 import ./vector { Vector }
 
 fn worst_shift(plan: Plan) -> F64 { dirt.worst_gain(plan) else panic("It has a point.") }
@@ -239,4 +239,61 @@ test "nothing is suggested for a clamp that's kept, if its lean leaves no margin
   bare = Plan(block(rough: [1, 2]))
   expect layouts(bare.with_clamp(Spot { edge: 2, along: 60 }, -2), true).is_empty()
   expect not layouts(bare.with_clamp(Spot { edge: 2, along: 60 }, -3), true).is_empty()
+}
+
+fn stop_edges(layout: Plan) -> List<Size> { review.stop_spots(layout).map(spot => spot.edge) }
+
+test "the bracket's suggestion has two stops on its base, and one on its left side" {
+  plan = lettered(Example.bracket.job().plan, a: [0], b: [8])
+  found = layouts(plan, false)
+  expect found.map(stop_edges) == [[0, 0, 8]] and worst_shift(found[0]) * 50.0 < 85.0
+  expect layouts(plan.with_rough_toggled(8), false).is_empty()
+}
+
+test "with one datum, the other stops go on edges that have no letter" {
+  on_a = layouts(lettered(Plan(elbow()), a: [5]), false).map(stop_edges)
+  expect on_a.size >= 2 and on_a.all(edges => edges.count(edge => edge == 5) == 2)
+  on_b = layouts(lettered(Plan(elbow()), b: [1]), false).map(stop_edges)
+  expect on_b.size == 3 and on_b.all(edges => edges.count(edge => edge == 1) == 1)
+}
+
+test "a datum's rough edge is passed over for its smooth one" {
+  plan = lettered(Example.hanger.job().plan.with_rough_toggled(0), a: [0, 2], b: [7])
+  expect layouts(plan, false).map(stop_edges) == [[2, 2, 7]]
+}
+
+test "a short datum on a large part still gets its two stops" {
+  set_time_limit(120s)
+  length = each(16, 20, 30)
+  part = Outline(corners_at([
+    (40, 70),
+    (140, 70),
+    (140, 50),
+    (140 + length, 50),
+    (140 + length, 70),
+    (280, 70),
+    (280, 190),
+    (40, 190),
+  ]))
+
+  expect layouts(lettered(Plan(part), a: [2], b: [7]), false).map(stop_edges) == [[2, 2, 7]]
+}
+
+// This counts the stops for itself, and goes by the cautions that the inspector would see.
+test "whichever edges are marked, each suggestion is on the datums and off the rough edges" (
+  a: [Edge; 2],
+  b: Edge,
+  rough: Edge,
+  point: (Edge, Tenths),
+) {
+  set_time_limit(120s)
+  part = elbow([rough])
+  spot = Spot { edge: point.0, along: part.whole_length(point.0) * point.1 / 10 }
+  plan = lettered(Plan(part).with_probe(0, :on_edge(spot)), a: [a[0], a[1]], b: [b])
+  for layout in layouts(plan, false) {
+    edges = stop_edges(layout)
+    expect edges.count(edge => edge == b) == 1
+    expect a.all(edge => edge == b) or edges.count(edge => edge != b and a.has(edge)) == 2
+    expect [0, 1, 2].all(index => passes_quietly(layout, :stop(index)))
+  }
 }

@@ -1,7 +1,7 @@
 // What the page says about a plan.
 import ./datums
 import ./hardware { Probe }
-import ./outline { Flaw }
+import ./outline { Datum, Flaw }
 import ./plan { Misfit, Piece, Plan }
 import ./review { Caution }
 import ./statics { Escape }
@@ -172,6 +172,12 @@ pub fn misfit_text(misfit: Misfit) -> Text {
     :no_room(piece) => "{subject(piece)} would have no room, or no free hole within reach."
     :off_part(probe) => "P{probe + 1} is a bore, so it has to be at least 5 mm inside the part."
   }
+}
+
+// Such as "datum A", or "datums A and B".
+pub fn datums_named(named: [Datum]) -> Text {
+  letters = named.map(datum => datum.letter).join(" and ")
+  if named.size == 1 { "datum {letters}" } else { "datums {letters}" }
 }
 
 pub fn flaw_text(flaw: Flaw) -> Text {

@@ -3,7 +3,7 @@
 import ./document
 import ./rules/moves
 import ./rules/outline { Flaw }
-import ./rules/placing { Kind }
+import ./rules/placing { Kind, NoPlace }
 import ./rules/plan { Misfit, Piece, Plan }
 import ./rules/reshaping
 import ./rules/vector { Vector }
@@ -108,19 +108,20 @@ pub fn use_tool(next: Tool) {
 }
 
 // The layout that a change leads to, or none if it can't be made.
-fn attempt(change: fn() -> Plan fails Misfit | Flaw) -> Plan? {
+fn attempt(change: fn() -> Plan fails Misfit | Flaw | NoPlace) -> Plan? {
   @complaint = ""
   change() catch problem {
     @complaint = match problem {
       Misfit(misfit) => words.misfit_text(misfit)
       Flaw(flaw) => words.flaw_text(flaw)
+      NoPlace(reason) => words.no_place_text(reason)
     }
 
     none
   }
 }
 
-pub fn apply(change: fn(Plan) -> Plan fails Misfit | Flaw) {
+pub fn apply(change: fn(Plan) -> Plan fails Misfit | Flaw | NoPlace) {
   start = document.current.plan
   document.replace_layout(attempt(() => change(start)) else return)
 }
@@ -187,7 +188,7 @@ fn pick_up(grip: Grip, layout: Plan, touch: Touch) {
 pub fn toggle_rough(edge: Size) { apply(layout => layout.with_rough_toggled(edge)) }
 
 // Adds a piece without a pointer, and gives it the focus so that the arrow keys can move it.
-pub fn add(kind: Kind, change: fn(Plan) -> Plan fails Misfit | Flaw) {
+pub fn add(kind: Kind, change: fn(Plan) -> Plan fails Misfit | Flaw | NoPlace) {
   piece = placing.next_piece(document.current.plan, kind)
   apply(change)
   if not @complaint.is_empty() { return }

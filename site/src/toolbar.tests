@@ -1,4 +1,5 @@
 import test_tabs { BrowserTab, css, open_tab }
+import ./rules/shapes
 import ./steps { click_at, complaint, point, press_at, selection, verdict }
 
 with test_tabs
@@ -116,4 +117,22 @@ test "Aim leans the clamp until the layout passes" {
   expect verdict(tab) != "Passes"
   tab.click("Aim")
   expect verdict(tab) == "Passes"
+}
+
+test "Add a stop fills the datums in turn, and says why if it can't" {
+  plan = shapes.lettered(shapes.block_clamped_at(160, -20), a: [0], b: [3]).bare(true)
+  tab = steps.open_saved(plan.with_rough_toggled(3))
+  for place in ["Stop 1 at (115, 80)", "Stop 2 at (205, 80)", ""] {
+    tab.press("s")
+    tab.click("Add a stop")
+    expect selection(tab) == place
+  }
+
+  expect complaint(tab) == "The next stop goes on datum B, but all its edges are rough."
+  expect tab.texts(css(".on-bolt")) == ["1", "2", "C"]
+  tab.click("Rough tool")
+  tab.press_in("Rough from (100, 160) to (100, 80)", "space")
+  tab.press("s")
+  tab.click("Add a stop")
+  expect selection(tab) == "Stop 3 at (100, 120)" and verdict(tab) == "Passes"
 }

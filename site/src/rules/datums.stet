@@ -26,6 +26,15 @@ pub fn stops_on(plan: Plan, datum: Datum) -> Size {
   plan.stops.count(stop => plan.outline.datum(stop.spot.edge) == datum)
 }
 
+// The first datum that's short of stops, if any is.
+pub fn first_unfilled(plan: Plan) -> Datum? {
+  claim (result == Datum.a) == (has_letter(plan, :a) and count_on(plan, :a) < 2)
+  claim (result == Datum.b)
+    == (result != Datum.a and has_letter(plan, :b) and count_on(plan, :b) == 0)
+
+  Datum.all.first_where(datum => is_marked(plan.outline, datum) and stops_on(plan, datum) < datum.stops)
+}
+
 pub fn are_met(plan: Plan) -> Bool {
   claim never panics
   claim result == is_on_datums(plan)
@@ -35,9 +44,14 @@ pub fn are_met(plan: Plan) -> Bool {
 
 // If any edge is A, exactly two stops are on A edges. If any is B, exactly one is on a B edge.
 pub spec fn is_on_datums(plan: Plan) -> Bool {
-  corners = plan.outline.corners
-  on_a = plan.stops.count(stop => corners[stop.spot.edge].datum == Datum.a)
-  on_b = plan.stops.count(stop => corners[stop.spot.edge].datum == Datum.b)
-  (if any corner in corners { corner.datum == Datum.a } { on_a == 2 })
-    and (if any corner in corners { corner.datum == Datum.b } { on_b == 1 })
+  (if has_letter(plan, :a) { count_on(plan, :a) == 2 })
+    and (if has_letter(plan, :b) { count_on(plan, :b) == 1 })
+}
+
+spec fn has_letter(plan: Plan, datum: Datum) -> Bool {
+  any corner in plan.outline.corners { corner.datum == datum }
+}
+
+spec fn count_on(plan: Plan, datum: Datum) -> Int {
+  plan.stops.count(stop => plan.outline.corners[stop.spot.edge].datum == datum)
 }

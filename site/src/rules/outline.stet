@@ -197,6 +197,12 @@ pub fn Outline.span(self, edge: Size, margin: Size) -> (Size, Size) {
   (room, length - room)
 }
 
+// Every place along an edge, from the first to the last.
+pub fn Outline.spots(self, edge: Size, margin: Size) -> List<Spot> {
+  (first, last) = @span(edge, margin)
+  List.filled_by(last - first + 1, index => Spot { edge, along: first + index })
+}
+
 // The spot of an edge that's nearest to a point.
 pub fn Outline.spot_on(self, edge: Size, point: Vector, margin: Size = 0) -> Spot {
   (first, last) = @span(edge, margin)

@@ -1,7 +1,8 @@
 // Adding a piece to a plan, either where it's pointed at or wherever there's room.
+import ./datums
 import ./hardware { Lean, Probe, push_at }
 import ./moves { margin_for }
-import ./outline { Spot }
+import ./outline { Datum, Spot }
 import ./plan { Misfit, Piece, Plan }
 import ./plate { Point }
 import ./review
@@ -14,6 +15,9 @@ const reach_outside = 24.0
 const reach_inside = 6.0
 
 pub type Kind = stop | clamp | probe
+
+// Why the page can't add a stop on this datum, or on the edges that have no letter.
+pub type NoPlace = none_smooth(Datum?) | none_fit(Datum?)
 
 // The piece that adding one of this kind would make.
 pub fn next_piece(plan: Plan, kind: Kind) -> Piece {
@@ -100,7 +104,7 @@ fn best_among(choices: [Lean], plan: Plan, spot: Spot) -> Lean? {
   ranked.first_where(lean => review.has_margin(plan.outline, review.stop_spots(plan), spot, lean))
 }
 
-// For someone who has no pointer. It tries the middle of each edge first, from the longest down.
+// For someone who has no pointer.
 pub fn added_anywhere(plan: Plan, kind: Kind) -> Plan {
   // The page chooses the place, so this is a suggestion.
   claim if succeeds and kind == :stop {
@@ -109,6 +113,7 @@ pub fn added_anywhere(plan: Plan, kind: Kind) -> Plan {
       and result.stops.last() is some(stop)
       and result.stops == plan.stops + [stop]
       and suggest.is_fit_to_suggest(stop, result)
+      and plan.outline.corners[stop.spot.edge].datum == datums.first_unfilled(plan)
   }
 
   claim if succeeds and kind == :clamp {
@@ -118,33 +123,52 @@ pub fn added_anywhere(plan: Plan, kind: Kind) -> Plan {
       and suggest.clamp_leaves_probe_room(result)
   }
 
+  if kind == :stop { return with_stop_anywhere(plan) }
+
   piece = next_piece(plan, kind)
-  edges = List
-    .filled_by(plan.outline.edge_count(), edge => edge)
-    .sorted_by(edge => -plan.outline.whole_length(edge))
   var latest = Misfit.no_room(piece)
-  for eighths in [4, 2, 6, 1, 7, 3, 5] {
-    for edge in edges {
-      side = plan.outline.edge(edge)
-      spot =
-        plan.outline.spot_on(edge, side.at(side.length() * F64(eighths) / 8.0), margin_for(piece))
-      if is_taken(plan, plan.outline.position(spot)) { continue }
-      added = put_at(plan, piece, spot) catch Misfit(misfit) {
-        latest = misfit
-        continue
-      }
-
-      may_be_suggested = match kind {
-        :stop => suggest.is_well_placed(added.stops[plan.stops.size], added)
-        :clamp => suggest.is_clamp_clear(added)
-        :probe => true
-      }
-
-      if may_be_suggested { return added }
+  for spot in open_spots(plan, piece, plan.outline.edge_numbers(), middle_first) {
+    added = put_at(plan, piece, spot) catch Misfit(misfit) {
+      latest = misfit
+      continue
     }
+
+    if kind == :probe or suggest.is_clamp_clear(added) { return added }
   }
 
   fail latest
+}
+
+// It fills datum A, then B, and otherwise uses an edge with no letter.
+fn with_stop_anywhere(plan: Plan) -> Plan {
+  if plan.stops.size == 3 { fail Misfit.too_many_stops }
+  (piece, datum) = (next_piece(plan, :stop), datums.first_unfilled(plan))
+  edges = plan.outline.smooth_edges(datum)
+  if edges.is_empty() { fail NoPlace.none_smooth(datum) }
+
+  // Datum A's two stops go far apart. A short datum may only have room beside another piece.
+  usual = open_spots(plan, piece, edges, if datum == Datum.a { ends_first } else { middle_first })
+  for spot in usual + edges.flat_map(edge => plan.outline.spots(edge, margin_for(piece))) {
+    added = put_at(plan, piece, spot) catch Misfit(_) { continue }
+    if suggest.is_well_placed(added.stops[plan.stops.size], added) { return added }
+  }
+
+  fail NoPlace.none_fit(datum)
+}
+
+// These are in eighths of an edge.
+const middle_first: List<Int> = [4, 2, 6, 1, 7, 3, 5]
+const ends_first: List<Int> = [1, 7, 2, 6, 3, 5, 4]
+
+// The spots at each of these eighths that have no piece beside them, from the longest edge down.
+fn open_spots(plan: Plan, piece: Piece, edges: [Size], eighths: [Int]) -> List<Spot> {
+  longest_first = edges.sorted_by(edge => -plan.outline.whole_length(edge))
+  spots = eighths.flat_map(eighth => longest_first.map(edge => {
+    side = plan.outline.edge(edge)
+    plan.outline.spot_on(edge, side.at(side.length() * F64(eighth) / 8.0), margin_for(piece))
+  }))
+
+  spots.filter(spot => not is_taken(plan, plan.outline.position(spot)))
 }
 
 // A bore goes over whichever hole of the plate is deepest inside the part and still free. If the

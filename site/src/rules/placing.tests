@@ -1,5 +1,5 @@
 import ./outline
-import ./shapes { block, nested_block }
+import ./shapes { block, lettered, nested_block }
 
 test "a point is on an edge if it's put near one, and otherwise it's a bore" {
   expect added_at(Plan(block()), :probe, Vector { x: 150.0, y: 84.0 }).probes
@@ -17,7 +17,7 @@ test "a new clamp is leaned so as to press all three stops, if it can be" {
 test "a stop that's put anywhere keeps off rough edges, and out of the probe's way" {
   plan = Plan(block(rough: [0]), probes: [:on_edge(Spot { edge: 2, along: 60 })])
   expect added_anywhere(plan, :stop).stops[0].spot == Spot { edge: 1, along: 40 }
-  expect added_anywhere(Plan(block(rough: [0, 1, 2, 3])), :stop) fails Misfit.no_room(:stop(0))
+  expect added_anywhere(Plan(block(rough: [0, 1, 2, 3])), :stop) fails NoPlace.none_smooth(none)
   expect added_anywhere(nested_block(), :stop) fails Misfit.too_many_stops
 }
 
@@ -81,4 +81,58 @@ test "there's a best lean wherever any lean passes, and it passes" {
       List.filled_by(91, i => i - 45).filter(lean => review.passes(stops.with_clamp(spot, lean)))
     expect if best_lean(stops, spot) is some(best) { passing.has(best) } else { passing.is_empty() }
   }
+}
+
+// The edges that the stops are on, once Add a stop has made them up to three.
+fn filled(take plan: Plan) -> List<Size> {
+  while plan.stops.size < 3 { plan = added_anywhere(plan, :stop) }
+  review.stop_spots(plan).map(spot => spot.edge)
+}
+
+test "Add a stop fills A, then B, and otherwise uses an edge with no letter" {
+  bare = shapes.block_clamped_at(160, -20).bare(true)
+  expect filled(lettered(bare, a: [0], b: [3])) == [0, 0, 3]
+  expect filled(lettered(bare, a: [3], b: [0])) == [3, 3, 0]
+  expect filled(lettered(bare, a: [0])) == [0, 0, 1]
+  expect filled(lettered(bare, b: [0])) == [0, 1, 3]
+
+  // It counts the stops that are there already, wherever they are.
+  expect filled(lettered(bare, a: [0], b: [3]).with_stop(0, Spot { edge: 3, along: 40 }))
+    == [3, 0, 0]
+  expect filled(lettered(bare, a: [0], b: [3]).with_stop(0, Spot { edge: 1, along: 40 }))
+    == [1, 0, 0]
+}
+
+test "Add a stop doesn't turn to another edge when the right ones won't do" {
+  expect filled(lettered(Plan(block(rough: [0])), a: [0])) fails NoPlace.none_smooth(some(:a))
+  expect filled(lettered(Plan(block(rough: [3])), a: [0], b: [3])) fails NoPlace.none_smooth(
+    some(:b)
+  )
+  expect filled(lettered(Plan(block()), a: [0, 1, 2, 3])) fails NoPlace.none_smooth(none)
+
+  // The bottom of this strip is at the plate's rim.
+  expect filled(lettered(strip(2, 40), a: [0])) fails NoPlace.none_fit(some(:a))
+}
+
+test "Add a stop finds room for two on a short datum, if there is any" {
+  width = each(14..=26)
+  part = outline.Outline(shapes.corners_at([
+    (142, 80),
+    (142 + width, 80),
+    (142 + width, 160),
+    (142, 160),
+  ]))
+  expect (filled(lettered(Plan(part), a: [0])) succeeds) == (width >= 15)
+}
+
+test "Add a stop finds the one gap between the points on a datum" {
+  var plan = lettered(Plan(block()), b: [3])
+  for along in [5, 17, 29, 41, 53, 65] {
+    plan = plan.with_probe(plan.probes.size, :on_edge(Spot { edge: 3, along }))
+  }
+
+  added = added_anywhere(plan, :stop)
+  expect added.stops[0].spot.along > 70 and review.cautions(added).is_empty()
+  full = plan.with_probe(6, :on_edge(Spot { edge: 3, along: 76 }))
+  expect added_anywhere(full, :stop) fails NoPlace.none_fit(some(:b))
 }

@@ -128,7 +128,7 @@ fn stop_spots(plan: Plan, spacing: Spacing, datum: Datum?, count: Size) -> List<
 
 // Spots at even steps along these edges. A long edge has one near each end.
 fn spread_spots(outline: Outline, spacing: Spacing, edges: [Size], count: Size) -> List<Spot> {
-  if spacing == :tight { return edges.flat_map(edge => all_spots(outline, edge)) }
+  if spacing == :tight { return edges.flat_map(edge => outline.spots(edge, corner_margin)) }
   step = max(edges.sum(edge => outline.edge(edge).length()) / F64(count), 4.0)
 
   var spots = List<Spot>()
@@ -147,11 +147,6 @@ fn spread_spots(outline: Outline, spacing: Spacing, edges: [Size], count: Size) 
   }
 
   spots
-}
-
-fn all_spots(outline: Outline, edge: Size) -> List<Spot> {
-  (first, last) = outline.span(edge, corner_margin)
-  List.filled_by(last - first + 1, index => Spot { edge, along: first + index })
 }
 
 // Tight spots, or one on each of many short edges, would make too many trios.

@@ -2,6 +2,7 @@
 import ./datums
 import ./hardware { Probe }
 import ./outline { Datum, Flaw }
+import ./placing { NoPlace }
 import ./plan { Misfit, Piece, Plan }
 import ./review { Caution }
 import ./statics { Escape }
@@ -171,6 +172,19 @@ pub fn misfit_text(misfit: Misfit) -> Text {
     :hole_taken => "That hole is taken."
     :no_room(piece) => "{subject(piece)} would have no room, or no free hole within reach."
     :off_part(probe) => "P{probe + 1} is a bore, so it has to be at least 5 mm inside the part."
+  }
+}
+
+pub fn no_place_text(reason: NoPlace) -> Text {
+  match reason {
+    :none_smooth(some(datum)) =>
+      "The next stop goes on datum {datum.letter}, but all its edges are rough."
+    :none_smooth(none) => "The next stop needs a smooth edge with no letter, and there's none."
+    :none_fit(wanted) => {
+      edges = wanted.map(datum => "datum {datum.letter}") else "an edge with no letter"
+      "The next stop goes on {edges}, but there's no room with a free hole, "
+        + "clear of rough edges and the probe's way."
+    }
   }
 }
 

@@ -111,6 +111,6 @@ view Scene() {
     <Escaping plan={document.layout} escape={escape} is_paused={findings.is_paused}/>
   } else {
     <Part plan={document.layout}/>
-    <Forces plan={document.layout} shares={findings.shares}/>
+    <Forces plan={document.layout}/>
   }
 }

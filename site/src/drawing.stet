@@ -1,6 +1,7 @@
 // The pictures of the plate and what's on it, which the board, the suggestions and the setup sheet
 // share. They're drawn in millimeters with y pointing up, so they go inside an `Upright`.
 import ./rules/hardware { Head, Probe }
+import ./rules/labels
 import ./rules/outline { Outline }
 import ./rules/plan { Piece, Plan }
 import ./rules/plate { Hole }
@@ -75,8 +76,10 @@ pub view Part(plan: Plan) {
 
 // The probe goes to the same places whatever the part does, so these never move with it.
 pub view Points(plan: Plan) {
+  places = labels.points(plan)
+
   for index, probe in plan.probes key index {
-    <ProbeMark probe={probe} outline={plan.outline} name="P{index + 1}"/>
+    <ProbeMark probe={probe} outline={plan.outline} name="P{index + 1}" label_at={places[index]}/>
   }
 }
 
@@ -94,24 +97,18 @@ fn zigzag(edge: Segment) -> Text {
   }))
 }
 
-view ProbeMark(probe: Probe, outline: Outline, name: Str) {
+view ProbeMark(probe: Probe, outline: Outline, name: Str, label_at: Vector) {
   at = probe.position(outline)
 
   <g class="probe">
     match probe {
-      :on_edge(spot) => {
-        inward = outline.inward(spot.edge)
-        <g transform={placed(at, inward)}>
-          <path class="stylus" d="M -15 0 H -2"/>
-          <circle class="ruby" cx="-2" r="2"/>
-        </g>
-        <Label class="on-part" at={at + inward * 7.0} words={name}/>
-      }
-      :bore(_) => {
-        <circle class="ruby" cx={at.x} cy={at.y} r="2"/>
-        <Label class="on-part" at={at + Vector { y: -8.5 }} words={name}/>
-      }
+      :on_edge(spot) => <g transform={placed(at, outline.inward(spot.edge))}>
+        <path class="stylus" d="M -15 0 H -2"/>
+        <circle class="ruby" cx="-2" r="2"/>
+      </g>
+      :bore(_) => <circle class="ruby" cx={at.x} cy={at.y} r="2"/>
     }
+    <Label class="on-part" at={label_at} words={name}/>
   </g>
 }
 

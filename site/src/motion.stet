@@ -1,6 +1,7 @@
 // Draws the part on the move, and the forces that decide whether it can.
 import ./drawing { Arrow, Label, Part, outline_path, path_through }
 import ./rules/dirt { Gauge, Nudge }
+import ./rules/labels
 import ./rules/outline { Outline }
 import ./rules/plan { Plan }
 import ./rules/plate
@@ -85,18 +86,13 @@ view Pivot(plan: Plan, at: Vector, lifted: Size?) {
   <circle class="pivot" cx={at.x} cy={at.y} r="2.6"/>
 }
 
-// An arrow at each stop and at the clamp, whose length shows how hard it pushes.
-pub view Forces(plan: Plan, shares: [F64]) {
-  scale = 30.0 / max(1.0, shares.max() else 1.0)
-
-  for index, stop in plan.stops key index {
-    head = stop.head(plan.outline)
-    length = 4.0 + (shares.get(index) else 0.0) * scale
-    <Arrow class="force stop-{index + 1}" from={head.tip} to={head.tip + head.aim * length}/>
-  }
-  if plan.clamp is some(clamp) {
-    head = clamp.head(plan.outline)
-    <Arrow class="force clamp" from={head.tip} to={head.tip + head.aim * (4.0 + scale)}/>
+pub view Forces(plan: Plan) {
+  for index, arrow in labels.force_arrows(plan) key index {
+    if index < 3 {
+      <Arrow class="force stop-{index + 1}" from={arrow.from} to={arrow.to}/>
+    } else {
+      <Arrow class="force clamp" from={arrow.from} to={arrow.to}/>
+    }
   }
 }
 

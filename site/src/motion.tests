@@ -1,4 +1,7 @@
 import test_tabs { BrowserTab, css, open_tab }
+import ./rules/outline { Spot }
+import ./rules/plate { Point }
+import ./rules/shapes
 import ./steps { enter }
 
 with test_tabs
@@ -49,4 +52,17 @@ test "the part only rocks both ways if it can, and never back through a stop" {
   tab.focus("Stop 3")
   tab.click("Remove")
   expect tab.count(css(".escaping")) == 0 and tab.count(css(".rocking")) == 1
+}
+
+test "no force arrow runs over a label, as the browser draws them" {
+  // With no lean to speak of, each arrow fills its box. These labels would all be on one.
+  plan = shapes.block_clamped_at(160, -3)
+    .with_probe(0, :bore(Point { x: 120, y: 100 }))
+    .with_probe(1, :bore(Point { x: 160, y: 145 }))
+    .with_probe(2, :on_edge(Spot { edge: 0, along: 101 }))
+    .with_probe(3, :on_edge(Spot { edge: 3, along: 40 }))
+  tab = steps.open_saved(plan)
+  (arrows, tags) = (tab.bounding_boxes(css(".force")), tab.bounding_boxes(css(".probe .tag")))
+  expect arrows.size == 4 and tags.size == 4
+  expect not tags.any(tag => arrows.any(arrow => arrow.overlaps(tag)))
 }

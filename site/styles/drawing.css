@@ -28,7 +28,7 @@ svg.picture { display: block; stroke-linecap: round; stroke-linejoin: round; use
 }
 
 .tag.ruler { fill: var(--ruler); font-size: 4.6px; font-weight: 500 }
-.tag.on-part { fill: #9c1440 }
+.tag.on-part { fill: #9c1440; paint-order: stroke; stroke: var(--steel); stroke-width: 1.4 }
 .tag.on-bolt { fill: #10151c; font-size: 6.5px; font-weight: 750 }
 
 .plate { fill: var(--plate); stroke: var(--plate-edge); stroke-width: 0.8 }

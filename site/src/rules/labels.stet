@@ -1,0 +1,84 @@
+// Where the force arrows go, and where the labels go so as to keep clear of them.
+import ./hardware { Capsule, Probe, overlap }
+import ./outline { Outline }
+import ./plan { Plan }
+import ./review
+import ./vector { Segment, Vector }
+
+// An arrow for each stop and then the clamp, whose length shows how hard it pushes. There are none
+// unless the part is held.
+pub fn force_arrows(plan: Plan) -> List<Segment> {
+  if not review.is_held(plan) { return [] }
+  shares = review.shares(plan) + [1.0]
+  scale = 30.0 / (shares.max() else 1.0)
+  heads = plan.pieces().filter_map(piece => plan.mounting(piece)).map(((head, _)) => head)
+  List.filled_by(heads.size, index => {
+    head = heads[index]
+    Segment { from: head.tip, to: head.tip + head.aim * (4.0 + shares[index] * scale) }
+  })
+}
+
+// The middle of each point's label.
+pub fn points(plan: Plan) -> List<Vector> {
+  arrows = arrow_rooms(plan)
+  var rooms = List.filled_by(plan.probes.size, index => {
+    point_room(index, place_round(plan.probes[index], plan.outline, 0)[0])
+  })
+
+  for index, probe in plan.probes {
+    if not overlap([rooms[index]], arrows) { continue }
+    rooms[index] = first_clear(
+      ring => place_round(probe, plan.outline, ring + 1).map(at => point_room(index, at)),
+      arrows,
+      rooms[..index] + rooms[index + 1..] + drawn_rooms(plan),
+    )
+  }
+
+  rooms.map(middle)
+}
+
+// Ring 0 is the usual place. The others go all round the point, from the usual side to the far one.
+fn place_round(probe: Probe, outline: Outline, ring: Int) -> List<Vector> {
+  at = probe.position(outline)
+  usual = if probe is :on_edge(spot) { outline.inward(spot.edge) * 7.0 } else { Vector { y: -8.5 } }
+  if ring == 0 { return [at + usual] }
+  List.filled_by(16, index => {
+    angle = (22.5 * F64(if index % 2 == 0 { index / 2 } else { -(index + 1) / 2 })).to_radians()
+    at + (usual * angle.cos() + usual.left() * angle.sin()).unit() * (6.0 + 4.0 * F64(ring))
+  })
+}
+
+// It takes the nearest ring that has a place clear of the arrows, and there it keeps clear of the
+// other things too if it can. The arrows are short, so a wide enough ring always has a place.
+fn first_clear(ring: fn(Int) -> List<Capsule>, arrows: [Capsule], others: [Capsule]) -> Capsule {
+  var number = 0
+  loop {
+    clear = ring(number).filter(room => not overlap([room], arrows))
+    if (clear.first_where(room => not overlap([room], others)) else clear.first()) is some(room) {
+      return room
+    }
+
+    number += 1
+  }
+}
+
+// The labels from P10 on are wider.
+fn point_room(index: Size, at: Vector) -> Capsule {
+  half = Vector { x: if index < 9 { 1.2 } else { 2.8 } }
+  Capsule { spine: Segment { from: at - half, to: at + half }, radius: 4.0 }
+}
+
+fn middle(room: Capsule) -> Vector { (room.spine.from + room.spine.to) / 2.0 }
+
+fn arrow_rooms(plan: Plan) -> List<Capsule> {
+  force_arrows(plan).map(spine => Capsule { spine, radius: 1.9 })
+}
+
+// The edges, the pieces and the points.
+fn drawn_rooms(plan: Plan) -> List<Capsule> {
+  plan.outline.edges().map(spine => Capsule { spine, radius: 0.0 })
+    + plan.pieces()
+      .filter_map(piece => plan.mounting(piece))
+      .flat_map(((head, hole)) => head.bolted_to(hole))
+    + plan.probes.map(probe => Capsule { ..probe.path(plan.outline), radius: hardware.bore_radius })
+}

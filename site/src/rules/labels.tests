@@ -1,0 +1,58 @@
+import random
+import ./outline { Spot }
+import ./plan { Misfit }
+import ./plate { Point }
+import ./shapes { block_clamped_at, corners_at }
+
+test "a label stays in its usual place unless an arrow is there" {
+  // The first stop's arrow goes up from (120, 80) to (120, 103).
+  plan = block_clamped_at(160, -20)
+    .with_probe(0, :on_edge(Spot { edge: 2, along: 90 }))
+    .with_probe(1, :bore(Point { x: 120, y: 110 }))
+  expect points(plan)[0] == Vector { x: 130.0, y: 153.0 }
+  expect (points(plan)[1].x - 120.0).abs() > 7.0
+  expect points(plan.without(:clamp))[1] == Vector { x: 120.0, y: 101.5 }
+}
+
+// A small block that's held, with as many points as it can have, anywhere on it.
+fn crowded(seed: u32) -> Plan {
+  var rng = random.new(seed)
+  var plan = Plan(Outline(corners_at([(140, 100), (190, 100), (190, 130), (140, 130)])))
+    .with_stop(0, Spot { edge: 0, along: 4 + rng.below(10) })
+    .with_stop(1, Spot { edge: 0, along: 36 + rng.below(10) })
+    .with_stop(2, Spot { edge: 3, along: 5 + rng.below(15) })
+    .with_clamp(Spot { edge: 2, along: 18 + rng.below(5) }, -10 - rng.below(20))
+  for index in 0..12 {
+    plan = if rng.below(2) == 0 {
+      plan.with_probe(index, :bore(Point { x: 145 + rng.below(41), y: 105 + rng.below(21) }))
+    } else {
+      plan.with_probe(index, :on_edge(Spot { edge: rng.below(4), along: rng.below(31) }))
+    }
+  }
+
+  plan
+}
+
+// This goes along each arrow in small steps, and doesn't use the shapes that the rules do.
+fn is_clear(arrows: [Segment], at: Vector, width: F64, height: F64) -> Bool {
+  arrows.all(
+    arrow => List
+      .filled_by(101, step => {
+        arrow.from + (arrow.to - arrow.from) * (F64(step) / 100.0) - at
+      })
+      .all(offset => {
+        max(offset.x.abs() - width / 2.0, 0.0).hypot(max(offset.y.abs() - height / 2.0, 0.0)) > 1.9
+      })
+  )
+}
+
+test "on a crowded part, every point's label is clear of the arrows, and near its point" (
+  seed: u32,
+) {
+  plan = crowded(seed)
+  expect force_arrows(plan).size == 4
+  for index, at in points(plan) {
+    expect is_clear(force_arrows(plan), at, if index < 9 { 7.5 } else { 11.0 }, 6.0)
+    expect at.distance_to(plan.probes[index].position(plan.outline)) < 20.0
+  }
+}

@@ -1,7 +1,7 @@
 // The pictures of the plate and what's on it, which the board, the suggestions and the setup sheet
 // share. They're drawn in millimeters with y pointing up, so they go inside an `Upright`.
 import ./rules/hardware { Head, Probe }
-import ./rules/labels
+import ./rules/labels { Flag }
 import ./rules/outline { Outline }
 import ./rules/plan { Piece, Plan }
 import ./rules/plate { Hole }
@@ -66,12 +66,30 @@ pub view Plate() {
   }
 }
 
-// The part, with its rough edges and the bores that are cut through it.
+// The part, with its rough edges, its datums and the bores that are cut through it.
 pub view Part(plan: Plan) {
   <path class="part" d={outline_path(plan.outline) + plan.probes.map(bore_path).join("")}/>
   for index, edge in plan.outline.rough_edges() key index {
     <path class="rough" d={zigzag(edge)}/>
   }
+  for flag in labels.flags(plan) key flag.edge {
+    <DatumMark flag={flag} edge={plan.outline.edge(flag.edge)}/>
+  }
+}
+
+view DatumMark(flag: Flag, edge: Segment) {
+  inset = edge.direction().left() * 0.9
+
+  <g class="datum">
+    <path class="stripe" d={path_through([edge.from + inset, edge.to + inset])}/>
+    <path
+      class="leader"
+      transform={placed(flag.foot, flag.at - flag.foot)}
+      d="M 0 -1.6 L 2.6 0 H {flag.foot.distance_to(flag.at).round_to(2)} H 2.6 L 0 1.6 Z"
+    />
+    <rect x={(flag.at.x - 3.5).round_to(2)} y={(flag.at.y - 3.5).round_to(2)} width="7" height="7"/>
+    <Label class="letter" at={flag.at} words={flag.datum.letter}/>
+  </g>
 }
 
 // The probe goes to the same places whatever the part does, so these never move with it.

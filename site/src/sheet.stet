@@ -6,6 +6,7 @@ import extra/data_table
 import widgets/dialog
 import ./dirt_panel { ShiftTable, shift_key }
 import ./drawing { Fixture, Part, Plate, Points, Upright }
+import ./rules/datums
 import ./rules/dirt
 import ./rules/job { Job }
 import ./rules/moves
@@ -101,12 +102,26 @@ view Steps(job: Job) {
   </section>
 }
 
-data PlaceRow { piece: Text, hole: Text = "", x: Text, y: Text, push: Text = "", load: Text = "" }
+data PlaceRow {
+  piece: Text,
+  hole: Text = "",
+  datum: Text = "",
+  x: Text,
+  y: Text,
+  push: Text = "",
+  load: Text = "",
+}
+
 PlaceRow is fields.Fields
+
+fn columns_for(plan: Plan) -> List<data_table.Column> {
+  columns.filter(column => column.field != "datum" or not datums.marked(plan.outline).is_empty())
+}
 
 const columns: List<data_table.Column> = [
   data_table.column("piece", "Piece", sortable: false),
   data_table.column("hole", "Hole", sortable: false),
+  data_table.column("datum", "Datum", sortable: false),
   data_table.column("x", "X", sortable: false, numeric: true),
   data_table.column("y", "Y", sortable: false, numeric: true),
   data_table.column("push", "Push", sortable: false, numeric: true),
@@ -114,8 +129,11 @@ const columns: List<data_table.Column> = [
 ]
 
 view PlaceTable(job: Job) {
-  live table =
-    data_table.table(job.plan.pieces().map(piece => row_for(job, piece)), row => row.piece, columns)
+  live table = data_table.table(
+    job.plan.pieces().map(piece => row_for(job, piece)),
+    row => row.piece,
+    columns_for(job.plan),
+  )
 
   <data_table.Table
     table={@table}
@@ -139,6 +157,7 @@ fn row_for(job: Job, piece: Piece) -> PlaceRow {
   PlaceRow {
     ..row,
     hole: hole.name(),
+    datum: if piece == :clamp { "" } else { job.plan.outline.datum(head.edge)?.letter else "none" },
     push: bearing(head.aim),
     load: share.map(part => words.load_text(part * F64(job.force))) else "",
   }

@@ -1,4 +1,5 @@
 import test_tabs { BrowserTab, css, open_tab }
+import ./rules/shapes
 import ./steps { enter, open_example }
 
 with test_tabs
@@ -91,4 +92,15 @@ test "the sheet says how closely to set the pieces" {
   tab.click("Setup sheet")
   expect tab.texts(css(".setup-sheet li"))[4]
     == "Swing and slide the arms to set each tip within 0.4 mm, and the clamp's push within 1°, of the figures below. Tighten them."
+}
+
+test "the sheet shows the letters, and says which datum each stop is on" {
+  (on_b, third) = each((3, "B"), (1, "none"))
+  tab = steps.open_saved(shapes.lettered(shapes.block_clamped_at(160, -20), a: [0], b: [on_b]))
+  expect tab.texts(css(".board .datum")) == ["A", "B"]
+  tab.click("Setup sheet")
+  expect tab.texts(css(".setup-sheet .datum")) == ["A", "B"]
+  expect tab.texts(css(".places th"))[2] == "Datum"
+  expect tab.texts(css(".places tbody td")).chunks(7).map(cells => "{cells[0]}: {cells[2]}")
+    == ["Stop 1: A", "Stop 2: A", "Stop 3: {third}", "Clamp: "]
 }

@@ -7,6 +7,7 @@
   --steel-edge: #f6f9fc;
   --ruler: #8d9cae;
   --rough: #a35a14;
+  --datum: #1d4fa8;
   --ruby: #f0386b;
   --good: #3ddc84;
   --moving: #ffd23f;
@@ -35,6 +36,11 @@ svg.picture { display: block; stroke-linecap: round; stroke-linejoin: round; use
 .hole { fill: var(--hole); stroke: var(--plate-edge); stroke-width: 0.5 }
 .part { fill: var(--steel); fill-rule: evenodd; stroke: var(--steel-edge); stroke-width: 0.6 }
 .rough { fill: none; stroke: var(--rough); stroke-width: 0.9 }
+
+.datum .stripe { stroke: var(--datum); stroke-width: 1.2; stroke-linecap: butt }
+.datum .leader { fill: var(--datum); stroke: var(--steel-edge); stroke-width: 0.5 }
+.datum rect { fill: #fff; stroke: var(--datum); stroke-width: 0.7 }
+.tag.letter { fill: var(--datum); font-size: 5.6px; font-weight: 750 }
 
 .stylus { stroke: var(--ruler); stroke-width: 1 }
 .ruby { fill: var(--ruby); stroke: #ffd3df; stroke-width: 0.4 }

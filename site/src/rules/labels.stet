@@ -1,6 +1,7 @@
 // Where the force arrows go, and where the labels go so as to keep clear of them.
+import ./datums
 import ./hardware { Capsule, Probe, overlap }
-import ./outline { Outline }
+import ./outline { Datum, Outline }
 import ./plan { Plan }
 import ./review
 import ./vector { Segment, Vector }
@@ -19,8 +20,9 @@ pub fn force_arrows(plan: Plan) -> List<Segment> {
 }
 
 // The middle of each point's label.
-pub fn points(plan: Plan) -> List<Vector> {
-  arrows = arrow_rooms(plan)
+pub fn points(plan: Plan) -> List<Vector> { point_rooms(plan, arrow_rooms(plan)).map(middle) }
+
+fn point_rooms(plan: Plan, arrows: [Capsule]) -> List<Capsule> {
   var rooms = List.filled_by(plan.probes.size, index => {
     point_room(index, place_round(plan.probes[index], plan.outline, 0)[0])
   })
@@ -34,7 +36,7 @@ pub fn points(plan: Plan) -> List<Vector> {
     )
   }
 
-  rooms.map(middle)
+  rooms
 }
 
 // Ring 0 is the usual place. The others go all round the point, from the usual side to the far one.
@@ -46,6 +48,33 @@ fn place_round(probe: Probe, outline: Outline, ring: Int) -> List<Vector> {
     angle = (22.5 * F64(if index % 2 == 0 { index / 2 } else { -(index + 1) / 2 })).to_radians()
     at + (usual * angle.cos() + usual.left() * angle.sin()).unit() * (6.0 + 4.0 * F64(ring))
   })
+}
+
+// A datum's letter is in a box at `at`, which is joined to `foot` on its edge.
+pub data Flag { datum: Datum, edge: Size, foot: Vector, at: Vector }
+
+// There's one for each edge that has a letter.
+pub fn flags(plan: Plan) -> List<Flag> {
+  if datums.marked(plan.outline).is_empty() { return [] }
+  arrows = arrow_rooms(plan)
+  var found = List<Flag>(), others = point_rooms(plan, arrows) + drawn_rooms(plan)
+  for edge, side in plan.outline.edges() {
+    datum = plan.outline.datum(edge) else continue
+    room = first_clear(ring => flag_rooms(side, ring), arrows, others)
+    found.push(Flag { datum, edge, foot: side.at(side.nearest(middle(room))), at: middle(room) })
+    others.push(room)
+  }
+
+  found
+}
+
+// As on a drawing, a flag stands outside the part if it can. It's as near the middle as it can be.
+fn flag_rooms(side: Segment, ring: Int) -> List<Capsule> {
+  inward = side.direction().left() * (8.0 + 4.0 * F64(ring))
+  [-inward, inward].flat_map(offset => [4.0, 3.0, 5.0, 2.0, 6.0, 1.0, 7.0].map(eighths => {
+    at = side.at(side.length() * eighths / 8.0) + offset
+    Capsule { spine: Segment { from: at, to: at }, radius: 5.0 }
+  }))
 }
 
 // It takes the nearest ring that has a place clear of the arrows, and there it keeps clear of the

@@ -2,7 +2,7 @@ import random
 import ./outline { Spot }
 import ./plan { Misfit }
 import ./plate { Point }
-import ./shapes { block_clamped_at, corners_at }
+import ./shapes { block_clamped_at, corners_at, lettered }
 
 test "a label stays in its usual place unless an arrow is there" {
   // The first stop's arrow goes up from (120, 80) to (120, 103).
@@ -55,4 +55,28 @@ test "on a crowded part, every point's label is clear of the arrows, and near it
     expect is_clear(force_arrows(plan), at, if index < 9 { 7.5 } else { 11.0 }, 6.0)
     expect at.distance_to(plan.probes[index].position(plan.outline)) < 20.0
   }
+}
+
+test "a letter stands outside the middle of its edge, unless a piece is there" {
+  found = flags(lettered(block_clamped_at(160, -20), a: [0], b: [3]))
+  expect found.map(flag => (flag.datum.letter, flag.foot, flag.at)) == [
+    ("A", Vector { x: 160.0, y: 80.0 }, Vector { x: 160.0, y: 72.0 }),
+    ("B", Vector { x: 100.0, y: 130.0 }, Vector { x: 92.0, y: 130.0 }),
+  ]
+}
+
+test "on a crowded part, every letter is clear of the arrows" (seed: u32) {
+  plan = lettered(crowded(seed), a: [0, 2], b: [1, 3])
+  expect flags(plan).size == 4
+  expect flags(plan).all(flag => is_clear(force_arrows(plan), flag.at, 7.0, 7.0))
+}
+
+test "a letter keeps clear of an arrow that goes right through a thin part" {
+  plan = Plan(Outline(corners_at([(100, 100), (220, 100), (220, 112), (100, 112)])))
+    .with_stop(0, Spot { edge: 0, along: 20 })
+    .with_stop(1, Spot { edge: 0, along: 100 })
+    .with_stop(2, Spot { edge: 3, along: 6 })
+    .with_clamp(Spot { edge: 2, along: 57 }, -10)
+  expect not is_clear(force_arrows(plan), Vector { x: 160.0, y: 92.0 }, 7.0, 7.0)
+  expect is_clear(force_arrows(plan), flags(lettered(plan, a: [0]))[0].at, 7.0, 7.0)
 }

@@ -89,7 +89,7 @@ test "every screen fits a phone" {
   tab = open_tab("/")
   tab.resize(360, 740)
   tab.focus("Clamp")
-  for control in ["Hold", "Dirt", "Suggestions", "Measure tool", "Draw a part"] {
+  for control in ["Hold", "Dirt", "Suggestions", "Datum tool", "Measure tool", "Draw a part"] {
     tab.click(control)
     expect not tab.overflows_horizontally(css("html"))
   }

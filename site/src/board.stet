@@ -4,7 +4,7 @@ import ./document
 import ./drawing { Fixture, Part, Plate, Points, Upright }
 import ./editor { Touch }
 import ./findings
-import ./handles { CornerHandles, EdgeHandles, PieceHandles, Selection }
+import ./handles { CornerHandles, DatumHandles, EdgeHandles, PieceHandles, Selection }
 import ./motion { Escaping, Forces, Speck }
 import ./rules/plate
 import ./rules/vector { Vector }
@@ -93,6 +93,7 @@ view Layout() {
   match editor.tool {
     :outline => <CornerHandles outline={document.layout.outline}/>
     :rough => <EdgeHandles outline={document.layout.outline}/>
+    :datum => <DatumHandles outline={document.layout.outline}/>
     else => <PieceHandles plan={document.layout}/>
   }
 }

@@ -77,7 +77,7 @@ test "no button covers the plate or another button, in a window of any shape" {
       tab.resize(width, height)
       plate = tab.bounding_box(css("#board .plate"))
       buttons = tab.bounding_boxes(css(".bench button"))
-      expect buttons.size == 9 and not buttons.any(button => button.overlaps(plate))
+      expect buttons.size == 10 and not buttons.any(button => button.overlaps(plate))
       expect buttons.all(button => buttons.count(other => other.overlaps(button)) == 1)
     }
   }

@@ -11,6 +11,7 @@ pub const commands: List<Command<Action>> = [
   Command { id: :use(:move), label: "Move pieces", keys: "v" },
   Command { id: :use(:outline), label: "Change the outline", keys: "o" },
   Command { id: :use(:rough), label: "Mark rough edges", keys: "r" },
+  Command { id: :use(:datum), label: "Mark datum edges", keys: "d" },
   Command { id: :use(:measure), label: "Add points to measure", keys: "m" },
   Command { id: :use(:stop), label: "Place stops", keys: "s" },
   Command { id: :use(:clamp), label: "Place the clamp", keys: "c" },
@@ -41,7 +42,7 @@ pub fn run(chosen: Action) {
   match chosen {
     :use(tool) => {
       editor.use_tool(tool)
-      if tool.adds is not none { editor.focus_strip() }
+      if tool.adds is not none or tool == :datum { editor.focus_strip() }
     }
     :undo => document.step_back()
     :redo => document.step_forward()

@@ -1,8 +1,9 @@
 // The tool that's in hand, what's selected and what's being dragged, and the changes that those
 // lead to.
+import widgets/toasts
 import ./document
 import ./rules/moves
-import ./rules/outline { Flaw }
+import ./rules/outline { Datum, Flaw }
 import ./rules/placing { Kind, NoPlace }
 import ./rules/plan { Misfit, Piece, Plan }
 import ./rules/reshaping
@@ -13,6 +14,7 @@ pub table Tool | label: Str | adds: Kind? {
   move         | "Move"     | none
   outline      | "Outline"  | none
   rough        | "Rough"    | none
+  datum        | "Datum"    | none
   measure      | "Measure"  | :probe
   stop         | "Stop"     | :stop
   clamp        | "Clamp"    | :clamp
@@ -39,6 +41,11 @@ fn Drag.layout_at(self, touch: Touch) -> Plan {
 pub var tool = Tool.move
 var chosen: Grip? = none
 var drag: Drag? = none
+
+// What the Datum tool gives an edge. With none, it clears the edge's letter.
+pub var letter: Datum? = Datum.a
+
+pub fn choose_letter(next: Datum?) { @letter = next }
 
 // Why the latest change couldn't be made.
 pub var complaint = ""
@@ -71,7 +78,7 @@ pub live settled_layout = if document.is_trying and @drag is some(held) {
 }
 
 // The part keeps still for the tools that work on the part itself.
-pub live is_part_still = @tool is :outline | :rough | :measure
+pub live is_part_still = @tool is :outline | :rough | :datum | :measure
 
 pub fn let_part_move() {
   if @is_part_still { use_tool(:move) }
@@ -139,7 +146,7 @@ pub fn press(touch: Touch) -> Bool {
   select(none)
   match @tool {
     :outline => press_outline(document.layout, touch)
-    :rough => press_edge(document.layout, touch)
+    :rough | :datum => press_edge(document.layout, touch)
     else => press_piece(document.layout, touch)
   }
 }
@@ -160,7 +167,8 @@ fn press_outline(layout: Plan, touch: Touch) -> Bool {
 
 fn press_edge(layout: Plan, touch: Touch) -> Bool {
   if layout.outline.distance_to(touch.at) > 3.0 * touch.slack { return false }
-  toggle_rough(layout.outline.nearest_edge(touch.at))
+  edge = layout.outline.nearest_edge(touch.at)
+  if @tool == :rough { toggle_rough(edge) } else { mark_datum(edge, @letter) }
   true
 }
 
@@ -186,6 +194,8 @@ fn pick_up(grip: Grip, layout: Plan, touch: Touch) {
 }
 
 pub fn toggle_rough(edge: Size) { apply(layout => layout.with_rough_toggled(edge)) }
+
+pub fn mark_datum(edge: Size, datum: Datum?) { apply(layout => layout.with_datum(edge, datum)) }
 
 // Adds a piece without a pointer, and gives it the focus so that the arrow keys can move it.
 pub fn add(kind: Kind, change: fn(Plan) -> Plan fails Misfit | Flaw | NoPlace) {
@@ -245,8 +255,14 @@ pub fn step_selected(step: Vector) {
 pub fn remove_selected() {
   cancel_drag()
   if @selected is some(piece) { apply(layout => layout.without(piece)) }
-  if @selected_corner is some(index) { apply(layout => reshaping.without_corner(layout, index)) }
+  if @selected_corner is some(index) { remove_corner(index) }
   if @complaint.is_empty() { @chosen = none }
+}
+
+fn remove_corner(index: Size) {
+  lost = document.layout.outline.letters_lost_with(index)
+  apply(layout => reshaping.without_corner(layout, index))
+  if @complaint.is_empty() and not lost.is_empty() { toasts.show(words.dropped_text(lost)) }
 }
 
 // This is how a corner is added without a pointer.

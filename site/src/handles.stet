@@ -43,6 +43,33 @@ pub view EdgeHandles(outline: Outline) {
   }
 }
 
+pub view DatumHandles(outline: Outline) {
+  for index, edge in outline.edges() key index {
+    letter = outline.datum(index).map(datum => "Datum {datum.letter}") else "No datum"
+    <path
+      class="handle edge"
+      d={path_through([edge.from, edge.to])}
+      tabindex="0"
+      role="button"
+      aria-label="{letter} from {words.position(edge.from)} to {words.position(edge.to)}"
+      on.keydown={press_on_edge(index, event)}
+    />
+  }
+}
+
+fn press_on_edge(edge: Size, event: KeyEvent) {
+  if event.ctrl or event.meta or event.alt { return }
+  match event.key {
+    "a" | "A" => editor.mark_datum(edge, :a)
+    "b" | "B" => editor.mark_datum(edge, :b)
+    "Delete" | "Backspace" => editor.mark_datum(edge, none)
+    " " | "Enter" => editor.mark_datum(edge, editor.letter)
+    else => return
+  }
+
+  event.prevent_default()
+}
+
 // The whole part, a square at each corner, and the lengths of the edges beside the selected one.
 pub view CornerHandles(outline: Outline) {
   <path

@@ -14,10 +14,17 @@ pub view Help(on.close) {
       "The part is taken to be rigid, and the stops to have no friction. The clamp's pad grips, so "
       "it pushes along its own barrel. The plate's holes are 20 mm apart."
     </p>
+    <h3>"Datums"</h3>
+    <p>
+      "Use the Datum tool to mark the edges that the drawing locates the part by. If any edge is A, "
+      "exactly two stops must be on A edges, and if any is B, exactly one must be on a B edge. The "
+      "clamp may go anywhere. The suggestions, the green and Add a stop all keep to the datums."
+    </p>
     <h3>"Keys"</h3>
     <p>
       "Tab goes from piece to piece. The arrows move the selected one by 1 mm, or by 10 with Shift, "
-      "and Enter goes to its settings. M, S and C go to the button that adds a piece."
+      "and Enter goes to its settings. M, S and C go to the button that adds a piece. With the "
+      "Datum tool, Tab goes from edge to edge. A or B marks one, and Delete clears it."
     </p>
     <shortcuts.Sheet commands={commands}/>
     <button on.click={on.close()}>"Close"</button>

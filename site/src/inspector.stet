@@ -5,6 +5,7 @@ import ./editor
 import ./number_field { NumberField }
 import ./rules/hardware { Clamp, Head }
 import ./rules/moves
+import ./rules/outline { Datum }
 import ./rules/placing
 import ./rules/plan { Piece }
 import ./rules/plate { Hole, Point }
@@ -45,6 +46,10 @@ view Hint() {
     :rough => <p class="hint">
       "Click an edge that's cast, torn or burred to mark it as rough, or again to clear it."
     </p>
+    :datum => {
+      <p class="hint">"Pick a letter, and click each edge that has it on the drawing."</p>
+      <LetterChoice/>
+    }
     :measure => {
       <p class="hint">"Click an edge to measure it there, or click inside the part for a bore."</p>
       <button class="small" on.click={editor.add(:probe, it => placing.added_anywhere(it, :probe))}>
@@ -73,6 +78,19 @@ view Hint() {
       </button>
     }
   }
+}
+
+view LetterChoice() {
+  <div class="segmented" role="group" aria-label="The letter to give an edge">
+    for datum in Datum.all {
+      <button class="small" aria-pressed={editor.letter == datum} on.click={editor.choose_letter(datum)}>
+        "Datum {datum.letter}"
+      </button>
+    }
+    <button class="small" aria-pressed={editor.letter is none} on.click={editor.choose_letter(none)}>
+      "No letter"
+    </button>
+  </div>
 }
 
 view PieceFields(piece: Piece) {

@@ -32,6 +32,7 @@ view ToolIcon(tool: Tool) {
       :move => icons.mouse_pointer_2
       :outline => icons.pentagon
       :rough => icons.activity
+      :datum => icons.flag
       :measure => icons.crosshair
       :stop => icons.circle_dot
       :clamp => icons.arrow_down_to_line

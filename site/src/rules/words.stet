@@ -194,6 +194,11 @@ pub fn datums_named(named: [Datum]) -> Text {
   if named.size == 1 { "datum {letters}" } else { "datums {letters}" }
 }
 
+pub fn dropped_text(lost: [Datum]) -> Text {
+  [only] = lost else return "The letters A and B were dropped, since the two edges had one each."
+  "The letter {only.letter} was dropped, since only one of the two edges had it."
+}
+
 pub fn flaw_text(flaw: Flaw) -> Text {
   match flaw {
     :too_few_corners => "A part needs at least three corners."

@@ -83,11 +83,19 @@ view Hint() {
 view LetterChoice() {
   <div class="segmented" role="group" aria-label="The letter to give an edge">
     for datum in Datum.all {
-      <button class="small" aria-pressed={editor.letter == datum} on.click={editor.choose_letter(datum)}>
+      <button
+        class="small"
+        aria-pressed={editor.letter == datum}
+        on.click={editor.choose_letter(datum)}
+      >
         "Datum {datum.letter}"
       </button>
     }
-    <button class="small" aria-pressed={editor.letter is none} on.click={editor.choose_letter(none)}>
+    <button
+      class="small"
+      aria-pressed={editor.letter is none}
+      on.click={editor.choose_letter(none)}
+    >
       "No letter"
     </button>
   </div>

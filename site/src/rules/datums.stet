@@ -32,7 +32,9 @@ pub fn first_unfilled(plan: Plan) -> Datum? {
   claim (result == Datum.b)
     == (result != Datum.a and has_letter(plan, :b) and count_on(plan, :b) == 0)
 
-  Datum.all.first_where(datum => is_marked(plan.outline, datum) and stops_on(plan, datum) < datum.stops)
+  Datum.all.first_where(
+    datum => is_marked(plan.outline, datum) and stops_on(plan, datum) < datum.stops
+  )
 }
 
 pub fn are_met(plan: Plan) -> Bool {

@@ -1,6 +1,7 @@
 // A part on the plate, with its stops, its clamp and its points to measure. Every plan can be
 // built, though it may not hold the part.
 import json { Json }
+import ./callout { Callout }
 import ./hardware { Capsule, Clamp, Head, Lean, Probe, Stop, blocks, overlap }
 import ./outline { Datum, Outline, Spot }
 import ./plate { Hole }
@@ -26,8 +27,11 @@ pub type Plan {
   pub readonly stops: List<Stop> = [],
   pub readonly clamp: Clamp? = none,
   pub readonly probes: List<Probe> = [],
+  // Each point's name and tolerance, in the same order.
+  pub readonly callouts: List<Callout> = [],
 }
   claim @stops.size <= 3 and @probes.size <= most_probes
+  claim @callouts.size == @probes.size
   // Each stop is mounted in its own hole, and so is the clamp.
   // allow(slow-guard): There are at most three stops.
   claim every later in 0..@stops.size {
@@ -62,33 +66,50 @@ spec fn is_bolted(head: Head, hole: Hole, outline: Outline, others: [Stop]) -> B
 }
 
 // A plan is saved as its parts, so that one from a file goes through `Plan.new` like any other.
-pub data Parts is Json { outline: Outline, stops: List<Stop>, clamp: Clamp?, probes: List<Probe> }
+// Jobs from before there were tolerances have no callouts.
+pub data Parts is Json {
+  outline: Outline,
+  stops: List<Stop>,
+  clamp: Clamp?,
+  probes: List<Probe>,
+  callouts: List<Callout> = [],
+}
 
 pub Plan is StandIn {
   rejection = "can't be built"
 
   fn stand_in(self) -> Parts {
-    Parts { outline: @outline, stops: @stops, clamp: @clamp, probes: @probes }
+    Parts { outline: @outline, stops: @stops, clamp: @clamp, probes: @probes, callouts: @callouts }
   }
 
   fn from_stand_in(take parts: Parts) -> Plan? {
-    Plan(parts.outline, parts.stops, parts.clamp, parts.probes) catch Misfit(_) { none }
+    if not parts.callouts.is_empty() and parts.callouts.size != parts.probes.size { return none }
+    Plan(parts.outline, parts.stops, parts.clamp, parts.probes, parts.callouts) catch Misfit(_) {
+      none
+    }
   }
 }
 
-// Every plan is made here, which is where it's checked that the pieces fit.
+// Every plan is made here, which is where it's checked that the pieces fit. A point that's past
+// the last callout gets a blank one.
 pub fn Plan.new(
   take outline: Outline,
   stops: [Stop] = [],
   clamp: Clamp? = none,
   probes: [Probe] = [],
+  callouts: [Callout] = [],
 ) -> Plan {
   claim if succeeds {
     result.outline == outline
       and result.stops == stops
       and result.clamp == clamp
       and result.probes == probes
+      and every index, callout in result.callouts {
+        callout == (callouts.get(index) else Callout {})
+      }
   }
+
+  claim if succeeds and callouts.size == probes.size { result.callouts == callouts }
 
   claim succeeds
     == (stops.size <= 3
@@ -111,7 +132,13 @@ pub fn Plan.new(
     fail Misfit.off_part(index)
   }
 
-  Plan { outline, stops, clamp, probes }
+  Plan {
+    outline,
+    stops,
+    clamp,
+    probes,
+    callouts: List.filled_by(probes.size, index => callouts.get(index) else Callout {}),
+  }
 }
 
 // The pieces that are off their edges, can't reach their holes, or run into the part or an earlier
@@ -207,6 +234,8 @@ pub fn Plan.with_stop(self, index: Size, spot: Spot) -> Plan {
     result.outline == @outline and result.clamp == @clamp and result.probes == @probes
   }
 
+  claim if succeeds { result.callouts == @callouts }
+
   claim if succeeds and index <= @stops.size {
     result.stops.size == max(@stops.size, index + 1)
       and result.stops[index].spot == spot
@@ -216,7 +245,7 @@ pub fn Plan.with_stop(self, index: Size, spot: Spot) -> Plan {
   if index >= 3 { fail Misfit.too_many_stops }
   if not @outline.has_spot(spot) { fail Misfit.no_room(:stop(index)) }
   hole = @best_hole(:stop(index), hardware.stop_head(@outline, spot), @stops.get(index)?.hole)
-  Plan(copy @outline, put(@stops, index, Stop { spot, hole }), @clamp, @probes)
+  Plan(copy @outline, put(@stops, index, Stop { spot, hole }), @clamp, @probes, @callouts)
 }
 
 pub fn Plan.with_clamp(self, spot: Spot, lean: Lean) -> Plan {
@@ -225,15 +254,26 @@ pub fn Plan.with_clamp(self, spot: Spot, lean: Lean) -> Plan {
   }
 
   claim if succeeds { result.clamp?.spot == spot and result.clamp?.lean == lean }
+  claim if succeeds { result.callouts == @callouts }
 
   if not @outline.has_spot(spot) { fail Misfit.no_room(:clamp) }
   hole = @best_hole(:clamp, hardware.clamp_head(@outline, spot, lean), @clamp?.hole)
-  Plan(@outline, @stops, Clamp { spot, lean, hole }, @probes)
+  Plan(@outline, @stops, Clamp { spot, lean, hole }, @probes, @callouts)
 }
 
 // Moves a point to measure, or adds one if the index is past the last.
 pub fn Plan.with_probe(self, index: Size, probe: Probe) -> Plan {
-  Plan(@outline, @stops, @clamp, put(@probes, index, probe))
+  claim if succeeds {
+    result.callouts == @callouts or result.callouts == @callouts + [Callout {}]
+  }
+
+  Plan(@outline, @stops, @clamp, put(@probes, index, probe), @callouts)
+}
+
+pub fn Plan.with_callout(self, index: Size, callout: Callout) -> Plan {
+  require index < @probes.size
+
+  Plan(@outline, @stops, @clamp, @probes, put(@callouts, index, callout))
 }
 
 fn put<T: Copy>(items: [T], index: Size, item: T) -> List<T> {
@@ -242,6 +282,8 @@ fn put<T: Copy>(items: [T], index: Size, item: T) -> List<T> {
 
 // Bolts a stop or the clamp to another hole, and leaves its tip where it is.
 pub fn Plan.with_hole(self, piece: Piece, hole: Hole) -> Plan {
+  claim if succeeds { result.probes == @probes and result.callouts == @callouts }
+
   var stops = @stops, clamp = @clamp
   match piece {
     :stop(index) => stops[index].hole = hole
@@ -249,27 +291,40 @@ pub fn Plan.with_hole(self, piece: Piece, hole: Hole) -> Plan {
     :probe(_) => {}
   }
 
-  Plan(@outline, stops, clamp, @probes) catch Misfit(misfit) {
+  Plan(@outline, stops, clamp, @probes, @callouts) catch Misfit(misfit) {
     // Of two pieces that collide, it's the one that was moved that has no room.
     fail if misfit is :no_room(_) { Misfit.no_room(piece) } else { misfit }
   }
 }
 
 pub fn Plan.without(self, piece: Piece) -> Plan {
-  var stops = @stops, clamp = @clamp, probes = @probes
+  // The points that are left keep their own names and tolerances.
+  claim if succeeds and piece is :probe(index) {
+    result.probes == @probes[..index] + @probes[index + 1..]
+      and result.callouts == @callouts[..index] + @callouts[index + 1..]
+  }
+
+  claim if succeeds and piece is not :probe(_) {
+    result.probes == @probes and result.callouts == @callouts
+  }
+
+  var stops = @stops, clamp = @clamp, probes = @probes, callouts = @callouts
   match piece {
     :stop(index) => _ = stops.remove(index)
     :clamp => clamp = none
-    :probe(index) => _ = probes.remove(index)
+    :probe(index) => {
+      _ = probes.remove(index)
+      _ = callouts.remove(index)
+    }
   }
 
-  Plan(@outline, stops, clamp, probes)
+  Plan(@outline, stops, clamp, probes, callouts)
 }
 
 // Changes the part's shape, and has each piece follow its edge. `shift` is how far the part as a
 // whole has moved.
 pub fn Plan.with_outline(self, outline: Outline, shift: Vector = Vector {}) -> Plan {
-  claim if succeeds { result.outline == outline }
+  claim if succeeds { result.outline == outline and result.callouts == @callouts }
 
   // If the pieces can all be in their new places and their old holes, then they are.
   claim if succeeds {
@@ -298,8 +353,8 @@ pub fn Plan.with_outline(self, outline: Outline, shift: Vector = Vector {}) -> P
     }
   }
 
-  Plan(outline, stops, clamp, probes) catch Misfit(_) {
-    rebolted(Plan(outline, probes: probes), stops, clamp)
+  Plan(outline, stops, clamp, probes, @callouts) catch Misfit(_) {
+    rebolted(Plan(outline, probes: probes, callouts: @callouts), stops, clamp)
   }
 }
 
@@ -311,6 +366,7 @@ fn rebolted(bare: Plan, stops: [Stop], clamp: Clamp?) -> Plan {
     List.filled_by(stops.size, index => Stop { ..stops[index], hole: holes[index] }),
     clamp.map(it => Clamp { ..it, hole: holes[stops.size] }),
     bare.probes,
+    bare.callouts,
   )
 }
 
@@ -371,11 +427,15 @@ fn Plan.follow(self, spot: Spot, outline: Outline, shift: Vector, margin: Size) 
 
 // Marking an edge moves nothing.
 pub fn Plan.with_rough_toggled(self, edge: Size) -> Plan {
-  Plan(@outline.with_rough_toggled(edge), @stops, @clamp, @probes)
+  claim if succeeds { result.probes == @probes and result.callouts == @callouts }
+
+  Plan(@outline.with_rough_toggled(edge), @stops, @clamp, @probes, @callouts)
 }
 
 pub fn Plan.with_datum(self, edge: Size, datum: Datum?) -> Plan {
-  Plan(@outline.with_datum(edge, datum), @stops, @clamp, @probes)
+  claim if succeeds { result.probes == @probes and result.callouts == @callouts }
+
+  Plan(@outline.with_datum(edge, datum), @stops, @clamp, @probes, @callouts)
 }
 
 pub fn Plan.pieces(self) -> List<Piece> {
@@ -415,7 +475,10 @@ pub fn Plan.with_piece_at(self, piece: Piece, spot: Spot) -> Plan {
 pub fn Plan.bare(self, keeps_clamp: Bool) -> Plan {
   claim result.outline == @outline and result.probes == @probes and result.stops.is_empty()
   claim result.clamp == if keeps_clamp { @clamp } else { none }
+  claim result.callouts == @callouts
 
   clamp = if keeps_clamp { @clamp } else { none }
-  Plan(@outline, [], clamp, @probes) catch Misfit(_) { panic("Taking pieces away leaves room.") }
+  Plan(@outline, [], clamp, @probes, @callouts) catch Misfit(_) {
+    panic("Taking pieces away leaves room.")
+  }
 }

@@ -128,7 +128,10 @@ fn stop_spots(plan: Plan, spacing: Spacing, datum: Datum?, count: Size) -> List<
 
 // Spots at even steps along these edges. A long edge has one near each end.
 fn spread_spots(outline: Outline, spacing: Spacing, edges: [Size], count: Size) -> List<Spot> {
-  if spacing == :tight { return edges.flat_map(edge => outline.spots(edge, corner_margin)) }
+  if spacing == :tight {
+    return edges.flat_map(edge => outline.spots(edge, corner_margin))
+  }
+
   step = max(edges.sum(edge => outline.edge(edge).length()) / F64(count), 4.0)
 
   var spots = List<Spot>()

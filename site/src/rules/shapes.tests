@@ -1,4 +1,5 @@
 // Parts that the tests of the rules share.
+import ./callout { Callout, Tolerance }
 import ./hardware { Lean }
 import ./outline { Corner, Outline, Spot }
 import ./plan { Plan }
@@ -64,4 +65,13 @@ pub fn lettered(take plan: Plan, a: [Size] = [], b: [Size] = []) -> Plan {
 // Each edge's letter in turn, with a dash for one that has none.
 pub fn letters(outline: Outline) -> Text {
   outline.corners.map(corner => corner.datum?.letter else "-").join("")
+}
+
+// The clamped block, with P1 on its top edge at (130, 160), and a named bore at (205, 145).
+pub fn toleranced_block(first: Tolerance? = 200, second: Tolerance? = 300) -> Plan {
+  block_clamped_at(160, -20)
+    .with_probe(0, :on_edge(Spot { edge: 2, along: 90 }))
+    .with_probe(1, :bore(Point { x: 205, y: 145 }))
+    .with_callout(0, Callout { tolerance: first })
+    .with_callout(1, Callout { name: "Pivot bore", tolerance: second })
 }

@@ -60,6 +60,7 @@ spec fn may_be_offered(layout: Plan, plan: Plan, keeps_clamp: Bool) -> Bool {
     and datums.is_on_datums(layout)
     and layout.outline == plan.outline
     and layout.probes == plan.probes
+    and layout.callouts == plan.callouts
     and (every stop in layout.stops { is_fit_to_suggest(stop, layout) })
     and if keeps_clamp and plan.clamp is not none {
       layout.clamp == plan.clamp
@@ -74,6 +75,7 @@ fn is_acceptable(layout: Plan, plan: Plan, keeps_clamp: Bool) -> Bool {
   is_kept = keeps_clamp and plan.clamp is not none
   layout.outline == plan.outline
     and layout.probes == plan.probes
+    and layout.callouts == plan.callouts
     and passes(layout)
     and layout.stops.all(stop => is_well_placed(stop, layout))
     and (if is_kept { layout.clamp == plan.clamp } else { is_clamp_clear(layout) })

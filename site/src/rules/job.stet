@@ -4,6 +4,8 @@ import ./hardware { Lean, Probe }
 import ./outline { Corner, Outline, Spot }
 import ./plan { Plan }
 import ./plate { Point, X, Y }
+import ./review { Caution }
+import ./tolerance
 
 pub type Newtons = Int where 1 <= it <= 5000, "The force must be from 1 to 5000 N."
 pub type Microns = Int where 1 <= it <= 500, "The speck must be from 1 to 500 µm."
@@ -12,6 +14,17 @@ pub data Job is Json { name: Text, plan: Plan, force: Newtons = 100, speck: Micr
 
 pub fn Job.title(self) -> Str {
   if @name.is_blank() { "Unnamed part" } else { @name }
+}
+
+// The page and the setup sheet both list these.
+pub fn Job.cautions(self) -> List<Caution> {
+  // A point has the dirt caution just when its Used figure is over 25%.
+  claim every index: Size {
+    (any caution in result { caution is :over_tolerance(point, _, _) and point == index })
+      == (tolerance.used(@plan, @speck).get(index) is some(some(percent)) and percent > 25)
+  }
+
+  review.cautions(@plan) + tolerance.cautions(@plan, @speck)
 }
 
 pub const most_earlier_jobs = 20

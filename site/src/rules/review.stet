@@ -349,8 +349,12 @@ pub type Caution =
   | blocks_probe(piece: Piece, probe: Size)
   | barely_pressed(stop: Size)
   | wedged(stop: Size)
+  | over_tolerance(probe: Size, name: Text, used: Int)
 
+// These are the ones that don't depend on the speck. `Job.cautions` has them all.
 pub fn cautions(plan: Plan) -> List<Caution> {
+  claim every caution in result { caution is not :over_tolerance(_, _, _) }
+
   var found = List<Caution>()
   for index, stop in plan.stops {
     if plan.outline.is_rough(stop.spot.edge) { found.push(:on_rough_edge(index)) }

@@ -6,6 +6,7 @@ import ./placing { NoPlace }
 import ./plan { Misfit, Piece, Plan }
 import ./review { Caution }
 import ./statics { Escape }
+import ./tolerance { Allowance }
 import ./vector { Vector }
 
 pub fn name_of(piece: Piece) -> Text {
@@ -155,6 +156,18 @@ pub fn caution_text(caution: Caution) -> Text {
     :barely_pressed(stop) =>
       "Stop {stop + 1} is barely pressed, so friction could keep the part off it."
     :wedged(stop) => "Stop {stop + 1} carries over three times the clamp's force."
+    :over_tolerance(probe, name, used) => {
+      point = if name.is_empty() { "P{probe + 1}" } else { "P{probe + 1} ({name})" }
+      "Dirt uses {used}% of the tolerance of {point}, and may use {tolerance.most_used}% at most."
+    }
+  }
+}
+
+pub fn allowance_text(allowance: Allowance) -> Text {
+  limit = "{tolerance.most_used}% of its tolerance"
+  match allowance {
+    :up_to(speck) => "The largest speck at which no point is over {limit} is {speck} µm."
+    :no_speck => "Even a speck of 1 µm is too much, since it puts a point over {limit}."
   }
 }
 

@@ -97,10 +97,11 @@ test "every screen fits a phone" {
 
 test "the plate keeps its size when a piece is selected" {
   tab = open_tab("/")
+  piece = each("Clamp", "P1", "P3")
   for width in [970, 1260, 1270] {
     tab.resize(width, 700)
     before = tab.bounding_box(css("#board"))
-    tab.focus("Clamp")
+    tab.focus(piece)
     expect tab.bounding_box(css("#board")) == before
     tab.press("escape")
     tab.focus("Part name")

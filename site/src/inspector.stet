@@ -1,8 +1,11 @@
 // The strip under the plate, which has the selected piece's settings or else a hint.
 import icons { Icon }
+import unicode
+import widgets/toasts
 import ./document
 import ./editor
 import ./number_field { NumberField }
+import ./rules/callout { Callout, Name, longest_name }
 import ./rules/hardware { Clamp, Head }
 import ./rules/moves
 import ./rules/outline { Datum }
@@ -119,11 +122,37 @@ view PieceFields(piece: Piece) {
       on.move={editor.apply(layout => moves.with_bore_at(layout, piece, Vector.of(value)))}
     />
   }
+  if piece is :probe(index) { <CalloutFields index={index}/> }
   if piece == :clamp and document.layout.clamp is some(clamp) { <LeanField clamp={clamp}/> }
   if document.layout.mounting(piece) is some((head, hole)) {
     <HoleField piece={piece} head={head} hole={hole}/>
   }
   <RemoveButton/>
+}
+
+view CalloutFields(index: Size) {
+  fn change(revised: fn(Callout) -> Callout) {
+    editor.apply(layout => layout.with_callout(index, revised(layout.callouts[index])))
+  }
+
+  fn rename(text: Str) {
+    name = Name.of(unicode.trim(text))
+      else return toasts.show("A name can have up to {longest_name} characters.", kind: :error)
+    change(it => Callout { ..it, name })
+  }
+
+  callout = document.layout.callouts.get(index) else return
+
+  <label class="setting point-name">
+    "Name"
+    <input maxlength={longest_name} value={callout.name} on.change={rename(value)}/>
+  </label>
+  <NumberField
+    field={:tolerance}
+    number={callout.tolerance}
+    on.accept={change(it => Callout { ..it, tolerance: value })}
+    on.clear={change(it => Callout { ..it, tolerance: none })}
+  />
 }
 
 view CornerFields(index: Size) {

@@ -2,6 +2,7 @@
 // only say that an entry isn't valid, and not what it takes.
 import unicode
 import widgets/toasts
+import ./rules/callout { Tolerance }
 import ./rules/job { Microns, Newtons }
 import ./rules/plate { X, Y }
 
@@ -11,6 +12,7 @@ pub table Field | label: Str         | refusal: Str {
   x             | "X"                | "X must be a whole number from 0 to 320 mm."
   y             | "Y"                | "Y must be a whole number from 0 to 240 mm."
   along         | "From corner (mm)" | "The distance must be a whole number, 0 mm or more."
+  tolerance     | "Tolerance (µm)"   | "The tolerance must be a whole number from 1 to 5000 µm."
 }
 
 // It's none if the field refuses this text.
@@ -22,6 +24,7 @@ pub fn Field.read(self, text: Str) -> Int? {
     :x => X.of(number)
     :y => Y.of(number)
     :along => Size.of(number)
+    :tolerance => Tolerance.of(number)
   }
 }
 
@@ -36,14 +39,16 @@ fn whole_number(text: Str) -> Int? {
   if rest.size == 3 and (try thousands.to_int()) != 0 { (thousands + rest).to_int() } else { none }
 }
 
-pub view NumberField(field: Field, number: Int, on.accept: Int) {
+pub view NumberField(field: Field, number: Int?, on.accept: Int, on.clear) {
   fn enter(text: Str) {
+    // Only a tolerance may be left blank.
+    if field == :tolerance and unicode.trim(text).is_empty() { return on.clear() }
     typed = field.read(text) else return toasts.show(field.refusal, kind: :error)
     on.accept(typed)
   }
 
   <label class="setting">
     {field.label}
-    <input inputmode="numeric" value="{number}" on.change={enter(value)}/>
+    <input inputmode="numeric" value={number.map(it => "{it}") else ""} on.change={enter(value)}/>
   </label>
 }

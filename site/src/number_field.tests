@@ -41,6 +41,7 @@ table range_of(field: Str) -> Str {
   "X"                => "a whole number from 0 to 320 mm."
   "Y"                => "a whole number from 0 to 240 mm."
   "From corner (mm)" => "a whole number, 0 mm or more."
+  "Tolerance (µm)"   => "a whole number from 1 to 5000 µm."
   else               => panic("Say here what this field takes.")
 }
 

@@ -42,6 +42,7 @@
 .inspector .remove { margin-inline-start: auto }
 .inspector input[type="range"] { width: 7rem }
 .inspector output { width: 2.2rem; margin-inline-start: -0.5rem; font-size: 0.85rem }
+.inspector .point-name input { width: 7.5rem; text-align: start }
 .inspector select { width: 4.8rem }
 
 /* There's always room for two rows here, or selecting a piece would shrink the plate mid-drag. */

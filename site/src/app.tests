@@ -126,3 +126,11 @@ test "it says so if the saved job can't be read" {
     "The job that was saved in this browser couldn't be read, so this is an example."
   )
 }
+
+test "the help explains datums and tolerances, and opens at its top on a phone" {
+  tab = open_tab("/")
+  tab.resize(360, 740)
+  tab.click("Help")
+  expect tab.texts(css(".help h3")) == ["Datums", "Tolerances", "Keys"]
+  expect tab.bounding_box(css(".help h2")).y > 0.0
+}

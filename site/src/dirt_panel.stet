@@ -6,15 +6,24 @@ import ./findings
 import ./number_field { NumberField }
 import ./rules/dirt
 import ./rules/job { Job }
+import ./rules/plan { Plan }
+import ./rules/tolerance
 import ./rules/words
 
 // A shift of more than this many times the speck is picked out.
 const notable_gain = 1.5
 
-pub const shift_key: Text =
+const about_shifts: Text =
   "Shifts are in µm, and bold if they're over {notable_gain} times the speck. "
     + "An edge's is + if it moves outward, and a bore's is how far its center moves. "
     + "Worst allows for specks on several stops at once."
+
+const about_used: Text =
+  " Tol. is the tolerance either way, and Used is the worst shift as a share of it, rounded up."
+
+pub fn shift_key(plan: Plan) -> Text {
+  if plan.has_tolerances() { about_shifts + about_used } else { about_shifts }
+}
 
 pub view DirtPanel() {
   <section>
@@ -55,8 +64,9 @@ view Shifts() {
     <p class="muted">"Add points with the Measure tool, to see how far each one would shift."</p>
     return
   }
-  <ShiftTable job={Job { ..document.current, plan: document.layout }} marked={findings.dirty_stop}/>
-  <p class="muted">{shift_key}" The picture exaggerates the shifts."</p>
+  <ShiftTable job={document.shown} marked={findings.dirty_stop}/>
+  <LargestSpeck plan={document.layout}/>
+  <p class="muted">{shift_key(document.layout)}" The picture exaggerates the shifts."</p>
   if findings.is_off_datums {
     <p class="muted">"These figures are for stops that are off the part's datums."</p>
   } else if findings.verdict.grade != :passed {
@@ -67,7 +77,23 @@ view Shifts() {
   }
 }
 
-data ShiftRow { index: Size, point: Text, stop_1: F64, stop_2: F64, stop_3: F64, worst: F64 }
+pub view LargestSpeck(plan: Plan) {
+  if tolerance.allowance(plan) is some(allowance) {
+    <p class="allowance">{words.allowance_text(allowance)}</p>
+  }
+}
+
+data ShiftRow {
+  index: Size,
+  point: Text,
+  stop_1: F64,
+  stop_2: F64,
+  stop_3: F64,
+  worst: F64,
+  tolerance: Int?,
+  used: Int?,
+}
+
 ShiftRow is fields.Fields
 
 const columns: List<data_table.Column> = [
@@ -78,8 +104,13 @@ const columns: List<data_table.Column> = [
   data_table.column("worst", "Worst", sortable: false, numeric: true),
 ]
 
+const tolerance_columns: List<data_table.Column> = [
+  data_table.column("tolerance", "Tol.", sortable: false, numeric: true),
+  data_table.column("used", "Used", sortable: false, numeric: true),
+]
+
 fn rows_of(job: Job) -> List<ShiftRow> {
-  effects = dirt.effects(job.plan)
+  (effects, used) = (dirt.effects(job.plan), tolerance.used(job.plan, job.speck))
   List.filled_by(effects.size, index => {
     gains = effects[index].readings
     ShiftRow {
@@ -89,6 +120,8 @@ fn rows_of(job: Job) -> List<ShiftRow> {
       stop_2: gains[1],
       stop_3: gains[2],
       worst: effects[index].worst,
+      tolerance: job.plan.callouts[index].tolerance,
+      used: used[index],
     }
   })
 }
@@ -102,7 +135,11 @@ table gain_in(field: Str, row: ShiftRow) -> F64 {
 
 // `marked` is the stop whose column stands out.
 pub view ShiftTable(job: Job, marked: Size? = none) {
-  live table = data_table.table(rows_of(job), row => row.point, columns)
+  live table = data_table.table(
+    rows_of(job),
+    row => row.point,
+    if job.plan.has_tolerances() { columns + tolerance_columns } else { columns },
+  )
 
   <data_table.Table table={@table} label="Shifts in micrometers" cards={false} class="shifts">
     view cell(row, field) {
@@ -110,6 +147,14 @@ pub view ShiftTable(job: Job, marked: Size? = none) {
       gain = gain_in(field, row)
       if field == "point" {
         "{row.point} " <small>{words.kind_of(probe)}</small>
+        name = job.plan.callouts[row.index].name
+        if not name.is_empty() { " " <span class="point-name">{name}</span> }
+      } else if field == "tolerance" {
+        if row.tolerance is some(microns) { "±{microns}" }
+      } else if field == "used" {
+        if row.used is some(percent) {
+          <span class="used" class.over={tolerance.is_over(percent)}>"{percent}%"</span>
+        }
       } else {
         <span
           class="shift"

@@ -1,4 +1,5 @@
 import test_tabs { BrowserTab, css, open_tab }
+import ./rules/shapes { toleranced_block }
 import ./steps { enter, open_example }
 
 with test_tabs
@@ -58,4 +59,61 @@ test "it says when the figures are for a layout that doesn't hold the part" {
   expect tab.is_visible(doubt)
   open_example(tab, "Exhaust hanger, which passes")
   expect tab.count(css(".shifts")) == 1 and not tab.is_visible(doubt)
+}
+
+fn rows(tab: BrowserTab) -> List<Text> {
+  tab.texts(css(".shifts tbody td")).chunks(7).map(cells => "{cells[0]} | {cells[4..].join(" | ")}")
+}
+
+fn allowance(tab: BrowserTab) -> Text { tab.texts(css(".allowance")).join("\n") }
+
+fn largest(speck: Int) -> Text {
+  "The largest speck at which no point is over 25% of its tolerance is {speck} µm."
+}
+
+test "the table gives each point's name, tolerance and Used, with a caution and the largest speck" {
+  tab = steps.open_saved(toleranced_block())
+  tab.click("Dirt")
+  expect tab.texts(css(".shifts th"))[4..] == ["Worst", "Tol.", "Used"]
+  expect rows(tab) == ["P1 edge | 50.0 | ±200 | 25%", "P2 bore Pivot bore | 70.7 | ±300 | 24%"]
+  expect tab.count(css(".cautions")) == 0 and allowance(tab) == largest(50)
+
+  tab.focus("P1")
+  enter(tab, "Tolerance (µm)", "199")
+  expect tab.texts(css(".used.over")) == ["26%"] and steps.verdict(tab) == "Passes"
+  expect tab.texts(css(".cautions li"))
+    == ["Dirt uses 26% of the tolerance of P1, and may use 25% at most."]
+  expect allowance(tab) == largest(49)
+  enter(tab, "Speck (µm)", "49")
+  expect tab.count(css(".cautions")) == 0 and allowance(tab) == largest(49)
+  enter(tab, "Speck (µm)", "50")
+
+  enter(tab, "Tolerance (µm)", "3")
+  expect allowance(tab)
+    == "Even a speck of 1 µm is too much, since it puts a point over 25% of its tolerance."
+  tab.click("Remove")
+  expect rows(tab) == ["P1 bore Pivot bore | 70.7 | ±300 | 24%"] and allowance(tab) == largest(53)
+}
+
+test "a point with no tolerance has no Used figure, and with none at all there are no such columns" {
+  tab = steps.open_saved(toleranced_block(second: none))
+  tab.click("Dirt")
+  expect rows(tab)[1] == "P2 bore Pivot bore | 70.7 |  | "
+  tab.focus("P1")
+  enter(tab, "Tolerance (µm)", "")
+  expect tab.texts(css(".shifts th")).last() == "Worst" and allowance(tab) == ""
+  expect row(tab, 2)[0] == "P2 bore Pivot bore"
+}
+
+test "the longest name and tolerance fit the table on a phone, here and on the sheet" {
+  tab = steps.open_saved(toleranced_block(first: 5000, second: 20))
+  tab.resize(each(360, 1100), 740)
+  tab.focus("P2")
+  enter(tab, "Name", "Main pivot bore, outward")
+  tab.click("Dirt")
+  expect not tab.overflows_horizontally(css("html"))
+  expect tab.bounding_box(css(".shifts table")).width <= tab.bounding_box(css(".topic")).width
+  tab.click("Setup sheet")
+  expect tab.bounding_box(css(".setup-sheet .shifts table")).width
+    <= tab.bounding_box(css(".stamp")).width
 }

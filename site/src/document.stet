@@ -16,6 +16,7 @@ live shelf = storage.slot("earlier", List<Job>())
 
 pub live current = @saved.value
 pub live layout = @trial else @current.plan
+pub live shown = Job { ..@current, plan: @layout }
 pub live earlier_jobs = @shelf.value.filter(other => other != @current)
 pub live is_trying = @trial is not none
 pub live can_undo = @history.can_undo()

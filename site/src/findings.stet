@@ -20,7 +20,7 @@ pub live verdict = words.verdict(document.layout)
 pub live is_too_close = review.is_too_close(document.layout)
 pub live is_off_datums = review.is_off_datums(document.layout)
 pub live escapes = review.escapes(document.layout)
-pub live cautions = review.cautions(document.layout)
+pub live cautions = document.shown.cautions()
 pub live shares = review.shares(document.layout)
 pub live nudges = dirt.nudges(review.stop_pushes(document.layout))
 

@@ -4,7 +4,8 @@ import ./commands { commands }
 
 pub view Help(on.close) {
   <dialog.Dialog class="help" aria-label="Help" on.close={on.close()}>
-    <h2>"How it works"</h2>
+    // If Close had the focus, a small screen would open at the end.
+    <h2 tabindex="-1" autofocus>"How it works"</h2>
     <p>
       "A flat part can slide two ways and turn. Three stops take those freedoms away, but a stop can "
       "only push. So a layout passes only when the clamp presses the part onto all three, even with "
@@ -19,6 +20,13 @@ pub view Help(on.close) {
       "Use the Datum tool to mark the edges that the drawing locates the part by. If any edge is A, "
       "exactly two stops must be on A edges, and if any is B, exactly one must be on a B edge. The "
       "clamp may go anywhere. The suggestions, the green and Add a stop all keep to the datums."
+    </p>
+    <h3>"Tolerances"</h3>
+    <p>
+      "Select a point to give it a name, and a tolerance, which is how far it may be off either way. "
+      "Under Dirt, Used is its worst shift as a percentage of that, rounded up. A point that's over "
+      "25% gets a caution, though the layout can still pass. Dirt also gives the largest speck at "
+      "which no point is over, and the suggestions aim to keep the highest Used figure low."
     </p>
     <h3>"Keys"</h3>
     <p>

@@ -1,4 +1,5 @@
 import test_tabs { BrowserTab, css, open_tab }
+import ./rules/shapes
 import ./steps { open_example, verdict }
 
 with test_tabs
@@ -40,4 +41,17 @@ test "a file that's damaged, or that breaks a rule, is refused" {
   open_file(tab, text.replace(from, to))
   expect tab.is_visible("That file isn't a fixture that this page can open. Nothing was changed.")
   expect tab.is_disabled("Undo")
+}
+
+test "a file keeps the letters, the names and the tolerances, and so the figures" {
+  tab = steps.open_saved(shapes.lettered(shapes.toleranced_block(), a: [0], b: [3]))
+  tab.click("Dirt")
+  (text, shown) = (saved_text(tab), tab.texts(css(".topic")))
+  open_example(tab, "Frame gusset, which turns")
+  open_file(tab, text)
+  expect tab.texts(css(".topic")) == shown and verdict(tab) == "Passes"
+  expect tab.texts(css(".used")) == ["25%", "24%"] and tab.is_visible("Pivot bore")
+  tab.click("Datum tool")
+  expect tab.count("Datum A from (100, 80) to (220, 80)") == 1
+  expect tab.count("Datum B from (100, 160) to (100, 80)") == 1
 }

@@ -4,7 +4,7 @@ import icons { Icon }
 import locale
 import extra/data_table
 import widgets/dialog
-import ./dirt_panel { ShiftTable, shift_key }
+import ./dirt_panel { LargestSpeck, ShiftTable, shift_key }
 import ./drawing { Fixture, Part, Plate, Points, Upright }
 import ./rules/datums
 import ./rules/dirt
@@ -29,7 +29,7 @@ pub view SetupSheet(job: Job, on.close) {
       <button class="primary" on.click={Window.print()}><Icon name={icons.printer}/>"Print"</button>
       <button on.click={on.close()}>"Close"</button>
     </header>
-    <Stamp plan={job.plan}/>
+    <Stamp job={job}/>
     <div class="sheet-columns">
       <svg
         class="picture"
@@ -55,7 +55,8 @@ pub view SetupSheet(job: Job, on.close) {
       <section>
         <h3>"If a speck of {job.speck} µm is left on a stop"</h3>
         <ShiftTable job={job}/>
-        <p class="note">{shift_key}</p>
+        <LargestSpeck plan={job.plan}/>
+        <p class="note">{shift_key(job.plan)}</p>
       </section>
     }
     <div class="signatures">
@@ -65,17 +66,17 @@ pub view SetupSheet(job: Job, on.close) {
 }
 
 // A layout that doesn't pass can still be printed, but nobody should mistake it for one that does.
-view Stamp(plan: Plan) {
-  verdict = words.verdict(plan)
+view Stamp(job: Job) {
+  verdict = words.verdict(job.plan)
 
   <div class="stamp {verdict.grade.name}">
     if verdict.grade == :passed {
       <p><strong>"Passes. "</strong>{verdict.detail}</p>
     } else {
       <p><strong>"Do not use this layout. "</strong>"{verdict.title}."</p>
-      if review.is_off_datums(plan) { <p>{verdict.detail}</p> }
+      if review.is_off_datums(job.plan) { <p>{verdict.detail}</p> }
     }
-    for index, caution in review.cautions(plan) key index {
+    for index, caution in job.cautions() key index {
       <p>"Caution: {words.caution_text(caution)}"</p>
     }
   </div>

@@ -104,3 +104,17 @@ test "the sheet shows the letters, and says which datum each stop is on" {
   expect tab.texts(css(".places tbody td")).chunks(7).map(cells => "{cells[0]}: {cells[2]}")
     == ["Stop 1: A", "Stop 2: A", "Stop 3: {third}", "Clamp: "]
 }
+
+test "the sheet gives each point's name, tolerance and Used, with its caution and the largest speck" {
+  tab = steps.open_saved(shapes.toleranced_block(second: 280))
+  tab.click("Setup sheet")
+  expect tab.texts(css(".stamp p")) == [
+    "Passes. The clamp presses the part onto all three stops.",
+    "Caution: Dirt uses 26% of the tolerance of P2 (Pivot bore), and may use 25% at most.",
+  ]
+
+  cells = tab.texts(css(".setup-sheet .shifts tbody td"))
+  expect cells[7] == "P2 bore Pivot bore" and cells[11..] == ["70.7", "±280", "26%"]
+  expect tab.texts(css(".setup-sheet .allowance"))
+    == ["The largest speck at which no point is over 25% of its tolerance is 49 µm."]
+}

@@ -1,7 +1,7 @@
 /* The board's handles, and the controls above and below it. */
 .toolbar { display: flex; justify-content: center; gap: 0.25rem; padding: 0.6rem 0.5rem 0 }
 .toolbar small { opacity: 0.75; font-variant-numeric: tabular-nums }
-.toolbar button[aria-pressed="true"] { background: #e8eef5; color: #10151c }
+:is(.toolbar, .segmented) button[aria-pressed="true"] { background: #e8eef5; color: #10151c }
 
 .board.adding { cursor: crosshair }
 .board { width: 100%; height: 100%; outline: none; touch-action: none }
@@ -80,7 +80,7 @@
   .stage { padding: 0 0 2.5rem }
   .stage div:has(> button) { inset: auto 0.6rem 0.4rem auto; flex-direction: row }
   .toolbar { gap: 0 }
-  .toolbar button { flex: 1; flex-direction: column; gap: 0.1rem; height: auto; padding: 0.35rem 0; font-size: 0.75rem }
+  .toolbar button { flex: auto; flex-direction: column; gap: 0.1rem; height: auto; padding: 0.35rem 0; font-size: 0.75rem }
   .toolbar small { display: none }
   .inspector { padding-inline: 0.6rem }
 }

@@ -68,7 +68,13 @@
 .shifts :is(th, td) { padding-inline: 0.45rem; white-space: nowrap }
 .shifts small { color: var(--muted-foreground) }
 .shifts td:has(.marked) { background: color-mix(in oklab, var(--primary) 11%, transparent) }
-.shift.notable { color: light-dark(#a34d00, #ffc46b); font-weight: 700 }
+.shift.notable, .used.over { color: light-dark(#a34d00, #ffc46b); font-weight: 700 }
+.allowance { font-size: 0.9rem }
+
+/* The column is too narrow for names, so each runs on under its row's figures. */
+.shifts:has(.point-name) td { overflow: visible; vertical-align: baseline }
+.findings .shifts .point-name { display: block; width: 0; font-size: 0.8rem }
+.findings .shifts:has(.used) :is(th, td) { padding-inline: 0.15rem; font-size: 0.78rem }
 
 .present { font-size: 0.9rem }
 .suggestion { grid-template-columns: 10rem 1fr; align-items: center; gap: 0.8rem; padding: 0.4rem }

@@ -30,6 +30,7 @@
 
 .help { display: grid; gap: 0.7rem }
 .help > * { margin: 0 }
+.help h2 { outline: none }
 
 @media (max-width: 79rem) {
   .app { grid-template-columns: minmax(0, 1fr) 23rem }

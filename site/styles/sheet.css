@@ -25,8 +25,11 @@
 .setup-sheet .tag:not(.on-bolt) { font-size: 7px }
 .setup-sheet .rod { stroke: var(--ruler) }
 .setup-sheet .note { margin-top: 0.3rem; color: #46525f; font-size: 0.75rem }
+.setup-sheet .allowance { margin-top: 0.3rem; font-size: inherit }
 .setup-sheet table { width: 100%; table-layout: fixed }
 .setup-sheet :is(th, td) { height: auto; padding-block: 0.12rem; background: none }
+.setup-sheet .shifts:has(.point-name) th:first-child { width: 36% }
+.setup-sheet .point-name { white-space: normal; overflow-wrap: anywhere }
 
 .sheet-columns { display: grid; grid-template-columns: 1.7fr 1fr; align-items: center; gap: 1rem }
 
@@ -39,6 +42,9 @@
 @media screen and (max-width: 40rem) {
   .sheet-columns { grid-template-columns: minmax(0, 1fr) }
   .setup-sheet table { table-layout: auto }
+  .setup-sheet .shifts:has(.point-name) th:first-child { width: auto }
+  .setup-sheet .point-name { display: block; width: 0; white-space: nowrap }
+  .setup-sheet:has(.used, .datum) :is(th, td) { padding-inline: 0.12rem; font-size: 0.72rem }
 }
 
 @media print {

@@ -438,6 +438,8 @@ pub fn Plan.with_datum(self, edge: Size, datum: Datum?) -> Plan {
   Plan(@outline.with_datum(edge, datum), @stops, @clamp, @probes, @callouts)
 }
 
+pub fn Plan.has_tolerances(self) -> Bool { @callouts.any(callout => callout.tolerance is not none) }
+
 pub fn Plan.pieces(self) -> List<Piece> {
   clamps: List<Piece> = if @clamp is none { [] } else { [:clamp] }
   List.filled_by(@stops.size, i => Piece.stop(i))

@@ -4,9 +4,11 @@ import ./drawing { Fixture, Part, Points, Upright }
 import ./editor
 import ./rules/datums
 import ./rules/dirt
+import ./rules/job { Job }
 import ./rules/plan { Plan }
 import ./rules/review
 import ./rules/suggest
+import ./rules/tolerance
 import ./rules/words
 
 var keeps_clamp = false
@@ -14,7 +16,8 @@ var keeps_clamp = false
 // The search is slow, so it's given only what it depends on. It doesn't run again when a stop is
 // moved or a suggestion is picked, or until a drag is over.
 live bare = document.current.plan.bare(@keeps_clamp)
-live found = suggest.layouts(@bare, true)
+live speck = document.current.speck
+live found = suggest.layouts(@bare, true, @speck)
 
 pub view SuggestPanel() {
   <section>
@@ -27,7 +30,10 @@ pub view SuggestPanel() {
       </label>
     }
     if dirt.worst_gain(document.layout) is some(gain) {
-      <p class="present">"On the plate now: " <span class="gain">{worst_shift(gain)}</span></p>
+      <p class="present">
+        "On the plate now: " <span class="gain">{worst_shift(gain)}</span>
+        <HighestUsed layout={document.layout}/>
+      </p>
     }
     for index, layout in @found key index { <Suggestion layout={layout} number={index + 1}/> }
     if @found.is_empty() { <NothingFound/> }
@@ -65,14 +71,21 @@ view Suggestion(layout: Plan, number: Int) {
     </svg>
     <span>
       <strong>"Layout {number}"</strong>
+      <HighestUsed layout={layout}/>
       if dirt.worst_gain(layout) is some(gain) { <span class="gain">{worst_shift(gain)}</span> }
       <small>"Stops in {layout.stops.map(stop => stop.hole.name()).join(", ")}"</small>
       <small>"Loads of {loads.join(", ")}"</small>
-      if not review.cautions(layout).is_empty() {
+      if not Job { ..job, plan: layout }.cautions().is_empty() {
         <small class="warning">"It has a caution."</small>
       }
     </span>
   </button>
+}
+
+view HighestUsed(layout: Plan) {
+  if tolerance.highest_used(layout, @speck) is some(percent) {
+    <span class="used" class.over={tolerance.is_over(percent)}>"Highest Used {percent}%"</span>
+  }
 }
 
 fn worst_shift(gain: F64) -> Text {

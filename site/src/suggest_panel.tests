@@ -138,3 +138,24 @@ test "a datum whose edges are all rough is named as the reason for finding nothi
   tab.press_in("Rough from (60, 56) to (244, 56)", "space")
   expect tab.has_text(css(".topic .alert"), "Every edge of datums A and B is rough")
 }
+
+test "with a tolerance, a suggestion shows its highest Used figure, and says if that's over" {
+  set_time_limit(120s)
+  tab = open_bracket_on_datums()
+  expect tab.count(css(".used")) == 0
+  tab.focus("P3")
+  steps.enter(tab, "Tolerance (µm)", "220")
+
+  // P3's worst shift is 81.1 µm as the bracket opens, and can't be less than the speck.
+  expect tab.texts(css(".present .used")) == ["Highest Used 37%"]
+  expect tab.texts(css(".suggestion .used")) == ["Highest Used 23%"]
+  expect tab.count(css(".suggestion .warning")) == 0
+  tab.click("Use layout 1")
+  expect verdict(tab) == "Passes" and tab.count(css(".cautions")) == 0
+  expect tab.texts(css(".present .used")) == ["Highest Used 23%"]
+
+  tab.click("Dirt")
+  steps.enter(tab, "Speck (µm)", "100")
+  tab.click("Suggestions")
+  expect tab.count(css(".suggestion .used.over")) == 1 and tab.is_visible("It has a caution.")
+}

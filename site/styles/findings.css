@@ -77,6 +77,7 @@
 .findings .shifts:has(.used) :is(th, td) { padding-inline: 0.15rem; font-size: 0.78rem }
 
 .present { font-size: 0.9rem }
+.present .used { display: block }
 .suggestion { grid-template-columns: 10rem 1fr; align-items: center; gap: 0.8rem; padding: 0.4rem }
 .suggestion svg { width: 100%; height: 6.6rem; border-radius: 0.4rem; background: var(--plate) }
 .suggestion > span { display: grid; gap: 0.1rem }

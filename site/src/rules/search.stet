@@ -1,11 +1,14 @@
 // Looks for layouts that dirt disturbs little. It only proposes them, so it's free to round and to
 // guess. suggest.stet decides whether one may be offered.
+import ./callout { Callout }
 import ./datums
 import ./dirt { Gauge, Nudge }
 import ./hardware { Head, Lean, blocks }
+import ./job { Microns }
 import ./outline { Datum, Outline, Spot }
 import ./plan { Misfit, Piece, Plan, corner_margin }
 import ./review
+import ./tolerance
 
 // About this many spots round the part are tried for each stop.
 const spot_count = 44
@@ -23,19 +26,23 @@ const most_misfits = 300
 // need tight ones, which are picked from all the places that a piece can be put.
 type Spacing = roomy | tight
 
-// Three spots for stops. A lower cost is better.
-data Trio { spots: List<Spot>, nudges: List<Nudge>, cost: F64 }
+// Three spots for stops. A lower Used figure is better, and then a lower cost.
+data Trio { spots: List<Spot>, nudges: List<Nudge>, used: Int, cost: F64 }
 
 data ClampPlace { spot: Spot, lean: Lean, head: Head }
 
 // The best layouts that `accepts` agrees to, each on a different set of edges. `bare` has no stops.
 // Layouts with uneven loads are only proposed if there are no others.
-pub fn propose(bare: Plan, accepts: fn(Plan) -> Bool) -> List<Plan> {
+pub fn propose(bare: Plan, speck: Microns, accepts: fn(Plan) -> Bool) -> List<Plan> {
   for is_choosy in [true, false] {
     for spacing in Spacing.all {
       places = clamp_places(bare, spacing)
-      found =
-        first_few(bare, trios(bare, spacing), trio => pressing(trio, places, is_choosy), accepts)
+      found = first_few(
+        bare,
+        trios(bare, spacing, speck),
+        trio => pressing(trio, places, is_choosy),
+        accepts,
+      )
       if not found.is_empty() { return found }
     }
   }
@@ -76,7 +83,7 @@ fn first_few(
 }
 
 // Every way to locate the part on three spots that are on its datums, with the best first.
-fn trios(plan: Plan, spacing: Spacing) -> List<Trio> {
+fn trios(plan: Plan, spacing: Spacing, speck: Microns) -> List<Trio> {
   wanted = datums.wanted(plan.outline)
   spots = if wanted[0] is none {
     stop_spots(plan, spacing, none, spot_count)
@@ -102,13 +109,26 @@ fn trios(plan: Plan, spacing: Spacing) -> List<Trio> {
 
         // The part's far ends count a little too, which breaks ties in favor of a wide stance.
         cost = worst_of(measured, nudges) + 0.05 * worst_of(ends, nudges)
-        found.push(Trio { spots: [spots[a], spots[b], spots[c]], nudges, cost })
+        used = highest_used(measured, plan.callouts, nudges, speck)
+        found.push(Trio { spots: [spots[a], spots[b], spots[c]], nudges, used, cost })
       }
     }
   }
 
-  found.sort_by(trio => trio.cost.ordered_bits())
+  found.sort_by(trio => (trio.used, trio.cost.ordered_bits()))
   found
+}
+
+// It's 0 if no point has a tolerance. This rounds more quickly than the tables do.
+fn highest_used(gauges: [Gauge], callouts: [Callout], nudges: [Nudge], speck: Microns) -> Int {
+  var highest = 0
+  for index, callout in callouts {
+    limit = callout.tolerance else continue
+    tenths = (gauges[index].worst(nudges) * F64(10 * speck)).round().to_int_clamped()
+    highest = max(highest, tolerance.percent_of(limit, tenths))
+  }
+
+  highest
 }
 
 fn worst_of(gauges: [Gauge], nudges: [Nudge]) -> F64 {

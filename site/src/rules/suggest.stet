@@ -2,12 +2,14 @@
 import ./datums
 import ./dirt
 import ./hardware { Capsule, Stop, blocks }
+import ./job { Microns }
 import ./outline { Spot }
 import ./placing
 import ./plan { Misfit, Piece, Plan, corner_margin }
 import ./review { passes }
 import ./search
 import ./statics
+import ./tolerance
 import ./vector { Segment }
 
 // No suggested stop touches an edge that's marked as rough, or blocks the measuring probe.
@@ -82,29 +84,43 @@ fn is_acceptable(layout: Plan, plan: Plan, keeps_clamp: Bool) -> Bool {
 }
 
 // Up to three layouts for the same part and points, each on a different set of edges. Those that
-// dirt disturbs less come earlier.
-pub fn layouts(plan: Plan, keeps_clamp: Bool) -> List<Plan> {
+// dirt disturbs less come earlier. The speck only matters if a point has a tolerance.
+pub fn layouts(plan: Plan, keeps_clamp: Bool, speck: Microns = 50) -> List<Plan> {
   claim every layout in result { may_be_offered(layout, plan, keeps_clamp) }
-  claim every i in 1..result.size { disturbance(result[i - 1]) <= disturbance(result[i]) }
+  claim every i in 1..result.size { are_in_order(result[i - 1], result[i], speck) }
 
-  found = search.propose(plan.bare(keeps_clamp), layout => is_acceptable(layout, plan, keeps_clamp))
-  best_first(found, plan, keeps_clamp)
+  found = search.propose(
+    plan.bare(keeps_clamp),
+    speck,
+    layout => is_acceptable(layout, plan, keeps_clamp),
+  )
+  best_first(found, plan, keeps_clamp, speck)
 }
 
 // This is what the claims above rest on, so that the search needs no proof.
-fn best_first(proposals: [Plan], plan: Plan, keeps_clamp: Bool) -> List<Plan> {
+fn best_first(proposals: [Plan], plan: Plan, keeps_clamp: Bool, speck: Microns) -> List<Plan> {
   claim every layout in result { may_be_offered(layout, plan, keeps_clamp) }
-  claim every i in 1..result.size { disturbance(result[i - 1]) <= disturbance(result[i]) }
+  claim every i in 1..result.size { are_in_order(result[i - 1], result[i], speck) }
 
-  ranked = proposals.sorted_by(disturbance)
+  ranked = proposals.sorted_by(layout => (used_rank(layout, speck), disturbance(layout)))
 
   // Any two are in order, so dropping some leaves the rest in order.
   prove every j in 0..ranked.size {
-    every i in 0..j { disturbance(ranked[i]) <= disturbance(ranked[j]) }
+    every i in 0..j { are_in_order(ranked[i], ranked[j], speck) }
   }
 
   ranked.filter(layout => is_acceptable(layout, plan, keeps_clamp))
 }
+
+// They go by their highest Used figures, and by their worst shifts where those tie.
+spec fn are_in_order(earlier: Plan, later: Plan, speck: Microns) -> Bool {
+  used_rank(earlier, speck) < used_rank(later, speck)
+    or (used_rank(earlier, speck) == used_rank(later, speck)
+      and disturbance(earlier) <= disturbance(later))
+}
+
+// With no tolerances, all layouts tie.
+fn used_rank(layout: Plan, speck: Microns) -> Int { tolerance.highest_used(layout, speck) else 0 }
 
 // The worst shift that a layout is shown with, in millionths of the speck. Layouts that differ only
 // by rounding tie, and so stay in the search's order, which favors a wide stance.

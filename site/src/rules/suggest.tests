@@ -1,3 +1,4 @@
+import ./callout { Callout }
 import ./dirt
 import ./hardware { Probe }
 import ./job { Example }
@@ -296,4 +297,36 @@ test "whichever edges are marked, each suggestion is on the datums and off the r
     expect a.all(edge => edge == b) or edges.count(edge => edge != b and a.has(edge)) == 2
     expect [0, 1, 2].all(index => passes_quietly(layout, :stop(index)))
   }
+}
+
+fn highest(layout: Plan, speck: Microns = 50) -> Int {
+  tolerance.highest_used(layout, speck) else panic("It has a tolerance.")
+}
+
+test "with a tolerance, the search gives up some worst shift for a lower Used figure" {
+  plain = lettered(Example.bracket.job().plan, a: [0], b: [8])
+  tight = Callout { tolerance: 220 }
+  (without, with_one) = (layouts(plain, false)[0], layouts(plain.with_callout(2, tight), false)[0])
+  expect highest(without.with_callout(2, tight)) > 25
+    and worst_shift(without) < worst_shift(with_one)
+  expect highest(with_one) == 23
+  expect job.Job { name: "", plan: with_one }.cautions().is_empty()
+}
+
+test "the suggestions come in order of their highest Used figure, and then of their worst shift" {
+  set_time_limit(120s)
+  (point, speck) = (each(0..4), each(3, 50))
+  found = layouts(
+    Example.bracket.job().plan.with_callout(point, Callout { tolerance: 150 }),
+    false,
+    speck,
+  )
+  ranks = found.map(layout => (highest(layout, speck), worst_shift(layout).round_to(4)))
+  expect ranks.size == 3 and ranks[0] <= ranks[1] <= ranks[2]
+}
+
+test "a layout is still suggested if a point is over, however it's laid out" {
+  found = layouts(shapes.toleranced_block(first: 3), false)
+  expect found.size == 3 and found.all(layout => highest(layout) > 25 and passes(layout))
+  expect found.all(layout => layout.callouts == shapes.toleranced_block(first: 3).callouts)
 }

@@ -31,16 +31,44 @@ data Trio { spots: List<Spot>, nudges: List<Nudge>, used: Int, cost: F64 }
 
 data ClampPlace { spot: Spot, lean: Lean, head: Head }
 
+// The shares of the clamp's force that every stop's load has to be between. Even loads are well
+// inside the limits at which a review warns, and fair ones are just inside them.
+table Loads | least: F64                   | most: F64 {
+  even      | 2.0 * review.lightest_share  | 0.7 * review.heaviest_share
+  fair      | 1.05 * review.lightest_share | 0.95 * review.heaviest_share
+  uneven    | 0.0                          | F64.infinity()
+}
+
 // The best layouts that `accepts` agrees to, each on a different set of edges. `bare` has no stops.
 // Layouts with uneven loads are only proposed if there are no others.
 pub fn propose(bare: Plan, speck: Microns, accepts: fn(Plan) -> Bool) -> List<Plan> {
-  for is_choosy in [true, false] {
+  found = first_found(bare, speck, [:even, :uneven], _ => true, accepts)
+  if found.is_empty() or not tolerance.is_over(tolerance.highest_used(found[0], speck)) {
+    return found
+  }
+
+  // Less even loads, or places nearer the corners, are worth having if they save a caution.
+  within = first_found(bare, speck, [:fair], trio => not tolerance.is_over(trio.used), accepts)
+  all = within + found.filter(layout => not within.any(it => edges_of(it) == edges_of(layout)))
+  all[..min(all.size, most_proposals)]
+}
+
+fn edges_of(layout: Plan) -> List<Size> { review.stop_spots(layout).map(spot => spot.edge) }
+
+fn first_found(
+  bare: Plan,
+  speck: Microns,
+  choices: [Loads],
+  is_wanted: fn(Trio) -> Bool,
+  accepts: fn(Plan) -> Bool,
+) -> List<Plan> {
+  for loads in choices {
     for spacing in Spacing.all {
-      places = clamp_places(bare, spacing)
+      (places, ranked) = (clamp_places(bare, spacing), trios(bare, spacing, speck))
       found = first_few(
         bare,
-        trios(bare, spacing, speck),
-        trio => pressing(trio, places, is_choosy),
+        ranked,
+        trio => if is_wanted(trio) { pressing(trio, places, loads) } else { [] },
         accepts,
       )
       if not found.is_empty() { return found }
@@ -214,13 +242,10 @@ fn share_range(trio: Trio, head: Head) -> (F64, F64) {
 }
 
 // The places from which the clamp would press all three stops, with the most even loads first.
-// With `is_choosy`, every load has to be well inside the limits at which a review warns.
-fn pressing(trio: Trio, places: [ClampPlace], is_choosy: Bool) -> List<ClampPlace> {
+fn pressing(trio: Trio, places: [ClampPlace], loads: Loads) -> List<ClampPlace> {
   var found = places.filter(place => {
     (least, most) = share_range(trio, place.head)
-    least > 0.0
-      and (not is_choosy
-        or (least > 2.0 * review.lightest_share and most < 0.7 * review.heaviest_share))
+    least > loads.least and most < loads.most
   })
 
   found.sort_by(place => {

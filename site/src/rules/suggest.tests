@@ -330,3 +330,13 @@ test "a layout is still suggested if a point is over, however it's laid out" {
   expect found.size == 3 and found.all(layout => highest(layout) > 25 and passes(layout))
   expect found.all(layout => layout.callouts == shapes.toleranced_block(first: 3).callouts)
 }
+
+test "if the usual places leave a point over, the search tries others that have no caution" {
+  part = Outline(corners_at([(188, 133), (136, 125), (169, 103)]))
+  plan = lettered(Plan(part), b: [0])
+    .with_probe(0, :on_edge(Spot { edge: 1, along: 2 }))
+    .with_callout(0, Callout { tolerance: 180 })
+  found = layouts(plan, false)
+  expect job.Job { name: "", plan: found[0] }.cautions().is_empty()
+  expect found.size == 3 and Set.of(found.map(stop_edges)).size == 3
+}

@@ -147,6 +147,8 @@ pub fn Outline.rough_edges(self) -> List<Segment> {
 
 // The edges that aren't rough and have this letter, or that have none.
 pub fn Outline.smooth_edges(self, datum: Datum?) -> List<Size> {
+  claim every edge in result { edge < @corners.size and @corners[edge].datum == datum }
+
   @edge_numbers().filter(edge => not @is_rough(edge) and @datum(edge) == datum)
 }
 
@@ -199,6 +201,8 @@ pub fn Outline.span(self, edge: Size, margin: Size) -> (Size, Size) {
 
 // Every place along an edge, from the first to the last.
 pub fn Outline.spots(self, edge: Size, margin: Size) -> List<Spot> {
+  claim every spot in result { spot.edge == edge }
+
   (first, last) = @span(edge, margin)
   List.filled_by(last - first + 1, index => Spot { edge, along: first + index })
 }

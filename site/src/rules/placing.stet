@@ -107,14 +107,7 @@ fn best_among(choices: [Lean], plan: Plan, spot: Spot) -> Lean? {
 // For someone who has no pointer.
 pub fn added_anywhere(plan: Plan, kind: Kind) -> Plan {
   // The page chooses the place, so this is a suggestion.
-  claim if succeeds and kind == :stop {
-    result.outline == plan.outline
-      and result.probes == plan.probes
-      and result.stops.last() is some(stop)
-      and result.stops == plan.stops + [stop]
-      and suggest.is_fit_to_suggest(stop, result)
-      and plan.outline.corners[stop.spot.edge].datum == datums.first_unfilled(plan)
-  }
+  claim if succeeds and kind == :stop { has_fit_stop_added(result, plan) }
 
   claim if succeeds and kind == :clamp {
     result.outline == plan.outline
@@ -139,8 +132,19 @@ pub fn added_anywhere(plan: Plan, kind: Kind) -> Plan {
   fail latest
 }
 
-// It fills datum A, then B, and otherwise uses an edge with no letter.
+// The new stop fills datum A, then B, and otherwise is on an edge with no letter.
+spec fn has_fit_stop_added(added: Plan, plan: Plan) -> Bool {
+  added.outline == plan.outline
+    and added.probes == plan.probes
+    and added.stops.last() is some(stop)
+    and added.stops == plan.stops + [stop]
+    and suggest.is_fit_to_suggest(stop, added)
+    and added.outline.corners[stop.spot.edge].datum == datums.first_unfilled(plan)
+}
+
 fn with_stop_anywhere(plan: Plan) -> Plan {
+  claim if succeeds { has_fit_stop_added(result, plan) }
+
   if plan.stops.size == 3 { fail Misfit.too_many_stops }
   (piece, datum) = (next_piece(plan, :stop), datums.first_unfilled(plan))
   edges = plan.outline.smooth_edges(datum)
@@ -162,13 +166,20 @@ const ends_first: List<Int> = [1, 7, 2, 6, 3, 5, 4]
 
 // The spots at each of these eighths that have no piece beside them, from the longest edge down.
 fn open_spots(plan: Plan, piece: Piece, edges: [Size], eighths: [Int]) -> List<Spot> {
-  longest_first = edges.sorted_by(edge => -plan.outline.whole_length(edge))
-  spots = eighths.flat_map(eighth => longest_first.map(edge => {
-    side = plan.outline.edge(edge)
-    plan.outline.spot_on(edge, side.at(side.length() * F64(eighth) / 8.0), margin_for(piece))
-  }))
+  claim every spot in result { edges.has(spot.edge) }
 
-  spots.filter(spot => not is_taken(plan, plan.outline.position(spot)))
+  longest_first = edges.sorted_by(edge => -plan.outline.whole_length(edge))
+  var spots = List<Spot>()
+  for eighth in eighths {
+    for edge in longest_first {
+      side = plan.outline.edge(edge)
+      spot =
+        plan.outline.spot_on(edge, side.at(side.length() * F64(eighth) / 8.0), margin_for(piece))
+      if not is_taken(plan, plan.outline.position(spot)) { spots.push(spot) }
+    }
+  }
+
+  spots
 }
 
 // A bore goes over whichever hole of the plate is deepest inside the part and still free. If the

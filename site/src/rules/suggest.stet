@@ -94,26 +94,45 @@ pub fn layouts(plan: Plan, keeps_clamp: Bool, speck: Microns = 50) -> List<Plan>
     speck,
     layout => is_acceptable(layout, plan, keeps_clamp),
   )
-  best_first(found, plan, keeps_clamp, speck)
+  acceptable_of(best_first(found, speck), plan, keeps_clamp, speck)
 }
 
-// This is what the claims above rest on, so that the search needs no proof.
-fn best_first(proposals: [Plan], plan: Plan, keeps_clamp: Bool, speck: Microns) -> List<Plan> {
+// These two are what the claims above rest on, so that the search needs no proof.
+fn best_first(proposals: [Plan], speck: Microns) -> List<Plan> {
+  claim is_ranked(result, speck)
+
+  proposals.sorted_by(layout => (used_rank(layout, speck), disturbance(layout)))
+}
+
+fn acceptable_of(ranked: [Plan], plan: Plan, keeps_clamp: Bool, speck: Microns) -> List<Plan> {
+  proved require is_ranked(ranked, speck)
   claim every layout in result { may_be_offered(layout, plan, keeps_clamp) }
   claim every i in 1..result.size { are_in_order(result[i - 1], result[i], speck) }
 
-  ranked = proposals.sorted_by(layout => (used_rank(layout, speck), disturbance(layout)))
+  var kept = List<Plan>()
+  for index, layout in ranked {
+    invariant every it in kept { may_be_offered(it, plan, keeps_clamp) }
+    invariant every i in 1..kept.size { are_in_order(kept[i - 1], kept[i], speck) }
+    invariant if kept.last() is some(last) {
+      every later in ranked[index..] { are_in_order(last, later, speck) }
+    }
 
-  // Any two are in order, so dropping some leaves the rest in order.
-  prove every j in 0..ranked.size {
-    every i in 0..j { are_in_order(ranked[i], ranked[j], speck) }
+    if is_acceptable(layout, plan, keeps_clamp) { kept.push(layout) }
   }
 
-  ranked.filter(layout => is_acceptable(layout, plan, keeps_clamp))
+  kept
+}
+
+// Any two are in order, so dropping some leaves the rest in order.
+spec fn is_ranked(ranked: [Plan], speck: Microns) -> Bool {
+  every j in 0..ranked.size {
+    every i in 0..j { are_in_order(ranked[i], ranked[j], speck) }
+  }
 }
 
 // They go by their highest Used figures, and by their worst shifts where those tie.
 spec fn are_in_order(earlier: Plan, later: Plan, speck: Microns) -> Bool {
+  opaque
   used_rank(earlier, speck) < used_rank(later, speck)
     or (used_rank(earlier, speck) == used_rank(later, speck)
       and disturbance(earlier) <= disturbance(later))

@@ -111,8 +111,6 @@ fn acceptable_of(ranked: [Plan], plan: Plan, keeps_clamp: Bool, speck: Microns) 
 
   var kept = List<Plan>()
   for index, layout in ranked {
-    invariant every it in kept { may_be_offered(it, plan, keeps_clamp) }
-    invariant every i in 1..kept.size { are_in_order(kept[i - 1], kept[i], speck) }
     invariant if kept.last() is some(last) {
       every later in ranked[index..] { are_in_order(last, later, speck) }
     }

@@ -118,3 +118,13 @@ test "the sheet gives each point's name, tolerance and Used, with its caution an
   expect tab.texts(css(".setup-sheet .allowance"))
     == ["The largest speck at which no point is over 25% of its tolerance is 49 µm."]
 }
+
+test "an example's sheet still fits on one page with a tolerance, and its caution" {
+  tab = open_tab("/")
+  tab.focus("P3")
+  enter(tab, "Tolerance (µm)", "220")
+  tab.click("Setup sheet")
+  tab.resize(710, 980)
+  tab.set_printing(true)
+  expect tab.count(css(".stamp p")) == 2 and tab.bounding_box(css(".setup-sheet")).height <= 980.0
+}

@@ -26,7 +26,7 @@
 .verdict h2 { color: var(--tone); font-size: 1.15rem; line-height: 1.5rem }
 .verdict p { grid-column: 2; font-size: 0.9rem }
 
-.cautions { display: grid; gap: 0.35rem; margin: 0; padding: 0; list-style: none; font-size: 0.875rem }
+.cautions { display: grid; gap: 0.35rem; margin: 0; padding: 0; list-style: none; font-size: 0.875rem; overflow-wrap: anywhere }
 .cautions li { display: flex; gap: 0.5rem; margin: 0; color: light-dark(#8a5200, #ffc46b) }
 .cautions svg { flex: none; margin-top: 0.15rem }
 

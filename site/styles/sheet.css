@@ -33,7 +33,7 @@
 
 .sheet-columns { display: grid; grid-template-columns: 1.7fr 1fr; align-items: center; gap: 1rem }
 
-.stamp { padding: 0.45rem 0.8rem; border: 2px solid #c22727; border-radius: 0.4rem }
+.stamp { padding: 0.45rem 0.8rem; border: 2px solid #c22727; border-radius: 0.4rem; overflow-wrap: anywhere }
 .stamp.passed { border-color: #117a3d }
 
 .signatures { display: flex; gap: 1.5rem; padding-top: 1.8rem; color: #46525f; font-size: 0.75rem }
@@ -52,5 +52,6 @@
   .app:has(.setup-sheet) > :not(.setup-sheet) { display: none }
   .setup-sheet { width: 100%; padding: 0; font-size: 0.8rem }
   .setup-sheet :is(th, td) { padding-block: 0.03rem }
+  .setup-sheet:has(.used) .sheet-columns { grid-template-columns: 1.1fr 1fr }
   .setup-sheet > header button { display: none }
 }

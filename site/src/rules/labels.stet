@@ -68,11 +68,14 @@ pub fn flags(plan: Plan) -> List<Flag> {
   found
 }
 
-// As on a drawing, a flag stands outside the part if it can. It's as near the middle as it can be.
+// As on a drawing, a flag stands outside the part if it can, and near the middle of its edge. If a
+// stop takes up a short edge, the flag leans out past a corner.
 fn flag_rooms(side: Segment, ring: Int) -> List<Capsule> {
-  inward = side.direction().left() * (8.0 + 4.0 * F64(ring))
-  [-inward, inward].flat_map(offset => [4.0, 3.0, 5.0, 2.0, 6.0, 1.0, 7.0].map(eighths => {
-    at = side.at(side.length() * eighths / 8.0) + offset
+  (length, inward) = (side.length(), side.direction().left() * (8.0 + 4.0 * F64(ring)))
+  places = [4.0, 3.0, 5.0, 2.0, 6.0, 1.0, 7.0].map(eighths => length * eighths / 8.0)
+    + [length / 2.0 - 13.0, length / 2.0 + 13.0]
+  [-inward, inward].flat_map(offset => places.map(along => {
+    at = side.at(along) + offset
     Capsule { spine: Segment { from: at, to: at }, radius: 5.0 }
   }))
 }

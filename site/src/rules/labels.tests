@@ -80,3 +80,15 @@ test "a letter keeps clear of an arrow that goes right through a thin part" {
   expect not is_clear(force_arrows(plan), Vector { x: 160.0, y: 92.0 }, 7.0, 7.0)
   expect is_clear(force_arrows(plan), flags(lettered(plan, a: [0]))[0].at, 7.0, 7.0)
 }
+
+test "a letter doesn't cover the stop on a short edge" {
+  plan = Plan(Outline(corners_at([(100, 100), (220, 100), (220, 116), (100, 116)])))
+    .with_stop(0, Spot { edge: 0, along: 20 })
+    .with_stop(1, Spot { edge: 0, along: 100 })
+    .with_stop(2, Spot { edge: 3, along: 8 })
+    .with_clamp(Spot { edge: 2, along: 60 }, -20)
+  [flag] = flags(lettered(plan, b: [3])) else panic("There should be one.")
+  expect plan.stops[2].footprint(plan.outline)
+    .all(shape => shape.spine.distance_to(flag.at) > shape.radius + 5.0)
+  expect flag.foot.x == 100.0 and flag.foot.distance_to(flag.at) < 10.0
+}

@@ -119,6 +119,10 @@ view ProbeMark(probe: Probe, outline: Outline, name: Str, label_at: Vector) {
   at = probe.position(outline)
 
   <g class="probe">
+    // A label that the arrows have pushed far off could be taken for another point's.
+    if at.distance_to(label_at) > 12.0 {
+      <path class="pointer" d={path_through([at, label_at + (at - label_at).unit() * 3.5])}/>
+    }
     match probe {
       :on_edge(spot) => <g transform={placed(at, outline.inward(spot.edge))}>
         <path class="stylus" d="M -15 0 H -2"/>

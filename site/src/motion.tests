@@ -66,3 +66,12 @@ test "no force arrow runs over a label, as the browser draws them" {
   expect arrows.size == 4 and tags.size == 4
   expect not tags.any(tag => arrows.any(arrow => arrow.overlaps(tag)))
 }
+
+test "a label that has to go far from its point is joined to it by a line" {
+  // P11 is at (167, 114), with three arrows round it.
+  tab = steps.open_saved(shapes.crowded(160001))
+  expect attribute(tab, ".probe:nth-child(11 of .probe) .pointer", "d").starts_with("M 167 114 L")
+  tab.focus("Clamp")
+  tab.click("Remove")
+  expect tab.count(css(".pointer")) == 0
+}

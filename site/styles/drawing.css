@@ -43,6 +43,7 @@ svg.picture { display: block; stroke-linecap: round; stroke-linejoin: round; use
 .tag.letter { fill: var(--datum); font-size: 5.6px; font-weight: 750 }
 
 .stylus { stroke: var(--ruler); stroke-width: 1 }
+.pointer { stroke: var(--ruby); stroke-width: 0.35 }
 .ruby { fill: var(--ruby); stroke: #ffd3df; stroke-width: 0.4 }
 
 .arm { stroke: color-mix(in oklab, var(--piece) 55%, var(--plate)); stroke-width: 6 }

@@ -81,5 +81,5 @@
 .suggestion { grid-template-columns: 10rem 1fr; align-items: center; gap: 0.8rem; padding: 0.4rem }
 .suggestion svg { width: 100%; height: 6.6rem; border-radius: 0.4rem; background: var(--plate) }
 .suggestion > span { display: grid; gap: 0.1rem }
-.suggestion .probe .tag { display: none }
+.suggestion .probe :is(.tag, .pointer) { display: none }
 .suggestion small.warning { color: light-dark(#8a5200, #ffc46b) }

@@ -30,4 +30,4 @@
 .arrow.reading { --arrow: var(--ruby) }
 .pill { fill: #4a0d22; stroke: var(--ruby); stroke-width: 0.4 }
 .tag.reading { fill: #fff; font-size: 4.6px }
-.board:has(.pill) .probe .tag { display: none }
+.board:has(.pill) .probe :is(.tag, .pointer) { display: none }

@@ -31,8 +31,8 @@ fn point_rooms(plan: Plan, arrows: [Capsule]) -> List<Capsule> {
     if not overlap([rooms[index]], arrows) { continue }
     rooms[index] = first_clear(
       ring => place_round(probe, plan.outline, ring + 1).map(at => point_room(index, at)),
-      arrows,
-      rooms[..index] + rooms[index + 1..] + drawn_rooms(plan),
+      arrows + rooms[..index] + rooms[index + 1..],
+      drawn_rooms(plan),
     )
   }
 
@@ -56,13 +56,13 @@ pub data Flag { datum: Datum, edge: Size, foot: Vector, at: Vector }
 // There's one for each edge that has a letter.
 pub fn flags(plan: Plan) -> List<Flag> {
   if datums.marked(plan.outline).is_empty() { return [] }
-  arrows = arrow_rooms(plan)
-  var found = List<Flag>(), others = point_rooms(plan, arrows) + drawn_rooms(plan)
+  (arrows, drawn) = (arrow_rooms(plan), drawn_rooms(plan))
+  var found = List<Flag>(), taken = arrows + point_rooms(plan, arrows)
   for edge, side in plan.outline.edges() {
     datum = plan.outline.datum(edge) else continue
-    room = first_clear(ring => flag_rooms(side, ring), arrows, others)
+    room = first_clear(ring => flag_rooms(side, ring), taken, drawn)
     found.push(Flag { datum, edge, foot: side.at(side.nearest(middle(room))), at: middle(room) })
-    others.push(room)
+    taken.push(room)
   }
 
   found
@@ -80,13 +80,13 @@ fn flag_rooms(side: Segment, ring: Int) -> List<Capsule> {
   }))
 }
 
-// It takes the nearest ring that has a place clear of the arrows, and there it keeps clear of the
-// other things too if it can. The arrows are short, so a wide enough ring always has a place.
-fn first_clear(ring: fn(Int) -> List<Capsule>, arrows: [Capsule], others: [Capsule]) -> Capsule {
+// It takes the nearest ring that has a place which no arrow or label has taken, and a wide enough
+// one always does. There it keeps clear of what else is drawn, if it can.
+fn first_clear(ring: fn(Int) -> List<Capsule>, taken: [Capsule], drawn: [Capsule]) -> Capsule {
   var number = 0
   loop {
-    clear = ring(number).filter(room => not overlap([room], arrows))
-    if (clear.first_where(room => not overlap([room], others)) else clear.first()) is some(room) {
+    clear = ring(number).filter(room => not overlap([room], taken))
+    if (clear.first_where(room => not overlap([room], drawn)) else clear.first()) is some(room) {
       return room
     }
 

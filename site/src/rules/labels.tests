@@ -1,8 +1,7 @@
-import random
 import ./outline { Spot }
 import ./plan { Misfit }
 import ./plate { Point }
-import ./shapes { block_clamped_at, corners_at, lettered }
+import ./shapes { block_clamped_at, corners_at, crowded, lettered }
 
 test "a label stays in its usual place unless an arrow is there" {
   // The first stop's arrow goes up from (120, 80) to (120, 103).
@@ -12,25 +11,6 @@ test "a label stays in its usual place unless an arrow is there" {
   expect points(plan)[0] == Vector { x: 130.0, y: 153.0 }
   expect (points(plan)[1].x - 120.0).abs() > 7.0
   expect points(plan.without(:clamp))[1] == Vector { x: 120.0, y: 101.5 }
-}
-
-// A small block that's held, with as many points as it can have, anywhere on it.
-fn crowded(seed: u32) -> Plan {
-  var rng = random.new(seed)
-  var plan = Plan(Outline(corners_at([(140, 100), (190, 100), (190, 130), (140, 130)])))
-    .with_stop(0, Spot { edge: 0, along: 4 + rng.below(10) })
-    .with_stop(1, Spot { edge: 0, along: 36 + rng.below(10) })
-    .with_stop(2, Spot { edge: 3, along: 5 + rng.below(15) })
-    .with_clamp(Spot { edge: 2, along: 18 + rng.below(5) }, -10 - rng.below(20))
-  for index in 0..12 {
-    plan = if rng.below(2) == 0 {
-      plan.with_probe(index, :bore(Point { x: 145 + rng.below(41), y: 105 + rng.below(21) }))
-    } else {
-      plan.with_probe(index, :on_edge(Spot { edge: rng.below(4), along: rng.below(31) }))
-    }
-  }
-
-  plan
 }
 
 // This goes along each arrow in small steps, and doesn't use the shapes that the rules do.
@@ -46,14 +26,25 @@ fn is_clear(arrows: [Segment], at: Vector, width: F64, height: F64) -> Bool {
   )
 }
 
-test "on a crowded part, every point's label is clear of the arrows, and near its point" (
+test "on a crowded part, every point's label is clear of the arrows, and none is moved onto another" (
   seed: u32,
 ) {
   plan = crowded(seed)
+  (places, usual) = (points(plan), points(plan.without(:clamp)))
   expect force_arrows(plan).size == 4
-  for index, at in points(plan) {
+  for index, at in places {
     expect is_clear(force_arrows(plan), at, if index < 9 { 7.5 } else { 11.0 }, 6.0)
-    expect at.distance_to(plan.probes[index].position(plan.outline)) < 20.0
+    expect at == usual[index] or places.count(other => other.distance_to(at) < 8.0) == 1
+  }
+}
+
+test "a label goes no further from its point than the arrows make it" (seed: u32) {
+  plan = crowded(seed)
+  for probe in plan.probes {
+    alone = Plan(plan.outline, plan.stops, plan.clamp, [probe])
+
+    // The arrows are all between y = 96 and 134, so there's always room this far up or down.
+    expect points(alone)[0].distance_to(probe.position(plan.outline)) < 26.1
   }
 }
 

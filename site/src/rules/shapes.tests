@@ -1,4 +1,5 @@
 // Parts that the tests of the rules share.
+import random
 import ./callout { Callout, Tolerance }
 import ./hardware { Lean }
 import ./outline { Corner, Outline, Spot }
@@ -74,4 +75,23 @@ pub fn toleranced_block(first: Tolerance? = 200, second: Tolerance? = 300) -> Pl
     .with_probe(1, :bore(Point { x: 205, y: 145 }))
     .with_callout(0, Callout { tolerance: first })
     .with_callout(1, Callout { name: "Pivot bore", tolerance: second })
+}
+
+// A small block that's held, with as many points as it can have, anywhere on it.
+pub fn crowded(seed: u32) -> Plan {
+  var rng = random.new(seed)
+  var plan = Plan(Outline(corners_at([(140, 100), (190, 100), (190, 130), (140, 130)])))
+    .with_stop(0, Spot { edge: 0, along: 4 + rng.below(10) })
+    .with_stop(1, Spot { edge: 0, along: 36 + rng.below(10) })
+    .with_stop(2, Spot { edge: 3, along: 5 + rng.below(15) })
+    .with_clamp(Spot { edge: 2, along: 18 + rng.below(5) }, -10 - rng.below(20))
+  for index in 0..12 {
+    plan = if rng.below(2) == 0 {
+      plan.with_probe(index, :bore(Point { x: 145 + rng.below(41), y: 105 + rng.below(21) }))
+    } else {
+      plan.with_probe(index, :on_edge(Spot { edge: rng.below(4), along: rng.below(31) }))
+    }
+  }
+
+  plan
 }

@@ -136,3 +136,11 @@ test "Add a stop fills the datums in turn, and says why if it can't" {
   tab.click("Add a stop")
   expect selection(tab) == "Stop 3 at (100, 120)" and verdict(tab) == "Passes"
 }
+
+test "the tools fit the bench at every width" {
+  tab = open_tab("/")
+  for width in [320, 360, 640, 641, 961, 1057] {
+    tab.resize(width, 800)
+    expect not tab.overflows_horizontally(css(".toolbar"))
+  }
+}

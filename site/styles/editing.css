@@ -50,6 +50,12 @@
   .inspector { min-height: 5.75rem }
 }
 
+/* The bench is at its narrowest beside the findings, or just before the phone's layout. */
+@media (40rem < width <= 66rem) {
+  .toolbar { gap: 0 }
+  .toolbar button { gap: 0.3rem; padding-inline: 0.45rem }
+}
+
 /* It floats over the plate, so that the plate doesn't move under a drag when it appears. */
 .complaint {
   position: absolute;

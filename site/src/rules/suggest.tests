@@ -340,3 +340,24 @@ test "if the usual places leave a point over, the search tries others that have 
   expect job.Job { name: "", plan: found[0] }.cautions().is_empty()
   expect found.size == 3 and Set.of(found.map(stop_edges)).size == 3
 }
+
+fn holes_of(layout: Plan) -> Text {
+  (layout.stops.map(stop => stop.hole.name()) + [layout.clamp?.hole.name() else "none"]).join(" ")
+}
+
+// These are what the last version gave, before a stop could be kept.
+test "the examples get the suggestions that they always have" {
+  set_time_limit(120s)
+  (example, keeps_clamp, holes) = each(
+    (Example.bracket, false, "N4 M7 G11 F2, D2 N3 N4 B10, M7 D11 B7 L2"),
+    (Example.bracket, true, "J2 D11 C4 L8, J2 G11 C4 L8, H2 N3 C4 L8"),
+    (Example.gusset, false, "K3 I10 E6 F2, L7 H10 C4 I1, N4 I10 E7 H1"),
+    (Example.gusset, true, "D3 M3 G9 K9, I2 H10 E6 K9, I2 N4 F8 K9"),
+    (Example.yoke, false, "D3 L11 G7 B4, M3 J7 E11 O4, E2 N7 L11 B4"),
+    (Example.yoke, true, "D3 M3 J8 I8, D3 M3 C9 I8, K2 N4 J10 I8"),
+    (Example.hanger, false, "I9 C7 B4 K3, D3 L5 B6 H8, O7 M10 E8 F2"),
+    (Example.hanger, true, "D3 L5 B6 L11, E3 I3 B4 L11, C3 M6 I9 L11"),
+  )
+
+  expect layouts(example.job().plan, keeps_clamp).map(holes_of).join(", ") == holes
+}

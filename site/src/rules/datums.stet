@@ -12,9 +12,20 @@ fn is_marked(outline: Outline, datum: Datum) -> Bool {
 }
 
 // The letter of each stop's edge in a layout that's on its datums: A, then B, and then none.
-pub fn wanted(outline: Outline) -> List<Datum?> {
+fn wanted(outline: Outline) -> List<Datum?> {
   lettered = marked(outline).flat_map(datum => List.filled(datum.stops, some(datum)))
   List.filled_by(3, index => lettered.get(index) else none)
+}
+
+// The letters that are left for the stops that a plan lacks. It's none if no more stops could put
+// it on its datums.
+pub fn still_wanted(plan: Plan) -> List<Datum?>? {
+  var left = wanted(plan.outline)
+  for stop in plan.stops {
+    _ = left.remove(try left.find(plan.outline.datum(stop.spot.edge)))
+  }
+
+  left
 }
 
 // The datums that no stop can be suggested for, since all their edges are rough.

@@ -39,16 +39,17 @@ table Loads | least: F64                   | most: F64 {
   uneven    | 0.0                          | F64.infinity()
 }
 
-// The best layouts that `accepts` agrees to, each on a different set of edges. `bare` has no stops.
-// Layouts with uneven loads are only proposed if there are no others.
-pub fn propose(bare: Plan, speck: Microns, accepts: fn(Plan) -> Bool) -> List<Plan> {
-  found = first_found(bare, speck, [:even, :uneven], _ => true, accepts)
+// The best layouts that `accepts` agrees to, each on a different set of edges. The pieces that
+// `start` has stay as they are, and new stops come after its own. Layouts with uneven loads are
+// only proposed if there are no others.
+pub fn propose(start: Plan, speck: Microns, accepts: fn(Plan) -> Bool) -> List<Plan> {
+  found = first_found(start, speck, [:even, :uneven], _ => true, accepts)
   if found.is_empty() or not tolerance.is_over(tolerance.highest_used(found[0], speck)) {
     return found
   }
 
   // Less even loads, or places nearer the corners, are worth having if they save a caution.
-  within = first_found(bare, speck, [:fair], trio => not tolerance.is_over(trio.used), accepts)
+  within = first_found(start, speck, [:fair], trio => not tolerance.is_over(trio.used), accepts)
   all = within + found.filter(layout => not within.any(it => edges_of(it) == edges_of(layout)))
   all[..min(all.size, most_proposals)]
 }
@@ -56,7 +57,7 @@ pub fn propose(bare: Plan, speck: Microns, accepts: fn(Plan) -> Bool) -> List<Pl
 fn edges_of(layout: Plan) -> List<Size> { review.stop_spots(layout).map(spot => spot.edge) }
 
 fn first_found(
-  bare: Plan,
+  start: Plan,
   speck: Microns,
   choices: [Loads],
   is_wanted: fn(Trio) -> Bool,
@@ -64,9 +65,9 @@ fn first_found(
 ) -> List<Plan> {
   for loads in choices {
     for spacing in Spacing.all {
-      (places, ranked) = (clamp_places(bare, spacing), trios(bare, spacing, speck))
+      (places, ranked) = (clamp_places(start, spacing), trios(start, spacing, speck))
       found = first_few(
-        bare,
+        start,
         ranked,
         trio => if is_wanted(trio) { pressing(trio, places, loads) } else { [] },
         accepts,
@@ -79,7 +80,7 @@ fn first_found(
 }
 
 fn first_few(
-  bare: Plan,
+  start: Plan,
   ranked: [Trio],
   places_for: fn(Trio) -> List<ClampPlace>,
   accepts: fn(Plan) -> Bool,
@@ -95,9 +96,9 @@ fn first_few(
       if tries == 5 { break }
 
       // Many of the best trios may be too close to the limit, which is no reason to give up.
-      if not review.has_margin(bare.outline, trio.spots, place.spot, place.lean) { continue }
+      if not review.has_margin(start.outline, trio.spots, place.spot, place.lean) { continue }
       tries += 1
-      if assemble(bare, trio, place) is some(layout) and accepts(layout) {
+      if assemble(start, trio, place) is some(layout) and accepts(layout) {
         found.push(layout)
         edges_used.add(edges)
         break
@@ -110,28 +111,33 @@ fn first_few(
   found
 }
 
-// Every way to locate the part on three spots that are on its datums, with the best first.
+// Every way to locate the part on three spots that are on its datums, with the best first. Each
+// begins with the spots of the stops that the plan has.
 fn trios(plan: Plan, spacing: Spacing, speck: Microns) -> List<Trio> {
-  wanted = datums.wanted(plan.outline)
-  spots = if wanted[0] is none {
-    stop_spots(plan, spacing, none, spot_count)
-  } else {
-    // The middle stop shares its letter with one of the others.
-    [wanted[0], wanted[2]].flat_map(datum => stop_spots(plan, spacing, datum, spots_per_datum))
+  wanted = datums.still_wanted(plan) else return []
+  count = if datums.marked(plan.outline).is_empty() { spot_count } else { spots_per_datum }
+
+  // Each stop has a range of the spots to choose from, which it shares with any of the same letter.
+  var spots = review.stop_spots(plan), choices = List.filled_by(plan.stops.size, i => (i, i + 1))
+  for index, datum in wanted {
+    if index > 0 and datum == wanted[index - 1] {
+      choices.push(choices[choices.size - 1])
+      continue
+    }
+
+    first = spots.size
+    spots.append(stop_spots(plan, spacing, datum, count))
+    choices.push((first, spots.size))
   }
 
-  letters = spots.map(spot => plan.outline.datum(spot.edge))
   pushes = spots.map(spot => hardware.stop_push_at(plan.outline, spot))
   measured = plan.probes.map(probe => Gauge.of(probe, plan.outline))
   ends = [plan.outline.bounds().from, plan.outline.bounds().to].map(at => Gauge { at })
 
   var found = List<Trio>()
-  for c in 0..spots.size {
-    if letters[c] != wanted[2] { continue }
-    for b in 0..c {
-      if letters[b] != wanted[1] { continue }
-      for a in 0..b {
-        if letters[a] != wanted[0] { continue }
+  for c in choices[2].0..choices[2].1 {
+    for b in choices[1].0..min(choices[1].1, c) {
+      for a in choices[0].0..min(choices[0].1, b) {
         nudges = dirt.nudges([pushes[a], pushes[b], pushes[c]])
         if nudges.is_empty() { continue }
 
@@ -168,8 +174,9 @@ fn worst_of(gauges: [Gauge], nudges: [Nudge]) -> F64 {
 // About `count` spots for a stop, on the smooth edges that have this letter.
 fn stop_spots(plan: Plan, spacing: Spacing, datum: Datum?, count: Size) -> List<Spot> {
   smooth = spread_spots(plan.outline, spacing, plan.outline.smooth_edges(datum), count)
+  piece = Piece.stop(plan.stops.size)
   thinned(
-    smooth.filter(spot => has_free_hole(plan, :stop(0), hardware.stop_head(plan.outline, spot))),
+    smooth.filter(spot => has_free_hole(plan, piece, hardware.stop_head(plan.outline, spot))),
     count,
   )
 }
@@ -259,9 +266,10 @@ fn pressing(trio: Trio, places: [ClampPlace], loads: Loads) -> List<ClampPlace> 
 // It's none if the pieces get in each other's way.
 fn assemble(plan: Plan, trio: Trio, place: ClampPlace) -> Plan? {
   {
-    // Placing the plan's own clamp again could move it to another hole.
-    clamped = if plan.clamp is none { plan.with_clamp(place.spot, place.lean) } else { plan }
-    clamped.with_stop(0, trio.spots[0]).with_stop(1, trio.spots[1]).with_stop(2, trio.spots[2])
+    // Placing one of the plan's own pieces again could move it to another hole.
+    var layout = if plan.clamp is none { plan.with_clamp(place.spot, place.lean) } else { plan }
+    for index in plan.stops.size..3 { layout = layout.with_stop(index, trio.spots[index]) }
+    layout
   } catch Misfit(_) {
     none
   }

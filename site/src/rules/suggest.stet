@@ -54,9 +54,10 @@ pub spec fn clamp_leaves_probe_room(plan: Plan) -> Bool {
   plan.clamp is some(clamp) and leaves_probe_room(clamp.footprint(plan.outline), plan)
 }
 
-// A clamp that's kept has the same place, lean and hole. One that the page chooses is out of the
-// probe's way.
-spec fn may_be_offered(layout: Plan, plan: Plan, keeps_clamp: Bool) -> Bool {
+// A stop that's kept has the same number, place and hole, and is held to the rule above like any
+// other. A clamp that's kept has the same place, lean and hole. One that the page chooses is out of
+// the probe's way.
+spec fn may_be_offered(layout: Plan, plan: Plan, keeps_clamp: Bool, kept_stops: [Stop?]) -> Bool {
   opaque
   passes(layout)
     and datums.is_on_datums(layout)
@@ -64,6 +65,7 @@ spec fn may_be_offered(layout: Plan, plan: Plan, keeps_clamp: Bool) -> Bool {
     and layout.probes == plan.probes
     and layout.callouts == plan.callouts
     and (every stop in layout.stops { is_fit_to_suggest(stop, layout) })
+    and (every index, stop in kept_stops { stop is none or layout.stops.get(index) == stop })
     and if keeps_clamp and plan.clamp is not none {
       layout.clamp == plan.clamp
     } else {
@@ -71,30 +73,59 @@ spec fn may_be_offered(layout: Plan, plan: Plan, keeps_clamp: Bool) -> Bool {
     }
 }
 
-fn is_acceptable(layout: Plan, plan: Plan, keeps_clamp: Bool) -> Bool {
-  claim if result { may_be_offered(layout, plan, keeps_clamp) }
+fn is_acceptable(layout: Plan, plan: Plan, keeps_clamp: Bool, kept_stops: [Stop?]) -> Bool {
+  claim if result { may_be_offered(layout, plan, keeps_clamp, kept_stops) }
 
   is_kept = keeps_clamp and plan.clamp is not none
   layout.outline == plan.outline
     and layout.probes == plan.probes
     and layout.callouts == plan.callouts
+    and has_kept_stops(layout, kept_stops)
     and passes(layout)
     and layout.stops.all(stop => is_well_placed(stop, layout))
     and (if is_kept { layout.clamp == plan.clamp } else { is_clamp_clear(layout) })
 }
 
+fn has_kept_stops(layout: Plan, kept_stops: [Stop?]) -> Bool {
+  for index, stop in kept_stops {
+    if stop is not none and layout.stops.get(index) != stop { return false }
+  }
+
+  true
+}
+
 // Up to three layouts for the same part and points, each on a different set of edges. Those that
-// dirt disturbs less come earlier. The speck only matters if a point has a tolerance.
-pub fn layouts(plan: Plan, keeps_clamp: Bool, speck: Microns = 50) -> List<Plan> {
-  claim every layout in result { may_be_offered(layout, plan, keeps_clamp) }
+// dirt disturbs less come earlier. The speck only matters if a point has a tolerance. `kept_stops`
+// has each stop that's to stay as it is, at its own index.
+pub fn layouts(
+  plan: Plan,
+  keeps_clamp: Bool,
+  speck: Microns = 50,
+  kept_stops: [Stop?] = [],
+) -> List<Plan> {
+  claim every layout in result { may_be_offered(layout, plan, keeps_clamp, kept_stops) }
   claim every i in 1..result.size { are_in_order(result[i - 1], result[i], speck) }
 
-  found = search.propose(
-    plan.bare(keeps_clamp),
-    speck,
-    layout => is_acceptable(layout, plan, keeps_clamp),
-  )
-  acceptable_of(best_first(found, speck), plan, keeps_clamp, speck)
+  start = plan.bare(keeps_clamp).with_stops(kept_stops.filter_map(stop => stop)) else return []
+  if not start.stops.all(stop => is_well_placed(stop, start)) { return [] }
+  found = search
+    .propose(start, speck, proposal => {
+      renumbered(proposal, kept_stops) is some(layout)
+        and is_acceptable(layout, plan, keeps_clamp, kept_stops)
+    })
+    .filter_map(proposal => renumbered(proposal, kept_stops))
+  acceptable_of(best_first(found, speck), plan, keeps_clamp, kept_stops, speck)
+}
+
+// The search has the kept stops first. This gives them their own numbers, and the new ones the
+// rest.
+fn renumbered(proposal: Plan, kept_stops: [Stop?]) -> Plan? {
+  var stops = proposal.stops.filter(stop => not kept_stops.has(stop))
+  for index, kept in kept_stops {
+    if kept is some(stop) { stops.insert(index, stop) }
+  }
+
+  proposal.with_stops(stops)
 }
 
 // These two are what the claims above rest on, so that the search needs no proof.
@@ -104,21 +135,27 @@ fn best_first(proposals: [Plan], speck: Microns) -> List<Plan> {
   proposals.sorted_by(layout => (used_rank(layout, speck), disturbance(layout)))
 }
 
-fn acceptable_of(ranked: [Plan], plan: Plan, keeps_clamp: Bool, speck: Microns) -> List<Plan> {
+fn acceptable_of(
+  ranked: [Plan],
+  plan: Plan,
+  keeps_clamp: Bool,
+  kept_stops: [Stop?],
+  speck: Microns,
+) -> List<Plan> {
   proved require is_ranked(ranked, speck)
-  claim every layout in result { may_be_offered(layout, plan, keeps_clamp) }
+  claim every layout in result { may_be_offered(layout, plan, keeps_clamp, kept_stops) }
   claim every i in 1..result.size { are_in_order(result[i - 1], result[i], speck) }
 
-  var kept = List<Plan>()
+  var offered = List<Plan>()
   for index, layout in ranked {
-    invariant if kept.last() is some(last) {
+    invariant if offered.last() is some(last) {
       every later in ranked[index..] { are_in_order(last, later, speck) }
     }
 
-    if is_acceptable(layout, plan, keeps_clamp) { kept.push(layout) }
+    if is_acceptable(layout, plan, keeps_clamp, kept_stops) { offered.push(layout) }
   }
 
-  kept
+  offered
 }
 
 // Any two are in order, so dropping some leaves the rest in order.

@@ -7,6 +7,7 @@ import ./outline { Outline, Spot }
 import ./plate
 import ./shapes { block, corners_at, elbow, lettered, nested_block }
 import ./vector { Vector }
+import ./words
 
 fn worst_shift(plan: Plan) -> F64 { dirt.worst_gain(plan) else panic("It has a point.") }
 
@@ -360,4 +361,77 @@ test "the examples get the suggestions that they always have" {
   )
 
   expect layouts(example.job().plan, keeps_clamp).map(holes_of).join(", ") == holes
+}
+
+fn keeping(plan: Plan, indexes: [Size], keeps_clamp: Bool = false) -> List<Plan> {
+  layouts(plan, keeps_clamp, kept_stops: plan.stops_among(indexes))
+}
+
+// Such as "(190, 56) J2".
+fn setting(layout: Plan, index: Size) -> Text {
+  stop = layout.stops[index]
+  "{words.position(layout.outline.position(stop.spot))} {stop.hole.name()}"
+}
+
+test "whichever pieces are kept, they stay as they are, and the others are placed round them" {
+  set_time_limit(120s)
+  plan = Example.hanger.job().plan
+  indexes = each<List<Size>>([0], [1], [2], [0, 1], [0, 2], [1, 2], [0, 1, 2])
+  keeps_clamp = each(false, true)
+  found = keeping(plan, indexes, keeps_clamp)
+  expect 1 <= found.size <= 3
+  expect Set.of(found.map(layout => stop_edges(layout).sorted())).size == found.size
+  expect found.map(layout => worst_shift(layout).round_to(4)).is_sorted()
+  for layout in found {
+    expect indexes.all(index => layout.stops[index] == plan.stops[index])
+    expect not keeps_clamp or layout.clamp == plan.clamp
+    expect layout.pieces().all(piece => passes_quietly(layout, piece))
+  }
+}
+
+test "a kept stop counts toward its datum, whatever its number" {
+  bracket = lettered(Example.bracket.job().plan, a: [0], b: [8])
+  found = keeping(bracket, [2])
+  expect found.map(stop_edges) == [[0, 0, 8]] and setting(found[0], 2) == "(60, 146) B8"
+  expect worst_shift(found[0]) * 50.0 < 95.0
+  expect keeping(bracket, [1]).map(stop_edges) == [[0, 0, 8]]
+
+  on_b = lettered(Plan(block()), a: [0], b: [3]).with_stop(0, Spot { edge: 3, along: 40 })
+  expect keeping(on_b, [0]).map(stop_edges) == [[3, 0, 0]]
+}
+
+test "with one datum, a kept stop may be on it or on an edge with no letter" {
+  plan = nested_block()
+  expect keeping(lettered(plan, a: [0]), [2]).map(stop_edges) == [[0, 0, 3]]
+  on_b = keeping(lettered(plan, b: [3]), [each(1, 2)]).map(stop_edges)
+  expect not on_b.is_empty() and on_b.all(edges => edges.count(edge => edge == 3) == 1)
+}
+
+test "nothing is suggested round stops that can't be on the datums" {
+  plan = nested_block()
+  expect keeping(lettered(plan, a: [2], b: [3]), [0]).is_empty()
+  expect keeping(lettered(plan, b: [0]), [0, 1]).is_empty()
+  expect not keeping(lettered(plan, b: [0]), [0]).is_empty()
+}
+
+test "a stop that's kept stays in a hole, and at a place, that the search wouldn't choose" {
+  plan = Plan(block())
+    .with_stop(0, Spot { edge: 0, along: 21 })
+    .with_hole(:stop(0), plate.Hole { column: 5, row: 3 })
+  expect keeping(plan, [0]).map(layout => setting(layout, 0)) == List.filled(3, "(121, 80) F4")
+}
+
+test "keeping a stop that's on a rough edge, or in the probe's way, leaves nothing to suggest" {
+  expect keeping(nested_block(rough: [3]), [2]).is_empty()
+  expect not keeping(nested_block(rough: [3]), [0, 1]).is_empty()
+  expect keeping(shapes.block_with_chosen_hole(), [0]).is_empty()
+  expect not keeping(shapes.block_with_chosen_hole(), []).is_empty()
+}
+
+test "round a kept stop, the suggestions still come in order of their highest Used figure" {
+  plan = Example.bracket.job().plan.with_callout(each(0..4), Callout { tolerance: 150 })
+  found = keeping(plan, [1])
+  ranks = found.map(layout => (highest(layout), worst_shift(layout).round_to(4)))
+  expect ranks.size == 3 and ranks[0] <= ranks[1] <= ranks[2]
+  expect found.all(layout => setting(layout, 1) == "(190, 56) J2")
 }

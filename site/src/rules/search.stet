@@ -6,6 +6,7 @@ import ./dirt { Gauge, Nudge }
 import ./hardware { Head, Lean, blocks }
 import ./job { Microns }
 import ./outline { Datum, Outline, Spot }
+import ./placing
 import ./plan { Misfit, Piece, Plan, corner_margin }
 import ./review
 import ./tolerance
@@ -23,7 +24,8 @@ const most_proposals = 3
 const most_misfits = 300
 
 // Roomy spots keep well away from the corners, and are tried first. A small or crowded part may
-// need tight ones, which are picked from all the places that a piece can be put.
+// need tight ones, which are picked from all the places that a piece can be put. The last piece to
+// be placed may have only a few millimeters that will do, so it tries every one of those places.
 type Spacing = roomy | tight
 
 // Three spots for stops. A lower Used figure is better, and then a lower cost.
@@ -175,10 +177,8 @@ fn worst_of(gauges: [Gauge], nudges: [Nudge]) -> F64 {
 fn stop_spots(plan: Plan, spacing: Spacing, datum: Datum?, count: Size) -> List<Spot> {
   smooth = spread_spots(plan.outline, spacing, plan.outline.smooth_edges(datum), count)
   piece = Piece.stop(plan.stops.size)
-  thinned(
-    smooth.filter(spot => has_free_hole(plan, piece, hardware.stop_head(plan.outline, spot))),
-    count,
-  )
+  free = smooth.filter(spot => has_free_hole(plan, piece, hardware.stop_head(plan.outline, spot)))
+  if plan.stops.size == 2 and plan.clamp is not none { free } else { thinned(free, count) }
 }
 
 // Spots at even steps along these edges. A long edge has one near each end.
@@ -221,20 +221,23 @@ fn has_free_hole(plan: Plan, piece: Piece, head: Head) -> Bool {
 
 // The plan's own clamp if it has one, and otherwise places for it all round the part.
 fn clamp_places(plan: Plan, spacing: Spacing) -> List<ClampPlace> {
-  if plan.clamp is some(clamp) {
-    return [ClampPlace { spot: clamp.spot, lean: clamp.lean, head: clamp.head(plan.outline) }]
-  }
+  if plan.clamp is some(clamp) { return [clamp_place(plan, clamp.spot, clamp.lean)] }
 
   spots = spread_spots(plan.outline, spacing, plan.outline.edge_numbers(), spot_count)
-  places = (if spacing == :tight { thinned(spots, spot_count) } else { spots }).flat_map(spot => {
-    leans.map(lean => ClampPlace {
-      spot,
-      lean,
-      head: hardware.clamp_head(plan.outline, spot, lean),
-    })
-  })
+  var places = (if spacing == :tight { thinned(spots, spot_count) } else { spots }).flat_map(
+    spot => leans.map(lean => clamp_place(plan, spot, lean))
+  )
+  if spacing == :tight and plan.stops.size == 3 {
+    places.append(
+      spots.filter_map(spot => clamp_place(plan, spot, try placing.best_lean(plan, spot)))
+    )
+  }
 
   places.filter(place => has_free_hole(plan, :clamp, place.head))
+}
+
+fn clamp_place(plan: Plan, spot: Spot, lean: Lean) -> ClampPlace {
+  ClampPlace { spot, lean, head: hardware.clamp_head(plan.outline, spot, lean) }
 }
 
 // The least and the greatest share of the clamp's force that a stop would carry.

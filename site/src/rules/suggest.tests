@@ -435,3 +435,46 @@ test "round a kept stop, the suggestions still come in order of their highest Us
   expect ranks.size == 3 and ranks[0] <= ranks[1] <= ranks[2]
   expect found.all(layout => setting(layout, 1) == "(190, 56) J2")
 }
+
+test "the clamp is found a place, though stops that are close together leave it very few" {
+  plan = Plan(block())
+    .with_stop(0, Spot { edge: 3, along: 27 })
+    .with_stop(1, Spot { edge: 3, along: 37 })
+    .with_stop(2, Spot { edge: 2, along: 67 })
+  expect keeping(plan, [0, 1, 2]).size == 1
+}
+
+test "the last stop is found a place, though the other pieces leave it very few" {
+  plan = Plan(block())
+    .with_stop(0, Spot { edge: 1, along: 30 })
+    .with_stop(1, Spot { edge: 1, along: 38 })
+    .with_clamp(Spot { edge: 3, along: 74 }, 26)
+  expect not keeping(plan, [0, 1], keeps_clamp: true).is_empty()
+}
+
+type Along = Int where 10 <= it <= 70
+type Gap = Int where 12 <= it <= 30
+
+// The clamp is put at the very end of its green, where the stops have the least room to move.
+test "if a layout passes, there's a suggestion with all but any one of its pieces kept" (
+  first: Along,
+  gap: Gap,
+  side: Along,
+) {
+  set_time_limit(120s)
+
+  // The page refuses a stop that the last one's arm leaves no room for.
+  stops = Plan(block())
+      .with_stop(0, Spot { edge: 0, along: first })
+      .with_stop(1, Spot { edge: 0, along: first + gap })
+      .with_stop(2, Spot { edge: 3, along: side }) catch Misfit(_) {
+    return
+  }
+
+  spot = good_spots(stops, :clamp).first() else return
+  plan = placing.put_at(stops, :clamp, spot)
+  expect not keeping(plan, [0, 1, 2]).is_empty()
+  expect not keeping(plan, [0, 1], keeps_clamp: true).is_empty()
+  expect not keeping(plan, [0, 2], keeps_clamp: true).is_empty()
+  expect not keeping(plan, [1, 2], keeps_clamp: true).is_empty()
+}

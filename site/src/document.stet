@@ -11,6 +11,9 @@ var history = undo.History<Job>.new(max_steps: 200)
 // change throws it away.
 var trial: Plan? = none
 
+// The stops that the suggestions leave where they are. They're no part of the job, or of a step.
+pub var kept_stops = List<Size>()
+
 live saved = storage.slot("job", Example.bracket.job(), on.outside_change: start_again())
 live shelf = storage.slot("earlier", List<Job>())
 
@@ -36,13 +39,23 @@ task tell_if_unreadable {
 fn start_again() {
   @history.clear()
   @trial = none
+  let_stops_go()
 }
+
+pub fn keep_stop(index: Size, is_kept: Bool) {
+  @kept_stops.retain(other => other != index)
+  if is_kept { @kept_stops.push(index) }
+}
+
+// This is for when a stop's number may have come to mean another stop.
+fn let_stops_go() { @kept_stops = [] }
 
 // Makes a change as one step that can be undone.
 pub fn replace_with(next: Job) {
   @trial = none
   if next == @saved.value { return }
   @history.record(@saved.value)
+  if next.plan.stops.size < @saved.value.plan.stops.size { let_stops_go() }
   @saved.set(next)
 }
 
@@ -51,6 +64,7 @@ pub fn switch_to(next: Job) {
   leaving = copy @saved.value
   @shelf.change(jobs => jobs = job.shelved(jobs, leaving))
   replace_with(next)
+  let_stops_go()
 }
 
 pub fn replace_layout(next: Plan) { replace_with(Job { ..@saved.value, plan: next }) }

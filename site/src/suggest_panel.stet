@@ -13,17 +13,24 @@ import ./rules/words
 
 var keeps_clamp = false
 
-// The search is slow, so it's given only what it depends on. It doesn't run again when a stop is
-// moved or a suggestion is picked, or until a drag is over.
+// The search is slow, so it's given only what it depends on. It doesn't run again when a piece
+// that isn't kept is moved or a suggestion is picked, or until a drag is over.
 live bare = document.current.plan.bare(@keeps_clamp)
+live kept_stops = document.current.plan.stops_among(document.kept_stops)
 live speck = document.current.speck
-live found = suggest.layouts(@bare, true, @speck)
+live found = suggest.layouts(@bare, true, @speck, @kept_stops)
 
 pub view SuggestPanel() {
   <section>
     <p class="muted">
       "Each of these passes, and keeps its stops off rough edges and out of the probe's way."
     </p>
+    for index in 0..document.current.plan.stops.size {
+      <label>
+        <input type="checkbox" checked={document.kept_stops.has(index)} on.change={document.keep_stop(index, checked)}/>
+        "Keep stop {index + 1} where it is"
+      </label>
+    }
     if document.layout.clamp is not none {
       <label>
         <input type="checkbox" checked={edit @keeps_clamp}/>"Keep the clamp where it is"

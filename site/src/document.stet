@@ -5,7 +5,13 @@ import widgets/toasts
 import ./rules/job { Example, Job }
 import ./rules/plan { Plan }
 
-var history = undo.History<Job>.new(max_steps: 200)
+// This goes up each time that a stop's number may come to mean another stop, so that an undo or a
+// redo can tell when it has gone across such a change.
+var numbering = 0
+
+data Version { job: Job, numbering: Int }
+
+var history = undo.History<Version>.new(max_steps: 200)
 
 // A layout that's shown during a drag, and isn't saved unless the drag is finished. Any other
 // change throws it away.
@@ -47,14 +53,18 @@ pub fn keep_stop(index: Size, is_kept: Bool) {
   if is_kept { @kept_stops.push(index) }
 }
 
-// This is for when a stop's number may have come to mean another stop.
-fn let_stops_go() { @kept_stops = [] }
+fn let_stops_go() {
+  @kept_stops = []
+  @numbering += 1
+}
+
+fn present() -> Version { Version { job: @saved.value, numbering: @numbering } }
 
 // Makes a change as one step that can be undone.
 pub fn replace_with(next: Job) {
   @trial = none
   if next == @saved.value { return }
-  @history.record(@saved.value)
+  @history.record(present())
   if next.plan.stops.size < @saved.value.plan.stops.size { let_stops_go() }
   @saved.set(next)
 }
@@ -75,12 +85,19 @@ pub fn drop_trial() { @trial = none }
 
 pub fn step_back() {
   @trial = none
-  var earlier = copy @saved.value
-  if @history.undo(edit earlier) { @saved.set(earlier) }
+  var earlier = present()
+  if @history.undo(edit earlier) { restore(earlier) }
 }
 
 pub fn step_forward() {
   @trial = none
-  var later = copy @saved.value
-  if @history.redo(edit later) { @saved.set(later) }
+  var later = present()
+  if @history.redo(edit later) { restore(later) }
+}
+
+fn restore(version: Version) {
+  loses_kept_stop = @kept_stops.any(index => index >= version.job.plan.stops.size)
+  if loses_kept_stop or version.numbering != @numbering { let_stops_go() }
+  @numbering = version.numbering
+  @saved.set(version.job)
 }

@@ -186,3 +186,51 @@ test "a job that another tab opens has no stop ticked" {
   open_example(other, "Exhaust hanger, which passes")
   expect tab.value("Part name") == "Exhaust hanger" and ticks(tab) == [false, false, false]
 }
+
+test "undoing or redoing a stop's removal, or the opening of a job, clears the ticks" {
+  set_time_limit(120s)
+  tab = open_suggestions()
+  if each(true, false) {
+    remove(tab, "Stop 1")
+  } else {
+    open_example(tab, "Exhaust hanger, which passes")
+  }
+
+  for button in ["Undo", "Redo"] {
+    toggle(tab, [1])
+    expect ticks(tab)[0]
+    tab.click(button)
+    expect ticks(tab).size >= 2 and not ticks(tab).has(true)
+  }
+}
+
+test "undoing a suggestion leaves the ticks, unless it takes away a stop that's kept" {
+  set_time_limit(120s)
+  tab = open_suggestions()
+  remove(tab, "Stop 3")
+  toggle(tab, [2])
+  tab.click("Use layout 1")
+  tab.click("Undo")
+  expect ticks(tab) == [false, true]
+  tab.click("Redo")
+  expect ticks(tab) == [false, true, false]
+  toggle(tab, [3])
+  tab.click("Undo")
+  tab.click("Redo")
+  expect ticks(tab) == [false, false, false]
+}
+
+test "a part that's newly drawn has no stop ticked" {
+  set_time_limit(120s)
+  tab = open_suggestions()
+  toggle(tab, [1])
+  tab.click("Draw a part")
+  for (x, y) in [(83, 61), (241, 79), (203, 177)] {
+    tab.type("X", "{x}")
+    steps.enter(tab, "Y", "{y}")
+  }
+
+  tab.click("Finish outline")
+  tab.click("Add a stop")
+  expect ticks(tab) == [false]
+}

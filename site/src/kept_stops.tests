@@ -29,6 +29,8 @@ fn ticks(tab: BrowserTab) -> List<Bool> {
 
 fn shifts(tab: BrowserTab) -> List<Text> { tab.texts(css(".suggestion .gain")) }
 
+fn alert(tab: BrowserTab) -> Text { tab.texts(css(".topic .alert")).join("\n") }
+
 // Such as "Stop 2 at (190, 56) in J2".
 fn setting(tab: BrowserTab, piece: Str) -> Text {
   tab.focus(piece)
@@ -92,6 +94,9 @@ test "with all three stops kept, only the clamp changes" {
   tab.click("Undo")
   tab.click("Keep the clamp where it is")
   expect ticks(tab) == [true, true, true] and shifts(tab).is_empty()
+  expect alert(tab)
+    == "No layout was found. Every piece is kept, and they don't pass as they are. "
+      + "Try letting stop 1, stop 2, stop 3 or the clamp move."
 }
 
 test "with the stop on datum B kept, the other two go on A" {
@@ -142,7 +147,8 @@ test "three kept stops in a row have no layout, until one is let go" {
   kept: List<Text> = ["Stop 1 at (120, 80) in G3", "Stop 2 at (200, 80) in K3"]
   expect settings(tab) == kept + ["Stop 3 at (160, 80) in I3"]
   toggle(tab, [1, 2, 3])
-  expect shifts(tab).is_empty() and tab.has_text(css(".topic .alert"), "No layout was found.")
+  expect shifts(tab).is_empty() and alert(tab).starts_with("No layout was found.")
+  expect alert(tab).ends_with("Try letting stop 1, stop 2 or stop 3 move.")
   toggle(tab, [3])
   for stops in try_each(tab) {
     expect stops[..2] == kept
@@ -233,4 +239,17 @@ test "a part that's newly drawn has no stop ticked" {
   tab.click("Finish outline")
   tab.click("Add a stop")
   expect ticks(tab) == [false]
+}
+
+test "a kept stop whose edge is marked as rough is named as the reason for finding nothing" {
+  set_time_limit(120s)
+  tab = open_suggestions()
+  toggle(tab, [1, 3])
+  expect not shifts(tab).is_empty()
+  tab.click("Rough tool")
+  tab.press_in("Rough from (60, 196) to (60, 56)", "space")
+  expect shifts(tab).is_empty()
+  expect alert(tab)
+    == "No layout was found. Stop 3 touches a rough edge. "
+      + "No suggestion has such a stop, even one that's kept. Try letting stop 1 or stop 3 move."
 }

@@ -2,7 +2,6 @@
 import ./document
 import ./drawing { Fixture, Part, Points, Upright }
 import ./editor
-import ./rules/datums
 import ./rules/dirt
 import ./rules/job { Job }
 import ./rules/plan { Plan }
@@ -27,7 +26,11 @@ pub view SuggestPanel() {
     </p>
     for index in 0..document.current.plan.stops.size {
       <label>
-        <input type="checkbox" checked={document.kept_stops.has(index)} on.change={document.keep_stop(index, checked)}/>
+        <input
+          type="checkbox"
+          checked={document.kept_stops.has(index)}
+          on.change={document.keep_stop(index, checked)}
+        />
         "Keep stop {index + 1} where it is"
       </label>
     }
@@ -43,24 +46,10 @@ pub view SuggestPanel() {
       </p>
     }
     for index, layout in @found key index { <Suggestion layout={layout} number={index + 1}/> }
-    if @found.is_empty() { <NothingFound/> }
-  </section>
-}
-
-view NothingFound() {
-  rough = datums.all_rough(@bare.outline)
-
-  <p class="alert warning">
-    "No layout was found. "
-    if rough.is_empty() {
-      "The search doesn't try every place. "
-      "Stops need smooth edges that face at least two ways, with free holes behind them."
-      if not datums.marked(@bare.outline).is_empty() { " They have to be on the datums too." }
-      if @bare.clamp is not none { " Try letting the clamp move." }
-    } else {
-      "Every edge of {words.datums_named(rough)} is rough, and no stop is suggested on a rough edge."
+    if @found.is_empty() {
+      <p class="alert warning">{words.nothing_found_text(@bare, @kept_stops)}</p>
     }
-  </p>
+  </section>
 }
 
 view Suggestion(layout: Plan, number: Int) {

@@ -40,7 +40,7 @@ pub fn is_well_placed(stop: Stop, plan: Plan) -> Bool {
     and not blocks_any(footprint, plan)
 }
 
-fn blocks_any(footprint: [Capsule], plan: Plan) -> Bool {
+pub fn blocks_any(footprint: [Capsule], plan: Plan) -> Bool {
   claim result == not leaves_probe_room(footprint, plan)
 
   plan.probes.any(probe => blocks(footprint, probe, plan.outline))

@@ -1,11 +1,12 @@
 // What the page says about a plan.
 import ./datums
-import ./hardware { Probe }
+import ./hardware { Probe, Stop }
 import ./outline { Datum, Flaw }
 import ./placing { NoPlace }
 import ./plan { Misfit, Piece, Plan }
 import ./review { Caution }
 import ./statics { Escape }
+import ./suggest
 import ./tolerance { Allowance }
 import ./vector { Vector }
 
@@ -199,6 +200,54 @@ pub fn no_place_text(reason: NoPlace) -> Text {
         + "clear of rough edges and the probe's way."
     }
   }
+}
+
+// Why there's nothing to suggest, and which pieces are kept. `bare` has the clamp if that's kept.
+pub fn nothing_found_text(bare: Plan, kept_stops: [Stop?]) -> Text {
+  var kept = List<Text>(), faults = ""
+  for index, slot in kept_stops {
+    stop = slot else continue
+    kept.push("stop {index + 1}")
+    if suggest.blocks_any(stop.footprint(bare.outline), bare) {
+      faults.add("Stop {index + 1} is in the probe's way. ")
+    } else if not suggest.is_well_placed(stop, bare) {
+      faults.add("Stop {index + 1} touches a rough edge. ")
+    }
+  }
+
+  if bare.clamp is not none { kept.push("the clamp") }
+  rough = datums.all_rough(bare.outline)
+  reason = if not rough.is_empty() {
+    "Every edge of {datums_named(rough)} is rough, and no stop is suggested on a rough edge."
+  } else if not faults.is_empty() {
+    "{faults}No suggestion has such a stop, even one that's kept."
+  } else if kept.size == 4 {
+    "Every piece is kept, and they don't pass as they are."
+  } else {
+    "The search doesn't try every place. "
+      + "Stops need smooth edges that face at least two ways, with free holes behind them."
+      + (if datums.marked(bare.outline).is_empty() {
+        ""
+      } else {
+        " They have to be on the datums too."
+      })
+  }
+
+  advice = if kept.is_empty() {
+    ""
+  } else if rough.is_empty() {
+    " Try letting {any_of(kept)} move."
+  } else {
+    " It wouldn't be enough to let {any_of(kept)} move."
+  }
+
+  "No layout was found. {reason}{advice}"
+}
+
+// Such as "stop 1, stop 2 or the clamp".
+fn any_of(names: [Text]) -> Text {
+  last = names.size - 1
+  if last == 0 { names[0] } else { "{names[..last].join(", ")} or {names[last]}" }
 }
 
 // Such as "datum A", or "datums A and B".

@@ -127,10 +127,11 @@ test "it says so if the saved job can't be read" {
   )
 }
 
-test "the help explains datums and tolerances, and opens at its top on a phone" {
+test "the help explains datums, tolerances and kept pieces, and opens at its top on a phone" {
   tab = open_tab("/")
   tab.resize(360, 740)
   tab.click("Help")
-  expect tab.texts(css(".help h3")) == ["Datums", "Tolerances", "Keys"]
+  expect tab.texts(css(".help h3"))
+    == ["Datums", "Tolerances", "Keeping a stop or the clamp", "Keys"]
   expect tab.bounding_box(css(".help h2")).y > 0.0
 }

@@ -28,6 +28,13 @@ pub view Help(on.close) {
       "25% gets a caution, though the layout can still pass. Dirt also gives the largest speck at "
       "which no point is over, and the suggestions aim to keep the highest Used figure low."
     </p>
+    <h3>"Keeping a stop or the clamp"</h3>
+    <p>
+      "If a piece is already set, tick its box under Suggestions, such as “Keep stop 2 where it is”. "
+      "It then has the same number, place and hole in every suggestion, and the others are placed "
+      "round it. A kept stop still has to be off rough edges and out of the probe's way. Removing a "
+      "stop, or opening another job, clears the stops' ticks."
+    </p>
     <h3>"Keys"</h3>
     <p>
       "Tab goes from piece to piece. The arrows move the selected one by 1 mm, or by 10 with Shift, "

@@ -253,3 +253,15 @@ test "a kept stop whose edge is marked as rough is named as the reason for findi
     == "No layout was found. Stop 3 touches a rough edge. "
       + "No suggestion has such a stop, even one that's kept. Try letting stop 1 or stop 3 move."
 }
+
+test "a finger ticks a box on a phone" {
+  set_time_limit(120s)
+  tab = test_tabs.open_blank_tab()
+  tab.add_touch_screen()
+  tab.resize(360, 740)
+  tab.visit("/")
+  tab.tap("Suggestions")
+  tab.tap(box_for(2))
+  expect ticks(tab) == [false, true, false] and not tab.overflows_horizontally(css(".findings"))
+  expect tab.bounding_boxes(css(".keep")).count(box => box.height >= 32.0) == 4
+}

@@ -82,3 +82,15 @@ test "the whole part can be moved from the keyboard, with its pieces" {
   tab_to(tab, "P1")
   expect selection(tab) == "P1 at (100, 169)"
 }
+
+test "a stop can be kept, and let go, from the keyboard" {
+  set_time_limit(120s)
+  (tab, box) = (open_tab("/"), "Keep stop 2 where it is")
+  tab.press_in("Hold", "end")
+  tab_to(tab, box)
+  tab.press("space")
+  expect tab.is_checked(box) and tab.is_focused(box)
+  expect tab.texts(css(".suggestion")).count(text => text.contains("J2")) == 3
+  tab.press("space")
+  expect not tab.is_checked(box) and not tab.has_text(css(".topic"), "J2")
+}

@@ -24,18 +24,18 @@ pub view SuggestPanel() {
     <p class="muted">
       "Each of these passes, and keeps its stops off rough edges and out of the probe's way."
     </p>
-    for index in 0..document.current.plan.stops.size {
-      <label>
+    for index, _ in document.current.plan.stops key index {
+      <label class="keep">
         <input
           type="checkbox"
-          checked={document.kept_stops.has(index)}
+          checked={document.kept_stops.has(Size(index))}
           on.change={document.keep_stop(index, checked)}
         />
         "Keep stop {index + 1} where it is"
       </label>
     }
     if document.layout.clamp is not none {
-      <label>
+      <label class="keep">
         <input type="checkbox" checked={edit @keeps_clamp}/>"Keep the clamp where it is"
       </label>
     }

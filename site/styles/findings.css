@@ -76,6 +76,11 @@
 .findings .shifts .point-name { display: block; width: 0; font-size: 0.8rem }
 .findings .shifts:has(.used) :is(th, td) { padding-inline: 0.15rem; font-size: 0.78rem }
 
+/* A finger needs more room, to tick one box and not the next. */
+@media (pointer: coarse) {
+  .keep { padding-block: 0.5rem }
+}
+
 .present { font-size: 0.9rem }
 .present .used { display: block }
 .suggestion { grid-template-columns: 10rem 1fr; align-items: center; gap: 0.8rem; padding: 0.4rem }

@@ -117,6 +117,26 @@ pub fn layouts(
   acceptable_of(best_first(found, speck), plan, keeps_clamp, kept_stops, speck)
 }
 
+// The harm is a suggestion that has the inspector unbolt or reset a stop that she ticked. This asks
+// for the suggestions just as the page does.
+pub proof fn ticked_stop_stays(
+  plan: Plan,
+  ticked: [Size],
+  keeps_clamp: Bool,
+  speck: Microns,
+  index: Size,
+) {
+  require ticked.has(index), index < plan.stops.size
+  claim if plan.bare(keeps_clamp) returns bare
+      and layouts(bare, true, speck, plan.stops_among(ticked)) returns found {
+    every layout in found {
+      layout.outline == plan.outline and layout.stops.get(index) == plan.stops[index]
+    }
+  }
+
+  prove plan.stops_among(ticked)[index] == plan.stops[index]
+}
+
 // The search has the kept stops first. This gives them their own numbers, and the new ones the
 // rest.
 fn renumbered(proposal: Plan, kept_stops: [Stop?]) -> Plan? {

@@ -82,6 +82,11 @@ test "the largest part gets suggestions, and green for its pieces" {
   tab.click("Suggestions")
   tab.click("Use layout 1")
   expect tab.value("Part name") == "Gear" and verdict(tab) == "Passes"
+  for stop in 1..=3 {
+    tab.click("Keep stop {stop} where it is")
+    expect tab.count(css(".suggestion")) == if stop < 3 { 3 } else { 1 }
+  }
+
   tab.click("Hold")
   tab.focus("Stop 1")
   expect tab.count(css(".good")) > 0

@@ -83,3 +83,89 @@ list held ten alike entries for each of the others. Should a job's newer version
 didn't ask for that, but SPEC.md's rule on rough edges supports it.
 
 **On a phone 360 px wide, the Setup sheet button runs off the screen,** and the page is 378 px wide.
+
+## 2027-01-09, at 5498405
+
+No code has changed since the review above, so this one looks where that one didn't.
+
+**What I tried.** I drove the released page in Chromium, with a mouse and an emulated touch screen:
+pinching with each tool, tapping beside a piece, drawing on a phone, the Add buttons, splitting an
+edge, keys under a dialog, and a sheet of two pages. I also ran 1,170 random steps, with reloads.
+Damaged files were all refused. Parts that are round, tiny or as large as the plate took under half a
+second to search, and stops whose lines all but meet broke nothing. On 600 random parts, I compared the
+suggestions with the best of 12,000 random layouts each, as judged by the page's own rules.
+
+### Bugs, worst first
+
+**1. With a finger, adding a point beside another selects the old one, which then gets the entries.**
+
+- Input: with a finger, at 390 px, open the hanger and give P1 a tolerance of 300. With the Measure
+  tool, tap (88, 96), which is 8 mm from P1. Type a Tolerance of 1000, and press Enter.
+- Right: the new P4 is selected and gets the 1000, and P1 keeps its 300. That's what a mouse gives.
+- Seen: P4 is added, but the selection jumps to P1 when the finger lifts. P1's tolerance becomes 1000,
+  and P4 has none. It's so from 7 to 14 mm away at 390 px, and from 7 to 9 mm at 1200 px, though I
+  didn't see it at 820 px. Beside a stop or the clamp, the selection can jump to that piece.
+
+**2. Pinching to zoom changes the job, unless the Move tool is in hand.**
+
+- Input: at 390 px, open the hanger. Pick a tool, put two fingers at (140, 80) and (190, 125), and
+  spread them to twice as far apart.
+- Right: the plate zooms and the job stays as it is, as with the Move tool.
+- Seen: nothing zooms. Rough marks the base as rough, and clears the mark on the lower slope without a
+  word. Datum makes both those edges A, and the layout fails. Outline moves the whole part by (25, 23),
+  and Measure adds a bore. Each is saved. At 820 and 1200 px, each of these tools changes the job too.
+- While a part is being drawn, a pinch does nothing. After the Zoom in button, neither one finger nor
+  two can pan, so most of the plate is out of reach.
+
+**3. A click on a suggestion can put a different layout on the plate.**
+
+- Input: with a mouse, open the hanger and Suggestions. Select P1, and type a Tolerance of 1000. With
+  no Enter, click Layout 2, which says "Stops in D3, L5, B6" and "Worst shift 70.7 µm".
+- Right: the plate gets the layout that was clicked, or else stays as it is while the list changes.
+- Seen: it gets stops in F3, C7 and B4, with a worst shift of 294.5 µm. That layout wasn't on the
+  screen when the button went down. It passes, and nothing says that it isn't the one she picked.
+
+**4. Add a stop can put datum A's two stops side by side.**
+
+- Input: on the opening bracket, mark the base as A, remove stop 2, and press Add a stop.
+- Right: it goes near the far end from stop 1, which is at (100, 56), since README.md says that "those
+  two are far apart". At (221, 56), the worst shift is 93.9 µm.
+- Seen: it goes at (83, 56), 17 mm from stop 1 on an edge of 184 mm. The worst shift is 498.8 µm.
+
+### For the owner to decide
+
+**One loose tolerance can make the suggestions much worse for every other point.** That follows from
+your rule of keeping the highest Used figure low. Should the worst shift decide, once Used is well
+under 25%? Give the hanger's P1 a tolerance of 1000. The plate uses 8%, with a worst shift of 70.7 µm.
+The suggestions use 5%, but their worst shifts are 191.7, 294.5 and 356.5 µm. They were 67.5, 70.7 and
+70.7 before.
+
+**With nothing kept, the search can find no layout for a plain part.** README.md allows that. It was so
+for 10 of the 588 parts on which random tries found one, and 6 of those had one with no caution.
+All 10 were 40 mm wide or less. Should it try harder before it gives up?
+
+- Take a part from (145, 65) to (175, 175), with A on the bottom, B on the left, and a point at
+  (172, 65) with a tolerance of 400. Stops at (165, 65) in H3, (149, 65) in G3 and (145, 104) in G6
+  pass, with the clamp at (175, 118) in K8, leaning 40°. Suggestions says "No layout was found", even
+  with that layout on the plate.
+
+**Add the clamp ignores the green.** Remove the hanger's clamp, and pick the Clamp tool, which shows
+green. Add the clamp puts it at (112, 70), beside stop 1, and the part "can lift off every stop". The
+bracket does the same. Should the button use a green place when there is one?
+
+**Adding a corner moves a stop or a point that's near it, without a word,** though the part's shape is
+the same. On the hanger, Split the next edge at corner 8 takes stop 3 from (52, 96) to (52, 100). At
+corner 4, it takes P3 from (268, 146) to (268, 145). The sheet then prints those. Should the page say so?
+
+**On a phone, a corner that's 20 mm from the first one finishes the outline.** At 390 px, tapping
+(100, 100), (220, 100), (220, 120) and (100, 120) gives a triangle. Should it have to be nearer?
+
+**Undo just after an outline is finished takes back the whole part,** and not its last corner. Redo
+brings it back, but after a reload it's gone, and Earlier jobs doesn't have it. Should it be kept there?
+
+**A sheet's second page has no part name and no "Do not use".** The bracket needs two pages once it has
+five points. With 12 that are over their tolerances, the second has all the places, the shifts and the
+lines to sign. Should each page have the name and the stamp?
+
+**Under Dirt, the figures on the plate cover each other** for points that are 20 mm apart in a row.
+The table has them all.

@@ -12,6 +12,7 @@ import ./rules/job { Job }
 import ./rules/moves
 import ./rules/plan { Piece, Plan }
 import ./rules/review
+import ./rules/seating
 import ./rules/vector { Vector }
 import ./rules/words
 
@@ -93,8 +94,8 @@ view Steps(job: Job) {
         <li>"Bolt the clamp in hole " <strong>{clamp.hole.name()}</strong> "."</li>
       }
       <li>
-        "Swing and slide the arms to set each tip within 0.4 mm, and the clamp's push within 1°, of "
-        "the figures below. Tighten them."
+        "Swing and slide the arms to set each tip within {seating.tip_error} mm, and the clamp's push "
+        "within {words.figure(seating.push_error)}°, of the figures below. Tighten them."
       </li>
       <li>"Wipe the stops and the part's edges, and lay the part against all three stops."</li>
       <li>"Close the clamp to " <strong>"{job.force} N"</strong> "."</li>

@@ -5,6 +5,7 @@ import ./outline { Corner, Outline, Spot }
 import ./plan { Plan }
 import ./plate { Point, X, Y }
 import ./review { Caution }
+import ./seating
 import ./tolerance
 
 pub type Newtons = Int where 1 <= it <= 5000, "The force must be from 1 to 5000 N."
@@ -23,6 +24,9 @@ pub fn Job.cautions(self) -> List<Caution> {
     (any caution in result { caution is :over_tolerance(point, _, _) and point == index })
       == (tolerance.used(@plan, @speck).get(index) is some(some(percent)) and percent > 25)
   }
+
+  // A layout that passes is sure to seat or says that it may not, and one that fails never does.
+  claim result.has(:may_lift_off) == (review.passes(@plan) and not seating.is_sure(@plan))
 
   review.cautions(@plan) + tolerance.cautions(@plan, @speck)
 }

@@ -5,6 +5,7 @@ import ./hardware {
 }
 import ./outline { Outline, Spot }
 import ./plan { Piece, Plan }
+import ./seating
 import ./statics { Escape, Motion, Push, SmallMotion, StopPush }
 import ./vector { Vector }
 
@@ -349,11 +350,13 @@ pub type Caution =
   | blocks_probe(piece: Piece, probe: Size)
   | barely_pressed(stop: Size)
   | wedged(stop: Size)
+  | may_lift_off
   | over_tolerance(probe: Size, name: Text, used: Int)
 
 // These are the ones that don't depend on the speck. `Job.cautions` has them all.
 pub fn cautions(plan: Plan) -> List<Caution> {
   claim every caution in result { caution is not :over_tolerance(_, _, _) }
+  claim result.has(:may_lift_off) == (passes(plan) and not seating.is_sure(plan))
 
   var found = List<Caution>()
   for index, stop in plan.stops {
@@ -375,5 +378,6 @@ pub fn cautions(plan: Plan) -> List<Caution> {
     if load > heaviest_share { found.push(:wedged(index)) }
   }
 
+  if not seating.is_sure(plan) { found.push(:may_lift_off) }
   found
 }

@@ -118,15 +118,27 @@ fn passing_layout(seed: u32) -> Plan {
   }
 }
 
-test "by hand, the strip's first stop would pull 2 N, or 5 N with the clamp a degree round" {
-  plan = shapes.strip()
+fn suggested_strip() -> Plan {
+  shapes.strip()
     .with_stop(0, Spot { edge: 3, along: 8 })
     .with_stop(1, Spot { edge: 3, along: 22 })
     .with_stop(2, Spot { edge: 0, along: 60 })
     .with_clamp(Spot { edge: 2, along: 42 }, -45)
+}
+
+test "in the model, the strip's first stop would pull 2 N, or 5 N with the clamp a degree round" {
+  plan = suggested_strip()
   (tilt, load) = each((0.0, "would pull 2 N"), (1.0, "would pull 5 N"))
   expect least_share(plan, [-1.0, 0.0, 1.0, 0.0, -1.0, 0.0, 0.0, tilt]) is some(share)
     and words.load_text(share * 100.0) == load
+}
+
+test "a layout that fails doesn't get the caution, even if that's only for its datums" {
+  plan = suggested_strip()
+  expect has_caution(plan)
+  expect not has_caution(plan.with_datum(0, :a))
+  expect not has_caution(plan.with_clamp(Spot { edge: 2, along: 30 }, -45))
+  expect not has_caution(plan.without(:clamp))
 }
 
 test "a layout that passes has the caution just if an extreme setting leaves a stop unpressed" (

@@ -96,7 +96,8 @@ pub fn crowded(seed: u32) -> Plan {
   plan
 }
 
-// A strip of 120 by 30, or deeper, with a bore at (160, 112), A on its left end and B on its bottom.
+// A strip of 120 by 30, or deeper, with a bore at (160, 112), A on its left end and B on its
+// bottom.
 pub fn strip(top: Y = 130) -> Plan {
   part = Outline(corners_at([(100, 100), (220, 100), (220, top), (100, top)]))
   lettered(Plan(part, probes: [:bore(Point { x: 160, y: 112 })]), a: [3], b: [0])

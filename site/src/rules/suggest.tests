@@ -142,7 +142,8 @@ test "layouts with a lightly pressed stop are offered when there are no others" 
   // Only the left edge can resist this clamp's lean, with 0.09 of its force.
   plan = Plan(block(rough: [1, 2])).with_clamp(Spot { edge: 2, along: 60 }, -5)
   found = layouts(plan, true)
-  expect not found.is_empty() and found.all(layout => not review.cautions(layout).is_empty())
+  expect not found.is_empty()
+    and found.all(layout => review.cautions(layout).any(it => it is :barely_pressed(_)))
 }
 
 // The block, with its top right corner cut off by a chamfer, which is edge 2.
@@ -197,7 +198,7 @@ test "a small part with two smooth edges gets a suggestion" {
 }
 
 // Two stops go near the ends of the bottom edge, and the third in the middle of the left.
-test "if the textbook layout passes with no cautions, something is suggested" {
+test "if the textbook layout passes with no caution as drawn, something is suggested" {
   set_time_limit(120s)
   var tried = 0
   for width in 14..=38 by 4 {
@@ -214,7 +215,10 @@ test "if the textbook layout passes with no cautions, something is suggested" {
         continue
       }
 
-      if not passes(textbook) or not review.cautions(textbook).is_empty() { continue }
+      if not passes(textbook) or review.cautions(textbook).any(it => it != :may_lift_off) {
+        continue
+      }
+
       tried += 1
       expect not layouts(bare, false).is_empty()
       expect not layouts(textbook, true).is_empty()

@@ -5,6 +5,7 @@ import ./outline { Datum, Flaw }
 import ./placing { NoPlace }
 import ./plan { Misfit, Piece, Plan }
 import ./review { Caution }
+import ./seating
 import ./statics { Escape }
 import ./suggest
 import ./tolerance { Allowance }
@@ -157,6 +158,8 @@ pub fn caution_text(caution: Caution) -> Text {
     :barely_pressed(stop) =>
       "Stop {stop + 1} is barely pressed, so friction could keep the part off it."
     :wedged(stop) => "Stop {stop + 1} carries over three times the clamp's force."
+    :may_lift_off => "Stops set {seating.tip_error} mm in or out can let the part lift off. "
+      + "Spread the stops, or move or lean the clamp."
     :over_tolerance(probe, name, used) => {
       point = if name.is_empty() { "P{probe + 1}" } else { "P{probe + 1} ({name})" }
       "Dirt uses {used}% of the tolerance of {point}, and may use {tolerance.most_used}% at most."

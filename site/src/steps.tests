@@ -1,7 +1,7 @@
 // Steps that the page tests share. Positions are in millimeters on the plate.
 import json
 import test_tabs { BrowserTab, css }
-import ./rules/job { Job }
+import ./rules/job { Example, Job }
 import ./rules/plan { Plan }
 
 // Opens the page on a job that was saved with this layout.
@@ -33,6 +33,33 @@ pub fn drag(tab: BrowserTab, from: (F64, F64), to: (F64, F64)) {
   press_at(tab, from.0, from.1)
   point(tab, to.0, to.1)
   tab.pointer_up()
+}
+
+// The hanger, on a touch screen that's a phone's unless it's made wider.
+pub fn open_hanger_by_touch(width: Int = 390) -> BrowserTab {
+  tab = test_tabs.open_blank_tab()
+  tab.add_touch_screen()
+  tab.resize(width, 800)
+  tab.store(:local, "job", json.encode(Example.hanger.job()))
+  tab.visit("/")
+  tab
+}
+
+pub fn touch_at(tab: BrowserTab, at: (F64, F64), finger: Int = 1) {
+  tab.finger_down(css("#board"), at.0, 240.0 - at.1, finger: finger)
+}
+
+pub fn slide_to(tab: BrowserTab, to: (F64, F64), finger: Int = 1) {
+  tab.finger_move(css("#board"), to.0, 240.0 - to.1, finger: finger)
+}
+
+pub fn tap_at(tab: BrowserTab, x: F64, y: F64) {
+  touch_at(tab, (x, y))
+  tab.finger_up()
+}
+
+pub fn saved_job(tab: BrowserTab) -> Job {
+  json.try_decode<Job>(tab.stored(:local, "job") else "") else panic("A job has been saved.")
 }
 
 pub fn enter(tab: BrowserTab, field: Str, text: Str) {

@@ -1,32 +1,32 @@
 // The plate, on which the layout is edited.
-import extra/zoomable { Zoomable }
 import ./document
 import ./drawing { Fixture, Part, Plate, Points, Upright }
-import ./editor { Touch }
+import ./editor
 import ./findings
+import ./fingers { Frame }
 import ./handles { CornerHandles, DatumHandles, EdgeHandles, PieceHandles, Selection }
 import ./motion { Escaping, Forces, Speck }
-import ./rules/plate
+import ./pointer { touch_of }
 import ./rules/vector { Vector }
 import ./sketch
 import ./sketch_views { SketchLines }
 
-// The drawing is as large as it can be in the middle of its element.
-fn touch_of(event: PointerEvent) -> Touch {
-  scale = min(event.width / drawing.width, event.height / drawing.height)
-  at = Vector {
-    x: F64(plate.width) / 2.0 + (event.x - event.width / 2.0) / scale,
-    y: F64(plate.height) / 2.0 - (event.y - event.height / 2.0) / scale,
-  }
+// A pen on a touch screen sends its events in the same order as a finger.
+fn is_finger(event: PointerEvent) -> Bool { event.touch or event.pen }
 
-  Touch { id: event.id, at, slack: (if event.touch { 12.0 } else { 7.0 }) / scale }
-}
-
-// A press that's on nothing goes on to the frame, which pans and zooms.
+// A mouse's press that's on nothing goes on to the frame, which pans and zooms.
 fn press(event: PointerEvent) {
   if event.button != 0 { return }
-  if sketch.is_open { sketch.press(touch_of(event)) }
-  if sketch.is_open or editor.press(touch_of(event)) { event.stop_propagation() }
+  if is_finger(event) { return fingers.put_down(event) }
+  if pointer.press(touch_of(event)) { event.stop_propagation() }
+}
+
+fn move(event: PointerEvent) {
+  if is_finger(event) and fingers.are_down {
+    fingers.slide(event)
+  } else {
+    pointer.move_to(touch_of(event))
+  }
 }
 
 fn press_key(event: KeyEvent) {
@@ -49,7 +49,7 @@ fn press_key(event: KeyEvent) {
 }
 
 pub view Board() {
-  <Zoomable label="The plate" fills most={4.0} class="stage">
+  <Frame>
     <svg
       id="board"
       class="picture board"
@@ -59,16 +59,9 @@ pub view Board() {
       aria-label="The layout"
       tabindex="-1"
       on.pointerdown={press(event)}
-      on.pointermove={
-        if sketch.is_open { sketch.aim(touch_of(event)) } else { editor.move_to(touch_of(event)) }
-      }
-      on.pointerup={
-        if sketch.is_open { sketch.release(event.id) } else { editor.release(event.id) }
-      }
-      on.pointercancel={
-        editor.cancel_drag()
-        sketch.look_away()
-      }
+      on.pointermove={move(event)}
+      on.pointerup={if is_finger(event) { fingers.lift(event) } else { pointer.release(event.id) }}
+      on.pointercancel={fingers.cancel(event)}
       on.pointerleave={sketch.look_away()}
       on.keydown={press_key(event)}
     >
@@ -77,7 +70,7 @@ pub view Board() {
         if sketch.is_open { <SketchLines/> } else { <Layout/> }
       </Upright>
     </svg>
-  </Zoomable>
+  </Frame>
 }
 
 view Layout() {

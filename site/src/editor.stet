@@ -27,11 +27,13 @@ pub data Touch { id: Int, at: Vector, slack: F64 }
 type Grip = piece(Piece) | corner(Size) | whole_part
 
 // Each move is worked out from the layout as it was at the press, so going back undoes it exactly.
-data Drag { press: Touch, grip: Grip, start: Plan, has_moved: Bool = false }
+// A press that marks an edge has no grip.
+data Drag { press: Touch, grip: Grip?, start: Plan, has_moved: Bool = false }
 
 fn Drag.layout_at(self, touch: Touch) -> Plan {
   by = touch.at - @press.at
-  match @grip {
+  grip = @grip else return @start
+  match grip {
     :piece(piece) => moves.dragged(@start, piece, @press.at, touch.at)
     :corner(index) => reshaping.with_corner_dragged(@start, index, by, touch.slack / 2.0)
     :whole_part => reshaping.with_part_shifted(@start, by)
@@ -168,7 +170,13 @@ fn press_outline(layout: Plan, touch: Touch) -> Bool {
 fn press_edge(layout: Plan, touch: Touch) -> Bool {
   if layout.outline.distance_to(touch.at) > 3.0 * touch.slack { return false }
   edge = layout.outline.nearest_edge(touch.at)
-  if @tool == :rough { toggle_rough(edge) } else { mark_datum(edge, @letter) }
+  marked = attempt(() => if @tool == :rough {
+    layout.with_rough_toggled(edge)
+  } else {
+    layout.with_datum(edge, @letter)
+  }) else return true
+
+  pick_up(none, marked, touch)
   true
 }
 
@@ -187,7 +195,7 @@ fn press_piece(layout: Plan, touch: Touch) -> Bool {
   true
 }
 
-fn pick_up(grip: Grip, layout: Plan, touch: Touch) {
+fn pick_up(grip: Grip?, layout: Plan, touch: Touch) {
   @chosen = grip
   @drag = Drag { press: touch, grip, start: layout }
   document.try_out(layout)

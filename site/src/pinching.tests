@@ -1,4 +1,5 @@
 // Two fingers on the plate zoom and pan, and change nothing.
+import random
 import test_tabs { BrowserTab, css }
 import ./editor { Tool }
 import ./rules/job { Example }
@@ -52,14 +53,14 @@ test "while a part is being drawn, two fingers zoom and pan, and add no corner" 
   spread_to_twice(tab)
   expect zoom_of(tab).to_fixed(1) == "2.0"
 
-  // Each goes 20 mm to the right, which is 45 pixels.
-  before = tab.bounding_box(css("#board"))
-  touch_at(tab, (140.0, 80.0))
-  touch_at(tab, (140.0, 140.0), finger: 2)
-  slide_to(tab, (160.0, 80.0))
-  slide_to(tab, (158.0, 134.0), finger: 2)
+  // These places are in pixels.
+  (before, stage) = (tab.bounding_box(css("#board")), css(".stage"))
+  tab.finger_down(stage, 150.0, 80.0)
+  tab.finger_down(stage, 150.0, 220.0, finger: 2)
+  tab.finger_move(stage, 195.0, 80.0)
+  tab.finger_move(stage, 195.0, 220.0, finger: 2)
   lift_both(tab)
-  expect (tab.bounding_box(css("#board")).x - before.x - 45.0).abs() < 3.0
+  expect (tab.bounding_box(css("#board")).x - before.x - 45.0).abs() < 1.0
   expect tab.stored(:local, "sketch") == `[{"x":100,"y":100},{"x":220,"y":100}]`
 }
 
@@ -75,52 +76,46 @@ table Place | at: (F64, F64) {
   clamp     | (212.0, 172.0)
 }
 
-type Finger = Int where 1 <= it <= 3
-type Pixel = Int where 10 <= it <= 290
-
-// A finger that's up comes down here. One that's down slides here, or else lifts.
-data Step { finger: Finger, x: Pixel, y: Pixel, lifts: Bool }
-type Steps = List<Step> where it.size <= 4
-
-fn take_steps(tab: BrowserTab, later: [Step]) {
+// Up to three fingers come down, slide and lift, with always one on the plate until the end.
+fn wander(tab: BrowserTab, edit rng: random.Rng) {
   var down: List<Int> = [1, 2]
-  for step in later {
-    (x, y) = (F64(step.x), F64(step.y))
-    if not down.has(step.finger) {
-      tab.finger_down(css(".stage"), x, y, finger: step.finger)
-      down.push(step.finger)
-    } else if step.lifts and down.size > 1 {
-      tab.finger_up(finger: step.finger)
-      down.retain(finger => finger != step.finger)
+  for _ in 0..rng.below(5) {
+    (finger, x, y) = (1 + rng.below(3), F64(10 + rng.below(370)), F64(10 + rng.below(280)))
+    if not down.has(finger) {
+      tab.finger_down(css(".stage"), x, y, finger: finger)
+      down.push(finger)
+    } else if down.size > 1 and rng.below(2) == 0 {
+      tab.finger_up(finger: finger)
+      down.retain(other => other != finger)
     } else {
-      tab.finger_move(css(".stage"), x, y, finger: step.finger)
+      tab.finger_move(css(".stage"), x, y, finger: finger)
     }
   }
 
   for finger in down { tab.finger_up(finger: finger) }
 }
 
-// With no tool, a part is being drawn. The first finger may have slid before the second lands.
-test "once a second finger is down, nothing changes until they've all lifted" (
-  tool: Tool?,
-  places: (Place, Place),
-  slid_to: Place?,
-  later: Steps,
-) {
-  set_time_limit(180s)
-  tab = open_hanger_by_touch()
-  tab.click(tool.map(it => "{it.label} tool") else "Draw a part")
-  touch_at(tab, places.0.at)
-  if slid_to is some(place) { slide_to(tab, place.at) }
-  touch_at(tab, places.1.at, finger: 2)
-  take_steps(tab, later)
-  expect is_unchanged(tab) and tab.stored(:local, "sketch") is none
+const modes: List<Text> = Tool.all.map(tool => "{tool.label} tool") + ["Draw a part"]
+
+test "once a second finger is down, nothing changes until they've all lifted" {
+  set_time_limit(300s)
+  (tab, mode) = (open_hanger_by_touch(), each(0..modes.size))
+  tab.click(modes[mode])
+  var rng = random.new(u32(mode))
+  for first in Place.all {
+    touch_at(tab, first.at)
+    if rng.below(2) == 0 { slide_to(tab, Place.all[rng.below(Place.all.size)].at) }
+    touch_at(tab, Place.all[rng.below(Place.all.size)].at, finger: 2)
+    wander(tab, edit rng)
+    expect is_unchanged(tab) and tab.stored(:local, "sketch") is none
+    if zoom_of(tab) > 1.0 { tab.click("Show all") }
+  }
 }
 
 test "with every tool, a pinch zooms wherever it starts, even if one finger has begun to slide" {
   set_time_limit(180s)
   tab = open_hanger_by_touch()
-  tab.click(each(Tool.all.map(it => "{it.label} tool") + ["Draw a part"]))
+  tab.click(each(modes))
   for place in [Place.beside, :edge, :inside] {
     touch_at(tab, place.at)
     slide_to(tab, (place.at.0 - 15.0, place.at.1))

@@ -37,7 +37,7 @@ pub fn drag(tab: BrowserTab, from: (F64, F64), to: (F64, F64)) {
 
 // The hanger, on a touch screen that's a phone's unless it's made wider.
 pub fn open_hanger_by_touch(width: Int = 390) -> BrowserTab {
-  tab = test_tabs.open_blank_tab()
+  tab = test_tabs.open_blank_tab(browser: "touch screen")
   tab.add_touch_screen()
   tab.resize(width, 800)
   tab.store(:local, "job", json.encode(Example.hanger.job()))

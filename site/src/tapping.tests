@@ -1,6 +1,7 @@
 // One finger on the plate does what a mouse would.
 import test_tabs { BrowserTab, css }
-import ./steps { open_hanger_by_touch, saved_job, selection, tap_at }
+import ./rules/job { Example, Job }
+import ./steps { click_at, open_hanger_by_touch, saved_job, selection, tap_at }
 
 with test_tabs
 
@@ -31,4 +32,80 @@ test "what's typed with no Enter is kept when the next tap is on the plate" {
     == [("", some(100)), ("Big bore", none), ("", none)]
   tap_at(tab, 72.0, 67.0)
   expect selection(tab) == "Stop 1 at (72, 70)"
+}
+
+// The same page twice, for a finger and for a mouse. Each step is taken on both.
+data Pair { finger: BrowserTab, mouse: BrowserTab }
+
+fn Pair.new(width: Int) -> Pair {
+  mouse = steps.open_saved(Example.hanger.job().plan)
+  steps.enter(mouse, "Part name", "Exhaust hanger")
+  mouse.resize(width, 800)
+  Pair { finger: open_hanger_by_touch(width), mouse }
+}
+
+fn Pair.click(self, control: Str) {
+  @finger.tap(control)
+  @mouse.click(control)
+}
+
+fn Pair.press_at(self, at: (F64, F64)) {
+  tap_at(@finger, at.0, at.1)
+  click_at(@mouse, at.0, at.1)
+}
+
+fn Pair.type(self, field: Str, text: Str) {
+  type_in(@finger, field, text)
+  @mouse.type(field, text)
+}
+
+// The job, what's selected, and any refusal.
+fn outcome(tab: BrowserTab) -> (Job, Text, Text, Bool) {
+  (saved_job(tab), selection(tab), steps.complaint(tab), tab.has_text(css("body"), "whole number"))
+}
+
+// What's clicked first, and then where the plate is pressed to bring up the fields.
+const screens: List<(Text, (F64, F64))> = [
+  ("Hold", (68.0, 67.0)), ("Dirt", (212.0, 174.0)), ("Hold", (80.0, 96.0)),
+  ("Measure tool", (272.0, 146.0)), ("Outline tool", (222.0, 120.0)),
+  ("Draw a part", (100.0, 100.0)),
+]
+
+test "in every field, a tap on the plate accepts or refuses an entry just as a click does" {
+  set_time_limit(300s)
+  ((control, at), is_valid) = (each(screens), each(true, false))
+  pair = Pair(1200)
+  pair.click(control)
+  pair.press_at(at)
+  fields = pair.mouse.texts(css("label:has(> input:not([type]))")) + ["Part name"]
+  expect fields.size >= 3
+  for index, field in fields {
+    if pair.mouse.is_disabled(field) { continue }
+    next = (pair.mouse.value(field).to_int() else 99) + 1
+    pair.type(field, if is_valid { "{next}" } else { "ten" })
+
+    // These are on another piece and on the bare plate.
+    pair.press_at(if index % 2 == 0 { (242.0, 146.0) } else { (290.0, 30.0) })
+    expect outcome(pair.finger) == outcome(pair.mouse)
+    pair.press_at(at)
+  }
+}
+
+test "a drag keeps what was typed as a step of its own, and a pinch leaves it in its field" {
+  tab = open_hanger_by_touch()
+  tap_at(tab, 80.0, 96.0)
+  type_in(tab, tolerance, "100")
+  steps.touch_at(tab, (140.0, 80.0))
+  steps.touch_at(tab, (190.0, 125.0), finger: 2)
+  steps.slide_to(tab, (195.0, 130.0), finger: 2)
+  tab.finger_up()
+  tab.finger_up(finger: 2)
+  expect tab.is_focused(tolerance) and tab.value(tolerance) == "100" and tab.is_disabled("Undo")
+
+  steps.touch_at(tab, (242.0, 146.0))
+  steps.slide_to(tab, (222.0, 146.0))
+  tab.finger_up()
+  expect selection(tab) == "P2 at (222, 146)"
+  tab.click("Undo")
+  expect selection(tab) == "P2 at (242, 146)" and saved_job(tab).plan.callouts[0].tolerance == 100
 }

@@ -23,7 +23,7 @@ fn press(event: PointerEvent) {
 
 fn move(event: PointerEvent) {
   if is_finger(event) and fingers.are_down {
-    fingers.slide(event)
+    await fingers.slide(event)
   } else {
     pointer.move_to(touch_of(event))
   }
@@ -59,8 +59,10 @@ pub view Board() {
       aria-label="The layout"
       tabindex="-1"
       on.pointerdown={press(event)}
-      on.pointermove={move(event)}
-      on.pointerup={if is_finger(event) { fingers.lift(event) } else { pointer.release(event.id) }}
+      on.pointermove={await move(event)}
+      on.pointerup={
+        if is_finger(event) { await fingers.lift(event) } else { pointer.release(event.id) }
+      }
       on.pointercancel={fingers.cancel(event)}
       on.pointerleave={sketch.look_away()}
       on.keydown={press_key(event)}

@@ -2,6 +2,7 @@
 //
 // A Zoomable keeps any pointer that it's given, and can't be given one later. Any finger may turn
 // out to be half of a pinch, so it gets none of them, and they move the plate from here.
+import browser
 import page { Rect }
 import extra/gestures { Motion }
 import extra/zoomable { Zoom, Zoomable }
@@ -38,7 +39,7 @@ pub fn put_down(event: PointerEvent) {
 
 pub fn slide(event: PointerEvent) {
   motion = @down.move(in_frame(event))
-  if motion is not none { let_through() }
+  if motion is not none { await let_through() }
   if @gesture != :viewing { return pointer.move_to(touch_of(event)) }
   follow(motion else return)
 }
@@ -47,7 +48,7 @@ pub fn lift(event: PointerEvent) {
   at = in_frame(event)
   is_tap = @down.lift(at)
   if @gesture is :held_back(_) {
-    let_through()
+    await let_through()
     pointer.move_to(touch_of(event))
   }
 
@@ -67,6 +68,11 @@ pub fn cancel(event: PointerEvent) {
 
 fn let_through() {
   :held_back(start) = @gesture else return
+
+  // A field has to take in what's been typed before the press can select something else.
+  // `Window.focus` would act too late for that.
+  document.element("svg#board").focus(prevent_scroll: true)
+  await next_draw()
   @gesture = if pointer.press(start) { :editing } else { :viewing }
 }
 
@@ -75,7 +81,9 @@ fn stop_editing() {
   @gesture = :viewing
 }
 
-fn frame() -> Rect { page.rect(".zoomable-frame") else panic("The plate is always shown.") }
+fn frame() -> Rect {
+  page.rect(".zoomable-frame") else panic("The plate is always shown.")
+}
 
 // An event's own position is on the plate, which moves under it.
 fn in_frame(event: PointerEvent) -> PointerEvent {

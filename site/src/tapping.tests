@@ -1,5 +1,5 @@
 // One finger on the plate does what a mouse would.
-import test_tabs { BrowserTab, css }
+import test_tabs { BrowserTab, css, wait }
 import ./rules/job { Example, Job }
 import ./steps { click_at, open_hanger_by_touch, saved_job, selection, tap_at }
 
@@ -52,6 +52,9 @@ fn Pair.click(self, control: Str) {
 fn Pair.press_at(self, at: (F64, F64)) {
   tap_at(@finger, at.0, at.1)
   click_at(@mouse, at.0, at.1)
+
+  // Two quick presses on the bare plate would zoom it.
+  wait(1s)
 }
 
 fn Pair.type(self, field: Str, text: Str) {

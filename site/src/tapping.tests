@@ -112,3 +112,15 @@ test "a drag keeps what was typed as a step of its own, and a pinch leaves it in
   tab.click("Undo")
   expect selection(tab) == "P2 at (242, 146)" and saved_job(tab).plan.callouts[0].tolerance == 100
 }
+
+test "a point that's added beside another is selected, and gets the tolerance" {
+  set_time_limit(120s)
+  tab = open_hanger_by_touch(each(390, 1200))
+  tap_at(tab, 80.0, 96.0)
+  steps.enter(tab, tolerance, "300")
+  tab.tap("Measure tool")
+  tap_at(tab, 88.0, 96.0)
+  expect selection(tab) == "P4 at (88, 96)"
+  steps.enter(tab, tolerance, "1000")
+  expect saved_job(tab).plan.callouts.map(it => it.tolerance) == [some(300), none, none, some(1000)]
+}

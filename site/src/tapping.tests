@@ -1,6 +1,10 @@
 // One finger on the plate does what a mouse would.
+import json
 import test_tabs { BrowserTab, css, wait }
 import ./rules/job { Example, Job }
+import ./rules/plate { Point }
+import ./rules/reshaping
+import ./rules/vector { Vector }
 import ./steps { click_at, open_hanger_by_touch, saved_job, selection, tap_at }
 
 with test_tabs
@@ -123,4 +127,48 @@ test "a point that's added beside another is selected, and gets the tolerance" {
   expect selection(tab) == "P4 at (88, 96)"
   steps.enter(tab, tolerance, "1000")
   expect saved_job(tab).plan.callouts.map(it => it.tolerance) == [some(300), none, none, some(1000)]
+}
+
+// A tool, a piece of the hanger, the way to go from it, and what a tap there makes.
+const neighbors: List<(Text, Vector, Vector, Text)> = [
+  ("Measure tool", Vector { x: 80.0, y: 96.0 }, Vector { x: 1.0 }, "P4"),
+  ("Measure tool", Vector { x: 68.0, y: 70.0 }, Vector { x: 1.0 }, "P4"),
+  ("Measure tool", Vector { x: 212.0, y: 172.0 }, Vector { x: 1.0 }, "P4"),
+  ("Stop tool", Vector { x: 268.0, y: 146.0 }, Vector { y: 1.0 }, "Stop 3"),
+  ("Clamp tool", Vector { x: 268.0, y: 146.0 }, Vector { y: -1.0 }, "Clamp"),
+]
+
+test "whatever a finger adds is what's selected, however near another piece is" {
+  set_time_limit(300s)
+  (width, (tool, beside, way, name)) = (each(390, 1200), each(neighbors))
+  tab = open_hanger_by_touch(width)
+  tap_at(tab, 49.0, 96.0)
+  tab.tap("Remove")
+  before = saved_job(tab)
+  for distance in 7..=16 by 3 {
+    at = beside + way * F64(distance)
+    tab.tap(tool)
+    tap_at(tab, at.x, at.y)
+    expect selection(tab).starts_with(name)
+    if saved_job(tab) != before { tab.tap("Undo") }
+  }
+}
+
+test "a finger picks up the nearer of two points, or of two corners" {
+  set_time_limit(300s)
+  (width, gap) = (each(390, 1200), each(6, 10))
+  bare = Example.hanger.job().plan.with_probe(3, :bore(Point { x: 80 + gap, y: 96 }))
+  near = reshaping.with_corner_added(bare, 6, Vector { x: F64(52 + gap), y: 122.0 })
+  tab = open_hanger_by_touch(width)
+  tab.store(:local, "job", json.encode(Job { name: "Crowded", plan: near }))
+  for (tool, x, y, names) in [
+    ("Move tool", 80.0, 96.0, ["P1", "P4"]),
+    ("Outline tool", 52.0, 122.0, ["Corner 9", "Corner 8"]),
+  ] {
+    tab.tap(tool)
+    for part in [0.0, 0.7, 0.3, 1.0] {
+      tap_at(tab, x + part * F64(gap), y)
+      expect selection(tab).starts_with(names[if part < 0.5 { 0 } else { 1 }])
+    }
+  }
 }

@@ -30,6 +30,8 @@ pub view Frame(children: view()) {
 pub live are_down = @down.count() > 0
 
 pub fn put_down(event: PointerEvent) {
+  // Or else the browser would follow a tap by focusing the nearest handle, which selects its piece.
+  event.prevent_default()
   event.stop_propagation()
   @down.press(in_frame(event))
   if @down.count() > 1 { return stop_editing() }

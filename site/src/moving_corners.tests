@@ -1,7 +1,11 @@
 // Moving a corner a step at a time, by the arrow keys or by typing.
+import random
 import test_tabs { BrowserTab, css }
 import ./rules/job { Example }
-import ./rules/plan { Plan }
+import ./rules/outline { Flaw }
+import ./rules/plan { Misfit, Plan }
+import ./rules/plate { Point }
+import ./rules/reshaping
 import ./rules/vector { Vector }
 import ./steps { enter }
 
@@ -48,4 +52,72 @@ test "twenty presses leave the gusset's pieces where typing the same X does" {
   }
 
   expect on_sheet(tab, ["Stop 2", "Clamp"]) == ["(220.7, 113.8)", "(183.5, 154.4)"]
+}
+
+// The layout, and what it was before the corner that's in hand began to move.
+data Model { layout: Plan, start: Plan, corner: Size }
+
+// It's the same model if the single move would be refused.
+fn Model.moved(self, corner: Size, to: Point) -> Model {
+  start = if corner == @corner { @start } else { @layout }
+  layout = reshaping.with_corner_at(start, corner, to) catch Misfit(_) | Flaw(_) { return self }
+  Model { layout, start, corner }
+}
+
+const keys: List<(Text, Int, Int)> = [
+  ("right", 1, 0), ("left", -1, 0), ("up", 0, 1), ("down", 0, -1), ("shift+right", 10, 0),
+  ("shift+down", 0, -10),
+]
+
+test "however a corner gets somewhere, everything is where a single move would leave it" {
+  set_time_limit(300s)
+  example = each(Example.all)
+  (plan, count) = (example.job().plan, example.job().plan.outline.edge_count())
+  var rng = random.new(u32(Int(example))), corner: Size = 1
+  var history: List<Model> = [Model { layout: plan, start: plan, corner }]
+  tab = open_at_corner(plan, corner + 1)
+  for _ in 0..60 {
+    now = copy history[history.size - 1]
+    if rng.below(8) == 0 { corner = rng.below(count) }
+    tab.focus("Corner {corner + 1}")
+    at = now.layout.outline.corners[corner].at
+    next = match rng.below(12) {
+      0 if history.size > 1 => {
+        tab.click("Undo")
+        _ = history.pop()
+        copy history[history.size - 1]
+      }
+      1 => {
+        // Any other change stays, and the moves after it start from there.
+        tab.press_in("Whole part", "up")
+        layout = reshaping.with_part_shifted(now.layout, Vector { y: 1.0 }) catch Misfit(_) {
+          continue
+        }
+
+        Model { layout, start: layout, corner }
+      }
+      2 | 3 => {
+        x = plate.X(at.x + [-17, -3, 4, 13][rng.below(4)])
+        enter(tab, "X", "{x}")
+        now.moved(corner, Point { ..at, x })
+      }
+      else => {
+        (key, right, up) = keys[rng.below(keys.size)]
+        tab.press(key)
+        now.moved(corner, Point { x: at.x + right, y: at.y + up })
+      }
+    }
+
+    if next != history[history.size - 1] { history.push(next) }
+    expect steps.saved_job(tab).plan == next.layout
+  }
+}
+
+test "a corner's moves don't bring back the job that another tab has replaced" {
+  tab = open_at_corner(Example.gusset.job().plan, 2)
+  tab.press("right")
+  steps.open_example(test_tabs.open_tab("/"), "Exhaust hanger, which passes")
+  tab.press_in("Corner 2", "right")
+  expect steps.saved_job(tab).plan
+    == reshaping.with_corner_at(Example.hanger.job().plan, 1, Point { x: 173, y: 70 })
 }

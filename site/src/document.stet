@@ -9,7 +9,12 @@ import ./rules/plan { Plan }
 // redo can tell when it has gone across such a change.
 var numbering = 0
 
-data Version { job: Job, numbering: Int }
+// The corner that the latest steps have all moved, and the layout before the first of them.
+pub data CornerRun { corner: Size, start: Plan }
+
+pub var corner_run: CornerRun? = none
+
+data Version { job: Job, numbering: Int, corner_run: CornerRun? }
 
 var history = undo.History<Version>.new(max_steps: 200)
 
@@ -44,6 +49,7 @@ task tell_if_unreadable {
 // Undo would erase what another tab has done, so the history starts again.
 fn start_again() {
   @history.clear()
+  @corner_run = none
   @trial = none
   let_stops_go()
 }
@@ -58,13 +64,16 @@ fn let_stops_go() {
   @numbering += 1
 }
 
-fn present() -> Version { Version { job: @saved.value, numbering: @numbering } }
+fn present() -> Version {
+  Version { job: @saved.value, numbering: @numbering, corner_run: @corner_run }
+}
 
-// Makes a change as one step that can be undone.
-pub fn replace_with(next: Job) {
+// Makes a change as one step that can be undone. It ends any run of moves that it isn't part of.
+pub fn replace_with(next: Job, run: CornerRun? = none) {
   @trial = none
   if next == @saved.value { return }
   @history.record(present())
+  @corner_run = run
   if next.plan.stops.size < @saved.value.plan.stops.size { let_stops_go() }
   @saved.set(next)
 }
@@ -99,5 +108,6 @@ fn restore(version: Version) {
   loses_kept_stop = @kept_stops.any(index => index >= version.job.plan.stops.size)
   if loses_kept_stop or version.numbering != @numbering { let_stops_go() }
   @numbering = version.numbering
+  @corner_run = version.corner_run
   @saved.set(version.job)
 }

@@ -1,11 +1,13 @@
 // The tool that's in hand, what's selected and what's being dragged, and the changes that those
 // lead to.
 import widgets/toasts
-import ./document
+import ./document { CornerRun }
+import ./rules/job { Job }
 import ./rules/moves
 import ./rules/outline { Datum, Flaw }
 import ./rules/placing { Kind, NoPlace }
 import ./rules/plan { Misfit, Piece, Plan }
+import ./rules/plate { Point }
 import ./rules/reshaping
 import ./rules/vector { Vector }
 import ./rules/words
@@ -254,10 +256,23 @@ pub fn step_selected(step: Vector) {
   cancel_drag()
   if @selected is some(piece) { apply(layout => moves.stepped(layout, piece, step)) }
   if @selected_corner is some(index) {
-    apply(layout => reshaping.with_corner_dragged(layout, index, step, 0.0))
+    move_corner(index, (Vector.of(document.layout.outline.corners[index].at) + step).snapped())
   }
 
   if @is_part_selected { apply(layout => reshaping.with_part_shifted(layout, step)) }
+}
+
+// The pieces are rounded to their new edges, and that would add up over many moves. So as in a
+// drag, each is worked out from the layout as it was before this corner began to move.
+pub fn move_corner(index: Size, to: Point) {
+  run = if document.corner_run is some(it) and it.corner == index {
+    it
+  } else {
+    CornerRun { corner: index, start: document.current.plan }
+  }
+
+  moved = attempt(() => reshaping.with_corner_at(run.start, index, to)) else return
+  document.replace_with(Job { ..document.current, plan: moved }, run: run)
 }
 
 pub fn remove_selected() {

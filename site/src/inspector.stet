@@ -12,7 +12,6 @@ import ./rules/outline { Datum }
 import ./rules/placing
 import ./rules/plan { Piece }
 import ./rules/plate { Hole, Point }
-import ./rules/reshaping
 import ./rules/vector { Vector }
 import ./rules/words
 import ./sketch
@@ -159,10 +158,7 @@ view CornerFields(index: Size) {
   corner = document.layout.outline.corners.get(index) else return
 
   <h2>"Corner {index + 1}"</h2>
-  <PointFields
-    at={corner.at}
-    on.move={editor.apply(layout => reshaping.with_corner_at(layout, index, value))}
-  />
+  <PointFields at={corner.at} on.move={editor.move_corner(index, value)}/>
   <button class="small" on.click={editor.split_after(index)}>"Split the next edge"</button>
   <RemoveButton/>
 }

@@ -22,7 +22,14 @@ var taps = gestures.Taps.new()
 var shown = Zoom.new()
 
 pub view Frame(children: view()) {
-  <Zoomable label="The plate" fills most={most_zoom} zoom={edit @shown} class="stage">
+  <Zoomable
+    label="The plate"
+    fills
+    most={most_zoom}
+    zoom={edit @shown}
+    class="stage"
+    class.touched={@are_down}
+  >
     children()
   </Zoomable>
 }

@@ -78,6 +78,9 @@
 .guide ol { display: grid; gap: 0.5rem; margin: 0; padding-inline-start: 1.2rem }
 .inspector button { align-self: center; margin-block: 0 }
 
+/* The plate eases to a new zoom after a button, but has to keep up with fingers. */
+.stage.touched .zoomable-picture { transition: none }
+
 /* The zoom buttons have a strip of their own, down the side or on a phone under the plate. */
 .stage { padding-right: 2.6rem }
 .stage div:has(> button) { inset: 0.75rem 0.3rem auto auto; flex-direction: column }

@@ -1,6 +1,7 @@
 // One finger on the plate does what a mouse would.
 import json
 import test_tabs { BrowserTab, css, wait }
+import ./editor { Tool }
 import ./rules/job { Example, Job }
 import ./rules/plate { Point }
 import ./rules/reshaping
@@ -95,6 +96,20 @@ test "in every field, a tap on the plate accepts or refuses an entry just as a c
     pair.press_at(if index % 2 == 0 { (242.0, 146.0) } else { (290.0, 30.0) })
     expect outcome(pair.finger) == outcome(pair.mouse)
     pair.press_at(at)
+  }
+}
+
+test "with every tool, and while drawing, a finger's drag does what a mouse's does" {
+  set_time_limit(300s)
+  pair = Pair(1200)
+  pair.click(each(Tool.all.map(tool => "{tool.label} tool") + ["Draw a part"]))
+  for (from, to) in [((130.0, 70.0), (140.0, 60.0)), ((80.0, 96.0), (95.0, 100.0))] {
+    steps.touch_at(pair.finger, from)
+    steps.slide_to(pair.finger, to)
+    pair.finger.finger_up()
+    steps.drag(pair.mouse, from, to)
+    expect outcome(pair.finger) == outcome(pair.mouse)
+    expect pair.finger.stored(:local, "sketch") == pair.mouse.stored(:local, "sketch")
   }
 }
 

@@ -1,5 +1,8 @@
 # Reviews
 
+Bugs 1 and 3 of the review at 4f8d26c have since been fixed, and so have bugs 1 and 2 of the one at
+5498405. A layout that can lift off a stop when it's set as the sheet asks now gets a caution.
+
 ## 2027-01-09, at 4f8d26c
 
 **What I tried.** I drove the page in Chromium with a mouse, a finger and the keys: leaving a field

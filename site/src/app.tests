@@ -96,9 +96,12 @@ test "every screen fits a phone" {
 }
 
 test "the plate keeps its size when a piece is selected" {
-  tab = open_tab("/")
+  set_time_limit(120s)
+  tab = test_tabs.open_blank_tab()
+  if each(false, true) { tab.add_touch_screen() }
+  tab.visit("/")
   piece = each("Clamp", "P1", "P3")
-  for width in [970, 1260, 1270] {
+  for width in [970, 1200, 1260, 1270, 1320] {
     tab.resize(width, 700)
     before = tab.bounding_box(css("#board"))
     tab.focus(piece)

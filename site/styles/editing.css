@@ -50,6 +50,15 @@
   .inspector { min-height: 5.75rem }
 }
 
+/* A touch screen's controls are larger. */
+@media (pointer: coarse) and (width > 60rem) {
+  .inspector { min-height: 4rem }
+}
+
+@media (pointer: coarse) and (60rem < width <= 82rem) {
+  .inspector { min-height: 7rem }
+}
+
 /* The bench is at its narrowest beside the findings, or just before the phone's layout. */
 @media (40rem < width <= 66rem) {
   .toolbar { gap: 0 }

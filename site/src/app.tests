@@ -138,3 +138,11 @@ test "the help explains datums, tolerances and kept pieces, and opens at its top
     == ["Datums", "Tolerances", "Keeping a stop or the clamp", "Keys"]
   expect tab.bounding_box(css(".help h2")).y > 0.0
 }
+
+test "only the latest 200 steps can be undone" {
+  set_time_limit(180s)
+  tab = open_tab("/")
+  for force in 101..=301 { steps.enter(tab, "Clamp force (N)", "{force}") }
+  for _ in 0..200 { tab.click("Undo") }
+  expect tab.is_disabled("Undo") and tab.value("Clamp force (N)") == "101"
+}

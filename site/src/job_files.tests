@@ -55,3 +55,16 @@ test "a file keeps the letters, the names and the tolerances, and so the figures
   expect tab.count("Datum A from (100, 80) to (220, 80)") == 1
   expect tab.count("Datum B from (100, 160) to (100, 80)") == 1
 }
+
+test "a part whose name is blank is called Unnamed part, wherever it's named" {
+  tab = open_tab("/")
+  steps.enter(tab, "Part name", "  ")
+  tab.click("Setup sheet")
+  expect tab.texts(css(".setup-sheet h2")) == ["Unnamed part"]
+  tab.click("Close")
+  tab.click("Save as a file")
+  expect tab.downloads().map(file => file.name) == ["Unnamed part.fixture.json"]
+  open_example(tab, "Frame gusset, which turns")
+  tab.click("Earlier jobs")
+  expect tab.texts(test_tabs.role(:menuitem)) == ["Unnamed part"]
+}

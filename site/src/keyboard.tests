@@ -94,3 +94,15 @@ test "a stop can be kept, and let go, from the keyboard" {
   tab.press("space")
   expect not tab.is_checked(box) and not tab.has_text(css(".topic"), "J2")
 }
+
+test "Backspace removes a stop, and the keys undo and redo that" {
+  tab = open_tab("/")
+  tab.focus("Stop 2")
+  tab.press("backspace")
+  expect tab.texts(css(".on-bolt")) == ["1", "2", "C"] and steps.verdict(tab) == "Not held yet"
+  expect steps.saved_job(tab).plan.stops.map(stop => stop.hole.name()) == ["E2", "B8"]
+  tab.press("ctrl+z")
+  expect steps.saved_job(tab).plan.stops.map(stop => stop.hole.name()) == ["E2", "J2", "B8"]
+  tab.press("ctrl+shift+z")
+  expect steps.saved_job(tab).plan.stops.map(stop => stop.hole.name()) == ["E2", "B8"]
+}

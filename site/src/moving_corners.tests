@@ -121,3 +121,21 @@ test "a corner's moves don't bring back the job that another tab has replaced" {
   expect steps.saved_job(tab).plan
     == reshaping.with_corner_at(Example.hanger.job().plan, 1, Point { x: 173, y: 70 })
 }
+
+test "a run of moves carries on after an undo and a redo, but not after a reload" {
+  set_time_limit(180s)
+  (reloads, place) = each((false, "(220.7, 113.8)"), (true, "(215.9, 119.0)"))
+  tab = open_at_corner(Example.gusset.job().plan, 2)
+  for _ in 0..20 {
+    tab.press_in("Corner 2", "right")
+    if reloads {
+      tab.reload()
+      tab.click("Outline tool")
+    } else {
+      tab.click("Undo")
+      tab.click("Redo")
+    }
+  }
+
+  expect on_sheet(tab, ["Stop 2"]) == [place]
+}

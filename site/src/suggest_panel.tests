@@ -164,3 +164,18 @@ test "with a tolerance, a suggestion shows its highest Used figure, and says if 
   tab.click("Suggestions")
   expect tab.count(css(".suggestion .used.over")) == 1 and tab.is_visible("It has a caution.")
 }
+
+test "the search goes by the job's own speck" {
+  set_time_limit(120s)
+  tab = open_tab("/")
+  tab.focus("P3")
+  steps.enter(tab, "Tolerance (µm)", "220")
+  tab.click("Dirt")
+  steps.enter(tab, "Speck (µm)", "5")
+  tab.click("Suggestions")
+  expect tab.texts(css(".suggestion small")).filter(note => note.starts_with("Stops in"))
+    == ["Stops in J2, G11, C4", "Stops in N3, F11, C4", "Stops in N4, I7, C9"]
+  expect tab.texts(css(".suggestion .gain"))
+    == ["Worst shift 8.6 µm", "Worst shift 11.2 µm", "Worst shift 12.4 µm"]
+  expect tab.texts(css(".suggestion .used")) == List.filled(3, "Highest Used 2%")
+}

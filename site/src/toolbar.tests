@@ -1,4 +1,4 @@
-import test_tabs { BrowserTab, css, open_tab }
+import test_tabs { BrowserTab, css, open_tab, wait }
 import ./rules/shapes
 import ./steps { click_at, complaint, point, press_at, selection, verdict }
 
@@ -143,4 +143,32 @@ test "the tools fit the bench at every width" {
     tab.resize(width, 800)
     expect not tab.overflows_horizontally(css(".toolbar"))
   }
+}
+
+test "a thirteenth point is refused, and the refusal goes after six seconds" {
+  refusal = "A part can have up to 12 points to measure."
+  tab = open_tab("/")
+  for _ in 0..8 {
+    tab.click("Measure tool")
+    tab.click("Add a bore")
+  }
+
+  expect selection(tab).starts_with("P12 at")
+  tab.click("Measure tool")
+  tab.click("Add a bore")
+  expect tab.count(css(".probe")) == 12 and complaint(tab) == refusal and selection(tab) == ""
+  wait(5s)
+  expect complaint(tab) == refusal
+  wait(2s)
+  expect complaint(tab) == ""
+}
+
+test "Escape takes back a rough mark while the mouse is still down" {
+  tab = open_tab("/")
+  tab.click("Rough tool")
+  press_at(tab, 61.0, 100.0)
+  expect tab.count(css(".rough")) == 3
+  tab.press("escape")
+  tab.pointer_up()
+  expect tab.count(css(".rough")) == 2 and tab.is_disabled("Undo")
 }

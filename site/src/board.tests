@@ -82,3 +82,24 @@ test "no button covers the plate or another button, in a window of any shape" {
     }
   }
 }
+
+test "a mouse's drag that the browser cancels changes nothing" {
+  tab = open_tab("/")
+  press_at(tab, 224.0, 112.0)
+  point(tab, 177.0, 112.0)
+  expect verdict(tab) == "Passes"
+  tab.fire_event(css("#board"), "pointercancel")
+  tab.pointer_up()
+  expect selection(tab) == "Clamp at (224, 108)" and tab.is_disabled("Undo")
+}
+
+test "a finger's drag that's interrupted changes nothing, and the next one works" {
+  tab = steps.open_hanger_by_touch()
+  for is_interrupted in [true, false] {
+    steps.touch_at(tab, (80.0, 96.0))
+    steps.slide_to(tab, (100.0, 96.0))
+    if is_interrupted { tab.cancel_touch() } else { tab.finger_up() }
+    expect selection(tab) == if is_interrupted { "P1 at (80, 96)" } else { "P1 at (100, 96)" }
+    expect tab.is_disabled("Undo") == is_interrupted
+  }
+}

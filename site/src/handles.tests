@@ -1,4 +1,6 @@
 import test_tabs { BrowserTab, css, open_tab }
+import ./rules/outline { Outline }
+import ./rules/plan { Plan }
 import ./rules/shapes
 import ./steps { click_at, complaint, drag, enter, selection }
 
@@ -79,4 +81,23 @@ test "a stop stays in the hole that was chosen for it when a far corner is dragg
   expect tab.texts(css(".cautions li")) == ["Stop 1 blocks the probe's way to P1."]
   tab.click("Setup sheet")
   expect tab.texts(css(".setup-sheet li"))[0] == "Bolt stop 1 in hole G4."
+}
+
+test "a corner stays selected if it can't be removed, or its edge can't be split" {
+  part = Outline(shapes.corners_at([(100, 100), (103, 100), (100, 140)]))
+  tab = steps.open_saved(Plan(part))
+  tab.click("Outline tool")
+  tab.focus("Corner 1")
+  tab.click(each("Remove", "Split the next edge"))
+  expect complaint(tab) != "" and selection(tab) == "Corner 1" and tab.is_disabled("Undo")
+}
+
+test "Delete lets go of the whole part, unless a refusal to move it is showing" {
+  tab = open_outline_tool()
+  drag(tab, (110.0, 90.0), (110.0, 30.0))
+  tab.press("delete")
+  expect selection(tab) == "Whole part" and complaint(tab) != ""
+  test_tabs.wait(7s)
+  tab.press("delete")
+  expect selection(tab) == "" and tab.is_disabled("Undo")
 }

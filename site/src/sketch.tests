@@ -63,3 +63,22 @@ test "looking at an example doesn't throw away the corners drawn so far" {
   tab.click("Draw a part")
   expect tab.count(css(".sketch-corner")) == 3
 }
+
+fn next_corner(tab: BrowserTab) -> List<Text> { tab.texts(css(".board .on-plate")) }
+
+test "the next corner is shown under the mouse, until that leaves the plate" {
+  tab = start_drawing([])
+  steps.point(tab, 101.0, 79.0)
+  expect next_corner(tab) == ["(100, 80)"]
+  tab.hover("Help")
+  expect next_corner(tab).is_empty()
+}
+
+test "the next corner is shown as soon as a finger is down, and is added when it lifts" {
+  tab = steps.open_hanger_by_touch()
+  tab.click("Draw a part")
+  steps.touch_at(tab, (101.0, 79.0))
+  expect next_corner(tab) == ["(100, 80)"] and tab.count(css(".sketch-corner")) == 0
+  tab.finger_up()
+  expect tab.count(css(".sketch-corner")) == 1
+}

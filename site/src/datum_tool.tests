@@ -86,7 +86,7 @@ test "a new corner gives both halves the letter, and removing it says if one is 
 }
 
 test "two letters can be dropped at once, but none is if the corner has to stay" {
-  tab = open_saved(lettered(block_clamped_at(160, -20).bare(false), a: [0, 1], b: [3]))
+  tab = open_saved(lettered(block_clamped_at(160, -20).bare(), a: [0, 1], b: [3]))
   remove_corner(tab, "Corner 1")
   expect tab.is_visible("The letters A and B were dropped, since the two edges had one each.")
   remove_corner(tab, "Corner 1")

@@ -3,7 +3,7 @@ import storage
 import extra/undo
 import widgets/toasts
 import ./rules/job { Example, Job }
-import ./rules/plan { Plan }
+import ./rules/plan { Piece, Plan }
 
 // This goes up each time that a stop's number may come to mean another stop, so that an undo or a
 // redo can tell when it has gone across such a change.
@@ -22,8 +22,8 @@ var history = undo.History<Version>.new(max_steps: 200)
 // change throws it away.
 var trial: Plan? = none
 
-// The stops that the suggestions leave where they are. They're no part of the job, or of a step.
-pub var kept_stops = List<Size>()
+// The pieces that the suggestions leave where they are. They're no part of the job, or of a step.
+pub var ticked = List<Piece>()
 
 live saved = storage.slot("job", Example.bracket.job(), on.outside_change: start_again())
 live shelf = storage.slot("earlier", List<Job>())
@@ -54,13 +54,13 @@ fn start_again() {
   let_stops_go()
 }
 
-pub fn keep_stop(index: Size, is_kept: Bool) {
-  @kept_stops.retain(other => other != index)
-  if is_kept { @kept_stops.push(index) }
+pub fn set_tick(piece: Piece, is_ticked: Bool) {
+  @ticked.retain(other => other != piece)
+  if is_ticked { @ticked.push(piece) }
 }
 
 fn let_stops_go() {
-  @kept_stops = []
+  @ticked.retain(piece => piece is not :stop(_))
   @numbering += 1
 }
 
@@ -105,7 +105,8 @@ pub fn step_forward() {
 }
 
 fn restore(version: Version) {
-  loses_kept_stop = @kept_stops.any(index => index >= version.job.plan.stops.size)
+  stops = version.job.plan.stops.size
+  loses_kept_stop = @ticked.any(piece => piece is :stop(index) and index >= stops)
   if loses_kept_stop or version.numbering != @numbering { let_stops_go() }
   @numbering = version.numbering
   @corner_run = version.corner_run

@@ -185,6 +185,18 @@ test "the ticks outlast other changes, and aren't saved" {
   expect ticks(tab) == [false, false, false]
 }
 
+test "the clamp's tick outlasts the clamp, an undo and another tab's change" {
+  set_time_limit(120s)
+  (tab, box) = (open_suggestions(), "Keep the clamp where it is")
+  tab.click(box)
+  remove(tab, "Clamp")
+  expect tab.count(box) == 0 and shifts(tab).size == 3
+  tab.click("Undo")
+  expect tab.is_checked(box)
+  open_example(open_tab("/"), "Exhaust hanger, which passes")
+  expect tab.value("Part name") == "Exhaust hanger" and tab.is_checked(box)
+}
+
 test "a job that another tab opens has no stop ticked" {
   set_time_limit(120s)
   (tab, other) = (open_suggestions(), open_tab("/"))

@@ -4,20 +4,18 @@ import ./drawing { Fixture, Part, Points, Upright }
 import ./editor
 import ./rules/dirt
 import ./rules/job { Job }
-import ./rules/plan { Plan }
+import ./rules/kept { Kept }
+import ./rules/plan { Piece, Plan }
 import ./rules/review
 import ./rules/suggest
 import ./rules/tolerance
 import ./rules/words
 
-var keeps_clamp = false
-
 // The search is slow, so it's given only what it depends on. It doesn't run again when a piece
 // that isn't kept is moved or a suggestion is picked, or until a drag is over.
-live bare = document.current.plan.bare(@keeps_clamp)
-live kept_stops = document.current.plan.stops_among(document.kept_stops)
+live kept = Kept.of(document.current.plan, document.ticked)
 live speck = document.current.speck
-live found = suggest.layouts(@bare, true, @speck, @kept_stops)
+live found = suggest.layouts(@kept, @speck)
 
 pub view SuggestPanel() {
   <section>
@@ -25,20 +23,9 @@ pub view SuggestPanel() {
       "Each of these passes, and keeps its stops off rough edges and out of the probe's way."
     </p>
     for index, _ in document.current.plan.stops key index {
-      <label class="keep">
-        <input
-          type="checkbox"
-          checked={document.kept_stops.has(Size(index))}
-          on.change={document.keep_stop(index, checked)}
-        />
-        "Keep stop {index + 1} where it is"
-      </label>
+      <KeepBox piece={:stop(index)} name="stop {index + 1}"/>
     }
-    if document.layout.clamp is not none {
-      <label class="keep">
-        <input type="checkbox" checked={edit @keeps_clamp}/>"Keep the clamp where it is"
-      </label>
-    }
+    if document.layout.clamp is not none { <KeepBox piece={:clamp} name="the clamp"/> }
     if dirt.worst_gain(document.layout) is some(gain) {
       <p class="present">
         "On the plate now: " <span class="gain">{worst_shift(gain)}</span>
@@ -47,9 +34,20 @@ pub view SuggestPanel() {
     }
     for index, layout in @found key index { <Suggestion layout={layout} number={index + 1}/> }
     if @found.is_empty() {
-      <p class="alert warning">{words.nothing_found_text(@bare, @kept_stops)}</p>
+      <p class="alert warning">{words.nothing_found_text(@kept)}</p>
     }
   </section>
+}
+
+view KeepBox(piece: Piece, name: Str) {
+  <label class="keep">
+    <input
+      type="checkbox"
+      checked={document.ticked.has(piece)}
+      on.change={document.set_tick(piece, checked)}
+    />
+    "Keep {name} where it is"
+  </label>
 }
 
 view Suggestion(layout: Plan, number: Int) {

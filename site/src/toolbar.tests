@@ -120,7 +120,7 @@ test "Aim leans the clamp until the layout passes" {
 }
 
 test "Add a stop fills the datums in turn, and says why if it can't" {
-  plan = shapes.lettered(shapes.block_clamped_at(160, -20), a: [0], b: [3]).bare(true)
+  plan = shapes.without_stops(shapes.lettered(shapes.block_clamped_at(160, -20), a: [0], b: [3]))
   tab = steps.open_saved(plan.with_rough_toggled(3))
   for place in ["Stop 1 at (115, 80)", "Stop 2 at (205, 80)", ""] {
     tab.press("s")

@@ -26,7 +26,7 @@ test "names and tolerances outlast every other change" {
     moves.stepped(plan, :clamp, step),
     plan.without(:stop(1)).without(:clamp),
     plan.with_rough_toggled(1).with_datum(0, :a),
-    plan.bare(false),
+    plan.bare(),
     reshaping.with_corner_added(plan, 2, Vector { x: 180.0, y: 160.0 }),
     // This takes the pieces out of reach of their holes.
     reshaping.with_part_shifted(plan, step * 4.0),

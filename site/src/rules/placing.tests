@@ -90,7 +90,7 @@ fn filled(take plan: Plan) -> List<Size> {
 }
 
 test "Add a stop fills A, then B, and otherwise uses an edge with no letter" {
-  bare = shapes.block_clamped_at(160, -20).bare(true)
+  bare = shapes.without_stops(shapes.block_clamped_at(160, -20))
   expect filled(lettered(bare, a: [0], b: [3])) == [0, 0, 3]
   expect filled(lettered(bare, a: [3], b: [0])) == [3, 3, 0]
   expect filled(lettered(bare, a: [0])) == [0, 0, 1]

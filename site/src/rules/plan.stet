@@ -473,29 +473,17 @@ pub fn Plan.with_piece_at(self, piece: Piece, spot: Spot) -> Plan {
   }
 }
 
-// For each of the three numbers, the stop that has it, if that's among `indexes`.
-pub fn Plan.stops_among(self, indexes: [Size]) -> List<Stop?> {
-  claim result.size == 3
-  claim every index, stop in result {
-    stop == if indexes.has(index) { @stops.get(index) } else { none }
-  }
-
-  List.filled_by(3, index => if indexes.has(index) { @stops.get(index) } else { none })
-}
-
 // It's none if these stops don't fit.
 pub fn Plan.with_stops(self, stops: [Stop]) -> Plan? {
   Plan(@outline, stops, @clamp, @probes, @callouts) catch Misfit(_) { none }
 }
 
-// The part and its points, with no stops.
-pub fn Plan.bare(self, keeps_clamp: Bool) -> Plan {
-  claim result.outline == @outline and result.probes == @probes and result.stops.is_empty()
-  claim result.clamp == if keeps_clamp { @clamp } else { none }
-  claim result.callouts == @callouts
+// The part and its points, with no stops or clamp.
+pub fn Plan.bare(self) -> Plan {
+  claim result.outline == @outline and result.probes == @probes and result.callouts == @callouts
+  claim result.stops.is_empty() and result.clamp is none
 
-  clamp = if keeps_clamp { @clamp } else { none }
-  Plan(@outline, [], clamp, @probes, @callouts) catch Misfit(_) {
+  Plan(@outline, [], none, @probes, @callouts) catch Misfit(_) {
     panic("Taking pieces away leaves room.")
   }
 }

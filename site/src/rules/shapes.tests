@@ -56,6 +56,10 @@ pub fn block_on_close_stops() -> Plan {
     .with_clamp(Spot { edge: 2, along: 46 }, -20)
 }
 
+pub fn without_stops(plan: Plan) -> Plan {
+  plan.with_stops([]) else panic("Taking the stops away leaves room.")
+}
+
 // Marks some edges as datum A, and some as B.
 pub fn lettered(take plan: Plan, a: [Size] = [], b: [Size] = []) -> Plan {
   for edge in a { plan = plan.with_datum(edge, :a) }

@@ -3,6 +3,7 @@ import ./datums
 import ./dirt
 import ./hardware { Capsule, Stop, blocks }
 import ./job { Microns }
+import ./kept { Kept }
 import ./outline { Spot }
 import ./placing
 import ./plan { Misfit, Piece, Plan, corner_margin }
@@ -57,37 +58,36 @@ pub spec fn clamp_leaves_probe_room(plan: Plan) -> Bool {
 // A stop that's kept has the same number, place and hole, and is held to the rule above like any
 // other. A clamp that's kept has the same place, lean and hole. One that the page chooses is out of
 // the probe's way.
-spec fn may_be_offered(layout: Plan, plan: Plan, keeps_clamp: Bool, kept_stops: [Stop?]) -> Bool {
+spec fn may_be_offered(layout: Plan, kept: Kept) -> Bool {
   opaque
   passes(layout)
     and datums.is_on_datums(layout)
-    and layout.outline == plan.outline
-    and layout.probes == plan.probes
-    and layout.callouts == plan.callouts
+    and layout.outline == kept.part.outline
+    and layout.probes == kept.part.probes
+    and layout.callouts == kept.part.callouts
     and (every stop in layout.stops { is_fit_to_suggest(stop, layout) })
-    and (every index, stop in kept_stops { stop is none or layout.stops.get(index) == stop })
-    and if keeps_clamp and plan.clamp is not none {
-      layout.clamp == plan.clamp
-    } else {
+    and (every index, stop in kept.stops { stop is none or layout.stops.get(index) == stop })
+    and if kept.clamp is none {
       clamp_leaves_probe_room(layout)
+    } else {
+      layout.clamp == kept.clamp
     }
 }
 
-fn is_acceptable(layout: Plan, plan: Plan, keeps_clamp: Bool, kept_stops: [Stop?]) -> Bool {
-  claim if result { may_be_offered(layout, plan, keeps_clamp, kept_stops) }
+fn is_acceptable(layout: Plan, kept: Kept) -> Bool {
+  claim if result { may_be_offered(layout, kept) }
 
-  is_kept = keeps_clamp and plan.clamp is not none
-  layout.outline == plan.outline
-    and layout.probes == plan.probes
-    and layout.callouts == plan.callouts
-    and has_kept_stops(layout, kept_stops)
+  layout.outline == kept.part.outline
+    and layout.probes == kept.part.probes
+    and layout.callouts == kept.part.callouts
+    and has_kept_stops(layout, kept)
     and passes(layout)
     and layout.stops.all(stop => is_well_placed(stop, layout))
-    and (if is_kept { layout.clamp == plan.clamp } else { is_clamp_clear(layout) })
+    and (if kept.clamp is none { is_clamp_clear(layout) } else { layout.clamp == kept.clamp })
 }
 
-fn has_kept_stops(layout: Plan, kept_stops: [Stop?]) -> Bool {
-  for index, stop in kept_stops {
+fn has_kept_stops(layout: Plan, kept: Kept) -> Bool {
+  for index, stop in kept.stops {
     if stop is not none and layout.stops.get(index) != stop { return false }
   }
 
@@ -95,54 +95,48 @@ fn has_kept_stops(layout: Plan, kept_stops: [Stop?]) -> Bool {
 }
 
 // Up to three layouts for the same part and points, each on a different set of edges. Those that
-// dirt disturbs less come earlier. The speck only matters if a point has a tolerance. `kept_stops`
-// has each stop that's to stay as it is, at its own index.
-pub fn layouts(
-  plan: Plan,
-  keeps_clamp: Bool,
-  speck: Microns = 50,
-  kept_stops: [Stop?] = [],
-) -> List<Plan> {
-  claim every layout in result { may_be_offered(layout, plan, keeps_clamp, kept_stops) }
+// dirt disturbs less come earlier. The speck only matters if a point has a tolerance.
+pub fn layouts(kept: Kept, speck: Microns) -> List<Plan> {
+  claim every layout in result { may_be_offered(layout, kept) }
   claim every i in 1..result.size { are_in_order(result[i - 1], result[i], speck) }
 
-  start = plan.bare(keeps_clamp).with_stops(kept_stops.filter_map(stop => stop)) else return []
+  start = kept.layout()
   if not start.stops.all(stop => is_well_placed(stop, start)) { return [] }
   found = search
     .propose(start, speck, proposal => {
-      renumbered(proposal, kept_stops) is some(layout)
-        and is_acceptable(layout, plan, keeps_clamp, kept_stops)
+      renumbered(proposal, kept) is some(layout) and is_acceptable(layout, kept)
     })
-    .filter_map(proposal => renumbered(proposal, kept_stops))
-  acceptable_of(best_first(found, speck), plan, keeps_clamp, kept_stops, speck)
+    .filter_map(proposal => renumbered(proposal, kept))
+  acceptable_of(best_first(found, speck), kept, speck)
 }
 
 // The harm is a suggestion that has the inspector unbolt or reset a stop that she ticked. This asks
 // for the suggestions just as the page does.
-pub proof fn ticked_stop_stays(
-  plan: Plan,
-  ticked: [Size],
-  keeps_clamp: Bool,
-  speck: Microns,
-  index: Size,
-) {
-  require ticked.has(index), index < plan.stops.size
-  claim if plan.bare(keeps_clamp) returns bare
-      and layouts(bare, true, speck, plan.stops_among(ticked)) returns found {
+pub proof fn ticked_stop_stays(plan: Plan, ticked: [Piece], speck: Microns, index: Size) {
+  require ticked.has(:stop(index)), index < plan.stops.size
+  claim if Kept.of(plan, ticked) returns kept and layouts(kept, speck) returns found {
     every layout in found {
       layout.outline == plan.outline and layout.stops.get(index) == plan.stops[index]
     }
   }
+}
 
-  prove plan.stops_among(ticked)[index] == plan.stops[index]
+// The same goes for the clamp.
+pub proof fn ticked_clamp_stays(plan: Plan, ticked: [Piece], speck: Microns) {
+  require ticked.has(:clamp), plan.clamp is not none
+  claim if Kept.of(plan, ticked) returns kept and layouts(kept, speck) returns found {
+    every layout in found {
+      layout.outline == plan.outline and layout.clamp == plan.clamp
+    }
+  }
 }
 
 // The search has the kept stops first. This gives them their own numbers, and the new ones the
 // rest.
-fn renumbered(proposal: Plan, kept_stops: [Stop?]) -> Plan? {
-  var stops = proposal.stops.filter(stop => not kept_stops.has(stop))
-  for index, kept in kept_stops {
-    if kept is some(stop) { stops.insert(index, stop) }
+fn renumbered(proposal: Plan, kept: Kept) -> Plan? {
+  var stops = proposal.stops.filter(stop => not kept.stops.has(stop))
+  for index, slot in kept.stops {
+    if slot is some(stop) { stops.insert(index, stop) }
   }
 
   proposal.with_stops(stops)
@@ -155,15 +149,9 @@ fn best_first(proposals: [Plan], speck: Microns) -> List<Plan> {
   proposals.sorted_by(layout => (used_rank(layout, speck), disturbance(layout)))
 }
 
-fn acceptable_of(
-  ranked: [Plan],
-  plan: Plan,
-  keeps_clamp: Bool,
-  kept_stops: [Stop?],
-  speck: Microns,
-) -> List<Plan> {
+fn acceptable_of(ranked: [Plan], kept: Kept, speck: Microns) -> List<Plan> {
   proved require is_ranked(ranked, speck)
-  claim every layout in result { may_be_offered(layout, plan, keeps_clamp, kept_stops) }
+  claim every layout in result { may_be_offered(layout, kept) }
   claim every i in 1..result.size { are_in_order(result[i - 1], result[i], speck) }
 
   var offered = List<Plan>()
@@ -172,7 +160,7 @@ fn acceptable_of(
       every later in ranked[index..] { are_in_order(last, later, speck) }
     }
 
-    if is_acceptable(layout, plan, keeps_clamp, kept_stops) { offered.push(layout) }
+    if is_acceptable(layout, kept) { offered.push(layout) }
   }
 
   offered

@@ -9,11 +9,15 @@ import ./shapes { block, corners_at, elbow, lettered, nested_block }
 import ./vector { Vector }
 import ./words
 
+fn suggested(plan: Plan, ticked: [Piece] = [], speck: Microns = 50) -> List<Plan> {
+  layouts(Kept.of(plan, ticked), speck)
+}
+
 fn worst_shift(plan: Plan) -> F64 { dirt.worst_gain(plan) else panic("It has a point.") }
 
 test "the first suggestion is disturbed less than stops that are placed close together" {
   plan = nested_block().with_probe(0, :on_edge(Spot { edge: 2, along: 10 }))
-  found = layouts(plan, false)
+  found = suggested(plan)
   expect found.size == 3
   expect worst_shift(found[0]) <= 1.001 and worst_shift(plan) > 1.3
   expect found.all(layout => review.cautions(layout).is_empty())
@@ -24,7 +28,7 @@ test "the suggestions come in order of their worst shift, each on its own set of
 
   // With a point on any of these edges, the search comes on a better layout after a worse one.
   edge = each(0, 1, 2, 5)
-  found = layouts(Plan(elbow(), probes: [:on_edge(Spot { edge, along: 20 })]), false)
+  found = suggested(Plan(elbow(), probes: [:on_edge(Spot { edge, along: 20 })]))
   shifts = found.map(layout => worst_shift(layout).round_to(4))
   expect shifts.size == 3 and shifts[0] <= shifts[1] <= shifts[2]
   expect Set.of(found.map(layout => layout.stops.map(stop => stop.spot.edge).sorted())).size == 3
@@ -32,7 +36,7 @@ test "the suggestions come in order of their worst shift, each on its own set of
 
 test "the clamp can be kept as it is" {
   plan = Plan(elbow()).with_clamp(Spot { edge: 2, along: 40 }, -30)
-  found = layouts(plan, true)
+  found = suggested(plan, [:clamp])
   expect not found.is_empty() and found.all(layout => layout.clamp == plan.clamp)
 }
 
@@ -41,15 +45,15 @@ test "a clamp that's kept stays in its hole, even if another would be out of the
     .with_clamp(Spot { edge: 2, along: 20 }, -45)
     .with_hole(:clamp, plate.Hole { column: 11, row: 7 })
     .with_probe(0, :on_edge(Spot { edge: 1, along: 70 }))
-  found = layouts(plan, true)
+  found = suggested(plan, [:clamp])
   expect not found.is_empty() and found.all(layout => layout.clamp == plan.clamp)
   expect review.cautions(found[0]).has(:blocks_probe(:clamp, 0))
 }
 
 test "nothing is suggested if the smooth edges can't locate the part" {
-  expect layouts(Plan(block(rough: [0, 1, 2, 3])), false).is_empty()
-  expect layouts(Plan(block(rough: [1, 3])), false).is_empty()
-  expect not layouts(Plan(block(rough: [1, 2])), false).is_empty()
+  expect suggested(Plan(block(rough: [0, 1, 2, 3]))).is_empty()
+  expect suggested(Plan(block(rough: [1, 3]))).is_empty()
+  expect not suggested(Plan(block(rough: [1, 2]))).is_empty()
 }
 
 type Edge = Int where 0 <= it < 6
@@ -64,7 +68,7 @@ test "no suggested pin or arm is at a rough edge, or where the probe goes" (
   part = elbow(rough)
   spots =
     points.map(((edge, tenths)) => Spot { edge, along: part.whole_length(edge) * tenths / 10 })
-  found = layouts(Plan(part, probes: spots.map(spot => Probe.on_edge(spot))), false)
+  found = suggested(Plan(part, probes: spots.map(spot => Probe.on_edge(spot))))
   expect not found.is_empty()
   for stop in found.flat_map(layout => layout.stops) {
     pin = part.position(stop.spot) - part.inward(stop.spot.edge) * 3.0
@@ -141,7 +145,7 @@ fn passes_quietly(layout: Plan, piece: Piece) -> Bool {
 test "layouts with a lightly pressed stop are offered when there are no others" {
   // Only the left edge can resist this clamp's lean, with 0.09 of its force.
   plan = Plan(block(rough: [1, 2])).with_clamp(Spot { edge: 2, along: 60 }, -5)
-  found = layouts(plan, true)
+  found = suggested(plan, [:clamp])
   expect not found.is_empty()
     and found.all(layout => review.cautions(layout).any(it => it is :barely_pressed(_)))
 }
@@ -194,7 +198,7 @@ fn small_block(width: Int, height: Int) -> Plan {
 }
 
 test "a small part with two smooth edges gets a suggestion" {
-  expect not layouts(small_block(18, 18), false).is_empty()
+  expect not suggested(small_block(18, 18)).is_empty()
 }
 
 // Two stops go near the ends of the bottom edge, and the third in the middle of the left.
@@ -220,8 +224,8 @@ test "if the textbook layout passes with no caution as drawn, something is sugge
       }
 
       tried += 1
-      expect not layouts(bare, false).is_empty()
-      expect not layouts(textbook, true).is_empty()
+      expect not suggested(bare).is_empty()
+      expect not suggested(textbook, [:clamp]).is_empty()
     }
   }
 
@@ -238,34 +242,34 @@ test "the search goes on past hundreds of layouts that are too close to the limi
   part = Outline(corners_at([(120, 100), (142, 100), (144, 131), (120, 134)], rough: [1]))
   plan = Plan(part, probes: [:on_edge(Spot { edge: 3, along: 5 })])
     .with_clamp(Spot { edge: 2, along: 15 }, 7)
-  expect not layouts(plan, true).is_empty()
+  expect not suggested(plan, [:clamp]).is_empty()
 }
 
 test "nothing is suggested for a clamp that's kept, if its lean leaves no margin" {
   bare = Plan(block(rough: [1, 2]))
-  expect layouts(bare.with_clamp(Spot { edge: 2, along: 60 }, -2), true).is_empty()
-  expect not layouts(bare.with_clamp(Spot { edge: 2, along: 60 }, -3), true).is_empty()
+  expect suggested(bare.with_clamp(Spot { edge: 2, along: 60 }, -2), [:clamp]).is_empty()
+  expect not suggested(bare.with_clamp(Spot { edge: 2, along: 60 }, -3), [:clamp]).is_empty()
 }
 
 fn stop_edges(layout: Plan) -> List<Size> { review.stop_spots(layout).map(spot => spot.edge) }
 
 test "the bracket's suggestion has two stops on its base, and one on its left side" {
   plan = lettered(Example.bracket.job().plan, a: [0], b: [8])
-  found = layouts(plan, false)
+  found = suggested(plan)
   expect found.map(stop_edges) == [[0, 0, 8]] and worst_shift(found[0]) * 50.0 < 85.0
-  expect layouts(plan.with_rough_toggled(8), false).is_empty()
+  expect suggested(plan.with_rough_toggled(8)).is_empty()
 }
 
 test "with one datum, the other stops go on edges that have no letter" {
-  on_a = layouts(lettered(Plan(elbow()), a: [5]), false).map(stop_edges)
+  on_a = suggested(lettered(Plan(elbow()), a: [5])).map(stop_edges)
   expect on_a.size >= 2 and on_a.all(edges => edges.count(edge => edge == 5) == 2)
-  on_b = layouts(lettered(Plan(elbow()), b: [1]), false).map(stop_edges)
+  on_b = suggested(lettered(Plan(elbow()), b: [1])).map(stop_edges)
   expect on_b.size == 3 and on_b.all(edges => edges.count(edge => edge == 1) == 1)
 }
 
 test "a datum's rough edge is passed over for its smooth one" {
   plan = lettered(Example.hanger.job().plan.with_rough_toggled(0), a: [0, 2], b: [7])
-  expect layouts(plan, false).map(stop_edges) == [[2, 2, 7]]
+  expect suggested(plan).map(stop_edges) == [[2, 2, 7]]
 }
 
 test "a short datum on a large part still gets its two stops" {
@@ -282,7 +286,7 @@ test "a short datum on a large part still gets its two stops" {
     (40, 190),
   ]))
 
-  expect layouts(lettered(Plan(part), a: [2], b: [7]), false).map(stop_edges) == [[2, 2, 7]]
+  expect suggested(lettered(Plan(part), a: [2], b: [7])).map(stop_edges) == [[2, 2, 7]]
 }
 
 // This counts the stops for itself, and goes by the cautions that the inspector would see.
@@ -296,7 +300,7 @@ test "whichever edges are marked, each suggestion is on the datums and off the r
   part = elbow([rough])
   spot = Spot { edge: point.0, along: part.whole_length(point.0) * point.1 / 10 }
   plan = lettered(Plan(part).with_probe(0, :on_edge(spot)), a: [a[0], a[1]], b: [b])
-  for layout in layouts(plan, false) {
+  for layout in suggested(plan) {
     edges = stop_edges(layout)
     expect edges.count(edge => edge == b) == 1
     expect a.all(edge => edge == b) or edges.count(edge => edge != b and a.has(edge)) == 2
@@ -311,7 +315,7 @@ fn highest(layout: Plan, speck: Microns = 50) -> Int {
 test "with a tolerance, the search gives up some worst shift for a lower Used figure" {
   plain = lettered(Example.bracket.job().plan, a: [0], b: [8])
   tight = Callout { tolerance: 220 }
-  (without, with_one) = (layouts(plain, false)[0], layouts(plain.with_callout(2, tight), false)[0])
+  (without, with_one) = (suggested(plain)[0], suggested(plain.with_callout(2, tight))[0])
   expect highest(without.with_callout(2, tight)) > 25
     and worst_shift(without) < worst_shift(with_one)
   expect highest(with_one) == 23
@@ -321,17 +325,16 @@ test "with a tolerance, the search gives up some worst shift for a lower Used fi
 test "the suggestions come in order of their highest Used figure, and then of their worst shift" {
   set_time_limit(120s)
   (point, speck) = (each(0..4), each(3, 50))
-  found = layouts(
+  found = suggested(
     Example.bracket.job().plan.with_callout(point, Callout { tolerance: 150 }),
-    false,
-    speck,
+    speck: speck,
   )
   ranks = found.map(layout => (highest(layout, speck), worst_shift(layout).round_to(4)))
   expect ranks.size == 3 and ranks[0] <= ranks[1] <= ranks[2]
 }
 
 test "a layout is still suggested if a point is over, however it's laid out" {
-  found = layouts(shapes.toleranced_block(first: 3), false)
+  found = suggested(shapes.toleranced_block(first: 3))
   expect found.size == 3 and found.all(layout => highest(layout) > 25 and passes(layout))
   expect found.all(layout => layout.callouts == shapes.toleranced_block(first: 3).callouts)
 }
@@ -341,9 +344,13 @@ test "if the usual places leave a point over, the search tries others that have 
   plan = lettered(Plan(part), b: [0])
     .with_probe(0, :on_edge(Spot { edge: 1, along: 2 }))
     .with_callout(0, Callout { tolerance: 180 })
-  found = layouts(plan, false)
+  found = suggested(plan)
   expect job.Job { name: "", plan: found[0] }.cautions().is_empty()
   expect found.size == 3 and Set.of(found.map(stop_edges)).size == 3
+}
+
+fn clamp_tick(keeps_clamp: Bool) -> List<Piece> {
+  if keeps_clamp { [:clamp] } else { [] }
 }
 
 fn holes_of(layout: Plan) -> Text {
@@ -364,11 +371,7 @@ test "the examples get the suggestions that they always have" {
     (Example.hanger, true, "D3 L5 B6 L11, E3 I3 B4 L11, C3 M6 I9 L11"),
   )
 
-  expect layouts(example.job().plan, keeps_clamp).map(holes_of).join(", ") == holes
-}
-
-fn keeping(plan: Plan, indexes: [Size], keeps_clamp: Bool = false) -> List<Plan> {
-  layouts(plan, keeps_clamp, kept_stops: plan.stops_among(indexes))
+  expect suggested(example.job().plan, clamp_tick(keeps_clamp)).map(holes_of).join(", ") == holes
 }
 
 // Such as "(190, 56) J2".
@@ -382,7 +385,7 @@ test "whichever pieces are kept, they stay as they are, and the others are place
   plan = Example.hanger.job().plan
   indexes = each<List<Size>>([0], [1], [2], [0, 1], [0, 2], [1, 2], [0, 1, 2])
   keeps_clamp = each(false, true)
-  found = keeping(plan, indexes, keeps_clamp)
+  found = suggested(plan, indexes.map(index => Piece.stop(index)) + clamp_tick(keeps_clamp))
   expect 1 <= found.size <= 3
   expect Set.of(found.map(layout => stop_edges(layout).sorted())).size == found.size
   expect found.map(layout => worst_shift(layout).round_to(4)).is_sorted()
@@ -395,46 +398,47 @@ test "whichever pieces are kept, they stay as they are, and the others are place
 
 test "a kept stop counts toward its datum, whatever its number" {
   bracket = lettered(Example.bracket.job().plan, a: [0], b: [8])
-  found = keeping(bracket, [2])
+  found = suggested(bracket, [:stop(2)])
   expect found.map(stop_edges) == [[0, 0, 8]] and setting(found[0], 2) == "(60, 146) B8"
   expect worst_shift(found[0]) * 50.0 < 95.0
-  expect keeping(bracket, [1]).map(stop_edges) == [[0, 0, 8]]
+  expect suggested(bracket, [:stop(1)]).map(stop_edges) == [[0, 0, 8]]
 
   on_b = lettered(Plan(block()), a: [0], b: [3]).with_stop(0, Spot { edge: 3, along: 40 })
-  expect keeping(on_b, [0]).map(stop_edges) == [[3, 0, 0]]
+  expect suggested(on_b, [:stop(0)]).map(stop_edges) == [[3, 0, 0]]
 }
 
 test "with one datum, a kept stop may be on it or on an edge with no letter" {
   plan = nested_block()
-  expect keeping(lettered(plan, a: [0]), [2]).map(stop_edges) == [[0, 0, 3]]
-  on_b = keeping(lettered(plan, b: [3]), [each(1, 2)]).map(stop_edges)
+  expect suggested(lettered(plan, a: [0]), [:stop(2)]).map(stop_edges) == [[0, 0, 3]]
+  on_b = suggested(lettered(plan, b: [3]), [:stop(each(1, 2))]).map(stop_edges)
   expect not on_b.is_empty() and on_b.all(edges => edges.count(edge => edge == 3) == 1)
 }
 
 test "nothing is suggested round stops that can't be on the datums" {
   plan = nested_block()
-  expect keeping(lettered(plan, a: [2], b: [3]), [0]).is_empty()
-  expect keeping(lettered(plan, b: [0]), [0, 1]).is_empty()
-  expect not keeping(lettered(plan, b: [0]), [0]).is_empty()
+  expect suggested(lettered(plan, a: [2], b: [3]), [:stop(0)]).is_empty()
+  expect suggested(lettered(plan, b: [0]), [:stop(0), :stop(1)]).is_empty()
+  expect not suggested(lettered(plan, b: [0]), [:stop(0)]).is_empty()
 }
 
 test "a stop that's kept stays in a hole, and at a place, that the search wouldn't choose" {
   plan = Plan(block())
     .with_stop(0, Spot { edge: 0, along: 21 })
     .with_hole(:stop(0), plate.Hole { column: 5, row: 3 })
-  expect keeping(plan, [0]).map(layout => setting(layout, 0)) == List.filled(3, "(121, 80) F4")
+  expect suggested(plan, [:stop(0)]).map(layout => setting(layout, 0))
+    == List.filled(3, "(121, 80) F4")
 }
 
 test "keeping a stop that's on a rough edge, or in the probe's way, leaves nothing to suggest" {
-  expect keeping(nested_block(rough: [3]), [2]).is_empty()
-  expect not keeping(nested_block(rough: [3]), [0, 1]).is_empty()
-  expect keeping(shapes.block_with_chosen_hole(), [0]).is_empty()
-  expect not keeping(shapes.block_with_chosen_hole(), []).is_empty()
+  expect suggested(nested_block(rough: [3]), [:stop(2)]).is_empty()
+  expect not suggested(nested_block(rough: [3]), [:stop(0), :stop(1)]).is_empty()
+  expect suggested(shapes.block_with_chosen_hole(), [:stop(0)]).is_empty()
+  expect not suggested(shapes.block_with_chosen_hole()).is_empty()
 }
 
 test "round a kept stop, the suggestions still come in order of their highest Used figure" {
   plan = Example.bracket.job().plan.with_callout(each(0..4), Callout { tolerance: 150 })
-  found = keeping(plan, [1])
+  found = suggested(plan, [:stop(1)])
   ranks = found.map(layout => (highest(layout), worst_shift(layout).round_to(4)))
   expect ranks.size == 3 and ranks[0] <= ranks[1] <= ranks[2]
   expect found.all(layout => setting(layout, 1) == "(190, 56) J2")
@@ -445,7 +449,7 @@ test "the clamp is found a place, though stops that are close together leave it 
     .with_stop(0, Spot { edge: 3, along: 27 })
     .with_stop(1, Spot { edge: 3, along: 37 })
     .with_stop(2, Spot { edge: 2, along: 67 })
-  expect keeping(plan, [0, 1, 2]).size == 1
+  expect suggested(plan, [:stop(0), :stop(1), :stop(2)]).size == 1
 }
 
 test "the last stop is found a place, though the other pieces leave it very few" {
@@ -453,7 +457,7 @@ test "the last stop is found a place, though the other pieces leave it very few"
     .with_stop(0, Spot { edge: 1, along: 30 })
     .with_stop(1, Spot { edge: 1, along: 38 })
     .with_clamp(Spot { edge: 3, along: 74 }, 26)
-  expect not keeping(plan, [0, 1], keeps_clamp: true).is_empty()
+  expect not suggested(plan, [:stop(0), :stop(1), :clamp]).is_empty()
 }
 
 type Along = Int where 10 <= it <= 70
@@ -477,8 +481,8 @@ test "if a layout passes, there's a suggestion with all but any one of its piece
 
   spot = good_spots(stops, :clamp).first() else return
   plan = placing.put_at(stops, :clamp, spot)
-  expect not keeping(plan, [0, 1, 2]).is_empty()
-  expect not keeping(plan, [0, 1], keeps_clamp: true).is_empty()
-  expect not keeping(plan, [0, 2], keeps_clamp: true).is_empty()
-  expect not keeping(plan, [1, 2], keeps_clamp: true).is_empty()
+  expect not suggested(plan, [:stop(0), :stop(1), :stop(2)]).is_empty()
+  expect not suggested(plan, [:stop(0), :stop(1), :clamp]).is_empty()
+  expect not suggested(plan, [:stop(0), :stop(2), :clamp]).is_empty()
+  expect not suggested(plan, [:stop(1), :stop(2), :clamp]).is_empty()
 }

@@ -56,7 +56,7 @@ test "Used goes by the shift as it's shown" {
 
 test "stops whose lines very nearly meet give huge figures, and no overflow" {
   plan = job.Example.bracket.job().plan
-    .bare(false)
+    .bare()
     .with_stop(0, Spot { edge: 6, along: 5 })
     .with_stop(1, Spot { edge: 0, along: 48 })
     .with_stop(2, Spot { edge: 8, along: 21 })

@@ -1,6 +1,7 @@
 // What the page says about a plan.
 import ./datums
-import ./hardware { Probe, Stop }
+import ./hardware { Probe }
+import ./kept { Kept }
 import ./outline { Datum, Flaw }
 import ./placing { NoPlace }
 import ./plan { Misfit, Piece, Plan }
@@ -205,43 +206,43 @@ pub fn no_place_text(reason: NoPlace) -> Text {
   }
 }
 
-// Why there's nothing to suggest, and which pieces are kept. `bare` has the clamp if that's kept.
-pub fn nothing_found_text(bare: Plan, kept_stops: [Stop?]) -> Text {
-  var kept = List<Text>(), faults = ""
-  for index, slot in kept_stops {
+// Why there's nothing to suggest, and which pieces are kept.
+pub fn nothing_found_text(kept: Kept) -> Text {
+  var names = List<Text>(), faults = ""
+  for index, slot in kept.stops {
     stop = slot else continue
-    kept.push("stop {index + 1}")
-    if suggest.blocks_any(stop.footprint(bare.outline), bare) {
+    names.push("stop {index + 1}")
+    if suggest.blocks_any(stop.footprint(kept.part.outline), kept.part) {
       faults.add("Stop {index + 1} is in the probe's way. ")
-    } else if not suggest.is_well_placed(stop, bare) {
+    } else if not suggest.is_well_placed(stop, kept.part) {
       faults.add("Stop {index + 1} touches a rough edge. ")
     }
   }
 
-  if bare.clamp is not none { kept.push("the clamp") }
-  rough = datums.all_rough(bare.outline)
+  if kept.clamp is not none { names.push("the clamp") }
+  rough = datums.all_rough(kept.part.outline)
   reason = if not rough.is_empty() {
     "Every edge of {datums_named(rough)} is rough, and no stop is suggested on a rough edge."
   } else if not faults.is_empty() {
     "{faults}No suggestion has such a stop, even one that's kept."
-  } else if kept.size == 4 {
+  } else if names.size == 4 {
     "Every piece is kept, and they don't pass as they are."
   } else {
     "The search doesn't try every place. "
       + "Stops need smooth edges that face at least two ways, with free holes behind them."
-      + (if datums.marked(bare.outline).is_empty() {
+      + (if datums.marked(kept.part.outline).is_empty() {
         ""
       } else {
         " They have to be on the datums too."
       })
   }
 
-  advice = if kept.is_empty() {
+  advice = if names.is_empty() {
     ""
   } else if rough.is_empty() {
-    " Try letting {any_of(kept)} move."
+    " Try letting {any_of(names)} move."
   } else {
-    " It wouldn't be enough to let {any_of(kept)} move."
+    " It wouldn't be enough to let {any_of(names)} move."
   }
 
   "No layout was found. {reason}{advice}"

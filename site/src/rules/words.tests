@@ -117,7 +117,7 @@ test "a setting that leaves a stop with no load at all frees the part, but doesn
 
 test "stops whose lines very nearly meet are too close to the limit, however hard they're pressed" {
   plan = job.Example.bracket.job().plan
-    .bare(false)
+    .bare()
     .with_stop(0, Spot { edge: 6, along: 5 })
     .with_stop(1, Spot { edge: 0, along: 48 })
     .with_stop(2, Spot { edge: 8, along: 21 })
@@ -125,29 +125,27 @@ test "stops whose lines very nearly meet are too close to the limit, however har
   expect verdict(plan).title == too_close and review.shares(plan)[0] > 2000.0
 }
 
-fn nothing_found(plan: Plan, indexes: [Size], keeps_clamp: Bool = false) -> Text {
-  nothing_found_text(plan.bare(keeps_clamp), plan.stops_among(indexes))
-}
+fn nothing_found(plan: Plan, ticked: [Piece]) -> Text { nothing_found_text(Kept.of(plan, ticked)) }
 
 test "when nothing is found, just the pieces that are kept are named" {
   plan = shapes.block_clamped_at(160, -20)
   usual = "No layout was found. The search doesn't try every place. "
     + "Stops need smooth edges that face at least two ways, with free holes behind them."
   expect nothing_found(plan, []) == usual
-  expect nothing_found(plan, [], keeps_clamp: true) == "{usual} Try letting the clamp move."
-  expect nothing_found(plan, [2]) == "{usual} Try letting stop 3 move."
-  expect nothing_found(shapes.lettered(plan, a: [2]), [2, 0], keeps_clamp: true)
+  expect nothing_found(plan, [:clamp]) == "{usual} Try letting the clamp move."
+  expect nothing_found(plan, [:stop(2)]) == "{usual} Try letting stop 3 move."
+  expect nothing_found(shapes.lettered(plan, a: [2]), [:stop(2), :stop(0), :clamp])
     == "{usual} They have to be on the datums too. Try letting stop 1, stop 3 or the clamp move."
 }
 
 test "a kept stop that's in the probe's way is given as the reason for finding nothing" {
-  expect nothing_found(shapes.block_with_chosen_hole(), [0])
+  expect nothing_found(shapes.block_with_chosen_hole(), [:stop(0)])
     == "No layout was found. Stop 1 is in the probe's way. "
       + "No suggestion has such a stop, even one that's kept. Try letting stop 1 move."
 }
 
 test "the kept pieces are named, but not blamed, when a datum is all rough" {
-  expect nothing_found(shapes.lettered(nested_block(rough: [3]), b: [3]), [0])
+  expect nothing_found(shapes.lettered(nested_block(rough: [3]), b: [3]), [:stop(0)])
     == "No layout was found. Every edge of datum B is rough, and no stop is suggested on a rough "
       + "edge. It wouldn't be enough to let stop 1 move."
 }

@@ -1,5 +1,13 @@
-// A planner for inspection fixtures. The rules are in rules/, the state is in document.stet,
-// editor.stet, sketch.stet and findings.stet, and the other files are views.
+// A planner for inspection fixtures. The rules are in rules/, and the state is in these files:
+//
+//   document.stet  the job, its history, the earlier jobs, and which pieces are ticked
+//   editor.stet    the tool, the selection, the drag and the latest refusal
+//   sketch.stet    the outline that's being drawn
+//   fingers.stet   the fingers that are on the plate, and its zoom
+//   findings.stet  which tab, motion and speck are shown
+//   commands.stet  whether the setup sheet is open, and the shortcuts' listener
+//
+// The other files are views and their handlers. pointer.stet says how a press reaches the state.
 import widgets/toasts
 import widgets/tooltips
 import ./board { Board }

@@ -1,4 +1,5 @@
-// The plate, on which the layout is edited.
+// The plate, on which the layout is edited. It sends a finger's events to fingers.stet, and a
+// mouse's to pointer.stet.
 import ./document
 import ./drawing { Fixture, Part, Plate, Points, Upright }
 import ./editor
@@ -6,7 +7,7 @@ import ./findings
 import ./fingers { Frame }
 import ./handles { CornerHandles, DatumHandles, EdgeHandles, PieceHandles, Selection }
 import ./motion { Escaping, Forces, Speck }
-import ./pointer { touch_of }
+import ./pointer { Pointer }
 import ./rules/vector { Vector }
 import ./sketch
 import ./sketch_views { SketchLines }
@@ -18,15 +19,24 @@ fn is_finger(event: PointerEvent) -> Bool { event.touch or event.pen }
 fn press(event: PointerEvent) {
   if event.button != 0 { return }
   if is_finger(event) { return fingers.put_down(event) }
-  if pointer.press(touch_of(event)) { event.stop_propagation() }
+  if pointer.press(Pointer.of(event)) { event.stop_propagation() }
 }
 
 fn move(event: PointerEvent) {
   if is_finger(event) and fingers.are_down {
     await fingers.slide(event)
   } else {
-    pointer.move_to(touch_of(event))
+    pointer.move_to(Pointer.of(event))
   }
+}
+
+fn release(event: PointerEvent) {
+  if is_finger(event) { await fingers.lift(event) } else { pointer.release(event.id) }
+}
+
+// There's only one drag, whoever began it, so any cancel also ends what the fingers were doing.
+fn cancel(event: PointerEvent) {
+  if fingers.are_down { fingers.cancel(event) } else { pointer.cancel() }
 }
 
 fn press_key(event: KeyEvent) {
@@ -60,11 +70,9 @@ pub view Board() {
       tabindex="-1"
       on.pointerdown={press(event)}
       on.pointermove={await move(event)}
-      on.pointerup={
-        if is_finger(event) { await fingers.lift(event) } else { pointer.release(event.id) }
-      }
-      on.pointercancel={fingers.cancel(event)}
-      on.pointerleave={sketch.look_away()}
+      on.pointerup={await release(event)}
+      on.pointercancel={cancel(event)}
+      on.pointerleave={pointer.leave()}
       on.keydown={press_key(event)}
     >
       <Upright>

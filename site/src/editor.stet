@@ -2,6 +2,7 @@
 // lead to.
 import widgets/toasts
 import ./document { CornerRun }
+import ./pointer { Pointer }
 import ./rules/job { Job }
 import ./rules/moves
 import ./rules/outline { Datum, Flaw }
@@ -22,23 +23,21 @@ pub table Tool | label: Str | adds: Kind? {
   clamp        | "Clamp"    | :clamp
 }
 
-// Where a pointer is on the plate. `slack` is how far it may miss something by, which is a few
-// pixels however large the plate is drawn.
-pub data Touch { id: Int, at: Vector, slack: F64 }
-
 type Grip = piece(Piece) | corner(Size) | whole_part
 
-// Each move is worked out from the layout as it was at the press, so going back undoes it exactly.
-// A press that marks an edge has no grip.
-data Drag { press: Touch, grip: Grip?, start: Plan, has_moved: Bool = false }
+// A press on an edge marks it at once, and then only waits for the release.
+type Effect = move(Grip) | mark_edge
 
-fn Drag.layout_at(self, touch: Touch) -> Plan {
-  by = touch.at - @press.at
-  grip = @grip else return @start
-  match grip {
-    :piece(piece) => moves.dragged(@start, piece, @press.at, touch.at)
-    :corner(index) => reshaping.with_corner_dragged(@start, index, by, touch.slack / 2.0)
-    :whole_part => reshaping.with_part_shifted(@start, by)
+// Each move is worked out from the layout as it was at the press, so going back undoes it exactly.
+data Drag { press: Pointer, effect: Effect, start: Plan, has_moved: Bool = false }
+
+fn Drag.layout_at(self, pointer: Pointer) -> Plan {
+  by = pointer.at - @press.at
+  match @effect {
+    :move(:piece(piece)) => moves.dragged(@start, piece, @press.at, pointer.at)
+    :move(:corner(index)) => reshaping.with_corner_dragged(@start, index, by, pointer.slack / 2.0)
+    :move(:whole_part) => reshaping.with_part_shifted(@start, by)
+    :mark_edge => @start
   }
 }
 
@@ -145,61 +144,65 @@ pub fn preview(change: fn(Plan) -> Plan fails Misfit | Flaw) {
 }
 
 // Returns false if there's nothing there, and then the press is free to pan the plate.
-pub fn press(touch: Touch) -> Bool {
+pub fn press(pointer: Pointer) -> Bool {
   cancel_drag()
   select(none)
   match @tool {
-    :outline => press_outline(document.layout, touch)
-    :rough | :datum => press_edge(document.layout, touch)
-    else => press_piece(document.layout, touch)
+    :outline => press_outline(document.layout, pointer)
+    :rough | :datum => press_edge(document.layout, pointer)
+    else => press_piece(document.layout, pointer)
   }
 }
 
-fn press_outline(layout: Plan, touch: Touch) -> Bool {
-  edge = layout.outline.nearest_edge(touch.at)
-  if reshaping.corner_at(layout.outline, touch.at, 2.0 * touch.slack) is some(index) {
-    pick_up(:corner(index), layout, touch)
-  } else if layout.outline.distance_to(touch.at) <= touch.slack {
-    split = attempt(() => reshaping.with_corner_added(layout, edge, touch.at)) else return true
-    pick_up(:corner(edge + 1), split, touch)
-  } else if layout.outline.contains(touch.at) {
-    pick_up(:whole_part, layout, touch)
+fn press_outline(layout: Plan, pointer: Pointer) -> Bool {
+  edge = layout.outline.nearest_edge(pointer.at)
+  if reshaping.corner_at(layout.outline, pointer.at, 2.0 * pointer.slack) is some(index) {
+    pick_up(:corner(index), layout, pointer)
+  } else if layout.outline.distance_to(pointer.at) <= pointer.slack {
+    split = attempt(() => reshaping.with_corner_added(layout, edge, pointer.at)) else return true
+    pick_up(:corner(edge + 1), split, pointer)
+  } else if layout.outline.contains(pointer.at) {
+    pick_up(:whole_part, layout, pointer)
   }
 
   @drag is not none
 }
 
-fn press_edge(layout: Plan, touch: Touch) -> Bool {
-  if layout.outline.distance_to(touch.at) > 3.0 * touch.slack { return false }
-  edge = layout.outline.nearest_edge(touch.at)
+fn press_edge(layout: Plan, pointer: Pointer) -> Bool {
+  if layout.outline.distance_to(pointer.at) > 3.0 * pointer.slack { return false }
+  edge = layout.outline.nearest_edge(pointer.at)
   marked = attempt(() => if @tool == :rough {
     layout.with_rough_toggled(edge)
   } else {
     layout.with_datum(edge, @letter)
   }) else return true
 
-  pick_up(none, marked, touch)
+  begin_drag(:mark_edge, marked, pointer)
   true
 }
 
-fn press_piece(layout: Plan, touch: Touch) -> Bool {
+fn press_piece(layout: Plan, pointer: Pointer) -> Bool {
   // While pieces are being added, a near miss adds one beside the last.
-  slack = if @tool == :move { touch.slack } else { 0.0 }
-  if moves.piece_at(layout, touch.at, slack) is some(piece) {
-    pick_up(:piece(piece), layout, touch)
+  slack = if @tool == :move { pointer.slack } else { 0.0 }
+  if moves.piece_at(layout, pointer.at, slack) is some(piece) {
+    pick_up(:piece(piece), layout, pointer)
     return true
   }
 
   kind = @tool.adds else return false
-  if not placing.is_near_part(layout, touch.at) { return false }
-  added = attempt(() => placing.added_at(layout, kind, touch.at)) else return true
-  pick_up(:piece(placing.next_piece(layout, kind)), added, touch)
+  if not placing.is_near_part(layout, pointer.at) { return false }
+  added = attempt(() => placing.added_at(layout, kind, pointer.at)) else return true
+  pick_up(:piece(placing.next_piece(layout, kind)), added, pointer)
   true
 }
 
-fn pick_up(grip: Grip?, layout: Plan, touch: Touch) {
+fn pick_up(grip: Grip, layout: Plan, pointer: Pointer) {
   @chosen = grip
-  @drag = Drag { press: touch, grip, start: layout }
+  begin_drag(:move(grip), layout, pointer)
+}
+
+fn begin_drag(effect: Effect, layout: Plan, pointer: Pointer) {
+  @drag = Drag { press: pointer, effect, start: layout }
   document.try_out(layout)
 }
 
@@ -225,15 +228,15 @@ fn put_down_finished_tool() {
   }
 }
 
-pub fn move_to(touch: Touch) {
+pub fn move_to(pointer: Pointer) {
   edit held = @drag else return
-  if held.press.id != touch.id or not document.is_trying { return }
+  if held.press.id != pointer.id or not document.is_trying { return }
 
   // A click that wobbles shouldn't move anything.
-  if touch.at.distance_to(held.press.at) > touch.slack / 2.0 { held.has_moved = true }
+  if pointer.at.distance_to(held.press.at) > pointer.slack / 2.0 { held.has_moved = true }
   if not held.has_moved { return }
   moving = copy held
-  document.try_out(attempt(() => moving.layout_at(touch)) else return)
+  document.try_out(attempt(() => moving.layout_at(pointer)) else return)
 }
 
 pub fn release(id: Int) {

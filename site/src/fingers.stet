@@ -7,16 +7,20 @@ import page { Rect }
 import extra/gestures { Motion }
 import extra/zoomable { Zoom, Zoomable }
 import extra/zoomable/zoom { Extent }
-import ./editor { Touch }
-import ./pointer { touch_of }
-import ./sketch
+import ./pointer { Pointer }
 
 const most_zoom = 4.0
 
-// A lone finger's press is held back until it slides or lifts.
-type Gesture = held_back(Touch) | editing | viewing
+type Gesture =
+  | idle
+  // A lone finger's press is held back until it slides or lifts.
+  | held_back(Pointer)
+  // It was on something, and is now passed on as a mouse's would be.
+  | editing
+  // It was on nothing, or another finger has joined it. They zoom and pan until all have lifted.
+  | viewing
 
-var gesture = Gesture.viewing
+var gesture = Gesture.idle
 var down = gestures.Pointers.new()
 var taps = gestures.Taps.new()
 var shown = Zoom.new()
@@ -42,14 +46,14 @@ pub fn put_down(event: PointerEvent) {
   event.stop_propagation()
   @down.press(in_frame(event))
   if @down.count() > 1 { return stop_editing() }
-  @gesture = :held_back(touch_of(event))
-  if sketch.is_open { sketch.aim(touch_of(event)) }
+  @gesture = :held_back(Pointer.of(event))
+  pointer.move_to(Pointer.of(event))
 }
 
 pub fn slide(event: PointerEvent) {
   motion = @down.move(in_frame(event))
   if motion is not none { await let_through() }
-  if @gesture != :viewing { return pointer.move_to(touch_of(event)) }
+  if @gesture is :held_back(_) | :editing { return pointer.move_to(Pointer.of(event)) }
   follow(motion else return)
 }
 
@@ -58,7 +62,7 @@ pub fn lift(event: PointerEvent) {
   is_tap = @down.lift(at)
   if @gesture is :held_back(_) {
     await let_through()
-    pointer.move_to(touch_of(event))
+    pointer.move_to(Pointer.of(event))
   }
 
   if @gesture == :editing {
@@ -67,7 +71,7 @@ pub fn lift(event: PointerEvent) {
     follow(Motion { x: at.x, y: at.y, scale: if @shown.scale < most_zoom { 2.0 } else { 0.0 } })
   }
 
-  @gesture = :viewing
+  end_gesture()
 }
 
 pub fn cancel(event: PointerEvent) {
@@ -87,7 +91,12 @@ fn let_through() {
 
 fn stop_editing() {
   pointer.cancel()
-  @gesture = :viewing
+  end_gesture()
+}
+
+// Any fingers that are left only zoom and pan.
+fn end_gesture() {
+  @gesture = if @are_down { :viewing } else { :idle }
 }
 
 fn frame() -> Rect {

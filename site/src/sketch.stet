@@ -1,7 +1,8 @@
 // The outline of a new part, while it's being drawn. The job isn't touched until it's finished.
 import storage
 import ./document
-import ./editor { Touch }
+import ./editor
+import ./pointer { Pointer }
 import ./rules/job { Job }
 import ./rules/outline { Corner, Flaw, Outline }
 import ./rules/plan { Misfit, Plan }
@@ -42,20 +43,20 @@ pub fn abandon() {
   @saved.set([])
 }
 
-pub fn aim(touch: Touch) {
+pub fn aim(pointer: Pointer) {
   // Near the first corner, the pointer is taken to mean that the outline is finished.
-  if @corners.size >= 3 and Vector.of(@corners[0]).distance_to(touch.at) <= 2.0 * touch.slack {
+  if @corners.size >= 3 and Vector.of(@corners[0]).distance_to(pointer.at) <= 2.0 * pointer.slack {
     @cursor = @corners[0]
     return
   }
 
   guides = [@corners.last(), @corners.first()].filter_map(corner => corner)
-  @cursor = reshaping.lined_up(touch.at, guides, touch.slack / 2.0, step: grid)
+  @cursor = reshaping.lined_up(pointer.at, guides, pointer.slack / 2.0, step: grid)
 }
 
-pub fn press(touch: Touch) {
-  @pressing = touch.id
-  aim(touch)
+pub fn press(pointer: Pointer) {
+  @pressing = pointer.id
+  aim(pointer)
 }
 
 pub fn release(id: Int) {

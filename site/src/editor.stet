@@ -131,9 +131,11 @@ fn attempt(change: fn() -> Plan fails Misfit | Flaw | NoPlace) -> Plan? {
   }
 }
 
-pub fn apply(change: fn(Plan) -> Plan fails Misfit | Flaw | NoPlace) {
+// Makes a change as one step. It returns false, and complains, if the change can't be made.
+pub fn apply(change: fn(Plan) -> Plan fails Misfit | Flaw | NoPlace) -> ignorable Bool {
   start = document.current.plan
-  document.replace_layout(attempt(() => change(start)) else return)
+  document.replace_layout(attempt(() => change(start)) else return false)
+  true
 }
 
 // Shows a change without saving it, as while a slider is held.
@@ -213,8 +215,7 @@ pub fn mark_datum(edge: Size, datum: Datum?) { apply(layout => layout.with_datum
 // Adds a piece without a pointer, and gives it the focus so that the arrow keys can move it.
 pub fn add(kind: Kind, change: fn(Plan) -> Plan fails Misfit | Flaw | NoPlace) {
   piece = placing.next_piece(document.current.plan, kind)
-  apply(change)
-  if not @complaint.is_empty() { return }
+  if not apply(change) { return }
   @chosen = :piece(piece)
   put_down_finished_tool()
   Window.focus("board")
@@ -280,20 +281,27 @@ pub fn move_corner(index: Size, to: Point) {
 
 pub fn remove_selected() {
   cancel_drag()
-  if @selected is some(piece) { apply(layout => layout.without(piece)) }
-  if @selected_corner is some(index) { remove_corner(index) }
-  if @complaint.is_empty() { @chosen = none }
+  if @selected is some(piece) {
+    if apply(layout => layout.without(piece)) { select(none) }
+  } else if @selected_corner is some(index) {
+    remove_corner(index)
+  } else if @complaint.is_empty() {
+    // The whole part can't be removed, so it's only let go, and not while a refusal is showing.
+    select(none)
+  }
 }
 
 fn remove_corner(index: Size) {
   lost = document.layout.outline.letters_lost_with(index)
-  apply(layout => reshaping.without_corner(layout, index))
-  if @complaint.is_empty() and not lost.is_empty() { toasts.show(words.dropped_text(lost)) }
+  if not apply(layout => reshaping.without_corner(layout, index)) { return }
+  select(none)
+  if not lost.is_empty() { toasts.show(words.dropped_text(lost)) }
 }
 
 // This is how a corner is added without a pointer.
 pub fn split_after(index: Size) {
   edge = document.layout.outline.edge(index)
-  apply(layout => reshaping.with_corner_added(layout, index, (edge.from + edge.to) / 2.0))
-  if @complaint.is_empty() { @chosen = :corner(index + 1) }
+  if apply(layout => reshaping.with_corner_added(layout, index, (edge.from + edge.to) / 2.0)) {
+    select(:corner(index + 1))
+  }
 }

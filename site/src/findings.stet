@@ -2,6 +2,7 @@
 import ./document
 import ./editor
 import ./rules/dirt
+import ./rules/loads
 import ./rules/plan { Piece }
 import ./rules/review
 import ./rules/suggest
@@ -21,7 +22,7 @@ pub live is_too_close = review.is_too_close(document.layout)
 pub live is_off_datums = review.is_off_datums(document.layout)
 pub live escapes = review.escapes(document.layout)
 pub live cautions = document.shown.cautions()
-pub live shares = review.shares(document.layout)
+pub live shares = loads.shares(document.layout)
 pub live nudges = dirt.nudges(review.stop_pushes(document.layout))
 
 // The piece whose good places are shown in green.

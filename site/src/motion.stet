@@ -2,10 +2,10 @@
 import ./drawing { Arrow, Label, Part, outline_path, path_through }
 import ./rules/dirt { Gauge, Nudge }
 import ./rules/labels
+import ./rules/movement { Movement }
 import ./rules/outline { Outline }
 import ./rules/plan { Plan }
 import ./rules/plate
-import ./rules/review
 import ./rules/statics { Escape }
 import ./rules/vector { Vector }
 import ./rules/words
@@ -65,7 +65,7 @@ pub view Escaping(plan: Plan, escape: Escape, is_paused: Bool) {
       <Arrow class="drift" from={edge.to} to={edge.to + step}/>
     }
   }
-  if review.movement(escape.motion) is :turn(pivot, _) {
+  if Movement.of(escape.motion) is :turn(pivot, _) {
     <Pivot plan={plan} at={pivot} lifted={escape.lifts}/>
   }
   if escape.lifts is some(index) and plan.stops.get(index) is some(stop) {

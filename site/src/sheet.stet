@@ -9,6 +9,7 @@ import ./drawing { Fixture, Part, Plate, Points, Upright }
 import ./rules/datums
 import ./rules/dirt
 import ./rules/job { Job }
+import ./rules/loads
 import ./rules/moves
 import ./rules/plan { Piece, Plan }
 import ./rules/review
@@ -155,7 +156,7 @@ fn row_for(job: Job, piece: Piece) -> PlaceRow {
   }
 
   (head, hole) = job.plan.mounting(piece) else return row
-  share = if piece is :stop(index) { review.shares(job.plan).get(index) } else { some(1.0) }
+  share = if piece is :stop(index) { loads.shares(job.plan).get(index) } else { some(1.0) }
   PlaceRow {
     ..row,
     hole: hole.name(),

@@ -5,8 +5,8 @@ import ./editor
 import ./rules/dirt
 import ./rules/job { Job }
 import ./rules/kept { Kept }
+import ./rules/loads
 import ./rules/plan { Piece, Plan }
-import ./rules/review
 import ./rules/suggest
 import ./rules/tolerance
 import ./rules/words
@@ -52,7 +52,7 @@ view KeepBox(piece: Piece, name: Str) {
 
 view Suggestion(layout: Plan, number: Int) {
   job = document.current
-  loads = review.shares(layout).map(share => words.load_text(share * F64(job.force)))
+  amounts = loads.shares(layout).map(share => words.load_text(share * F64(job.force)))
 
   <button
     class="plain choice suggestion"
@@ -68,7 +68,7 @@ view Suggestion(layout: Plan, number: Int) {
       <HighestUsed layout={layout}/>
       if dirt.worst_gain(layout) is some(gain) { <span class="gain">{worst_shift(gain)}</span> }
       <small>"Stops in {layout.stops.map(stop => stop.hole.name()).join(", ")}"</small>
-      <small>"Loads of {loads.join(", ")}"</small>
+      <small>"Loads of {amounts.join(", ")}"</small>
       if not Job { ..job, plan: layout }.cautions().is_empty() {
         <small class="warning">"It has a caution."</small>
       }

@@ -1,4 +1,5 @@
 import ./job { Example }
+import ./loads
 import ./outline { Spot }
 import ./placing
 import ./review
@@ -10,13 +11,13 @@ const off_datums = "Fails: off its datums"
 
 fn title(plan: Plan) -> Text { words.verdict(plan).title }
 
-fn loads(plan: Plan) -> List<Text> {
-  review.shares(plan).map(share => words.load_text(share * 100.0))
+fn amounts(plan: Plan) -> List<Text> {
+  loads.shares(plan).map(share => words.load_text(share * 100.0))
 }
 
 test "the block passes on its datums, and with the letters swapped it's off them but still held" {
   right = lettered(block_clamped_at(160, -20), a: [0], b: [3])
-  expect title(right) == "Passes" and loads(right) == ["64 N", "30 N", "34 N"]
+  expect title(right) == "Passes" and amounts(right) == ["64 N", "30 N", "34 N"]
 
   swapped = lettered(right, a: [3], b: [0])
   expect words.verdict(swapped) == words.Verdict {
@@ -25,7 +26,7 @@ test "the block passes on its datums, and with the letters swapped it's off them
     detail: "Datum A has 1 stop and needs 2. Datum B has 2 stops and needs 1.",
   }
 
-  expect loads(swapped) == loads(right) and review.escapes(swapped).is_empty()
+  expect amounts(swapped) == amounts(right) and review.escapes(swapped).is_empty()
 }
 
 test "a datum that isn't marked needs no stops" {
@@ -54,7 +55,7 @@ test "the hanger is on its datums once both of its lower edges are A" {
   plan = lettered(Example.hanger.job().plan, a: [0], b: [7])
   expect title(plan) == off_datums
   both = lettered(plan, a: [2])
-  expect title(both) == "Passes" and loads(both) == ["42 N", "40 N", "57 N"]
+  expect title(both) == "Passes" and amounts(both) == ["42 N", "40 N", "57 N"]
 }
 
 // Two stops are on the bottom, which is first, and one is on the left, which is last.

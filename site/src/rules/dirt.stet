@@ -1,6 +1,7 @@
 // How far a speck of dirt on a stop shifts the measurements. A speck is tiny beside the part, so
 // the shift is in proportion to it, and everything here is for a speck whose thickness is 1.
 import ./hardware { Probe }
+import ./loads
 import ./outline { Outline }
 import ./plan { Plan }
 import ./review
@@ -21,7 +22,7 @@ pub fn nudges(stops: [StopPush]) -> List<Nudge> {
   if not statics.locates(stops) { return [] }
   List.filled_by(3, index => {
     motion = statics.lift(stops, index)
-    gap = review.speed_along(stops[index], motion)
+    gap = loads.speed_along(stops[index], motion)
     Nudge {
       slide: Vector { x: F64(motion.x), y: F64(motion.y) } / gap,
       turn: F64(motion.turn) / gap,

@@ -1,10 +1,11 @@
 // All that's saved about a part, and the examples that come with the page.
 import json { Json }
+import ./cautions { Caution }
 import ./hardware { Lean, Probe }
 import ./outline { Corner, Outline, Spot }
 import ./plan { Plan }
 import ./plate { Point, X, Y }
-import ./review { Caution }
+import ./review
 import ./seating
 import ./tolerance
 
@@ -28,7 +29,7 @@ pub fn Job.cautions(self) -> List<Caution> {
   // A layout that passes is sure to seat or says that it may not, and one that fails never does.
   claim result.has(:may_lift_off) == (review.passes(@plan) and not seating.is_sure(@plan))
 
-  review.cautions(@plan) + tolerance.cautions(@plan, @speck)
+  cautions.about_pieces(@plan) + cautions.about_dirt(@plan, @speck)
 }
 
 pub const most_earlier_jobs = 20

@@ -1,3 +1,4 @@
+import ./cautions
 import ./review
 
 test "each example has the fault that it's listed with, and no other" (example: Example) {
@@ -13,7 +14,7 @@ test "each example has the fault that it's listed with, and no other" (example: 
   })
 
   expect (if faults.is_empty() { "passes" } else { faults.join("") }) == example.fault
-  expect review.cautions(plan).is_empty()
+  expect cautions.about_pieces(plan).is_empty()
 }
 
 test "the latest 20 jobs are kept, once each, and an unchanged example isn't" {

@@ -1,6 +1,7 @@
 // Where the force arrows go, and where the labels go so as to keep clear of them.
 import ./datums
 import ./hardware { Capsule, Probe, overlap }
+import ./loads
 import ./outline { Datum, Outline }
 import ./plan { Plan }
 import ./review
@@ -10,7 +11,7 @@ import ./vector { Segment, Vector }
 // unless the part is held.
 pub fn force_arrows(plan: Plan) -> List<Segment> {
   if not review.is_held(plan) { return [] }
-  shares = review.shares(plan) + [1.0]
+  shares = loads.shares(plan) + [1.0]
   scale = 30.0 / (shares.max() else 1.0)
   heads = plan.pieces().filter_map(piece => plan.mounting(piece)).map(((head, _)) => head)
   List.filled_by(heads.size, index => {

@@ -1,6 +1,7 @@
 // Adding a piece to a plan, either where it's pointed at or wherever there's room.
 import ./datums
 import ./hardware { Lean, Probe, push_at }
+import ./loads
 import ./moves { margin_for }
 import ./outline { Datum, Spot }
 import ./plan { Misfit, Piece, Plan }
@@ -97,7 +98,7 @@ fn best_among(choices: [Lean], plan: Plan, spot: Spot) -> Lean? {
   stops = review.stop_pushes(plan)
   ranked = choices.sorted_by(lean => {
     clamp = push_at(plan.outline, spot, lean)
-    least = [0, 1, 2].map(index => review.share(stops, index, clamp)).min() else 0.0
+    least = [0, 1, 2].map(index => loads.share(stops, index, clamp)).min() else 0.0
     (-least).ordered_bits()
   })
 

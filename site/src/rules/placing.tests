@@ -1,3 +1,4 @@
+import ./cautions
 import ./outline
 import ./shapes { block, lettered, nested_block }
 
@@ -25,7 +26,7 @@ test "a stop isn't put between two points where every arm would block one of the
   // These are 11 mm to each side of the middle of the bottom edge, which is tried first.
   probes = [49, 71].map(along => Probe.on_edge(Spot { edge: 0, along }))
   plan = Plan(block(), probes: probes)
-  expect not review.cautions(plan.with_stop(0, Spot { edge: 0, along: 60 })).is_empty()
+  expect not cautions.about_pieces(plan.with_stop(0, Spot { edge: 0, along: 60 })).is_empty()
   expect added_anywhere(plan, :stop).stops[0].spot == Spot { edge: 2, along: 60 }
 }
 
@@ -39,7 +40,7 @@ test "a clamp that's put anywhere keeps out of the probe's way" {
   // This bore is beside the middle of the bottom edge, which is tried first.
   plan = Plan(block(), probes: [:bore(plate.Point { x: 168, y: 86 })])
   expect added_anywhere(plan, :clamp).clamp?.spot == Spot { edge: 2, along: 60 }
-  expect review.cautions(added_anywhere(plan, :clamp)).is_empty()
+  expect cautions.about_pieces(added_anywhere(plan, :clamp)).is_empty()
 }
 
 fn strip(bottom: plate.Y, top: plate.Y) -> Plan {
@@ -132,7 +133,7 @@ test "Add a stop finds the one gap between the points on a datum" {
   }
 
   added = added_anywhere(plan, :stop)
-  expect added.stops[0].spot.along > 70 and review.cautions(added).is_empty()
+  expect added.stops[0].spot.along > 70 and cautions.about_pieces(added).is_empty()
   full = plan.with_probe(6, :on_edge(Spot { edge: 3, along: 76 }))
   expect added_anywhere(full, :stop) fails NoPlace.none_fit(some(:b))
 }

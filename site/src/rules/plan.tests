@@ -1,9 +1,9 @@
 import json
 import random
+import ./cautions
 import ./outline
 import ./plate { Point }
 import ./reshaping
-import ./review
 import ./shapes { block, corners_at, elbow, nested_block }
 
 fn hole_names(plan: Plan) -> List<Text> { plan.stops.map(stop => stop.hole.name()) }
@@ -172,9 +172,10 @@ test "when a corner is added or removed, a piece stays on what has become of its
 test "a stop in the probe's way keeps its hole when the part is moved, until it's out of reach" {
   plan = shapes.block_with_chosen_hole()
   nudged = reshaping.with_part_shifted(plan, Vector { x: 1.0 })
-  expect hole_names(nudged) == ["G4"] and review.cautions(nudged) == [:blocks_probe(:stop(0), 0)]
+  expect hole_names(nudged) == ["G4"]
+    and cautions.about_pieces(nudged) == [:blocks_probe(:stop(0), 0)]
   raised = reshaping.with_part_shifted(plan, Vector { y: 30.0 })
-  expect hole_names(raised) == ["F5"] and review.cautions(raised).is_empty()
+  expect hole_names(raised) == ["F5"] and cautions.about_pieces(raised).is_empty()
 }
 
 // The pieces and two points are all near the block's bottom left corner, in any holes that fit.

@@ -1,18 +1,12 @@
-// Whether a plan passes, what each stop carries, and what else the inspector should know about it.
+// Whether a plan passes, however it's rounded and throughout its margin, and how the part can move
+// if it doesn't.
 import ./datums
 import ./hardware {
-  Lean, blocks, clamp_bounds, clamp_extremes, push_at, stop_bounds, stop_extremes, stop_push_at,
+  Lean, clamp_bounds, clamp_extremes, push_at, stop_bounds, stop_extremes, stop_push_at,
 }
 import ./outline { Outline, Spot }
-import ./plan { Piece, Plan }
-import ./seating
-import ./statics { Escape, Motion, Push, SmallMotion, StopPush }
-import ./vector { Vector }
-
-// These are shares of the clamp's force. Below the first, friction could keep the part from
-// seating. Above the second, the stops are wedging it.
-pub const lightest_share = 0.1
-pub const heaviest_share = 3.0
+import ./plan { Plan }
+import ./statics { Escape, Motion, Push, StopPush }
 
 pub fn stop_pushes(plan: Plan) -> List<StopPush> {
   claim never panics
@@ -41,7 +35,7 @@ pub fn Lines.hold(self) -> Bool { @clamp is some(clamp) and statics.holds(@stops
 
 // Rounding could make a layout that's just past the limit seem to hold. So if there's a way of
 // rounding its lines by which it doesn't, it's judged by that one.
-fn drawn_lines(plan: Plan) -> Lines {
+pub fn drawn_lines(plan: Plan) -> Lines {
   claim never panics
   claim result.hold() == holds_however_rounded(plan)
   claim result.stops.size == plan.stops.size and (result.clamp is none) == (plan.clamp is none)
@@ -312,72 +306,4 @@ pub fn escapes(plan: Plan) -> List<Escape> {
     plan.stops.first().map(stop => plan.outline.position(stop.spot)) else plan.outline.middle()
   lines = worst_lines(plan)
   statics.escapes(lines.stops, lines.clamp, pivot.snapped())
-}
-
-// The share of the clamp's force that each stop pushes back with, as drawn. It's negative where a
-// stop would have to pull, and there are none until the stops locate the part and there's a clamp.
-pub fn shares(plan: Plan) -> List<F64> {
-  claim never panics
-
-  lines = drawn_lines(plan)
-  clamp = lines.clamp else return []
-  if not statics.locates(lines.stops) { return [] }
-  List.filled_by(3, index => share(lines.stops, index, clamp))
-}
-
-// While the part lifts off one stop the others do no work, so that stop's work cancels the clamp's.
-pub fn share(stops: [StopPush], index: Size, clamp: Push) -> F64 {
-  motion = statics.lift(stops, index)
-  speed_along(clamp, motion) / -speed_along(stops[index], motion)
-}
-
-pub fn speed_along(push: Push, motion: SmallMotion) -> F64 {
-  F64(push.rate(motion)) / F64(push.x).hypot(F64(push.y))
-}
-
-// A motion as a person would describe it.
-pub type Movement = slide(direction: Vector) | turn(pivot: Vector, is_clockwise: Bool)
-
-pub fn movement(motion: Motion) -> Movement {
-  velocity = Vector { x: F64(motion.x), y: F64(motion.y) }
-  if motion.turn == 0 { return :slide(velocity.unit()) }
-  :turn(velocity.left() / F64(motion.turn), motion.turn < 0)
-}
-
-// Something that's worth putting right, though it doesn't stop a layout from passing.
-pub type Caution =
-  | on_rough_edge(stop: Size)
-  | blocks_probe(piece: Piece, probe: Size)
-  | barely_pressed(stop: Size)
-  | wedged(stop: Size)
-  | may_lift_off
-  | over_tolerance(probe: Size, name: Text, used: Int)
-
-// These are the ones that don't depend on the speck. `Job.cautions` has them all.
-pub fn cautions(plan: Plan) -> List<Caution> {
-  claim every caution in result { caution is not :over_tolerance(_, _, _) }
-  claim result.has(:may_lift_off) == (passes(plan) and not seating.is_sure(plan))
-
-  var found = List<Caution>()
-  for index, stop in plan.stops {
-    if plan.outline.is_rough(stop.spot.edge) { found.push(:on_rough_edge(index)) }
-  }
-
-  for piece in plan.pieces() {
-    (head, hole) = plan.mounting(piece) else continue
-    for index, probe in plan.probes {
-      if blocks(head.bolted_to(hole), probe, plan.outline) {
-        found.push(:blocks_probe(piece, index))
-      }
-    }
-  }
-
-  if not passes(plan) { return found }
-  for index, load in shares(plan) {
-    if load < lightest_share { found.push(:barely_pressed(index)) }
-    if load > heaviest_share { found.push(:wedged(index)) }
-  }
-
-  if not seating.is_sure(plan) { found.push(:may_lift_off) }
-  found
 }

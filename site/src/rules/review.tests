@@ -1,23 +1,13 @@
 import random
+import ./cautions
 import ./hardware { Head, Lean, clamp_head, stop_head }
 import ./job
+import ./movement { Movement }
 import ./outline { Spot }
 import ./plan { Misfit }
 import ./plate
-import ./shapes { elbow, nested_block }
-
-// The top edge runs from right to left, so a spot at 20 is at (200, 160).
-fn clamped(along: Size, lean: Lean) -> Plan {
-  nested_block().with_clamp(Spot { edge: 2, along }, lean)
-}
-
-test "the stops share the clamp's force as the lever rule says" {
-  // The clamp pushes 0.707 left and 0.707 down. Moments about (130, 130) give the second stop
-  // 0.707 * (70 - 30) / 60, and the first has the rest.
-  expect passes(clamped(20, -45))
-  expect shares(clamped(20, -45)).map(load => load.to_fixed(3)) == ["0.236", "0.471", "0.707"]
-  expect cautions(clamped(20, -45)).is_empty()
-}
+import ./shapes { clamped }
+import ./vector { Vector }
 
 test "a clamp whose line goes exactly through a pivot fails, and it takes 4 mm more to pass" {
   expect not passes(clamped(60, -45))
@@ -25,75 +15,13 @@ test "a clamp whose line goes exactly through a pivot fails, and it takes 4 mm m
   expect [60, 59, 57].map(along => is_too_close(clamped(along, -45))) == [false, true, true]
 
   // The margin takes up 1 + 30.5 * tan 47 - 30 = 3.7 mm.
-  expect passes(clamped(56, -45)) and cautions(clamped(56, -45)) == [:barely_pressed(1)]
+  expect passes(clamped(56, -45))
+    and cautions.about_pieces(clamped(56, -45)) == [:barely_pressed(1)]
 }
 
 test "the part lifts off a stop by turning about where the other two stops' lines meet" {
   [escape] = escapes(clamped(80, -45)) else panic("There should be one.")
-  expect movement(escape.motion) == :turn(Vector { x: 130.0, y: 130.0 }, false)
-}
-
-test "stops that are close together are wedged by a clamp that's far off" {
-  plan = Plan(shapes.block())
-    .with_stop(0, Spot { edge: 0, along: 50 })
-    .with_stop(1, Spot { edge: 2, along: 60 })
-    .with_stop(2, Spot { edge: 3, along: 75 })
-    .with_clamp(Spot { edge: 1, along: 75 }, 0)
-
-  // The clamp and the third stop are 70 apart, and the two that resist them are 10 apart.
-  expect shares(plan).map(load => load.to_fixed(1)) == ["7.0", "7.0", "1.0"]
-  expect cautions(plan) == [:wedged(0), :wedged(1), :may_lift_off]
-}
-
-test "a stop on a rough edge, and one in the probe's way, are pointed out" {
-  plan = nested_block(rough: [3]).with_probe(0, :on_edge(Spot { edge: 0, along: 92 }))
-  expect cautions(plan) == [:on_rough_edge(2), :blocks_probe(:stop(1), 0)]
-}
-
-type Edge = Int where 0 <= it < 6
-type Percent = Int where 10 <= it <= 90
-
-test "the shares balance the clamp, and it holds as drawn if they all push" (
-  places: [(Edge, Percent); 4],
-  lean: Lean,
-) {
-  part = elbow().with_corner_moved(2, plate.Point { x: 223, y: 117 })
-  spots = places.map(((edge, percent)) => Spot {
-    edge,
-    along: part.edge(edge).length().to_int_clamped(0, 400) * percent / 100,
-  })
-
-  plan = Plan(part)
-      .with_stop(0, spots[0])
-      .with_stop(1, spots[1])
-      .with_stop(2, spots[2])
-      .with_clamp(spots[3], lean) catch _ {
-    return
-  }
-
-  loads = shares(plan)
-  expect (passes(plan) or is_too_close(plan)) == (loads.size == 3 and loads.all(load => load > 0.0))
-  if loads.is_empty() { return }
-
-  var force = Vector {}, moment = 0.0
-  for index, load in loads + [1.0] {
-    (head, _) = plan.mounting(plan.pieces()[index]) else panic("It was placed.")
-    force += head.aim * load
-    moment += head.tip.cross(head.aim) * load
-  }
-
-  size = 1.0 + loads.sum(load => load.abs())
-  expect force.length() < 0.0001 * size and moment.abs() < 0.03 * size
-}
-
-test "the largest numbers, from the plate's far corner, still give the lever rule's loads" {
-  // The block is moved by (90, 55), which leaves just room for the clamp's hole.
-  plan = Plan(outline.Outline(shapes.corners_at([(190, 135), (310, 135), (310, 215), (190, 215)])))
-    .with_stop(0, Spot { edge: 0, along: 30 })
-    .with_stop(1, Spot { edge: 0, along: 90 })
-    .with_stop(2, Spot { edge: 3, along: 30 })
-    .with_clamp(Spot { edge: 2, along: 20 }, -45)
-  expect shares(plan).map(load => load.to_fixed(3)) == ["0.236", "0.471", "0.707"]
+  expect Movement.of(escape.motion) == :turn(Vector { x: 130.0, y: 130.0 }, false)
 }
 
 test "stops whose lines meet in a point fail, even on chamfers of different lengths" {
@@ -110,22 +38,6 @@ test "stops whose lines meet in a point fail, even on chamfers of different leng
       .with_stop(2, Spot { edge: 3, along: 10 })
     expect escapes(plan).map(escape => (escape.lifts, escape.motion.turn != 0)) == [(none, true)]
   }
-}
-
-test "a load is cautioned about below a tenth of the clamp's force, and above three times it" {
-  // The second stop carries 0.707 * 9 / 60, and then 0.707 * 8 / 60.
-  expect cautions(clamped(51, -45)).is_empty()
-  expect cautions(clamped(52, -45)) == [:barely_pressed(1)]
-
-  // The clamp is 29 and then 31 from the third stop's line, and the other two are 10 apart. Set
-  // inward, their pins can be 85.7 apart, and the part needs 86 to go between them.
-  stops = Plan(shapes.block())
-    .with_stop(0, Spot { edge: 0, along: 50 })
-    .with_stop(1, Spot { edge: 2, along: 60 })
-    .with_stop(2, Spot { edge: 3, along: 75 })
-  expect cautions(stops.with_clamp(Spot { edge: 1, along: 34 }, 0)) == [:may_lift_off]
-  expect cautions(stops.with_clamp(Spot { edge: 1, along: 36 }, 0))
-    == [:wedged(0), :wedged(1), :may_lift_off]
 }
 
 fn laid_out(part: outline.Outline, spots: [Spot], lean: Lean) -> Plan {

@@ -5,6 +5,7 @@ import ./datums
 import ./dirt { Gauge, Nudge }
 import ./hardware { Head, Lean, blocks }
 import ./job { Microns }
+import ./loads { heaviest_share, lightest_share }
 import ./outline { Datum, Outline, Spot }
 import ./placing
 import ./plan { Misfit, Piece, Plan, corner_margin }
@@ -35,10 +36,10 @@ data ClampPlace { spot: Spot, lean: Lean, head: Head }
 
 // The shares of the clamp's force that every stop's load has to be between. Even loads are well
 // inside the limits at which a review warns, and fair ones are just inside them.
-table Loads | least: F64                   | most: F64 {
-  even      | 2.0 * review.lightest_share  | 0.7 * review.heaviest_share
-  fair      | 1.05 * review.lightest_share | 0.95 * review.heaviest_share
-  uneven    | 0.0                          | F64.infinity()
+table Loads | least: F64            | most: F64 {
+  even      | 2.0 * lightest_share  | 0.7 * heaviest_share
+  fair      | 1.05 * lightest_share | 0.95 * heaviest_share
+  uneven    | 0.0                   | F64.infinity()
 }
 
 // The best layouts that `accepts` agrees to, each on a different set of edges. The pieces that

@@ -31,6 +31,12 @@ pub fn nested_block(rough: [Int] = []) -> Plan {
     .with_stop(2, Spot { edge: 3, along: 30 })
 }
 
+// The nested block, with the clamp on its top edge. That runs from right to left, so a spot at 20
+// is at (200, 160).
+pub fn clamped(along: Size, lean: Lean) -> Plan {
+  nested_block().with_clamp(Spot { edge: 2, along }, lean)
+}
+
 // The block, with a stop at (120, 80) that's bolted to G4, in the way of a point at (135, 80).
 pub fn block_with_chosen_hole() -> Plan {
   Plan(block(), probes: [:on_edge(Spot { edge: 0, along: 35 })])

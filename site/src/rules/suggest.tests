@@ -1,4 +1,5 @@
 import ./callout { Callout }
+import ./cautions
 import ./dirt
 import ./hardware { Probe }
 import ./job { Example }
@@ -20,7 +21,7 @@ test "the first suggestion is disturbed less than stops that are placed close to
   found = suggested(plan)
   expect found.size == 3
   expect worst_shift(found[0]) <= 1.001 and worst_shift(plan) > 1.3
-  expect found.all(layout => review.cautions(layout).is_empty())
+  expect found.all(layout => cautions.about_pieces(layout).is_empty())
 }
 
 test "the suggestions come in order of their worst shift, each on its own set of edges" {
@@ -47,7 +48,7 @@ test "a clamp that's kept stays in its hole, even if another would be out of the
     .with_probe(0, :on_edge(Spot { edge: 1, along: 70 }))
   found = suggested(plan, [:clamp])
   expect not found.is_empty() and found.all(layout => layout.clamp == plan.clamp)
-  expect review.cautions(found[0]).has(:blocks_probe(:clamp, 0))
+  expect cautions.about_pieces(found[0]).has(:blocks_probe(:clamp, 0))
 }
 
 test "nothing is suggested if the smooth edges can't locate the part" {
@@ -135,7 +136,7 @@ test "the green is just the places that pass, with no caution about where that p
 }
 
 fn passes_quietly(layout: Plan, piece: Piece) -> Bool {
-  passes(layout) and not review.cautions(layout).any(caution => match caution {
+  passes(layout) and not cautions.about_pieces(layout).any(caution => match caution {
     :on_rough_edge(stop) => piece == :stop(stop)
     :blocks_probe(blocker, _) => piece == blocker
     else => false
@@ -147,7 +148,7 @@ test "layouts with a lightly pressed stop are offered when there are no others" 
   plan = Plan(block(rough: [1, 2])).with_clamp(Spot { edge: 2, along: 60 }, -5)
   found = suggested(plan, [:clamp])
   expect not found.is_empty()
-    and found.all(layout => review.cautions(layout).any(it => it is :barely_pressed(_)))
+    and found.all(layout => cautions.about_pieces(layout).any(it => it is :barely_pressed(_)))
 }
 
 // The block, with its top right corner cut off by a chamfer, which is edge 2.
@@ -219,7 +220,7 @@ test "if the textbook layout passes with no caution as drawn, something is sugge
         continue
       }
 
-      if not passes(textbook) or review.cautions(textbook).any(it => it != :may_lift_off) {
+      if not passes(textbook) or cautions.about_pieces(textbook).any(it => it != :may_lift_off) {
         continue
       }
 

@@ -1,9 +1,9 @@
 // How much of each point's tolerance a speck of dirt would use.
 import ./callout { Callout, Tolerance }
+import ./cautions
 import ./dirt { Effect }
 import ./job { Microns }
 import ./plan { Plan }
-import ./review { Caution }
 
 // Dirt may use this percentage of a tolerance at most.
 pub const most_used = 25
@@ -43,37 +43,13 @@ pub fn highest_used(plan: Plan, speck: Microns) -> Int? {
 
 pub fn is_over(figure: Int?) -> Bool { figure is some(percent) and percent > most_used }
 
-pub fn cautions(plan: Plan, speck: Microns) -> List<Caution> {
-  claim every index, figure in used(plan, speck) {
-    if figure is some(percent) and percent > 25 {
-      result.has(:over_tolerance(index, plan.callouts[index].name, percent))
-    }
-  }
-
-  claim every caution in result {
-    caution is :over_tolerance(index, _, percent)
-      and percent > 25
-      and index < used(plan, speck).size
-      and used(plan, speck)[index] == percent
-  }
-
-  var found = List<Caution>()
-  for index, figure in used(plan, speck) {
-    if figure is some(percent) and percent > most_used {
-      found.push(:over_tolerance(index, plan.callouts[index].name, percent))
-    }
-  }
-
-  found
-}
-
 pub type Allowance = up_to(Microns) | no_speck
 
 // The largest speck at which no point is over. It's none if there are no Used figures.
 pub fn allowance(plan: Plan) -> Allowance? {
   claim (result is none) == every figure in used(plan, 1) { figure is none }
   claim if result is some(:up_to(largest)) {
-    cautions(plan, largest).is_empty() and every speck: Microns {
+    cautions.about_dirt(plan, largest).is_empty() and every speck: Microns {
       if speck > largest { used(plan, speck).any(is_over) }
     }
   }

@@ -4,6 +4,7 @@ import ./plate { Point }
 import ./shapes { toleranced_block }
 import ./suggest
 import ./words
+import ./review
 
 fn said(plan: Plan, speck: Microns = 50) -> List<Text> {
   Job { name: "", plan, speck }.cautions().map(words.caution_text)
@@ -89,7 +90,7 @@ test "the figures, the cautions and the largest speck agree with working them ou
     .with_probe(1, :bore(Point { x: bore.0, y: bore.1 }))
   figures = [0, 1].map(index => used_by_hand(plan, index, speck))
   expect used(plan, speck) == [figures[0], figures[1]]
-  expect cautions(plan, speck).size == figures.count(percent => percent > 25)
+  expect cautions.about_dirt(plan, speck).size == figures.count(percent => percent > 25)
   expect (allowance(plan) is some(:up_to(largest)) and speck <= largest)
     == figures.all(percent => percent <= 25)
 }

@@ -1,11 +1,13 @@
 // What the page says about a plan.
+import ./cautions { Caution }
 import ./datums
 import ./hardware { Probe }
 import ./kept { Kept }
+import ./movement { Movement }
 import ./outline { Datum, Flaw }
 import ./placing { NoPlace }
 import ./plan { Misfit, Piece, Plan }
-import ./review { Caution }
+import ./review
 import ./seating
 import ./statics { Escape }
 import ./suggest
@@ -134,7 +136,7 @@ pub fn escape_title(escape: Escape) -> Text {
 pub fn goes_both_ways(escape: Escape) -> Bool { escape.lifts is none and not escape.is_driven }
 
 pub fn escape_detail(escape: Escape) -> Text {
-  way = match review.movement(escape.motion) {
+  way = match Movement.of(escape.motion) {
     :slide(direction) if goes_both_ways(escape) => "{heading(direction)} or {heading(-direction)}"
     :slide(direction) => heading(direction)
     :turn(pivot, _) if goes_both_ways(escape) => "either way about {position(pivot)}"

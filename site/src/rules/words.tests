@@ -1,5 +1,6 @@
 import ./hardware { Lean }
 import ./job
+import ./loads
 import ./outline { Spot }
 import ./plate
 import ./shapes { block, nested_block }
@@ -101,8 +102,8 @@ test "a lean has to be over 2 degrees inside the limit" {
   expect title_at(160, each(-3, -41)) == "Passes"
 
   slight = shapes.block_clamped_at(160, -3)
-  expect review.shares(slight).map(share => load_text(share * 100.0)) == ["53 N", "47 N", "5 N"]
-  expect review.cautions(slight) == [:barely_pressed(2)]
+  expect loads.shares(slight).map(share => load_text(share * 100.0)) == ["53 N", "47 N", "5 N"]
+  expect cautions.about_pieces(slight) == [:barely_pressed(2)]
 }
 
 test "the clamp has to be far enough along its edge from each limit" {
@@ -122,7 +123,7 @@ test "stops whose lines very nearly meet are too close to the limit, however har
     .with_stop(1, Spot { edge: 0, along: 48 })
     .with_stop(2, Spot { edge: 8, along: 21 })
     .with_clamp(Spot { edge: 3, along: 44 }, 0)
-  expect verdict(plan).title == too_close and review.shares(plan)[0] > 2000.0
+  expect verdict(plan).title == too_close and loads.shares(plan)[0] > 2000.0
 }
 
 fn nothing_found(plan: Plan, ticked: [Piece]) -> Text { nothing_found_text(Kept.of(plan, ticked)) }

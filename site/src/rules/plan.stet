@@ -213,7 +213,7 @@ pub fn Plan.holes_for(self, piece: Piece, head: Head) -> List<Hole> {
 
 // A hole that leaves the probe's way clear comes first. Next is the one that the piece is in, and
 // then the one that's most nearly straight behind it.
-fn Plan.ranked_holes(self, piece: Piece, head: Head, present: Hole?) -> List<Hole> {
+pub fn Plan.ranked_holes(self, piece: Piece, head: Head, present: Hole?) -> List<Hole> {
   behind = head.joint - head.aim * 15.0
   @holes_for(piece, head).sorted_by(
     hole => (
@@ -319,110 +319,6 @@ pub fn Plan.without(self, piece: Piece) -> Plan {
   }
 
   Plan(@outline, stops, clamp, probes, callouts)
-}
-
-// Changes the part's shape, and has each piece follow its edge. `shift` is how far the part as a
-// whole has moved.
-pub fn Plan.with_outline(self, outline: Outline, shift: Vector = Vector {}) -> Plan {
-  claim if succeeds { result.outline == outline and result.callouts == @callouts }
-
-  // If the pieces can all be in their new places and their old holes, then they are.
-  claim if succeeds {
-    every other: Plan {
-      if has_same_places(other, result) and has_same_holes(other, self) {
-        has_same_holes(result, self)
-      }
-    }
-  }
-
-  probes = @probes.map(probe => match probe {
-    :on_edge(spot) => Probe.on_edge(@follow(spot, outline, shift, margin: 1))
-    :bore(center) => Probe.bore((Vector.of(center) + shift).snapped())
-  })
-
-  stops =
-    @stops.map(stop => Stop { ..stop, spot: @follow(stop.spot, outline, shift, corner_margin) })
-  clamp = @clamp.map(it => Clamp { ..it, spot: @follow(it.spot, outline, shift, corner_margin) })
-
-  // Such a plan has just these pieces, so they aren't refused.
-  prove every other: Plan {
-    if other.stops.size == stops.size
-        and (every index, stop in other.stops { stop.spot == stops[index].spot })
-        and has_same_holes(other, self) {
-      identical(other.stops, stops)
-    }
-  }
-
-  Plan(outline, stops, clamp, probes, @callouts) catch Misfit(_) {
-    rebolted(Plan(outline, probes: probes, callouts: @callouts), stops, clamp)
-  }
-}
-
-// Puts the pieces round a bare part, with as few as possible in other holes than their own.
-fn rebolted(bare: Plan, stops: [Stop], clamp: Clamp?) -> Plan {
-  holes = holes_with_fewest_changes(bare, stops, clamp)
-  Plan(
-    bare.outline,
-    List.filled_by(stops.size, index => Stop { ..stops[index], hole: holes[index] }),
-    clamp.map(it => Clamp { ..it, hole: holes[stops.size] }),
-    bare.probes,
-    bare.callouts,
-  )
-}
-
-// Holes for the first few pieces, and the room that those pieces take when they're bolted there.
-data Bolting { holes: List<Hole> = [], taken: List<Capsule> = [], changes: Int = 0 }
-
-// A hole for each stop, and then the clamp. Where there's a choice, an earlier piece picks first.
-fn holes_with_fewest_changes(bare: Plan, stops: [Stop], clamp: Clamp?) -> List<Hole> {
-  var mountings =
-    List.filled_by(stops.size, i => (Piece.stop(i), stops[i].head(bare.outline), stops[i].hole))
-  if clamp is some(it) { mountings.push((:clamp, it.head(bare.outline), it.hole)) }
-
-  // An arm reaches only a few holes, so every way can be tried.
-  var ways: List<Bolting> = [Bolting {}]
-  for (piece, head, own) in mountings {
-    holes = bare.ranked_holes(piece, head, own).sorted_by(hole => hole != own)
-    ways = ways.flat_map(way => holes.filter_map(hole => way.with_piece(head, hole, own)))
-    if ways.is_empty() { fail Misfit.no_room(piece) }
-  }
-
-  ways.min_by(way => way.changes)?.holes else panic("Each piece has been left a way.")
-}
-
-fn Bolting.with_piece(self, head: Head, hole: Hole, own: Hole) -> Bolting? {
-  footprint = head.bolted_to(hole)
-  if overlap(footprint, @taken) { return none }
-  changes = if hole == own { @changes } else { @changes + 1 }
-  Bolting { holes: @holes + [hole], taken: @taken + footprint, changes }
-}
-
-spec fn has_same_places(plan: Plan, other: Plan) -> Bool {
-  plan.outline == other.outline
-    and plan.stops.size == other.stops.size
-    and (every index, stop in plan.stops { stop.spot == other.stops[index].spot })
-    and plan.clamp?.spot == other.clamp?.spot
-    and plan.clamp?.lean == other.clamp?.lean
-}
-
-spec fn has_same_holes(plan: Plan, other: Plan) -> Bool {
-  plan.stops.size == other.stops.size
-    and (every index, stop in plan.stops { stop.hole == other.stops[index].hole })
-    and plan.clamp?.hole == other.clamp?.hole
-}
-
-fn Plan.follow(self, spot: Spot, outline: Outline, shift: Vector, margin: Size) -> Spot {
-  at = @outline.position(spot) + shift
-  if outline.edge_count() == @outline.edge_count() { return outline.spot_on(spot.edge, at, margin) }
-
-  // Adding or removing a corner gives the edges new numbers, but each keeps at least one of its
-  // ends.
-  was = @outline.edge(spot.edge)
-  edge = List
-    .filled_by(outline.edge_count(), edge => edge)
-    .filter(edge => outline.edge(edge).from == was.from or outline.edge(edge).to == was.to)
-    .min_by(edge => outline.edge(edge).distance_to(at).ordered_bits())
-  outline.spot_on(edge else panic("Corners come and go one at a time."), at, margin)
 }
 
 // Marking an edge moves nothing.

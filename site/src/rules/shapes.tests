@@ -66,6 +66,8 @@ pub fn without_stops(plan: Plan) -> Plan {
   plan.with_stops([]) else panic("Taking the stops away leaves room.")
 }
 
+pub fn hole_names(plan: Plan) -> List<Text> { plan.stops.map(stop => stop.hole.name()) }
+
 // Marks some edges as datum A, and some as B.
 pub fn lettered(take plan: Plan, a: [Size] = [], b: [Size] = []) -> Plan {
   for edge in a { plan = plan.with_datum(edge, :a) }

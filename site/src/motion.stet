@@ -16,14 +16,16 @@ const travel = 9.0
 // The sums only say how a motion starts, so even a small part is only turned a little.
 const widest_turn = 0.12
 
-pub fn furthest_corner(nudge: Nudge, outline: Outline) -> F64 {
-  outline.edges().map(edge => nudge.at(edge.from).length()).max() else 0.0
+// The most that a nudge may be scaled by, to stay within both of those.
+fn largest_scale(nudge: Nudge, outline: Outline) -> F64 {
+  fastest = outline.edges().map(edge => nudge.at(edge.from).length()).max() else 0.0
+  min(travel / fastest, widest_turn / nudge.turn.abs())
 }
 
 fn nudge_for(escape: Escape, outline: Outline) -> Nudge {
   motion = escape.motion
   nudge = Nudge { slide: Vector { x: F64(motion.x), y: F64(motion.y) }, turn: F64(motion.turn) }
-  nudge.scaled(min(travel / furthest_corner(nudge, outline), widest_turn / nudge.turn.abs()))
+  nudge.scaled(largest_scale(nudge, outline))
 }
 
 // The part, with a dashed line where it should be. The style sheet moves it by the nudge.
@@ -99,8 +101,7 @@ pub view Forces(plan: Plan) {
 // The part held off one stop by a speck, with an arrow for what the probe would see at each point.
 pub view Speck(plan: Plan, stop: Size, nudge: Nudge, microns: Int) {
   // The speck is drawn 4 mm thick, unless that would throw the part too far.
-  thickness =
-    min(4.0, min(travel / furthest_corner(nudge, plan.outline), widest_turn / nudge.turn.abs()))
+  thickness = min(4.0, largest_scale(nudge, plan.outline))
   head = (plan.stops.get(stop) else return).head(plan.outline)
   center = head.tip + head.aim * (thickness / 2.0)
 

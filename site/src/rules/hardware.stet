@@ -61,8 +61,7 @@ pub fn stop_head(outline: Outline, spot: Spot) -> Head {
 }
 
 pub fn clamp_head(outline: Outline, spot: Spot, lean: Lean) -> Head {
-  (tip, inward, angle) = (outline.position(spot), outline.inward(spot.edge), F64(lean).to_radians())
-  aim = inward * angle.cos() + inward.left() * angle.sin()
+  (tip, aim) = (outline.position(spot), outline.inward(spot.edge).turned(F64(lean).to_radians()))
   joint = tip - aim * plunger_length
   nose = capsule(tip - aim * 2.0, tip - aim * 8.0, 2.0)
   Head { edge: spot.edge, tip, aim, joint, shapes: [nose, capsule(tip - aim * 9.0, joint, 4.5)] }

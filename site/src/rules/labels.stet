@@ -47,7 +47,7 @@ fn place_round(probe: Probe, outline: Outline, ring: Int) -> List<Vector> {
   if ring == 0 { return [at + usual] }
   List.filled_by(16, index => {
     angle = (22.5 * F64(if index % 2 == 0 { index / 2 } else { -(index + 1) / 2 })).to_radians()
-    at + (usual * angle.cos() + usual.left() * angle.sin()).unit() * (6.0 + 4.0 * F64(ring))
+    at + usual.turned(angle).unit() * (6.0 + 4.0 * F64(ring))
   })
 }
 

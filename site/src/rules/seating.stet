@@ -51,20 +51,15 @@ fn clamp_settings(plan: Plan) -> List<Line> {
   (head, edge) = (clamp.head(plan.outline), plan.outline.edge(clamp.spot.edge))
   tip_errors.flat_map(along => [-push_error, push_error].map(degrees => Line {
     through: head.tip + edge.direction() * along,
-    aim: turned(head.aim, degrees.to_radians()),
+    aim: head.aim.turned(degrees.to_radians()),
   }))
-}
-
-// The angle is counterclockwise, in radians.
-fn turned(vector: Vector, angle: F64) -> Vector {
-  vector * angle.cos() + vector.left() * angle.sin()
 }
 
 fn Pin.inward(self) -> Vector { @edge.direction().left() }
 
 // How far inward the edge would have to move to touch the pin, once it's turned about the origin.
 fn Pin.overlap(self, turn: F64) -> F64 {
-  @inward().dot(turned(@center, -turn) - @edge.from) + pin_radius
+  @inward().dot(@center.turned(-turn) - @edge.from) + pin_radius
 }
 
 // Each pin's push, once the part has turned and slid to touch all three. It's none if the part
@@ -93,11 +88,11 @@ fn seated(pins: [Pin]) -> List<Line>? {
     (one.inward() * other.overlap(turn) - other.inward() * one.overlap(turn)).left() / weights[last]
 
   for pin in pins {
-    along = (turned(pin.center, -turn) - slide - pin.edge.from).dot(pin.edge.direction())
+    along = (pin.center.turned(-turn) - slide - pin.edge.from).dot(pin.edge.direction())
     if not (0.0 <= along <= pin.edge.length()) { return none }
   }
 
-  pins.map(pin => Line { through: pin.center, aim: turned(pin.inward(), turn) })
+  pins.map(pin => Line { through: pin.center, aim: pin.inward().turned(turn) })
 }
 
 // Each stop's share of the clamp's force comes from Cramer's rule.

@@ -14,6 +14,9 @@ pub fn Vector.degrees(self) -> F64 { @y.atan2(@x).to_degrees() }
 // A quarter turn counterclockwise.
 pub fn Vector.left(self) -> Vector { Vector { x: -@y, y: @x } }
 
+// The angle is counterclockwise, in radians.
+pub fn Vector.turned(self, angle: F64) -> Vector { self * angle.cos() + @left() * angle.sin() }
+
 // A vector of zero has no direction, and stays zero.
 pub fn Vector.unit(self) -> Vector {
   if @length() == 0.0 { self } else { self / @length() }

@@ -27,3 +27,9 @@ test "the gap between two segments is what walking along both finds" (
 }
 
 expect Vector { x: 12.6, y: -40.0 }.snapped(step: 5.0) == Point { x: 15, y: 0 }
+
+test "a vector is turned counterclockwise, and keeps its length" {
+  (degrees, x, y) = each((0.0, 4.0, 3.0), (90.0, -3.0, 4.0), (-30.0, 4.964, 0.598))
+  turned = Vector { x: 4.0, y: 3.0 }.turned(degrees.to_radians())
+  expect (turned.x.round_to(3), turned.y.round_to(3)) == (x, y)
+}

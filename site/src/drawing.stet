@@ -16,9 +16,7 @@ pub const whole_plate: Text = "{-margin} {-margin} {width} {height}"
 // A view box round just the part and its bolts.
 pub fn close_up(plan: Plan) -> Text {
   bounds = plan.outline.bounds()
-  bolts = plan.pieces()
-    .filter_map(piece => plan.mounting(piece))
-    .map(((_, hole)) => Vector.of(hole.center()))
+  bolts = plan.mountings().map(mounting => Vector.of(mounting.hole.center()))
   box = Segment.around(bolts + [bounds.from, bounds.to])
   size = box.to - box.from + 2.0 * margin
   "{box.from.x - margin} {F64(plate.height) - box.to.y - margin} {size.x} {size.y}"

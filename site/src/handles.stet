@@ -12,7 +12,7 @@ import ./rules/words
 pub view PieceHandles(plan: Plan) {
   for piece in plan.pieces() key words.name_of(piece) {
     tip = moves.position_of(plan, piece)
-    points = plan.mounting(piece).map(((head, hole)) => [tip, head.joint, Vector.of(hole.center())])
+    points = plan.mounting(piece).map(it => [tip, it.head.joint, Vector.of(it.hole.center())])
       else [tip, tip, tip]
     <path
       class="handle"

@@ -6,12 +6,12 @@ import ./document
 import ./editor
 import ./number_field { NumberField }
 import ./rules/callout { Callout, Name, longest_name }
-import ./rules/hardware { Clamp, Head }
+import ./rules/hardware { Clamp }
 import ./rules/moves
 import ./rules/outline { Datum }
 import ./rules/placing
-import ./rules/plan { Piece }
-import ./rules/plate { Hole, Point }
+import ./rules/plan { Mounting, Piece }
+import ./rules/plate { Point }
 import ./rules/vector { Vector }
 import ./rules/words
 import ./sketch
@@ -123,9 +123,7 @@ view PieceFields(piece: Piece) {
   }
   if piece is :probe(index) { <CalloutFields index={index}/> }
   if piece == :clamp and document.layout.clamp is some(clamp) { <LeanField clamp={clamp}/> }
-  if document.layout.mounting(piece) is some((head, hole)) {
-    <HoleField piece={piece} head={head} hole={hole}/>
-  }
+  if document.layout.mounting(piece) is some(mounting) { <HoleField mounting={mounting}/> }
   <RemoveButton/>
 }
 
@@ -205,17 +203,17 @@ view LeanField(clamp: Clamp) {
   </button>
 }
 
-view HoleField(piece: Piece, head: Head, hole: Hole) {
-  live free = document.layout.holes_for(piece, head)
+view HoleField(mounting: Mounting) {
+  live free = document.layout.holes_for(mounting.piece, mounting.head)
 
   fn bolt_to(name: Str) {
     chosen = @free.first_where(other => other.name() == name) else return
-    editor.apply(layout => layout.with_hole(piece, chosen))
+    editor.apply(layout => layout.with_hole(mounting.piece, chosen))
   }
 
   <label class="setting">
     "Hole"
-    <select value={hole.name()} on.change={bolt_to(value)}>
+    <select value={mounting.hole.name()} on.change={bolt_to(value)}>
       for other in @free key other.name() { <option value={other.name()}>{other.name()}</option> }
     </select>
   </label>

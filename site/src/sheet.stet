@@ -11,7 +11,7 @@ import ./rules/dirt
 import ./rules/job { Job }
 import ./rules/loads
 import ./rules/moves
-import ./rules/plan { Piece, Plan }
+import ./rules/plan { Mounting, Piece, Plan }
 import ./rules/review
 import ./rules/seating
 import ./rules/vector { Vector }
@@ -155,7 +155,7 @@ fn row_for(job: Job, piece: Piece) -> PlaceRow {
     y: words.figure(at.y, places: 1),
   }
 
-  (head, hole) = job.plan.mounting(piece) else return row
+  Mounting { head, hole, .. } = job.plan.mounting(piece) else return row
   share = if piece is :stop(index) { loads.shares(job.plan).get(index) } else { some(1.0) }
   PlaceRow {
     ..row,

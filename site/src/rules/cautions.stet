@@ -26,11 +26,10 @@ pub fn about_pieces(plan: Plan) -> List<Caution> {
     if plan.outline.is_rough(stop.spot.edge) { found.push(:on_rough_edge(index)) }
   }
 
-  for piece in plan.pieces() {
-    (head, hole) = plan.mounting(piece) else continue
+  for mounting in plan.mountings() {
     for index, probe in plan.probes {
-      if blocks(head.bolted_to(hole), probe, plan.outline) {
-        found.push(:blocks_probe(piece, index))
+      if blocks(mounting.footprint(), probe, plan.outline) {
+        found.push(:blocks_probe(mounting.piece, index))
       }
     }
   }

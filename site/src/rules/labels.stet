@@ -13,7 +13,7 @@ pub fn force_arrows(plan: Plan) -> List<Segment> {
   if not review.is_held(plan) { return [] }
   shares = loads.shares(plan) + [1.0]
   scale = 30.0 / (shares.max() else 1.0)
-  heads = plan.pieces().filter_map(piece => plan.mounting(piece)).map(((head, _)) => head)
+  heads = plan.mountings().map(mounting => mounting.head)
   List.filled_by(heads.size, index => {
     head = heads[index]
     Segment { from: head.tip, to: head.tip + head.aim * (4.0 + shares[index] * scale) }
@@ -110,8 +110,6 @@ fn arrow_rooms(plan: Plan) -> List<Capsule> {
 // The edges, the pieces and the points.
 fn drawn_rooms(plan: Plan) -> List<Capsule> {
   plan.outline.edges().map(spine => Capsule { spine, radius: 0.0 })
-    + plan.pieces()
-      .filter_map(piece => plan.mounting(piece))
-      .flat_map(((head, hole)) => head.bolted_to(hole))
+    + plan.mountings().flat_map(mounting => mounting.footprint())
     + plan.probes.map(probe => Capsule { ..probe.path(plan.outline), radius: hardware.bore_radius })
 }

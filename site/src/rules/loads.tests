@@ -41,7 +41,7 @@ test "the shares balance the clamp, and it holds as drawn if they all push" (
 
   var force = Vector {}, moment = 0.0
   for index, load in loads + [1.0] {
-    (head, _) = plan.mounting(plan.pieces()[index]) else panic("It was placed.")
+    head = plan.mountings()[index].head
     force += head.aim * load
     moment += head.tip.cross(head.aim) * load
   }

@@ -18,7 +18,7 @@ pub fn piece_at(plan: Plan, point: Vector, slack: F64) -> Piece? {
 
 fn distance_to(plan: Plan, piece: Piece, point: Vector) -> F64 {
   shapes = match (piece, plan.mounting(piece)) {
-    (_, some((head, hole))) => head.bolted_to(hole)
+    (_, some(mounting)) => mounting.footprint()
     (:probe(index), _) => [
       hardware.Capsule { ..plan.probes[index].path(plan.outline), radius: 3.0 },
     ]

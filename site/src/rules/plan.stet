@@ -211,13 +211,26 @@ pub fn Plan.holes_for(self, piece: Piece, head: Head) -> List<Hole> {
   plate.holes.filter(hole => head.reaches(hole) and has_room(head, hole, @outline, taken))
 }
 
+// Whether a piece that takes up this room would be in the probe's way to any point.
+pub fn Plan.blocks_any_probe(self, footprint: [Capsule]) -> Bool {
+  claim result == not leaves_probe_room(footprint, self)
+
+  @probes.any(probe => blocks(footprint, probe, @outline))
+}
+
+pub spec fn leaves_probe_room(footprint: [Capsule], plan: Plan) -> Bool {
+  every probe in plan.probes {
+    every shape in footprint { hardware.are_apart(shape, probe.path(plan.outline)) }
+  }
+}
+
 // A hole that leaves the probe's way clear comes first. Next is the one that the piece is in, and
 // then the one that's most nearly straight behind it.
 pub fn Plan.ranked_holes(self, piece: Piece, head: Head, present: Hole?) -> List<Hole> {
   behind = head.joint - head.aim * 15.0
   @holes_for(piece, head).sorted_by(
     hole => (
-      @probes.any(probe => blocks(head.bolted_to(hole), probe, @outline)),
+      @blocks_any_probe(head.bolted_to(hole)),
       hole != present,
       (behind.distance_to(Vector.of(hole.center())) * 100.0).to_int_clamped(),
     )
@@ -343,14 +356,23 @@ pub fn Plan.pieces(self) -> List<Piece> {
     + List.filled_by(@probes.size, i => Piece.probe(i))
 }
 
-// The head and the hole of a stop or the clamp.
-pub fn Plan.mounting(self, piece: Piece) -> (Head, Hole)? {
+// A stop or the clamp, as it's bolted down.
+pub data Mounting { piece: Piece, head: Head, hole: Hole }
+
+pub fn Mounting.footprint(self) -> List<Capsule> { @head.bolted_to(@hole) }
+
+// It's none for a point to measure.
+pub fn Plan.mounting(self, piece: Piece) -> Mounting? {
   match piece {
-    :stop(index) => @stops.get(index).map(stop => (stop.head(@outline), stop.hole))
-    :clamp => @clamp.map(clamp => (clamp.head(@outline), clamp.hole))
+    :stop(index) =>
+      @stops.get(index).map(it => Mounting { piece, head: it.head(@outline), hole: it.hole })
+    :clamp => @clamp.map(it => Mounting { piece, head: it.head(@outline), hole: it.hole })
     :probe(_) => none
   }
 }
+
+// One for each stop, and then the clamp's.
+pub fn Plan.mountings(self) -> List<Mounting> { @pieces().filter_map(piece => @mounting(piece)) }
 
 // The spot of a piece that's against an edge.
 pub fn Plan.spot_of(self, piece: Piece) -> Spot? {

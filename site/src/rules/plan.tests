@@ -94,7 +94,7 @@ test "whatever is changed, no bolt or arm is under the part" (changes: List<Chan
   for change in changes {
     plan = changed(plan, change) catch Misfit(_) | outline.Flaw(_) { continue }
     for piece in plan.pieces() {
-      (head, hole) = plan.mounting(piece) else continue
+      Mounting { head, hole, .. } = plan.mounting(piece) else continue
       for tenth in 0..=10 {
         point = head.joint + (Vector.of(hole.center()) - head.joint) * (F64(tenth) / 10.0)
         expect not plan.outline.contains(point) and plan.outline.distance_to(point) > 2.99

@@ -81,7 +81,7 @@ fn crowded_block(seed: u32) -> Plan {
       plan = plan.with_piece_at(piece, spot) catch Misfit(_) { continue }
     }
 
-    (head, _) = plan.mounting(piece) else continue
+    head = plan.mounting(piece)?.head else continue
     holes = plan.holes_for(piece, head)
     plan = plan.with_hole(piece, holes[rng.below(holes.size)])
   }
@@ -108,7 +108,7 @@ fn every_bolting(plan: Plan, part: Outline, shift: Vector) -> List<Plan> {
   }))
 }
 
-fn hole_of(plan: Plan, piece: Piece) -> Hole? { plan.mounting(piece).map(((_, hole)) => hole) }
+fn hole_of(plan: Plan, piece: Piece) -> Hole? { plan.mounting(piece)?.hole }
 
 fn in_other_holes(before: Plan, after: Plan) -> List<Piece> {
   before.pieces().filter(piece => hole_of(before, piece) != hole_of(after, piece))

@@ -3,7 +3,7 @@
 import ./callout { Callout }
 import ./datums
 import ./dirt { Gauge, Nudge }
-import ./hardware { Head, Lean, blocks }
+import ./hardware { Head, Lean }
 import ./job { Microns }
 import ./loads { heaviest_share, lightest_share }
 import ./outline { Datum, Outline, Spot }
@@ -215,9 +215,7 @@ fn thinned(spots: [Spot], about: Size) -> List<Spot> {
 }
 
 fn has_free_hole(plan: Plan, piece: Piece, head: Head) -> Bool {
-  plan.holes_for(piece, head).any(hole => {
-    not plan.probes.any(probe => blocks(head.bolted_to(hole), probe, plan.outline))
-  })
+  plan.holes_for(piece, head).any(hole => not plan.blocks_any_probe(head.bolted_to(hole)))
 }
 
 // The plan's own clamp if it has one, and otherwise places for it all round the part.

@@ -1,12 +1,12 @@
 // What the page suggests, and the rules that a suggestion keeps.
 import ./datums
 import ./dirt
-import ./hardware { Capsule, Stop, blocks }
+import ./hardware { Stop }
 import ./job { Microns }
 import ./kept { Kept }
 import ./outline { Spot }
 import ./placing
-import ./plan { Misfit, Piece, Plan, corner_margin }
+import ./plan { Misfit, Piece, Plan, corner_margin, leaves_probe_room }
 import ./review { passes }
 import ./search
 import ./statics
@@ -26,29 +26,17 @@ pub spec fn is_fit_to_suggest(stop: Stop, plan: Plan) -> Bool {
   }
 }
 
-spec fn leaves_probe_room(footprint: [Capsule], plan: Plan) -> Bool {
-  every probe in plan.probes {
-    every shape in footprint { hardware.are_apart(shape, probe.path(plan.outline)) }
-  }
-}
-
 pub fn is_well_placed(stop: Stop, plan: Plan) -> Bool {
   claim if result { is_fit_to_suggest(stop, plan) }
 
   footprint = stop.footprint(plan.outline)
   not plan.outline.is_rough(stop.spot.edge)
     and plan.outline.rough_edges().all(edge => footprint.all(shape => shape.gap_to(edge) > 0.0))
-    and not blocks_any(footprint, plan)
-}
-
-pub fn blocks_any(footprint: [Capsule], plan: Plan) -> Bool {
-  claim result == not leaves_probe_room(footprint, plan)
-
-  plan.probes.any(probe => blocks(footprint, probe, plan.outline))
+    and not plan.blocks_any_probe(footprint)
 }
 
 pub fn is_clamp_clear(plan: Plan) -> Bool {
-  plan.clamp is some(clamp) and not blocks_any(clamp.footprint(plan.outline), plan)
+  plan.clamp is some(clamp) and not plan.blocks_any_probe(clamp.footprint(plan.outline))
 }
 
 pub spec fn clamp_leaves_probe_room(plan: Plan) -> Bool {

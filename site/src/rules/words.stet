@@ -214,7 +214,7 @@ pub fn nothing_found_text(kept: Kept) -> Text {
   for index, slot in kept.stops {
     stop = slot else continue
     names.push("stop {index + 1}")
-    if suggest.blocks_any(stop.footprint(kept.part.outline), kept.part) {
+    if kept.part.blocks_any_probe(stop.footprint(kept.part.outline)) {
       faults.add("Stop {index + 1} is in the probe's way. ")
     } else if not suggest.is_well_placed(stop, kept.part) {
       faults.add("Stop {index + 1} touches a rough edge. ")

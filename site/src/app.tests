@@ -5,8 +5,7 @@ with test_tabs
 
 test "the page opens with a bracket, three stops and a clamp" {
   tab = open_tab("/")
-  expect tab.attribute(css(".part"), "d") is some(path)
-    and path.starts_with("M 60 56 L 244 56 L 260 72")
+  expect steps.part_path(tab).starts_with("M 60 56 L 244 56 L 260 72")
   expect tab.texts(css(".on-bolt")) == ["1", "2", "3", "C"]
   expect tab.texts(css(".probe")) == ["P1", "P2", "P3", "P4"]
   expect tab.count(css(".rough")) == 2
@@ -97,9 +96,7 @@ test "every screen fits a phone" {
 
 test "the plate keeps its size when a piece is selected" {
   set_time_limit(120s)
-  tab = test_tabs.open_blank_tab()
-  if each(false, true) { tab.add_touch_screen() }
-  tab.visit("/")
+  tab = if each(false, true) { steps.open_by_touch() } else { open_tab("/") }
   piece = each("Clamp", "P1", "P3")
   for width in [970, 1200, 1260, 1270, 1320] {
     tab.resize(width, 700)

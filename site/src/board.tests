@@ -1,4 +1,4 @@
-import test_tabs { css, open_blank_tab, open_tab, wait }
+import test_tabs { css, open_tab, wait }
 import ./steps { click_at, drag, point, press_at, selection, verdict }
 
 with test_tabs
@@ -22,9 +22,7 @@ test "the arrow keys move a piece that was clicked" {
 }
 
 test "a finger drags a piece, and a second finger puts it back" {
-  tab = open_blank_tab()
-  tab.add_touch_screen()
-  tab.visit("/")
+  tab = steps.open_by_touch()
   board = css("#board")
   tab.finger_down(board, 224.0, 128.0)
   tab.finger_move(board, 177.0, 128.0)
@@ -69,9 +67,7 @@ test "on a phone, the zoom buttons cover none of the plate" {
 
 test "no button covers the plate or another button, in a window of any shape" {
   set_time_limit(120s)
-  tab = open_blank_tab()
-  if each(false, true) { tab.add_touch_screen() }
-  tab.visit("/")
+  tab = if each(false, true) { steps.open_by_touch() } else { open_tab("/") }
   for width in [320, 390, 640, 641, 844, 960, 961, 1280, 1920] {
     for height in [390, 800, 1400] {
       tab.resize(width, height)

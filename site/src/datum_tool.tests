@@ -47,10 +47,7 @@ test "an edge can be marked and cleared from the keyboard" {
 }
 
 test "an edge can be marked with a finger, on a phone" {
-  tab = test_tabs.open_blank_tab()
-  tab.add_touch_screen()
-  tab.resize(360, 740)
-  tab.visit("/")
+  tab = steps.open_by_touch(360, 740)
   tab.tap("Datum tool")
   tab.tap("Datum B")
   tab.finger_down(css("#board"), 56.0, 140.0)

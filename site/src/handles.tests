@@ -2,7 +2,7 @@ import test_tabs { BrowserTab, css, open_tab }
 import ./rules/outline { Outline }
 import ./rules/plan { Plan }
 import ./rules/shapes
-import ./steps { click_at, complaint, drag, enter, selection }
+import ./steps { click_at, complaint, drag, enter, part_path, place_of, selection }
 
 with test_tabs
 
@@ -10,14 +10,6 @@ fn open_outline_tool() -> BrowserTab {
   tab = open_tab("/")
   tab.click("Outline tool")
   tab
-}
-
-fn part_path(tab: BrowserTab) -> Text { tab.attribute(css(".board .part"), "d") else "" }
-
-fn place_of(tab: BrowserTab, piece: Str) -> Text {
-  tab.click("Move tool")
-  tab.focus(piece)
-  selection(tab)
 }
 
 test "a dragged corner lines up with its neighbor, and the stops follow their edge" {

@@ -2,19 +2,11 @@
 import json
 import test_tabs { BrowserTab, css, open_tab }
 import ./rules/job { Example }
-import ./steps { enter, open_example }
+import ./steps { enter, open_example, triangle, type_corners }
 
 with test_tabs
 
 type Interruption = example | file | new_part | other_tab | reload
-
-fn type_corners(tab: BrowserTab) {
-  tab.click("Draw a part")
-  for (x, y) in [(83, 61), (241, 79), (203, 177)] {
-    tab.type("X", "{x}")
-    enter(tab, "Y", "{y}")
-  }
-}
 
 fn interrupt(tab: BrowserTab, way: Interruption) {
   match way {
@@ -24,7 +16,7 @@ fn interrupt(tab: BrowserTab, way: Interruption) {
       tab.type(css("input[type=file]"), "part.json")
     }
     :new_part => {
-      type_corners(tab)
+      type_corners(tab, triangle)
       tab.click("Finish outline")
     }
     :other_tab => {
@@ -62,9 +54,9 @@ test "an unfinished outline can be finished after any interruption, even on anot
   set_time_limit(120s)
   way = each(Interruption.example, Interruption.file, Interruption.other_tab, Interruption.reload)
   tab = open_tab("/")
-  type_corners(tab)
+  type_corners(tab, triangle)
   interrupt(tab, way)
   later = reopened(tab)
   later.click("Finish outline")
-  expect later.attribute(css(".board .part"), "d") == "M 83 61 L 241 79 L 203 177 Z"
+  expect steps.part_path(later) == steps.triangle_path
 }

@@ -6,15 +6,9 @@ import ./rules/outline { Spot }
 import ./rules/plan { Plan }
 import ./rules/plate
 import ./rules/shapes { block, lettered }
-import ./steps { open_example, selection, verdict }
+import ./steps { open_example, open_suggestions, selection, verdict }
 
 with test_tabs
-
-fn open_suggestions(plan: Plan = Example.bracket.job().plan) -> BrowserTab {
-  tab = steps.open_saved(plan)
-  tab.click("Suggestions")
-  tab
-}
 
 fn box_for(stop: Int) -> Text { "Keep stop {stop} where it is" }
 
@@ -242,12 +236,7 @@ test "a part that's newly drawn has no stop ticked" {
   set_time_limit(120s)
   tab = open_suggestions()
   toggle(tab, [1])
-  tab.click("Draw a part")
-  for (x, y) in [(83, 61), (241, 79), (203, 177)] {
-    tab.type("X", "{x}")
-    steps.enter(tab, "Y", "{y}")
-  }
-
+  steps.type_corners(tab, steps.triangle)
   tab.click("Finish outline")
   tab.click("Add a stop")
   expect ticks(tab) == [false]
@@ -268,10 +257,7 @@ test "a kept stop whose edge is marked as rough is named as the reason for findi
 
 test "a finger ticks a box on a phone" {
   set_time_limit(120s)
-  tab = test_tabs.open_blank_tab()
-  tab.add_touch_screen()
-  tab.resize(360, 740)
-  tab.visit("/")
+  tab = steps.open_by_touch(360, 740)
   tab.tap("Suggestions")
   tab.tap(box_for(2))
   expect ticks(tab) == [false, true, false] and not tab.overflows_horizontally(css(".findings"))

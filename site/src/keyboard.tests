@@ -76,8 +76,7 @@ test "the whole part can be moved from the keyboard, with its pieces" {
   tab.press("shift+right")
   tab.press("up")
   expect selection(tab) == "Whole part"
-  expect tab.attribute(css(".board .part"), "d") is some(path)
-    and path.starts_with("M 70 57 L 254 57")
+  expect steps.part_path(tab).starts_with("M 70 57 L 254 57")
   tab.press("v")
   tab_to(tab, "P1")
   expect selection(tab) == "P1 at (100, 169)"

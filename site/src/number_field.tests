@@ -77,12 +77,7 @@ test "a decimal comma isn't taken for one after the thousands" {
 
 test "a typed corner that crosses the outline still says so" {
   tab = open_tab("/")
-  tab.click("Draw a part")
-  for (x, y) in [(0, 80), (320, 80), (320, 240), (150, 0)] {
-    tab.type("X", "{x}")
-    enter(tab, "Y", "{y}")
-  }
-
+  steps.type_corners(tab, [(0, 80), (320, 80), (320, 240), (150, 0)])
   expect complaint(tab) == "The outline can't cross itself, or come within 2 mm of itself."
   expect tab.count(css(".sketch-corner")) == 3
 }

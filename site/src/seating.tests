@@ -1,7 +1,7 @@
 // The caution about stops that are set too far in or out, wherever it's shown.
 import test_tabs { BrowserTab, css, open_tab }
 import ./rules/shapes { strip }
-import ./steps { enter, open_saved, selection, verdict }
+import ./steps { enter, open_suggestions, place_of, verdict }
 
 with test_tabs
 
@@ -10,14 +10,8 @@ const caution = "Stops set 0.4 mm in or out can let the part lift off. "
 
 fn cautions(tab: BrowserTab) -> List<Text> { tab.texts(css(".cautions li")) }
 
-fn place_of(tab: BrowserTab, piece: Str) -> Text {
-  tab.focus(piece)
-  selection(tab)
-}
-
 test "the strip passes with a caution, until its stops are spread" {
-  tab = open_saved(strip())
-  tab.click("Suggestions")
+  tab = open_suggestions(strip())
   expect tab.count(css(".suggestion")) == 1 and tab.is_visible("It has a caution.")
   tab.click("Use layout 1")
   tab.click("Hold")
@@ -55,7 +49,6 @@ test "the bracket, the hanger and their suggestions have no caution" {
 }
 
 test "a deeper strip's suggestion has no caution" {
-  tab = open_saved(strip(top: 160))
-  tab.click("Suggestions")
+  tab = open_suggestions(strip(top: 160))
   expect tab.count(css(".suggestion")) == 1 and not tab.is_visible("It has a caution.")
 }

@@ -1,5 +1,5 @@
 import test_tabs { BrowserTab, css, open_tab }
-import ./steps { click_at, complaint, verdict }
+import ./steps { click_at, complaint, part_path, verdict }
 
 with test_tabs
 
@@ -9,8 +9,6 @@ fn start_drawing(corners: [(F64, F64)]) -> BrowserTab {
   for (x, y) in corners { click_at(tab, x, y) }
   tab
 }
-
-fn part_path(tab: BrowserTab) -> Text { tab.attribute(css(".board .part"), "d") else "" }
 
 test "a part is drawn corner by corner, and finished at its first corner" {
   tab = start_drawing([(101.0, 79.0), (100.0, 161.0), (219.0, 160.0), (220.0, 80.0), (102.0, 81.0)])
@@ -23,15 +21,13 @@ test "a part is drawn corner by corner, and finished at its first corner" {
 
 test "a part's corners can be typed" {
   tab = start_drawing([])
-  for (x, y) in [(83, 61), (241, 79), (203, 177)] {
+  for corner in steps.triangle {
     expect tab.is_disabled("Finish outline") and tab.is_disabled("Add corner")
-    tab.type("X", "{x}")
-    tab.type("Y", "{y}")
-    tab.press("enter")
+    steps.type_corner(tab, corner)
   }
 
   tab.click("Finish outline")
-  expect part_path(tab) == "M 83 61 L 241 79 L 203 177 Z"
+  expect part_path(tab) == steps.triangle_path
 }
 
 test "a corner that would cross the outline is refused, and so is a crossing last edge" {

@@ -12,6 +12,12 @@ pub fn open_saved(plan: Plan) -> BrowserTab {
   tab
 }
 
+pub fn open_suggestions(plan: Plan = Example.bracket.job().plan) -> BrowserTab {
+  tab = open_saved(plan)
+  tab.click("Suggestions")
+  tab
+}
+
 pub fn open_example(tab: BrowserTab, item: Str) {
   tab.click("Examples")
   tab.click(item)
@@ -35,14 +41,19 @@ pub fn drag(tab: BrowserTab, from: (F64, F64), to: (F64, F64)) {
   tab.pointer_up()
 }
 
-// The hanger, on a touch screen that's a phone's unless it's made wider.
-pub fn open_hanger_by_touch(width: Int = 390) -> BrowserTab {
+// It's in a browser of its own, so it shares no job with a tab that has a mouse.
+pub fn open_by_touch(width: Int = 1280, height: Int = 800, job: Job? = none) -> BrowserTab {
   tab = test_tabs.open_blank_tab(browser: "touch screen")
   tab.add_touch_screen()
-  tab.resize(width, 800)
-  tab.store(:local, "job", json.encode(Example.hanger.job()))
+  tab.resize(width, height)
+  if job is some(saved) { tab.store(:local, "job", json.encode(saved)) }
   tab.visit("/")
   tab
+}
+
+// The hanger, on a touch screen that's a phone's unless it's made wider.
+pub fn open_hanger_by_touch(width: Int = 390) -> BrowserTab {
+  open_by_touch(width, job: Example.hanger.job())
 }
 
 pub fn touch_at(tab: BrowserTab, at: (F64, F64), finger: Int = 1) {
@@ -67,8 +78,31 @@ pub fn enter(tab: BrowserTab, field: Str, text: Str) {
   tab.press("enter")
 }
 
+pub const triangle: List<(Int, Int)> = [(83, 61), (241, 79), (203, 177)]
+pub const triangle_path = "M 83 61 L 241 79 L 203 177 Z"
+
+pub fn type_corner(tab: BrowserTab, corner: (Int, Int)) {
+  tab.type("X", "{corner.0}")
+  enter(tab, "Y", "{corner.1}")
+}
+
+// Starts a new part, and types its corners without finishing it.
+pub fn type_corners(tab: BrowserTab, corners: [(Int, Int)]) {
+  tab.click("Draw a part")
+  for corner in corners { type_corner(tab, corner) }
+}
+
 fn text_of(tab: BrowserTab, selector: Str) -> Text { tab.texts(css(selector)).join("\n") }
 
 pub fn verdict(tab: BrowserTab) -> Text { text_of(tab, ".verdict h2") }
 pub fn selection(tab: BrowserTab) -> Text { text_of(tab, ".inspector h2") }
 pub fn complaint(tab: BrowserTab) -> Text { text_of(tab, ".complaint") }
+
+pub fn part_path(tab: BrowserTab) -> Text { tab.attribute(css(".board .part"), "d") else "" }
+
+// Such as "Stop 2 at (190, 56)". It leaves that piece selected, with the Move tool in hand.
+pub fn place_of(tab: BrowserTab, piece: Str) -> Text {
+  tab.click("Move tool")
+  tab.focus(piece)
+  selection(tab)
+}

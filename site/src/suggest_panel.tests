@@ -7,15 +7,9 @@ import ./rules/plan { Plan }
 import ./rules/plate { Point }
 import ./rules/shapes
 import ./rules/vector { Vector }
-import ./steps { verdict }
+import ./steps { open_suggestions, verdict }
 
 with test_tabs
-
-fn open_suggestions() -> BrowserTab {
-  tab = open_tab("/")
-  tab.click("Suggestions")
-  tab
-}
 
 test "each suggestion passes with no cautions, and has the figures that it was offered with" {
   set_time_limit(120s)
@@ -124,9 +118,7 @@ test "a suggestion's light loads aren't shown as zero" {
 }
 
 fn open_bracket_on_datums() -> BrowserTab {
-  tab = steps.open_saved(shapes.lettered(Example.bracket.job().plan, a: [0], b: [8]))
-  tab.click("Suggestions")
-  tab
+  open_suggestions(shapes.lettered(Example.bracket.job().plan, a: [0], b: [8]))
 }
 
 test "a datum whose edges are all rough is named as the reason for finding nothing" {

@@ -43,12 +43,13 @@ test "a clamp that's put anywhere keeps out of the probe's way" {
   expect cautions.about_pieces(added_anywhere(plan, :clamp)).is_empty()
 }
 
-fn strip(bottom: plate.Y, top: plate.Y) -> Plan {
+// A plain bar that's 200 long.
+fn bar(bottom: plate.Y, top: plate.Y) -> Plan {
   Plan(outline.Outline(shapes.corners_at([(60, bottom), (260, bottom), (260, top), (60, top)])))
 }
 
-test "a bore can be added to a strip that has no hole of the plate near its middle" {
-  expect with_bore_anywhere(strip(108, 124)) succeeds
+test "a bore can be added to a bar that has no hole of the plate near its middle" {
+  expect with_bore_anywhere(bar(108, 124)) succeeds
 }
 
 type Bottom = Int where 90 <= it < 110
@@ -58,7 +59,7 @@ test "a bore can be added without a pointer just if the part is wide enough for 
   bottom: Bottom,
   width: Width,
 ) {
-  plan = strip(bottom, bottom + width)
+  plan = bar(bottom, bottom + width)
   expect (with_bore_anywhere(plan) succeeds) == (width >= 10)
 }
 
@@ -111,8 +112,8 @@ test "Add a stop doesn't turn to another edge when the right ones won't do" {
   )
   expect filled(lettered(Plan(block()), a: [0, 1, 2, 3])) fails NoPlace.none_smooth(none)
 
-  // The bottom of this strip is at the plate's rim.
-  expect filled(lettered(strip(2, 40), a: [0])) fails NoPlace.none_fit(some(:a))
+  // The bottom of this bar is at the plate's rim.
+  expect filled(lettered(bar(2, 40), a: [0])) fails NoPlace.none_fit(some(:a))
 }
 
 test "Add a stop finds room for two on a short datum, if there is any" {

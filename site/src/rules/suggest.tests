@@ -358,8 +358,8 @@ fn holes_of(layout: Plan) -> Text {
   (layout.stops.map(stop => stop.hole.name()) + [layout.clamp?.hole.name() else "none"]).join(" ")
 }
 
-// These are what the last version gave, before a stop could be kept.
-test "the examples get the suggestions that they always have" {
+// Each layout is its stops' holes and then its clamp's, as the search gave them and not by hand.
+test "with no stop kept, each example's suggestions are in these holes, in this order" {
   set_time_limit(120s)
   (example, keeps_clamp, holes) = each(
     (Example.bracket, false, "N4 M7 G11 F2, D2 N3 N4 B10, M7 D11 B7 L2"),

@@ -4,22 +4,22 @@ import random
 import ./hardware { Lean }
 import ./job { Job }
 import ./outline { Flaw, Outline, Spot }
-import ./plan { Misfit, Plan }
+import ./plan { Misfit }
 import ./plate { X, Y }
 import ./review { has_margin, passes }
 import ./shapes
-import ./vector { Vector }
 import ./words
 
 fn has_caution(plan: Plan) -> Bool {
   Job { name: "", plan }.cautions().any(it => words.caution_text(it).contains("0.4 mm in or out"))
 }
 
+// The model has its own sums, so that it can't share a slip with the code that it checks.
 fn turned(vector: Vector, angle: F64) -> Vector {
   vector * angle.cos() + vector.left() * angle.sin()
 }
 
-fn determinant(rows: [[F64; 3]]) -> F64 {
+fn determinant_of(rows: [[F64; 3]]) -> F64 {
   (a, b, c) = (rows[0], rows[1], rows[2])
   a[0] * (b[1] * c[2] - b[2] * c[1])
     - a[1] * (b[0] * c[2] - b[2] * c[0])
@@ -31,13 +31,13 @@ fn solved(rows: [[F64; 3]], totals: [F64]) -> List<F64> {
   List.filled_by(3, unknown => {
     var swapped: List<[F64; 3]> = rows
     for row in 0..3 { swapped[row][unknown] = totals[row] }
-    determinant(swapped) / determinant(rows)
+    determinant_of(swapped) / determinant_of(rows)
   })
 }
 
 // The least share of the clamp's force on a stop, or none if the part can't touch them all. The
 // errors are from -1 to 1: in and along for each stop, and then along and round for the clamp.
-fn least_share(plan: Plan, errors: [F64]) -> F64? {
+fn least_in_model(plan: Plan, errors: [F64]) -> F64? {
   edges = plan.stops.map(stop => plan.outline.edge(stop.spot.edge))
   pins = List.filled_by(3, i => {
     edges[i].at(F64(plan.stops[i].spot.along) + 0.4 * errors[2 * i + 1])
@@ -129,7 +129,7 @@ fn suggested_strip() -> Plan {
 test "in the model, the strip's first stop would pull 2 N, or 5 N with the clamp a degree round" {
   plan = suggested_strip()
   (tilt, load) = each((0.0, "would pull 2 N"), (1.0, "would pull 5 N"))
-  expect least_share(plan, [-1.0, 0.0, 1.0, 0.0, -1.0, 0.0, 0.0, tilt]) is some(share)
+  expect least_in_model(plan, [-1.0, 0.0, 1.0, 0.0, -1.0, 0.0, 0.0, tilt]) is some(share)
     and words.load_text(share * 100.0) == load
 }
 
@@ -147,7 +147,7 @@ test "a layout that passes has the caution just if an extreme setting leaves a s
   set_time_limit(120s)
   for index in 0..10 {
     plan = passing_layout(seed +% u32(index))
-    shares = List.filled_by(256, signs => least_share(plan, extreme(signs)))
+    shares = List.filled_by(256, signs => least_in_model(plan, extreme(signs)))
     if has_caution(plan) {
       expect shares.any(share => not (share is some(least) and least > 2.0e-6))
     } else {
@@ -166,7 +166,7 @@ test "without the caution, a layout that passes presses every stop between the e
     if has_caution(plan) { continue }
     for _ in 0..100 {
       errors = List.filled_by(8, _ => (4.0 * rng.float() - 2.0).clamp(-1.0, 1.0))
-      expect least_share(plan, errors) is some(least) and least > 0.0
+      expect least_in_model(plan, errors) is some(least) and least > 0.0
     }
   }
 }

@@ -144,3 +144,26 @@ test "only the latest 200 steps can be undone" {
   for _ in 0..200 { tab.click("Undo") }
   expect tab.is_disabled("Undo") and tab.value("Clamp force (N)") == "101"
 }
+
+test "the example in README.md runs as shown" {
+  set_time_limit(120s)
+  tab = open_tab("/")
+  expect steps.verdict(tab) == "Fails: it can lift off stop 1" and tab.count(css(".escaping")) == 1
+  expect tab.texts(css(".amount"))[0] == "would pull 47 N"
+
+  steps.click_at(tab, 226.0, 116.0)
+  steps.enter(tab, "From corner (mm)", "84")
+  expect steps.selection(tab) == "Clamp at (176, 108)"
+  expect tab.attribute(css(".good:first-of-type"), "d") == "M 177.4 108 L 173.6 108"
+  expect steps.verdict(tab) == "Passes" and tab.texts(css(".amount")) == ["4 N", "92 N", "26 N"]
+  expect tab.has_text(css(".cautions"), "Stop 1 is barely pressed")
+
+  tab.click("Suggestions")
+  expect tab.texts(css(".gain"))[..2] == ["Worst shift 112.7 µm", "Worst shift 68.9 µm"]
+  tab.click("Use layout 1")
+  expect tab.count(css(".cautions")) == 0
+
+  tab.click("Setup sheet")
+  expect tab.texts(css(".stamp strong")) == ["Passes."] and tab.is_visible("Print")
+  expect tab.texts(css(".setup-sheet li strong"))[..4] == ["N4", "M7", "G11", "F2"]
+}

@@ -17,7 +17,7 @@ test "each example has the fault that it's listed with, and no other" (example: 
   expect cautions.about_pieces(plan).is_empty()
 }
 
-test "the latest 20 jobs are kept, once each, and an unchanged example isn't" {
+test "the latest 20 versions are kept, once each, and an unchanged example isn't" {
   jobs = List.filled_by(21, number => Job { ..Example.gusset.job(), name: "Part {number}" })
   var earlier = List<Job>()
   for job in jobs + [jobs[5], Example.yoke.job()] { earlier = shelved(earlier, job) }

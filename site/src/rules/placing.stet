@@ -151,7 +151,8 @@ fn with_stop_anywhere(plan: Plan) -> Plan {
   edges = plan.outline.smooth_edges(datum)
   if edges.is_empty() { fail NoPlace.none_smooth(datum) }
 
-  // Datum A's two stops go far apart. A short datum may only have room beside another piece.
+  // Datum A's stops are tried near its ends first, wherever its other stop is. A short datum may
+  // only have room beside another piece.
   usual = open_spots(plan, piece, edges, if datum == Datum.a { ends_first } else { middle_first })
   for spot in usual + edges.flat_map(edge => plan.outline.spots(edge, margin_for(piece))) {
     added = put_at(plan, piece, spot) catch Misfit(_) { continue }
